@@ -28,3 +28,17 @@ pub table Stage | label: Str {
   open          | "Open"
   closed        | "Closed"
 }
+
+pub table Kind | label: Str {
+  chapter      | "Chapter"
+  costumes     | "Costume set"
+  character    | "Character"
+  pass         | "Season pass"
+  bundle       | "Bundle"
+  other        | "Add-on"
+}
+
+pub data AddOnDetails { name: Title, kind: Kind = :chapter, description: Description = "" }
+
+// Four prices for each of these is already as much as a tester will think about with care.
+pub const max_add_ons = 20

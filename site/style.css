@@ -11,6 +11,11 @@ h1, h2, h3, p { overflow-wrap: anywhere }
 .eyebrow { color: var(--primary-text); font-size: 0.8rem; font-weight: 600; letter-spacing: 0.06em; text-transform: uppercase }
 .card-grid { display: grid; grid-template-columns: repeat(auto-fill, minmax(min(19rem, 100%), 1fr)); gap: 1rem; padding: 0; list-style: none }
 
+.byline { margin-top: 0.4rem }
+.intro { max-width: 46rem; padding-inline-start: 1rem; border-inline-start: 3px solid var(--ring); white-space: pre-line }
+.add-ons { display: grid; gap: 0.75rem; padding: 0; list-style: none }
+.add-on-row { display: flex; flex: 1; flex-wrap: wrap; gap: 0.5rem; align-items: start; justify-content: end; min-width: 0; padding: 0.5rem }
+
 .sign-in { width: 100%; max-width: 24rem; margin-inline: auto }
 .signed-out { visibility: hidden }
 .sign-in-again { width: 26rem; border: 0; background: none; box-shadow: none }

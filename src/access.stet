@@ -1,14 +1,50 @@
 // Who may see and do what. Queries and mutations get their studies from these functions, and don't
 // test the user themselves.
+import calls
 import server/backend { User }
 import ./roles { Role }
 import ./state { State, Study }
 
+// Someone's part in one study. Its `producer` runs it, and so may an admin. A `colleague` is any
+// other producer.
+pub type Part = producer | colleague | tester
+
+// To `oversee` is to read what's only for the studio, such as who is on the panel.
+pub type Action = read | oversee | manage | answer
+
+table refusal(action: Action, part: Part) -> Str? {
+  :read    | _                       => none
+  :oversee | :producer or :colleague => none
+  :oversee | :tester                 => "Only the studio can see that."
+  :manage  | :producer               => none
+  :manage  | _                       => "Only this study's producer can do that."
+  :answer  | :tester                 => none
+  :answer  | _                       => "Only the testers on this study's panel can give prices."
+}
+
 // A study that this user may see. Only this module can make one, so nothing can skip the check.
-pub type Visit { pub readonly id: Text, pub readonly study: Study }
+pub type Visit { pub readonly id: Text, pub readonly study: Study, pub readonly part: Part }
+
+fn part_in(user: User, study: Study) -> Part? {
+  if study.is_run_by(user.id, user.role) { return :producer }
+  if user.role >= Role.producer.rank() { :colleague } else { none }
+}
+
+fn find_visit(db: State, user: User, id: Str) -> Visit? {
+  study = try db.studies.get(id)
+  part = try part_in(user, study)
+  Visit { id, study, part }
+}
+
+// A stranger gets the same answer as for a study that doesn't exist.
+pub fn visit(db: State, user: User, id: Str, action: Action) -> Visit {
+  found = find_visit(db, user, id)
+    else fail calls.not_found("That study isn't here, or you aren't on its panel.")
+  if refusal(action, found.part) is some(reason) { fail calls.forbidden(reason) }
+  found
+}
 
 // Every study that the user may see, newest first.
 pub fn visits(db: State, user: User) -> List<Visit> {
-  if user.role < Role.producer.rank() { return [] }
-  db.studies.all().reversed().map(row => Visit { id: row.key(), study: row.value() })
+  db.studies.all().reversed().keys().filter_map(id => find_visit(db, user, id))
 }

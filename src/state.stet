@@ -3,14 +3,21 @@
 import server/members
 import server/saved_state
 import server/store
-import ../share/study_terms { Stage, StudyDetails }
+import ../share/study_terms { AddOnDetails, Stage, StudyDetails }
 import ./roles { Role }
 
 // A form shows the message that follows each `where`.
 pub type UserName = Text
   where not it.is_blank() and it.char_count() <= 100, "Enter a name of up to 100 characters."
 
-pub data Study { producer_id: Text, details: StudyDetails, stage: Stage = :draft }
+pub data AddOn { id: Text, details: AddOnDetails }
+
+pub data Study {
+  producer_id: Text,
+  details: StudyDetails,
+  stage: Stage = :draft,
+  add_ons: List<AddOn> = [],
+}
 
 pub fn Study.is_run_by(self, user_id: Str, rank: Int) -> Bool {
   rank >= Role.admin.rank() or (rank >= Role.producer.rank() and @producer_id == user_id)

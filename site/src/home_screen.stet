@@ -28,7 +28,7 @@ view Home() at "/" in Shell {
 view StudyCard(study: StudySummary) {
   <li class="card study-card">
     <p class="eyebrow">{study.details.game}</p>
-    <h3>{study.details.title}</h3>
+    <h3><a href="/studies/{study.id}">{study.details.title}</a></h3>
     <span class="badge">{study.stage.label}</span>
   </li>
 }

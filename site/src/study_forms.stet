@@ -1,9 +1,10 @@
 // The forms for a study's own details.
 import editing { Draft }
+import router
 import widgets/dialog { Dialog }
 import ../../share/study_terms { Currency, StudyDetails }
-import ../../src/studies
-import ./layout { Field }
+import ../../src/studies { StudySummary }
+import ./layout { Field, FormButtons }
 
 pub view NewStudyDialog(on.close) {
   var draft = Draft<StudyDetails>.blank()
@@ -13,16 +14,32 @@ pub view NewStudyDialog(on.close) {
       edits={edit @draft}
       key={1}
       on.submit={
-        _ = await Server.studies.create(form)
-        on.close()
+        id = await Server.studies.create(form)
+        router.push("/studies/{id}")
       }
     >
       <h2>"Start a study"</h2>
       <StudyFields details={edit @draft}/>
-      <footer>
-        <button class="primary">"Start the study"</button>
-        <button type="button" on.click={on.close()}>"Cancel"</button>
-      </footer>
+      <FormButtons submit="Start the study" on.cancel={on.close()}/>
+    </form>
+  </Dialog>
+}
+
+pub view EditStudyDialog(study: StudySummary, on.close) {
+  var draft = Draft.of(study.details)
+
+  <Dialog aria-label="Edit the study" on.close={on.close()}>
+    <form
+      edits={edit @draft}
+      key={study.id}
+      on.submit={
+        await Server.studies.update(study.id, form)
+        on.close()
+      }
+    >
+      <h2>"Edit the study"</h2>
+      <StudyFields details={edit @draft}/>
+      <FormButtons submit="Save" on.cancel={on.close()}/>
     </form>
   </Dialog>
 }

@@ -1,0 +1,64 @@
+import test_tabs { css }
+import server/scenarios { wait }
+import ./main { play }
+import ./studies { drafted }
+
+with scenarios
+
+test "a producer describes, edits, reorders and removes add-ons" with test_tabs {
+  play(() => {
+    scene = drafted()
+    tab = scene.pia.open_tab("/studies/{scene.id}")
+    tab.click("Describe an add-on")
+    tab.type("Name", " ")
+    tab.click("Add to the study")
+    expect tab.is_visible("Enter a name of up to 80 characters.")
+    tab.type("Name", "Fox")
+    tab.type("Kind", "character")
+    tab.click("Add to the study")
+    expect tab.texts(css(".pitch small")) == ["Chapter", "Costume set", "Character"]
+
+    tab.click("Edit Fox")
+    tab.type("What players get", "A fox who finds secrets.")
+    tab.click("Save")
+    expect tab.is_visible("A fox who finds secrets.")
+
+    tab.press_in("Move Fox", "space")
+    tab.press("up")
+    tab.press("space")
+    wait(1s)
+    tab.reload()
+    expect tab.texts(css(".pitch h3")) == ["Caves", "Fox", "Cloaks"]
+
+    tab.click("Remove Caves")
+    tab.click("Remove")
+    expect tab.texts(css(".pitch h3")) == ["Fox", "Cloaks"]
+  })
+}
+
+test "a screen that's behind can't overwrite or remove an edited add-on" {
+  play(() => {
+    scene = drafted()
+    seen = scene.summary().add_ons[0]
+    renaming = Server.add_ons.update(scene.id, seen.id, Edit.of(seen.details, AddOnDetails {
+      name: "Mines",
+    }))
+
+    late =
+      Server.add_ons.update(scene.id, seen.id, Edit.of(seen.details, AddOnDetails { name: "Pits" }))
+    _ = scene.pia.send(renaming)
+    expect scene.pia.send(late) fails e and e.code == "changed_elsewhere"
+    expect scene.pia.send(Server.add_ons.remove(scene.id, Seen.of(seen))) fails e
+      and e.code == "changed_elsewhere"
+    expect scene.summary().add_ons[0].details.name == "Mines"
+  })
+}
+
+test "a study has at most twenty add-ons" {
+  play(() => {
+    scene = drafted()
+    adding = Server.add_ons.add(scene.id, AddOnDetails { name: "More" })
+    for _ in 2..20 { _ = scene.pia.send(adding) }
+    expect scene.pia.send(adding) fails e and e.message.contains("up to 20 add-ons")
+  })
+}
