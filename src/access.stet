@@ -25,14 +25,22 @@ table refusal(action: Action, part: Part) -> Str? {
 // A study that this user may see. Only this module can make one, so nothing can skip the check.
 pub type Visit { pub readonly id: Text, pub readonly study: Study, pub readonly part: Part }
 
-fn part_in(user: User, study: Study) -> Part? {
+fn part_in(user: User, study: Study, is_seated: Bool) -> Part? {
+  // A promotion doesn't give a tester the studio's view of a study that they're part of.
+  claim if is_seated { result is none or result == :tester }
+  claim if not is_seated and user.role < Role.producer.rank() { result is none }
+
+  if is_seated {
+    return if study.stage == :draft { none } else { :tester }
+  }
+
   if study.is_run_by(user.id, user.role) { return :producer }
   if user.role >= Role.producer.rank() { :colleague } else { none }
 }
 
 fn find_visit(db: State, user: User, id: Str) -> Visit? {
   study = try db.studies.get(id)
-  part = try part_in(user, study)
+  part = try part_in(user, study, db.seats.has((id, user.id)))
   Visit { id, study, part }
 }
 
@@ -47,4 +55,12 @@ pub fn visit(db: State, user: User, id: Str, action: Action) -> Visit {
 // Every study that the user may see, newest first.
 pub fn visits(db: State, user: User) -> List<Visit> {
   db.studies.all().reversed().keys().filter_map(id => find_visit(db, user, id))
+}
+
+pub fn check_may_be_seated(rank: Int) {
+  if rank >= Role.producer.rank() {
+    fail calls.forbidden(
+      "Producers and admins can see everyone's prices, so they can't be on a panel."
+    )
+  }
 }

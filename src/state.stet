@@ -27,6 +27,9 @@ pub type State {
   // By user id. Show these to others, and not email addresses.
   pub names: store.Table<Text, UserName> = store.Table(),
   pub studies: store.Table<Text, Study> = store.Table(),  // by id
+
+  // By study and tester. Each row is when they joined its panel.
+  pub seats: store.Table<(Text, Text), Moment> = store.Table(),
 }
 
 pub State is store.Tables
@@ -53,7 +56,7 @@ pub State is saved_state.Stored {
   // nothing is saved. Each `proved require` has `stet prove` show that no mutation breaks its rule.
   fn rules(before: State, after: State, edit tx: saved_state.Tx) {
     // A new table won't compile until it's listed here. Give it a rule, or write `name: _`.
-    State { names, studies } = after
+    State { names, studies, seats } = after
 
     only_own_name = names.all_changes(before.names, (member_id, _, _) => member_id == tx.user_id)
     tx.guard_rule(
@@ -73,5 +76,13 @@ pub State is saved_state.Stored {
     kept_own_studies =
       tx.keeps_rule("only its producer or an admin changes a study", only_own_studies)
     proved require kept_own_studies
+
+    only_own_panels = seats.all_changes(before.seats, ((study_id, _), _, _) => {
+      studies.get(study_id) is some(study) and study.is_run_by(tx.user_id, tx.role)
+    })
+
+    kept_own_panels =
+      tx.keeps_rule("a study's producer decides who is on its panel", only_own_panels)
+    proved require kept_own_panels
   }
 }

@@ -5,10 +5,11 @@ fn study_at(stage: Stage) -> Study {
   Study { producer_id: "pia", details: StudyDetails { game: "Vale", title: "Launch" }, stage }
 }
 
-// Pia's study has the id "s".
+// Pia's study has the id "s", and Ann and Bo are on its panel.
 fn state_at(stage: Stage) -> State {
   var sample = State {}
   sample.studies.insert("s", study_at(stage))
+  for tester_id in ["ann", "bo"] { seat(edit sample, tester_id) }
   sample
 }
 
@@ -38,4 +39,12 @@ test "only its producer or an admin changes a study" {
 
   anns_own = Study { ..study_at(:draft), producer_id: "ann" }
   expect not is_allowed("ann", :draft, db => db.studies.put("new", anns_own))
+}
+
+fn seat(edit db: State, tester_id: Str) { db.seats.put(("s", tester_id), Moment.epoch()) }
+
+test "a study's producer decides who is on its panel" {
+  expect is_allowed(each("pia", "admin"), :open, db => seat(edit db, "cy"))
+  expect not is_allowed(each("quin", "ann", "cy"), :open, db => seat(edit db, "cy"))
+  expect not is_allowed("bo", :open, db => db.seats.remove(("s", "bo")))
 }

@@ -1,6 +1,8 @@
 // The heading, buttons and tabs that go above each of a study's screens.
 import icons { Icon }
+import router
 import widgets/menus
+import widgets/tabs
 import ../../share/study_terms { Stage }
 import ../../src/studies { StudySummary }
 import ./layout { Shell }
@@ -18,7 +20,31 @@ pub view StudyLayout(id: Text, children: view()) at "/studies/{id}" in Shell {
     </hgroup>
     if @study.part == :producer { <StudyButtons study={@study}/> }
   </header>
-  children()
+  if @study.part == :tester { children() } else { <StudyTabs id={id}>children()</StudyTabs> }
+}
+
+table Section | label: Str {
+  add_ons     | "Add-ons"
+  panel       | "Panel"
+}
+
+view StudyTabs(id: Text, children: view()) {
+  live current = Section.from_name(router.segments().get(2) else "") else :add_ons
+
+  fn go_to(section: Section) {
+    router.push(if section == :add_ons { "/studies/{id}" } else { "/studies/{id}/{section.name}" })
+  }
+
+  <tabs.Tabs
+    id="study"
+    aria-label="Parts of the study"
+    items={Section.all}
+    selected={@current}
+    on.select={go_to(value)}
+  >
+    view label(section) { {section.label} }
+  </tabs.Tabs>
+  <tabs.Panel id="study" class="stack roomy">children()</tabs.Panel>
 }
 
 pub view StageBadge(stage: Stage) {

@@ -1,0 +1,62 @@
+import test_tabs { css }
+import server/scenarios { TestClient }
+import ./main { play }
+import ./people { invited }
+import ./studies { Scene, drafted }
+
+with scenarios
+
+// Returns a new tester whom Pia has put on her panel.
+pub fn seated(scene: Scene, name: Str) -> TestClient {
+  (tester, id) = invited(name)
+  scene.pia.send(Server.panel.add(scene.id, [id]))
+  tester
+}
+
+pub fn testers(scene: Scene) -> List<Tester> { scene.pia.send(Server.panel.get(scene.id)).testers }
+
+test "a producer picks testers for the panel, and removes one" with test_tabs {
+  play(() => {
+    scene = drafted()
+    _ = (seated(scene, "cy"), invited("ann"), invited("bo"))
+    tab = scene.pia.open_tab("/studies/{scene.id}")
+    tab.click("Panel")
+    tab.type("Testers to add", "example")
+    expect tab.texts(css("[role=option]")).sorted()
+      == ["ann (ann@example.com)", "bo (bo@example.com)"]
+    tab.click("ann (ann@example.com)")
+    tab.click("Add to the panel")
+    expect tab.texts(css("tbody b")) == ["ann", "cy"]
+    tab.click("Remove cy")
+    tab.click(css("dialog button", text: "Remove"))
+    expect tab.texts(css("tbody b")) == ["ann"]
+  })
+}
+
+test "nobody from the studio is put on a panel, and nobody is on it twice" {
+  play(() => {
+    (scene, (_, ann), (_, quin)) = (drafted(), invited("ann"), invited("quin", :producer))
+    expect scene.pia.send(Server.panel.add(scene.id, [ann, quin])) fails e
+      and e.message.contains("can't be on a panel")
+    expect scene.pia.send(Server.panel.add(scene.id, ["nobody"])) fails e and e.kind is :not_found
+    expect testers(scene).is_empty()
+    scene.pia.send(Server.panel.add(scene.id, [ann, ann]))
+    expect testers(scene).size == 1
+  })
+}
+
+test "a tester can't see a draft, even if they're on its panel" {
+  play(() => {
+    scene = drafted()
+    ann = seated(scene, "ann")
+    expect ann.send(Server.studies.list()).is_empty()
+    expect ann.send(Server.studies.get(scene.id)) fails e and e.kind is :not_found
+  })
+}
+
+test "a panel has at most 500 testers" {
+  var db = State {}
+  for number in 1..=500 { seat(edit db, "s", "{number}", Moment.epoch()) }
+  expect seat(edit db, "s", "late", Moment.epoch()) fails e and e.message.contains("more than 500")
+  seat(edit db, "other", "late", Moment.epoch())
+}
