@@ -25,6 +25,10 @@ table refusal(action: Action, part: Part) -> Str? {
 // A study that this user may see. Only this module can make one, so nothing can skip the check.
 pub type Visit { pub readonly id: Text, pub readonly study: Study, pub readonly part: Part }
 
+pub fn Visit.may_manage(self) -> Bool {
+  refusal(:manage, @part) is none and @study.stage != :closed
+}
+
 fn part_in(user: User, study: Study, is_seated: Bool) -> Part? {
   // A promotion doesn't give a tester the studio's view of a study that they're part of.
   claim if is_seated { result is none or result == :tester }
@@ -49,6 +53,10 @@ pub fn visit(db: State, user: User, id: Str, action: Action) -> Visit {
   found = find_visit(db, user, id)
     else fail calls.not_found("That study isn't here, or you aren't on its panel.")
   if refusal(action, found.part) is some(reason) { fail calls.forbidden(reason) }
+  if action is :manage | :answer and found.study.stage == :closed {
+    fail calls.invalid("This study has closed, so nothing in it can change.")
+  }
+
   found
 }
 

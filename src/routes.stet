@@ -7,6 +7,7 @@ import ./add_ons
 import ./panel
 import ./people
 import ./reset
+import ./stages
 import ./state { database }
 import ./studies
 
@@ -24,6 +25,7 @@ pub fn add(edit router: backend.Router) {
   panel.add_routes(edit router)
   people.add_routes(edit router)
   reset.add_routes(edit router)
+  stages.add_routes(edit router)
   studies.add_routes(edit router)
   backend.add_sign_out(edit router, database)
   router.background(() => account_mail.send_codes(database))

@@ -5,6 +5,7 @@ import server/saved_state
 import server/store
 import ../share/study_terms { AddOnDetails, Stage, StudyDetails }
 import ./roles { Role }
+import ./study_rules
 
 // A form shows the message that follows each `where`.
 pub type UserName = Text
@@ -55,8 +56,8 @@ pub State is saved_state.Stored {
   // This runs after every change, whichever mutation, job or sign-up made it. If a rule is broken,
   // nothing is saved. Each `proved require` has `stet prove` show that no mutation breaks its rule.
   fn rules(before: State, after: State, edit tx: saved_state.Tx) {
-    // A new table won't compile until it's listed here. Give it a rule, or write `name: _`.
-    State { names, studies, seats } = after
+    // A new table won't compile until it's listed here. That's a reminder to give it a rule.
+    State { names, studies: _, seats: _ } = after
 
     only_own_name = names.all_changes(before.names, (member_id, _, _) => member_id == tx.user_id)
     tx.guard_rule(
@@ -64,25 +65,34 @@ pub State is saved_state.Stored {
       only_own_name or tx.role >= Role.producer.rank(),
     )
 
-    only_own_studies = studies.all_old_rows(
-      before.studies,
-      study => study.is_run_by(tx.user_id, tx.role),
+    kept_own_studies = tx.keeps_rule(
+      "only its producer or an admin changes a study",
+      study_rules.only_own_studies(before, after, tx),
     )
-      and studies.all_new_values(
-        before.studies,
-        study => study.producer_id,
-        id => id == tx.user_id and tx.role >= Role.producer.rank(),
-      )
-    kept_own_studies =
-      tx.keeps_rule("only its producer or an admin changes a study", only_own_studies)
     proved require kept_own_studies
 
-    only_own_panels = seats.all_changes(before.seats, ((study_id, _), _, _) => {
-      studies.get(study_id) is some(study) and study.is_run_by(tx.user_id, tx.role)
-    })
+    kept_stages = tx.keeps_rule(
+      "a study goes from draft to open to closed",
+      study_rules.stages_go_forward(before, after),
+    )
+    proved require kept_stages
 
-    kept_own_panels =
-      tx.keeps_rule("a study's producer decides who is on its panel", only_own_panels)
+    kept_questions = tx.keeps_rule(
+      "an opened study keeps its add-ons and its currency",
+      study_rules.questions_stay_fixed(before, after),
+    )
+    proved require kept_questions
+
+    kept_own_panels = tx.keeps_rule(
+      "a study's producer decides who is on its panel",
+      study_rules.only_own_panels(before, after, tx),
+    )
     proved require kept_own_panels
+
+    kept_closed = tx.keeps_rule(
+      "a closed study never changes",
+      study_rules.closed_studies_stay_fixed(before, after),
+    )
+    proved require kept_closed
   }
 }

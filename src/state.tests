@@ -2,7 +2,12 @@
 // would notice if a rule were weakened or removed.
 
 fn study_at(stage: Stage) -> Study {
-  Study { producer_id: "pia", details: StudyDetails { game: "Vale", title: "Launch" }, stage }
+  Study {
+    producer_id: "pia",
+    details: StudyDetails { game: "Vale", title: "Launch" },
+    stage,
+    add_ons: [AddOn { id: "caves", details: AddOnDetails { name: "Caves" } }],
+  }
 }
 
 // Pia's study has the id "s", and Ann and Bo are on its panel.
@@ -47,4 +52,28 @@ test "a study's producer decides who is on its panel" {
   expect is_allowed(each("pia", "admin"), :open, db => seat(edit db, "cy"))
   expect not is_allowed(each("quin", "ann", "cy"), :open, db => seat(edit db, "cy"))
   expect not is_allowed("bo", :open, db => db.seats.remove(("s", "bo")))
+}
+
+test "a study goes from draft to open to closed" {
+  (from, to) = (Stage.all[each(0..3)], Stage.all[each(0..3)])
+  expect is_allowed("pia", from, db => db.studies.put("s", study_at(to)))
+    == (Int(to) - Int(from) is 0 | 1)
+  expect is_allowed("pia", from, db => db.studies.put("new", study_at(to))) == (to == :draft)
+}
+
+fn may_edit_study(stage: Stage, make_edit: fn(edit Study)) -> Bool {
+  is_allowed("pia", stage, db => { _ = db.studies.update("s", make_edit) })
+}
+
+test "an opened study keeps its add-ons and its currency" {
+  stage = Stage.all[each(0..3)]
+  expect may_edit_study(stage, study => { study.details.currency = :eur }) == (stage == :draft)
+  expect may_edit_study(stage, study => { study.add_ons[0].details.name = "Pits" })
+    == (stage == :draft)
+}
+
+test "a closed study never changes" {
+  expect not may_edit_study(:closed, study => { study.details.title = "Spring" })
+  expect not is_allowed("admin", :closed, db => seat(edit db, "cy"))
+  expect not is_allowed("admin", :closed, db => db.seats.remove(("s", "bo")))
 }

@@ -13,6 +13,7 @@ pub data StudySummary {
   stage: Stage,
   producer: Text,
   part: Part,
+  may_manage: Bool,
   add_ons: List<AddOn>,
 }
 
@@ -23,6 +24,7 @@ fn summary(db: State, visit: Visit) -> StudySummary {
     stage: visit.study.stage,
     producer: account.name_of(db, visit.study.producer_id),
     part: visit.part,
+    may_manage: visit.may_manage(),
     add_ons: visit.study.add_ons.map(add_ons.shown),
   }
 }
@@ -49,6 +51,10 @@ export mutation update(
 ) -> StudyDetails {
   study = access.visit(db, user, id, :manage).study
   details = change.over(study.details)
+  if study.stage != :draft and details.currency != study.details.currency {
+    fail calls.invalid("This study has been opened, so its currency can't change.")
+  }
+
   db.studies.put(id, Study { ..study, details })
   details
 }

@@ -16,7 +16,7 @@ pub view AddOnList(study: StudySummary) {
       "No add-ons yet. Each is something for testers to price, such as a new chapter or a costume set."
     </p>
   }
-  if study.stage == :draft and study.part == :producer {
+  if study.stage == :draft and study.may_manage {
     <EditableList study_id={study.id} saved={study.add_ons}/>
   } else {
     <ul class="add-ons">

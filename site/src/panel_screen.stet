@@ -13,15 +13,14 @@ import ./study_layout { StudyLayout }
 view PanelScreen(id: Text) at "/studies/{id}/panel" in StudyLayout {
   live study = await Server.studies.get(id)
   live roster = await Server.panel.get(id)
-  live may_change = @study.part == :producer
 
-  if @may_change {
+  if @study.may_manage {
     <div class="columns"><TesterPicker study_id={id} seated={@roster.testers}/></div>
   }
   if @roster.testers.is_empty() {
     <p class="empty">"Nobody is on the panel yet."</p>
   } else {
-    <TesterTable study={@study} testers={@roster.testers} may_change={@may_change}/>
+    <TesterTable study={@study} testers={@roster.testers}/>
   }
 }
 
@@ -63,7 +62,7 @@ view TesterPicker(study_id: Text, seated: List<Tester>) {
   </form>
 }
 
-view TesterTable(study: StudySummary, testers: List<Tester>, may_change: Bool) {
+view TesterTable(study: StudySummary, testers: List<Tester>) {
   live columns = [
     data_table.column("name", "Tester"),
     data_table.column("joined", "Joined", searchable: false),
@@ -76,7 +75,7 @@ view TesterTable(study: StudySummary, testers: List<Tester>, may_change: Bool) {
       match field {
         "name" => <span class="person"><Avatar name={tester.name}/><b>{tester.name}</b></span>
         "joined" => <RelativeTime at={tester.joined} is_past={true}/>
-        else => if may_change { <RemoveButton study_id={study.id} tester={tester}/> }
+        else => if study.may_manage { <RemoveButton study_id={study.id} tester={tester}/> }
       }
     }
   </DataTable>

@@ -38,13 +38,13 @@ pub view EditStudyDialog(study: StudySummary, on.close) {
       }
     >
       <h2>"Edit the study"</h2>
-      <StudyFields details={edit @draft}/>
+      <StudyFields details={edit @draft} is_currency_fixed={study.stage != :draft}/>
       <FormButtons submit="Save" on.cancel={on.close()}/>
     </form>
   </Dialog>
 }
 
-view StudyFields(edit details: Draft<StudyDetails>) {
+view StudyFields(edit details: Draft<StudyDetails>, is_currency_fixed: Bool = false) {
   <Field label="Game" value={edit @details.game} required/>
   <Field
     label="Name of the study"
@@ -55,7 +55,7 @@ view StudyFields(edit details: Draft<StudyDetails>) {
   <label>"A note for your testers" <textarea value={edit @details.intro}></textarea></label>
   <label>
     "Currency"
-    <select value={edit @details.currency}>
+    <select value={edit @details.currency} disabled={is_currency_fixed}>
       for currency in Currency.all { <option value={currency.name}>{currency.label}</option> }
     </select>
   </label>

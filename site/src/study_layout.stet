@@ -1,12 +1,10 @@
 // The heading, buttons and tabs that go above each of a study's screens.
-import icons { Icon }
 import router
-import widgets/menus
 import widgets/tabs
 import ../../share/study_terms { Stage }
 import ../../src/studies { StudySummary }
 import ./layout { Shell }
-import ./study_forms { EditStudyDialog }
+import ./study_buttons { StudyButtons }
 
 pub view StudyLayout(id: Text, children: view()) at "/studies/{id}" in Shell {
   live study = await Server.studies.get(id)
@@ -18,7 +16,7 @@ pub view StudyLayout(id: Text, children: view()) at "/studies/{id}" in Shell {
       <h1>{@study.details.title}</h1>
       <p class="row byline"><StageBadge stage={@study.stage}/>"Run by {@study.producer}"</p>
     </hgroup>
-    if @study.part == :producer { <StudyButtons study={@study}/> }
+    if @study.part != :tester { <StudyButtons study={@study}/> }
   </header>
   if @study.part == :tester { children() } else { <StudyTabs id={id}>children()</StudyTabs> }
 }
@@ -51,18 +49,4 @@ pub view StageBadge(stage: Stage) {
   <span class="badge" class.success={stage == :open} class.primary={stage == :closed}>
     {stage.label}
   </span>
-}
-
-view StudyButtons(study: StudySummary) {
-  var is_editing = false
-
-  <div class="row">
-    <menus.Menu class="icon" aria-label="More">
-      view label() { <Icon name={icons.ellipsis}/> }
-      <menus.MenuItem on.click={@is_editing = true}>"Edit details"</menus.MenuItem>
-    </menus.Menu>
-  </div>
-  if @is_editing {
-    <EditStudyDialog study={study} on.close={@is_editing = false}/>
-  }
 }

@@ -1,0 +1,57 @@
+// What a producer can do to a study as a whole.
+import calls
+import icons { Icon }
+import widgets/dialog
+import widgets/menus
+import ../../src/stages { Questions }
+import ../../src/studies { StudySummary }
+import ./study_forms { EditStudyDialog }
+
+pub view StudyButtons(study: StudySummary) {
+  var is_editing = false
+
+  <div class="row">
+    if study.may_manage {
+      if study.stage == :draft { <OpenButton study={study}/> } else { <CloseButton study={study}/> }
+      <menus.Menu class="icon" aria-label="More">
+        view label() { <Icon name={icons.ellipsis}/> }
+        <menus.MenuItem on.click={@is_editing = true}>"Edit details"</menus.MenuItem>
+      </menus.Menu>
+    }
+  </div>
+  if @is_editing {
+    <EditStudyDialog study={study} on.close={@is_editing = false}/>
+  }
+}
+
+view OpenButton(study: StudySummary) {
+  live decision =
+    calls.deciding_on(Questions { add_ons: study.add_ons, currency: study.details.currency })
+
+  <button
+    class="primary"
+    on.click={
+      detail = "The panel can then give their prices. You can still add testers, but the add-ons and the currency can't change."
+      if await dialog.confirm("Open this study?", detail: detail, accept: "Open it") {
+        await Server.stages.open(study.id, @decision.seen)
+      }
+    }
+    disabled={study.add_ons.is_empty()}
+  >
+    <Icon name={icons.send}/>"Open to the panel"
+  </button>
+}
+
+view CloseButton(study: StudySummary) {
+  <button
+    class="primary"
+    on.click={
+      detail = "Nobody can give or change a price after this, and the panel will see the results. It can't be reopened."
+      if await dialog.confirm("Close this study?", detail: detail, accept: "Close it") {
+        await Server.stages.close(study.id)
+      }
+    }
+  >
+    <Icon name={icons.flag}/>"Close the study"
+  </button>
+}

@@ -1,0 +1,97 @@
+import calls { Edit, ExportCall }
+import test_tabs { css }
+import server/scenarios { becomes_true }
+import ../share/study_terms { AddOnDetails, StudyDetails }
+import ./main { play }
+import ./panel { seated, testers }
+import ./people { invited }
+import ./studies { Scene, drafted }
+
+with scenarios
+
+pub fn opening(scene: Scene) -> ExportCall<()> {
+  study = scene.summary()
+  Server.stages.open(scene.id, Seen.of(Questions {
+    add_ons: study.add_ons,
+    currency: study.details.currency,
+  }))
+}
+
+pub fn opened() -> Scene {
+  scene = drafted()
+  scene.pia.send(opening(scene))
+  scene
+}
+
+test "a study reaches its panel when the producer opens it, and is then closed" with test_tabs {
+  play(() => {
+    scene = drafted()
+    (ann, pia) = (seated(scene, "ann").open_tab("/"), scene.pia.open_tab("/studies/{scene.id}"))
+    expect not ann.is_visible("Launch")
+    pia.click("Open to the panel")
+    pia.click("Open it")
+    expect becomes_true(5s, () => ann.is_visible("Launch"))
+    expect not pia.is_visible("Describe an add-on")
+    pia.click("Close the study")
+    pia.click("Close it")
+    expect pia.texts(css(".byline .badge")) == ["Closed"] and not pia.is_visible("Close the study")
+  })
+}
+
+test "a study isn't opened empty, twice, or with add-ons that its producer hasn't seen" {
+  play(() => {
+    scene = drafted()
+    empty = Scene { ..scene, id: scene.pia.send(Server.studies.create(scene.summary().details)) }
+    expect scene.pia.send(opening(empty)) fails e and e.message.contains("Describe an add-on first")
+    expect scene.pia.send(Server.stages.close(scene.id)) fails e
+      and e.message.contains("hasn't been opened")
+
+    behind = opening(scene)
+    _ = scene.pia.send(Server.add_ons.add(scene.id, AddOnDetails { name: "Fox" }))
+    expect scene.pia.send(behind) fails e and e.code == "changed_elsewhere"
+    scene.pia.send(opening(scene))
+    expect scene.pia.send(opening(scene)) fails e and e.message == "This study is already open."
+  })
+}
+
+test "an open study's add-ons and currency are fixed, though it can be renamed" {
+  play(() => {
+    scene = opened()
+    (caves, details, fox) =
+      (scene.summary().add_ons[0], scene.summary().details, AddOnDetails { name: "Fox" })
+    replies = [
+      scene.pia.post_call(Server.add_ons.add(scene.id, fox)),
+      scene.pia.post_call(Server.add_ons.update(scene.id, caves.id, Edit.of(caves.details, fox))),
+      scene.pia.post_call(Server.add_ons.remove(scene.id, Seen.of(caves))),
+      scene.pia.post_call(Server.add_ons.move(scene.id, caves.id, none)),
+      scene.pia.post_call(Server.studies.update(scene.id, Edit.of(details, StudyDetails {
+        ..details,
+        currency: :eur,
+      }))),
+    ]
+    for reply in replies { expect reply.contains("This study has been opened") }
+    _ = scene.pia.send(Server.studies.update(scene.id, Edit.of(details, StudyDetails {
+      ..details,
+      title: "Spring",
+    })))
+  })
+}
+
+test "only its producer closes a study, and then it can't be reopened or its panel changed" {
+  play(() => {
+    scene = opened()
+    (ann, (_, bo_id), (quin, _)) = (seated(scene, "ann"), invited("bo"), invited("quin", :producer))
+    for other in [ann, quin] {
+      expect other.send(Server.stages.close(scene.id)) fails e and e.kind is :forbidden
+    }
+
+    scene.pia.send(Server.stages.close(scene.id))
+    for call in [
+      opening(scene),
+      Server.panel.add(scene.id, [bo_id]),
+      Server.panel.remove(scene.id, testers(scene)[0].id),
+    ] {
+      expect scene.pia.send(call) fails e and e.message.contains("This study has closed")
+    }
+  })
+}

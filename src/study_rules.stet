@@ -1,0 +1,45 @@
+// The tests behind `State.rules`. Each compares the saved data before and after one change.
+import server/saved_state { Tx }
+import ./roles { Role }
+import ./state { State }
+
+pub fn only_own_studies(before: State, after: State, tx: Tx) -> Bool {
+  after.studies.all_old_rows(before.studies, study => study.is_run_by(tx.user_id, tx.role))
+    and after.studies.all_new_values(
+      before.studies,
+      study => study.producer_id,
+      id => id == tx.user_id and tx.role >= Role.producer.rank(),
+    )
+}
+
+pub fn stages_go_forward(before: State, after: State) -> Bool {
+  after.studies.all_changes(before.studies, (_, was, now) => match (was?.stage, now?.stage) {
+    (none, some(:draft)) | (some(:draft), some(:open)) | (some(:open), some(:closed)) => true
+    (some(_), none) => true
+    (old_stage, new_stage) => old_stage == new_stage
+  })
+}
+
+pub fn questions_stay_fixed(before: State, after: State) -> Bool {
+  after.studies.all_changes(before.studies, (_, old_study, new_study) => {
+    (some(was), some(now)) = (old_study, new_study) else return true
+    was.stage == :draft
+      or (now.add_ons == was.add_ons and now.details.currency == was.details.currency)
+  })
+}
+
+pub fn only_own_panels(before: State, after: State, tx: Tx) -> Bool {
+  after.seats.all_changes(before.seats, ((study_id, _), _, _) => {
+    before.studies.get(study_id) is some(study) and study.is_run_by(tx.user_id, tx.role)
+  })
+}
+
+pub fn closed_studies_stay_fixed(before: State, after: State) -> Bool {
+  after.studies.all_old_rows(before.studies, study => study.stage != :closed)
+    and after.seats.all_changes(
+      before.seats,
+      ((study_id, _), _, _) => not is_closed(before, study_id),
+    )
+}
+
+fn is_closed(db: State, study_id: Str) -> Bool { db.studies.get(study_id)?.stage == :closed }
