@@ -1,4 +1,5 @@
 // A tester's four prices, and how a panel of testers divides at a trial price.
+import json { Json }
 
 // Prices are typed and saved as decimals, and compared and drawn as whole cents.
 pub type Amount = Decimal(2)
@@ -7,6 +8,9 @@ pub type Price = Amount where 0 <= it <= 99_999.99, "Enter a price from 0 to 99,
 pub data Prices { suspicious: Price, bargain: Price, expensive: Price, out_of_question: Price }
   where suspicious < bargain < expensive < out_of_question,
     "Each price has to be higher than the one before it."
+
+// The same record is saved and sent, so that one `where` guards the form, the call and the store.
+pub Prices is Json
 
 pub table Verdict | label: Str {
   too_cheap       | "Too cheap"

@@ -2,8 +2,10 @@
 // test the user themselves.
 import calls
 import server/backend { User }
+import server/private_rows
+import ../share/prices { Prices }
 import ./roles { Role }
-import ./state { State, Study }
+import ./state { AnswerKey, State, Study }
 
 // Someone's part in one study. Its `producer` runs it, and so may an admin. A `colleague` is any
 // other producer.
@@ -63,6 +65,24 @@ pub fn visit(db: State, user: User, id: Str, action: Action) -> Visit {
 // Every study that the user may see, newest first.
 pub fn visits(db: State, user: User) -> List<Visit> {
   db.studies.all().reversed().keys().filter_map(id => find_visit(db, user, id))
+}
+
+// The only way to look at saved prices. It's none if there are none, or the user may not see them.
+pub fn read_prices(db: State, user: User, key: AnswerKey) -> Prices? {
+  spec is_own = key.1 == user.id
+  spec is_closed = db.studies.row(key.0)?.stage == :closed
+  spec is_on_panel = db.seats.row((key.0, user.id)) is not none
+
+  // Until the study closes, a tester gets nobody's prices but their own, whatever their role.
+  claim if is_on_panel and not is_own and not is_closed { result is none }
+
+  // Someone who is neither on the panel nor in the studio never gets any.
+  claim if not is_on_panel and user.role < Role.producer.rank() { result is none }
+
+  Visit { study, part, .. } = try find_visit(db, user, key.0)
+  if part == :tester and key.1 != user.id and study.stage != :closed { return none }
+  stored = try db.answers.get(key)
+  stored.read(private_rows.read_as(stored.owner))
 }
 
 pub fn check_may_be_seated(rank: Int) {

@@ -46,7 +46,12 @@ export mutation add(
   tester_ids: List<Text>,
 ) {
   visit = access.visit(db, user, study_id, :manage)
+  spec seats_before = db.seats
   for id in tester_ids {
+    invariant every key: (Text, Text) {
+      seats_before.row(key) is none or db.seats.row(key) is not none
+    }
+
     member = tx.members.get(id) else fail calls.not_found("One of them no longer has an account.")
     access.check_may_be_seated(member.role)
     seat(edit db, visit.id, id, tx.now)
@@ -65,4 +70,5 @@ pub fn seat(edit db: State, study_id: Str, tester_id: Str, now: Moment) {
 export mutation remove(user: User, edit db: State, study_id: Text, tester_id: Text) {
   visit = access.visit(db, user, study_id, :manage)
   db.seats.remove((visit.id, tester_id))
+  _ = db.answers.remove_range(:under((visit.id, tester_id)))
 }

@@ -1,8 +1,10 @@
 // What the server saves, and the rules that it follows. Rows are held in memory, and each change is
 // synced to a log on disk before the reply is sent.
 import server/members
+import server/private_rows { Private }
 import server/saved_state
 import server/store
+import ../share/prices { Prices }
 import ../share/study_terms { AddOnDetails, Stage, StudyDetails }
 import ./roles { Role }
 import ./study_rules
@@ -24,6 +26,9 @@ pub fn Study.is_run_by(self, user_id: Str, rank: Int) -> Bool {
   rank >= Role.admin.rank() or (rank >= Role.producer.rank() and @producer_id == user_id)
 }
 
+// The ids of a study, a tester and an add-on. With this as its key, no answer can be there twice.
+pub type AnswerKey = (Text, Text, Text)
+
 pub type State {
   // By user id. Show these to others, and not email addresses.
   pub names: store.Table<Text, UserName> = store.Table(),
@@ -31,6 +36,7 @@ pub type State {
 
   // By study and tester. Each row is when they joined its panel.
   pub seats: store.Table<(Text, Text), Moment> = store.Table(),
+  pub answers: store.Table<AnswerKey, Private<Prices>> = store.Table(),
 }
 
 pub State is store.Tables
@@ -57,7 +63,7 @@ pub State is saved_state.Stored {
   // nothing is saved. Each `proved require` has `stet prove` show that no mutation breaks its rule.
   fn rules(before: State, after: State, edit tx: saved_state.Tx) {
     // A new table won't compile until it's listed here. That's a reminder to give it a rule.
-    State { names, studies: _, seats: _ } = after
+    State { names, studies: _, seats: _, answers: _ } = after
 
     only_own_name = names.all_changes(before.names, (member_id, _, _) => member_id == tx.user_id)
     tx.guard_rule(
@@ -94,5 +100,17 @@ pub State is saved_state.Stored {
       study_rules.closed_studies_stay_fixed(before, after),
     )
     proved require kept_closed
+
+    kept_own_prices = tx.keeps_rule(
+      "testers give only their own prices, in an open study",
+      study_rules.only_own_prices(before, after, tx),
+    )
+    proved require kept_own_prices
+
+    kept_panel_prices = tx.keeps_rule(
+      "only the panel's prices are kept",
+      study_rules.prices_have_seats(before, after),
+    )
+    proved require kept_panel_prices
   }
 }

@@ -1,5 +1,6 @@
 // These tests break each rule in `State.rules` on purpose. The mutations never do, so nothing else
 // would notice if a rule were weakened or removed.
+import ../share/prices { prices_of }
 
 fn study_at(stage: Stage) -> Study {
   Study {
@@ -10,11 +11,12 @@ fn study_at(stage: Stage) -> Study {
   }
 }
 
-// Pia's study has the id "s", and Ann and Bo are on its panel.
+// Pia's study has the id "s", and Ann and Bo are on its panel. Only Ann has answered.
 fn state_at(stage: Stage) -> State {
   var sample = State {}
   sample.studies.insert("s", study_at(stage))
   for tester_id in ["ann", "bo"] { seat(edit sample, tester_id) }
+  answer(edit sample, "ann")
   sample
 }
 
@@ -74,6 +76,25 @@ test "an opened study keeps its add-ons and its currency" {
 
 test "a closed study never changes" {
   expect not may_edit_study(:closed, study => { study.details.title = "Spring" })
+  expect not is_allowed("ann", :closed, db => db.answers.remove(("s", "ann", "caves")))
   expect not is_allowed("admin", :closed, db => seat(edit db, "cy"))
   expect not is_allowed("admin", :closed, db => db.seats.remove(("s", "bo")))
+}
+
+fn answer(edit db: State, tester_id: Str, add_on_id: Str = "caves") {
+  db.answers.put(("s", tester_id, add_on_id), Private(tester_id, prices_of(1, 2, 3, 4)))
+}
+
+test "testers give only their own prices, in an open study" {
+  expect is_allowed("bo", :open, db => answer(edit db, "bo"))
+  expect not is_allowed(each("ann", "pia", "admin"), :open, db => answer(edit db, "bo"))
+  expect not is_allowed("bo", each(:draft, :closed), db => answer(edit db, "bo"))
+  expect not is_allowed("bo", :open, db => answer(edit db, "bo", "made-up"))
+  expect not is_allowed("pia", :open, db => db.answers.remove(("s", "ann", "caves")))
+}
+
+test "only the panel's prices are kept" {
+  expect not is_allowed("cy", :open, db => answer(edit db, "cy"))
+  expect not is_allowed("pia", :open, db => db.seats.remove(("s", "ann")))
+  expect is_allowed("pia", :open, db => db.seats.remove(("s", "bo")))
 }

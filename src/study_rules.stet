@@ -40,6 +40,35 @@ pub fn closed_studies_stay_fixed(before: State, after: State) -> Bool {
       before.seats,
       ((study_id, _), _, _) => not is_closed(before, study_id),
     )
+    and after.answers.all_changes(
+      before.answers,
+      ((study_id, _, _), _, _) => not is_closed(before, study_id),
+    )
 }
 
 fn is_closed(db: State, study_id: Str) -> Bool { db.studies.get(study_id)?.stage == :closed }
+
+pub fn only_own_prices(before: State, after: State, tx: Tx) -> Bool {
+  after.answers.all_changes(before.answers, ((study_id, tester_id, add_on_id), _, answer) => {
+    // Someone else can remove a tester's prices only by taking them off the panel.
+    if answer is none {
+      return tester_id == tx.user_id or not after.seats.has((study_id, tester_id))
+    }
+
+    tester_id == tx.user_id
+      and before.studies.get(study_id) is some(study)
+      and study.stage == :open
+      and study.add_ons.any(add_on => add_on.id == add_on_id)
+  })
+}
+
+// This can be broken from either side: by saving prices, or by removing a seat.
+pub fn prices_have_seats(before: State, after: State) -> Bool {
+  after.answers.all_changes(before.answers, ((study_id, tester_id, _), _, answer) => {
+    answer is none or after.seats.has((study_id, tester_id))
+  })
+    and after.seats.all_changes(
+      before.seats,
+      (key, _, seat) => seat is not none or after.answers.count_under(key) == 0,
+    )
+}
