@@ -7,6 +7,13 @@
   --font-heading: "Iowan Old Style", Charter, "Bitstream Charter", Georgia, serif;
 }
 
+/* Cheap is blue and dear is red everywhere, with the milder opinions in lighter shades. */
+.opinion-suspicious, .verdict-too_cheap { --tone: light-dark(#2563c9, #6ea2f7) }
+.opinion-bargain { --tone: light-dark(#1f9bc0, #6fd3ee) }
+.opinion-expensive { --tone: light-dark(#d98511, #f5b95a) }
+.opinion-out_of_question, .verdict-too_expensive { --tone: light-dark(#cc3a4b, #f67f8b) }
+.verdict-acceptable { --tone: light-dark(#17875c, #55cf9c) }
+
 h1, h2, h3, p { overflow-wrap: anywhere }
 .eyebrow { color: var(--primary-text); font-size: 0.8rem; font-weight: 600; letter-spacing: 0.06em; text-transform: uppercase }
 .card-grid { display: grid; grid-template-columns: repeat(auto-fill, minmax(min(19rem, 100%), 1fr)); gap: 1rem; padding: 0; list-style: none }

@@ -1,7 +1,8 @@
 import calls { ExportCall }
 import tasks
-import server/scenarios { TestClient, kill, start }
-import ../share/prices { prices_of }
+import test_tabs { BrowserTab, css }
+import server/scenarios { TestClient, kill, start, wait }
+import ../share/prices { Opinion, prices_of }
 import ./account { joined }
 import ./main { play }
 import ./panel { seated, testers }
@@ -114,5 +115,79 @@ test "of the testers who race the close, just those who were told yes are counte
       is_saved = own_prices(scene, racer)[0] is not none
       expect if is_saved { replies[i].status() == 200 } else { replies[i].contains("has closed") }
     }
+  })
+}
+
+// ## Through the page
+
+// Fills in the first add-on's form.
+fn type_prices(tab: BrowserTab, typed: [Str]) {
+  for i, opinion in Opinion.all {
+    tab.type(css("[aria-label=Caves] .opinion-{opinion.name} input"), typed[i])
+  }
+}
+
+test "a tester gives, changes and withdraws their prices, and is told of mistakes" with test_tabs {
+  play(() => {
+    scene = opened()
+    ann = seated(scene, "ann")
+    tab = ann.open_tab("/studies/{scene.id}")
+    type_prices(tab, ["0.99", "3", "3", "10"])
+    expect tab.is_visible("Needs to be more than $3.00.")
+    tab.click("Save prices for Caves")
+    expect tab.has_text(css("body"), "Each price has to be higher than the one before it.")
+    expect own_prices(scene, ann) == [none, none]
+
+    type_prices(tab, ["0.99", "3", "5.5", "10"])
+    tab.click("Save prices for Caves")
+    expect tab.texts(css("dd")) == ["$0.99", "$3.00", "$5.50", "$10.00"]
+    expect tab.is_visible("You've priced 1 of 2.")
+
+    tab.click("Change your prices for Caves")
+    type_prices(tab, ["1", "2", "5", "8"])
+    tab.click("Save prices for Caves")
+    expect own_prices(scene, ann) == [some(usual), none]
+
+    tab.click("Withdraw your prices for Caves")
+    tab.click("Withdraw them")
+    expect tab.is_visible("You've priced 0 of 2.")
+  })
+}
+
+test "prices are saved once, whatever the network does" with test_tabs {
+  play(() => {
+    scene = opened()
+    tab = seated(scene, "ann").open_tab("/studies/{scene.id}")
+    type_prices(tab, ["1", "2", "5", "8"])
+    tab.set_network(each(:lost_request(1), :lost_reply(1), :repeat(5s)))
+    tab.click("Save prices for Caves")
+    wait(45s)
+    expect tab.is_visible("Saved") and testers(scene)[0].answered == 1
+  })
+}
+
+test "a tester whose prices arrive just after the close is told so" with test_tabs {
+  play(() => {
+    scene = opened()
+    tab = seated(scene, "ann").open_tab("/studies/{scene.id}")
+    type_prices(tab, ["1", "2", "5", "8"])
+    tab.set_network(:late_request(2s))
+    tab.click("Save prices for Caves")
+    scene.pia.send(Server.stages.close(scene.id))
+    wait(5s)
+    expect tab.has_text(css("body"), "This study has closed") and not tab.is_visible("Saved")
+  })
+}
+
+test "the studio sees how far each tester has got" with test_tabs {
+  play(() => {
+    scene = opened()
+    (ann, bo, _) = (seated(scene, "ann"), seated(scene, "bo"), seated(scene, "cy"))
+    for tester in [ann, copy bo] { _ = tester.send(giving(scene, scene.caves, usual)) }
+    _ = bo.send(giving(scene, scene.cloaks, usual))
+    tab = scene.pia.open_tab("/studies/{scene.id}/panel")
+    expect tab.texts(css("tbody .status")) == ["1 of 2", "2 of 2", "0 of 2"]
+    tab.click("Close the study")
+    expect tab.has_text(css("dialog"), "1 of 3 testers finished")
   })
 }

@@ -9,7 +9,7 @@ import ./state { database, State }
 
 pub const max_panel_size = 500
 
-pub data Tester { key id: Text, name: Text, joined: Moment }
+pub data Tester { key id: Text, name: Text, joined: Moment, answered: Int }
 pub Tester is fields.Fields
 
 pub data Panel { testers: List<Tester> }
@@ -18,7 +18,12 @@ export query get(user: User, db: State, study_id: Text) -> Panel {
   visit = access.visit(db, user, study_id, :oversee)
   testers = db.seats.all().under(visit.id).map(seat => {
     id = seat.key().1
-    Tester { id, name: account.name_of(db, id), joined: seat.value() }
+    Tester {
+      id,
+      name: account.name_of(db, id),
+      joined: seat.value(),
+      answered: db.answers.count_under(seat.key()),
+    }
   })
 
   Panel { testers }

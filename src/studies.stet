@@ -7,6 +7,10 @@ import ./account
 import ./add_ons { AddOn }
 import ./state { State, Study }
 
+// For a tester this counts the add-ons that they've priced, and for the studio, the testers who
+// have priced them all.
+pub data Progress { done: Int, total: Int }
+
 pub data StudySummary {
   key id: Text,
   details: StudyDetails,
@@ -14,10 +18,11 @@ pub data StudySummary {
   producer: Text,
   part: Part,
   may_manage: Bool,
+  progress: Progress,
   add_ons: List<AddOn>,
 }
 
-fn summary(db: State, visit: Visit) -> StudySummary {
+fn summary(db: State, user: User, visit: Visit) -> StudySummary {
   StudySummary {
     id: visit.id,
     details: visit.study.details,
@@ -25,16 +30,30 @@ fn summary(db: State, visit: Visit) -> StudySummary {
     producer: account.name_of(db, visit.study.producer_id),
     part: visit.part,
     may_manage: visit.may_manage(),
+    progress: progress(db, user, visit),
     add_ons: visit.study.add_ons.map(add_ons.shown),
   }
 }
 
+fn progress(db: State, user: User, visit: Visit) -> Progress {
+  total = visit.study.add_ons.size
+  if visit.part == :tester {
+    return Progress { done: db.answers.count_under((visit.id, user.id)), total }
+  }
+
+  seats = db.seats.all().under(visit.id).keys()
+  Progress {
+    done: seats.count(seat => total > 0 and db.answers.count_under(seat) == total),
+    total: seats.size,
+  }
+}
+
 export query list(user: User, db: State) -> List<StudySummary> {
-  access.visits(db, user).map(visit => summary(db, visit))
+  access.visits(db, user).map(visit => summary(db, user, visit))
 }
 
 export query get(user: User, db: State, id: Text) -> StudySummary {
-  summary(db, access.visit(db, user, id, :read))
+  summary(db, user, access.visit(db, user, id, :read))
 }
 
 export mutation create(_: Staff, edit db: State, edit tx: Tx, details: StudyDetails) -> Text {

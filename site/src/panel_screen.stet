@@ -65,6 +65,7 @@ view TesterPicker(study_id: Text, seated: List<Tester>) {
 view TesterTable(study: StudySummary, testers: List<Tester>) {
   live columns = [
     data_table.column("name", "Tester"),
+    data_table.column("answered", "Add-ons priced", searchable: false),
     data_table.column("joined", "Joined", searchable: false),
     data_table.actions_column("Remove"),
   ]
@@ -74,6 +75,12 @@ view TesterTable(study: StudySummary, testers: List<Tester>) {
     view cell(tester, field) {
       match field {
         "name" => <span class="person"><Avatar name={tester.name}/><b>{tester.name}</b></span>
+        "answered" => <span
+          class="status"
+          class.success={tester.answered > 0 and tester.answered == study.add_ons.size}
+        >
+          "{tester.answered} of {study.add_ons.size}"
+        </span>
         "joined" => <RelativeTime at={tester.joined} is_past={true}/>
         else => if study.may_manage { <RemoveButton study_id={study.id} tester={tester}/> }
       }
@@ -89,6 +96,7 @@ view RemoveButton(study_id: Text, tester: Tester) {
     on.click={
       if await dialog.confirm(
         "Remove {tester.name} from the panel?",
+        detail: "Any prices that they've given in this study are deleted.",
         accept: "Remove",
         is_destructive: true,
       ) {

@@ -5,6 +5,7 @@ import widgets/dialog
 import widgets/menus
 import ../../src/stages { Questions }
 import ../../src/studies { StudySummary }
+import ./figures { finished }
 import ./study_forms { EditStudyDialog }
 
 pub view StudyButtons(study: StudySummary) {
@@ -46,7 +47,7 @@ view CloseButton(study: StudySummary) {
   <button
     class="primary"
     on.click={
-      detail = "Nobody can give or change a price after this, and the panel will see the results. It can't be reopened."
+      detail = "{finished(study.progress)}. Nobody can give or change a price after this, and the panel will see the results. It can't be reopened."
       if await dialog.confirm("Close this study?", detail: detail, accept: "Close it") {
         await Server.stages.close(study.id)
       }

@@ -1,0 +1,10 @@
+// How sums of money and shares of the panel are written.
+import locale
+import ../../share/study_terms { Currency }
+import ../../src/studies { Progress }
+
+pub fn money(cents: Int, currency: Currency) -> Text { locale.money_minor(cents, currency.code) }
+
+pub fn finished(progress: Progress) -> Text {
+  "{progress.done} of {progress.total.with_noun("tester", "testers")} finished"
+}
