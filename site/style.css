@@ -3,6 +3,7 @@
 @palette { color: #5b46c9 }
 
 :root {
+  --font-size: 0.9375rem;
   --radius: 0.7rem;
   --font-heading: "Iowan Old Style", Charter, "Bitstream Charter", Georgia, serif;
 }
@@ -14,12 +15,14 @@
 .opinion-out_of_question, .verdict-too_expensive { --tone: light-dark(#cc3a4b, #f67f8b) }
 .verdict-acceptable { --tone: light-dark(#17875c, #55cf9c) }
 
+.shell { background: linear-gradient(var(--selected), var(--background) 18rem) }
+h1 { font-size: 2.1rem }
 h1, h2, h3, p { overflow-wrap: anywhere }
 .eyebrow { color: var(--primary-text); font-size: 0.8rem; font-weight: 600; letter-spacing: 0.06em; text-transform: uppercase }
 .card-grid { display: grid; grid-template-columns: repeat(auto-fill, minmax(min(19rem, 100%), 1fr)); gap: 1rem; padding: 0; list-style: none }
 
 .byline { margin-top: 0.4rem }
-.intro { max-width: 46rem; padding-inline-start: 1rem; border-inline-start: 3px solid var(--ring); white-space: pre-line }
+.intro { max-width: 46rem; margin-bottom: 0.5rem; padding-inline-start: 1rem; border-inline-start: 3px solid var(--ring); white-space: pre-line }
 .add-ons { display: grid; gap: 0.75rem; padding: 0; list-style: none }
 .add-on-row { display: flex; flex: 1; flex-wrap: wrap; gap: 0.5rem; align-items: start; justify-content: end; min-width: 0; padding: 0.5rem }
 .roomy { gap: 1.5rem }

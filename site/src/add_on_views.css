@@ -1,6 +1,6 @@
-.pitch { display: flex; flex: 1 1 18rem; gap: 1rem; align-items: start; min-width: 0 }
-.pitch h3 { font-size: 1.2rem }
-.pitch p { max-width: 44rem; margin-top: 0.4rem; white-space: pre-line }
+.pitch { display: flex; flex: 1; gap: 1rem; align-items: start; min-width: 0 }
+.pitch h3 { margin: 0; font-size: 1.2rem }
+.pitch p { max-width: 44rem; margin: 0.4rem 0 0; white-space: pre-line }
 
 .kind-tile { display: grid; flex: none; place-items: center; width: 2.75rem; height: 2.75rem; border-radius: var(--radius) }
 .kind-tile :global(svg) { width: 1.35rem; height: 1.35rem }
