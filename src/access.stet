@@ -4,6 +4,7 @@ import calls
 import server/backend { User }
 import server/private_rows
 import ../share/prices { Prices }
+import ../share/study_terms { Stage }
 import ./roles { Role }
 import ./state { AnswerKey, State, Study }
 
@@ -12,24 +13,25 @@ import ./state { AnswerKey, State, Study }
 pub type Part = producer | colleague | tester
 
 // To `oversee` is to read what's only for the studio, such as who is on the panel.
-pub type Action = read | oversee | manage | answer
+pub type Action = read | see_results | oversee | manage | answer
 
-table refusal(action: Action, part: Part) -> Str? {
-  :read    | _                       => none
-  :oversee | :producer or :colleague => none
-  :oversee | :tester                 => "Only the studio can see that."
-  :manage  | :producer               => none
-  :manage  | _                       => "Only this study's producer can do that."
-  :answer  | :tester                 => none
-  :answer  | _                       => "Only the testers on this study's panel can give prices."
+// The first row that matches wins.
+table refusal(action: Action, part: Part, stage: Stage) -> Str? {
+  :read              | _                       | _               => none
+  :see_results       | :tester                 | :draft or :open => "The results are sealed until the producer closes this study."
+  :see_results       | _                       | _               => none
+  :oversee           | :tester                 | _               => "Only the studio can see that."
+  :oversee           | _                       | _               => none
+  :manage            | :colleague or :tester   | _               => "Only this study's producer can do that."
+  :answer            | :producer or :colleague | _               => "Only the testers on this study's panel can give prices."
+  :manage or :answer | _                       | :closed         => "This study has closed, so nothing in it can change."
+  :manage or :answer | _                       | _               => none
 }
 
 // A study that this user may see. Only this module can make one, so nothing can skip the check.
 pub type Visit { pub readonly id: Text, pub readonly study: Study, pub readonly part: Part }
 
-pub fn Visit.may_manage(self) -> Bool {
-  refusal(:manage, @part) is none and @study.stage != :closed
-}
+pub fn Visit.may(self, action: Action) -> Bool { refusal(action, @part, @study.stage) is none }
 
 fn part_in(user: User, study: Study, is_seated: Bool) -> Part? {
   // A promotion doesn't give a tester the studio's view of a study that they're part of.
@@ -54,11 +56,7 @@ fn find_visit(db: State, user: User, id: Str) -> Visit? {
 pub fn visit(db: State, user: User, id: Str, action: Action) -> Visit {
   found = find_visit(db, user, id)
     else fail calls.not_found("That study isn't here, or you aren't on its panel.")
-  if refusal(action, found.part) is some(reason) { fail calls.forbidden(reason) }
-  if action is :manage | :answer and found.study.stage == :closed {
-    fail calls.invalid("This study has closed, so nothing in it can change.")
-  }
-
+  if refusal(action, found.part, found.study.stage) is some(reason) { fail calls.forbidden(reason) }
   found
 }
 
@@ -79,8 +77,11 @@ pub fn read_prices(db: State, user: User, key: AnswerKey) -> Prices? {
   // Someone who is neither on the panel nor in the studio never gets any.
   claim if not is_on_panel and user.role < Role.producer.rank() { result is none }
 
-  Visit { study, part, .. } = try find_visit(db, user, key.0)
-  if part == :tester and key.1 != user.id and study.stage != :closed { return none }
+  // This is called for every answer in a study, so it doesn't copy the study as a Visit does.
+  is_seated = db.seats.has((key.0, user.id))
+  some((some(part), stage)) =
+    db.studies.read(key.0, study => (part_in(user, study, is_seated), study.stage)) else return none
+  if key.1 != user.id and refusal(:see_results, part, stage) is not none { return none }
   stored = try db.answers.get(key)
   stored.read(private_rows.read_as(stored.owner))
 }

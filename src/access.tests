@@ -1,13 +1,19 @@
 import server/access_test { Customer }
-import server/scenarios { anonymous }
+import server/scenarios { TestClient, anonymous }
 import server/two_worlds
+import ../share/prices { prices_of }
+import ../share/study_terms { AddOnDetails, StudyDetails }
 import ./account { joined, signed_in }
+import ./add_ons
+import ./answers { giving }
 import ./main { play }
-import ./people { invited }
+import ./panel { seated }
+import ./people { id_of, invited }
+import ./stages { opened, opening }
+import ./studies { Scene }
 
 // This fails if a user can see or change what's another's, or use what's only for staff. It finds
-// each export by itself, so keep it when you replace the example. If the app is meant to share
-// something, list that here.
+// each export by itself, and the list has those that are meant to be shared.
 test "each route keeps users apart" with scenarios {
   set_time_limit(5m)
   access_test.run(play, set_up_users, [
@@ -16,9 +22,8 @@ test "each route keeps users apart" with scenarios {
   ])
 }
 
-// The test above lets a `:shared` route send anything. This one plays a scene twice, changing only
-// a secret, and fails if any route then sends an outsider something different. Copy it for each
-// thing that your app hides, such as a private title or a bid.
+// The next tests play a scene twice, changing only a secret, and fail if any route then sends an
+// outsider something different.
 test "only staff can tell what a member's email address is" with scenarios {
   set_time_limit(5m)
   two_worlds.run(play, worlds => {
@@ -29,6 +34,37 @@ test "only staff can tell what a member's email address is" with scenarios {
       () => admin.post_call(Server.people.invite("Ann", "ann@example.com", :tester)),
       () => admin.post_call(Server.people.invite("Ann", "amy@example.com", :tester)),
     )
+  })
+}
+
+test "nothing that a tester is sent in an open study depends on another's prices" with scenarios {
+  set_time_limit(5m)
+  two_worlds.run(play, worlds => {
+    scene = opened()
+    (ann, bo, stranger) = (seated(scene, "ann"), seated(scene, "bo"), joined("mal"))
+    _ = worlds.secretly(
+      owner: ann,
+      outsiders: [bo, stranger, anonymous()],
+      () => ann.post_call(giving(scene, scene.caves, prices_of(1, 2, 5, 8))),
+    )
+    _ = bo.send(giving(scene, scene.caves, prices_of(2, 4, 6, 10)))
+  })
+}
+
+test "a tester can't tell who gave which prices, even after the close" with scenarios {
+  set_time_limit(5m)
+  two_worlds.run(play, worlds => {
+    scene = opened()
+    (ann, bo, cy) = (seated(scene, "ann"), seated(scene, "bo"), seated(scene, "cy"))
+    call = giving(scene, scene.caves, prices_of(1, 2, 5, 8))
+    _ = worlds.secretly_either(
+      owner: scene.pia,
+      outsiders: [bo],
+      () => ann.post_call(call),
+      () => cy.post_call(call),
+    )
+    _ = bo.send(giving(scene, scene.caves, prices_of(2, 4, 6, 10)))
+    scene.pia.send(Server.stages.close(scene.id))
   })
 }
 
@@ -45,11 +81,31 @@ fn set_up_users(name: Str) -> Customer {
   expect signed_out.post("/_calls/sign_out", "").status() == 204
   ((clerk, _), (leaver, leaver_id)) =
     (invited("clerk-{name}", :producer), invited("left-{name}", :producer))
+  for stage in Stage.all { add_study(clerk, user, name, stage) }
   Customer {
     people: [user],
     staff: [copy admin, copy clerk],  // They may see every user's data.
-    staff_only: ["/_calls/people/*", "/_calls/studies/create"],
+    staff_only: [
+      "/_calls/people/*", "/_calls/studies/create", "/_calls/studies/update", "/_calls/add_ons/*",
+      "/_calls/panel/*", "/_calls/stages/*",
+    ],
     refused: [(signed_out, "/_calls/account/my_name"), (clerk, only_for_admins)],
     leavers: [(leaver, admin.new_call(Server.people.set_disabled(leaver_id, true)))],
   }
+}
+
+fn add_study(producer: TestClient, tester: TestClient, name: Str, stage: Stage) {
+  id = producer.send(Server.studies.create(StudyDetails {
+    game: "{name} game",
+    title: "{name} study",
+  }))
+
+  caves = producer.send(Server.add_ons.add(id, AddOnDetails { name: "{name} caves" }))
+  cloaks = producer.send(Server.add_ons.add(id, AddOnDetails { name: "{name} cloaks" }))
+  scene = Scene { pia: producer, id, caves, cloaks }
+  producer.send(Server.panel.add(id, [id_of(producer, name)]))
+  if stage == :draft { return }
+  producer.send(opening(scene))
+  _ = tester.send(giving(scene, caves, prices_of(1, 2, 5, 8)))
+  if stage == :closed { producer.send(Server.stages.close(id)) }
 }

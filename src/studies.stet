@@ -29,7 +29,7 @@ fn summary(db: State, user: User, visit: Visit) -> StudySummary {
     stage: visit.study.stage,
     producer: account.name_of(db, visit.study.producer_id),
     part: visit.part,
-    may_manage: visit.may_manage(),
+    may_manage: visit.may(:manage),
     progress: progress(db, user, visit),
     add_ons: visit.study.add_ons.map(add_ons.shown),
   }
