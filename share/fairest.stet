@@ -8,7 +8,7 @@ pub fn PriceRange.has(self, cents: Int) -> Bool { @low <= cents <= @high }
 
 fn PriceRange.middle(self) -> Int { @low + (@high - @low) / 2 }
 
-pub fn rejections(panel: [Prices], cents: Int) -> Int {
+fn rejections(panel: [Prices], cents: Int) -> Int {
   group_size(panel, cents, :too_cheap) + group_size(panel, cents, :too_expensive)
 }
 

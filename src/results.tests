@@ -1,4 +1,5 @@
-import server/scenarios { TestClient }
+import test_tabs { BrowserTab, css }
+import server/scenarios { TestClient, becomes_true, wait }
 import ../share/fairest { PriceRange }
 import ../share/prices { prices_of }
 import ./account { joined, signed_in }
@@ -58,5 +59,70 @@ test "a tester who is made an admin still can't look early, or leave the panel t
     expect ann.send(Server.results.get(scene.id, "")) fails e and e.kind is :forbidden
     expect ann.send(Server.panel.remove(scene.id, ann_id)) fails e and e.kind is :forbidden
     expect ann.send(Server.stages.close(scene.id)) fails e and e.kind is :forbidden
+  })
+}
+
+// ## Through the page
+
+pub fn open_results(person: TestClient, scene: Scene) -> BrowserTab {
+  person.open_tab("/studies/{scene.id}/results")
+}
+
+test "each add-on has its fairest prices and a suggestion" with test_tabs {
+  play(() => {
+    (scene, _) = answered()
+    tab = open_results(scene.pia, scene)
+    expect tab.texts(css(".finding strong")) == ["$5.99", "$0.99"]
+    expect tab.texts(css(".finding small")) == ["Acceptable to 3 of 4", "Acceptable to 1 of 1"]
+    expect tab.texts(css(".headline h2")) == ["Caves: fairest at $4.01–$7.99"]
+    expect tab.has_text(
+      css(".headline p"),
+      "Rejected by 1 of 4 testers, and no price does better. We suggest $5.99.",
+    )
+    tab.click(css(".finding b", text: "Cloaks"))
+    expect tab.texts(css(".headline h2")) == ["Cloaks: fairest at $0.51–$1.79"]
+  })
+}
+
+test "the chart draws each opinion's count at each price, and shades the fairest" with test_tabs {
+  play(() => {
+    (scene, _) = answered()
+    tab = open_results(scene.pia, scene)
+    expect tab.texts(css(".tick")) == ["$0", "$5", "$10", "$15"]
+    curves =
+      Opinion.all.map(it => tab.attribute(css(".opinion-{it.name} polyline"), "points") else "")
+    expect curves == [
+      "0,4 1,3 100,3 101,2 200,2 201,1 400,1 401,0 1500,0",
+      "0,4 100,4 101,3 200,3 201,2 400,2 401,1 600,1 601,0 1500,0",
+      "0,0 199,0 200,1 499,1 500,2 599,2 600,3 899,3 900,4 1500,4",
+      "0,0 200,0 201,1 799,1 800,2 999,2 1000,3 1199,3 1200,4 1500,4",
+    ]
+    band = tab.attribute(css(".band"), "style") else ""
+    expect band.contains("left: 26.73%") and band.contains("right: 46.73%")
+  })
+}
+
+test "the results start empty, follow new answers, and show a split panel's two ranges"
+    with test_tabs {
+  play(() => {
+    scene = opened()
+    tab = open_results(scene.pia, scene)
+    expect tab.texts(css(".finding small")) == ["No prices", "No prices"]
+    _ = seated(scene, "ann").send(giving(scene, scene.caves, prices_of(1, 2, 3, 4)))
+    _ = seated(scene, "bo").send(giving(scene, scene.caves, prices_of(5, 6, 7, 8)))
+    expect becomes_true(5s, () => tab.texts(css(".headline em")) == ["$1.01–$3.99 or $5.01–$7.99"])
+  })
+}
+
+test "a tester's page offers the results when the study closes" with test_tabs {
+  play(() => {
+    (scene, ann) = answered()
+    tab = ann.open_tab("/studies/{scene.id}")
+    expect not tab.is_visible("Results")
+    expect open_results(ann, scene).has_text(css("body"), "The results are sealed")
+    scene.pia.send(Server.stages.close(scene.id))
+    wait(3s)
+    tab.click("Results")
+    expect tab.texts(css(".headline em")) == ["$4.01–$7.99"] and not tab.is_visible("Panel")
   })
 }

@@ -8,6 +8,7 @@ import ./home_screen
 import ./panel_screen
 import ./people_screen
 import ./reset_screens
+import ./results_screen
 import ./sign_in { SignInForm }
 import ./study_screen
 

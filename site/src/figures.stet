@@ -1,5 +1,6 @@
 // How sums of money and shares of the panel are written.
 import locale
+import ../../share/fairest { PriceRange }
 import ../../share/study_terms { Currency }
 import ../../src/studies { Progress }
 
@@ -7,4 +8,9 @@ pub fn money(cents: Int, currency: Currency) -> Text { locale.money_minor(cents,
 
 pub fn finished(progress: Progress) -> Text {
   "{progress.done} of {progress.total.with_noun("tester", "testers")} finished"
+}
+
+pub fn money_range(range: PriceRange, currency: Currency) -> Text {
+  if range.low == range.high { return money(range.low, currency) }
+  "{money(range.low, currency)}–{money(range.high, currency)}"
 }

@@ -18,15 +18,21 @@ pub view StudyLayout(id: Text, children: view()) at "/studies/{id}" in Shell {
     </hgroup>
     if @study.part != :tester { <StudyButtons study={@study}/> }
   </header>
-  if @study.part == :tester { children() } else { <StudyTabs id={id}>children()</StudyTabs> }
+  if @study.part == :tester and @study.stage != :closed {
+    children()
+  } else {
+    <StudyTabs id={id} is_tester={@study.part == :tester}>children()</StudyTabs>
+  }
 }
 
 table Section | label: Str {
   add_ons     | "Add-ons"
   panel       | "Panel"
+  results     | "Results"
 }
 
-view StudyTabs(id: Text, children: view()) {
+view StudyTabs(id: Text, is_tester: Bool, children: view()) {
+  live sections = Section.all.filter(section => section != :panel or not is_tester)
   live current = Section.from_name(router.segments().get(2) else "") else :add_ons
 
   fn go_to(section: Section) {
@@ -36,7 +42,7 @@ view StudyTabs(id: Text, children: view()) {
   <tabs.Tabs
     id="study"
     aria-label="Parts of the study"
-    items={Section.all}
+    items={@sections}
     selected={@current}
     on.select={go_to(value)}
   >

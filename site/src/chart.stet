@@ -1,0 +1,68 @@
+// The four opinions as curves. The drawing stretches to fit, so its labels are laid over it as
+// HTML.
+import locale
+import ../../share/fairest { PriceRange }
+import ../../share/prices { Opinion, Prices }
+import ../../share/study_terms { Currency }
+import ./chart_geometry { Axis, curve }
+
+pub view Chart(panel: List<Prices>, fairest: List<PriceRange>, axis: Axis, currency: Currency) {
+  <figure class="chart">
+    <Legend/>
+    <div class="plot">
+      for percent in [0, 25, 50, 75, 100] {
+        <div class="grid-line" style.bottom="{percent}%"><span>"{percent}%"</span></div>
+      }
+      for range in fairest if range.low <= axis.end key range.low {
+        <div
+          class="band"
+          style.left="{axis.percent_along(range.low).round_to(2)}%"
+          style.right="{(100.0 - axis.percent_along(range.high)).round_to(2)}%"
+        ></div>
+      }
+      <Curves panel={panel} axis={axis}/>
+      for cents in axis.ticks() {
+        <span class="tick" style.left="{axis.percent_along(cents)}%">
+          {locale.money(
+            F64(cents) / 100.0,
+            currency.code,
+            decimals: if axis.step < 100 { 2 } else { 0 },
+          )}
+        </span>
+      }
+    </div>
+  </figure>
+}
+
+view Legend() {
+  <figcaption>
+    for opinion in Opinion.all {
+      <span class="key opinion-{opinion.name}">{opinion.label}</span>
+    }
+    <span class="key band-key">"Fewest rejections"</span>
+  </figcaption>
+}
+
+view Curves(panel: List<Prices>, axis: Axis) {
+  <svg
+    viewBox="0 0 {axis.end} {panel.size}"
+    preserveAspectRatio="none"
+    role="img"
+    aria-label="The share of testers who hold each opinion, at each price"
+  >
+    for opinion in [
+      Opinion.bargain,
+      Opinion.expensive,
+      Opinion.suspicious,
+      Opinion.out_of_question,
+    ] {
+      points = curve(panel, opinion, axis).map(((cents, count)) => "{cents},{count}").join(" ")
+      <g class="opinion-{opinion.name}">
+        if opinion is :suspicious | :out_of_question {
+          <polygon points="0,0 {points} {axis.end},0"/>
+        }
+        <polyline points={points}/>
+      </g>
+    }
+  </svg>
+}

@@ -1,0 +1,39 @@
+// A closer look at one add-on.
+import locale
+import ../../share/fairest { Fairest }
+import ../../share/study_terms { Currency }
+import ../../src/results { Answer, Finding }
+import ../../src/studies { StudySummary }
+import ./chart { Chart }
+import ./chart_geometry { axis_for }
+import ./figures { money, money_range }
+
+pub view Explorer(study: StudySummary, finding: Finding, fairest: Fairest, answers: List<Answer>) {
+  live currency = study.details.currency
+  live panel = answers.map(answer => answer.prices)
+  live axis = axis_for(@panel, fairest.suggestion())
+
+  <article class="card stack roomy">
+    <Headline finding={finding} fairest={fairest} currency={@currency}/>
+    <Chart panel={@panel} fairest={fairest.ranges} axis={@axis} currency={@currency}/>
+  </article>
+}
+
+// With fewer answers than this, one more can move the fairest prices a long way.
+const steady_panel_size = 10
+
+view Headline(finding: Finding, fairest: Fairest, currency: Currency) {
+  <hgroup class="headline">
+    <h2>
+      "{finding.add_on.details.name}: fairest at "
+      <em>
+        {locale.list(fairest.ranges.map(range => money_range(range, currency)), :disjunction)}
+      </em>
+    </h2>
+    <p>
+      "Rejected by {fairest.rejections} of {finding.answer_count.with_noun("tester", "testers")}, and no price does better."
+      " We suggest {money(fairest.suggestion(), currency)}."
+      if finding.answer_count < steady_panel_size { " With so few answers, take it as a hint." }
+    </p>
+  </hgroup>
+}
