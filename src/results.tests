@@ -124,5 +124,54 @@ test "a tester's page offers the results when the study closes" with test_tabs {
     wait(3s)
     tab.click("Results")
     expect tab.texts(css(".headline em")) == ["$4.01–$7.99"] and not tab.is_visible("Panel")
+    tab.type("Try a price", "1.50")
+    expect tab.is_visible("Yours is the ringed dot: too cheap.")
+  })
+}
+
+fn group_sizes(tab: BrowserTab) -> List<Text> { tab.texts(css(".groups small")) }
+
+test "a trial price divides the panel in three, to the cent" with test_tabs {
+  play(() => {
+    (scene, _) = answered()
+    tab = open_results(scene.pia, scene)
+    expect tab.value("Try a price") == "5.99" and group_sizes(tab) == ["0 of 4", "3 of 4", "1 of 4"]
+    tab.type("Try a price", "4")
+    expect group_sizes(tab) == ["1 of 4", "2 of 4", "1 of 4"]
+    expect tab.texts(css(".groups strong")) == ["25%", "50%", "25%"]
+    expect tab.attribute(css(".verdict-too_cheap i"), "data-tip") == "cy"
+    expect tab.count(css(".verdict-acceptable i")) == 2 and tab.count(css(".dots i")) == 4
+    tab.type("Trial price", "800")
+    expect group_sizes(tab) == ["0 of 4", "2 of 4", "2 of 4"]
+      and tab.texts(css(".marker")) == ["$8.00"]
+    tab.type("Try a price", "500")
+    expect group_sizes(tab) == ["0 of 4", "0 of 4", "4 of 4"] and tab.count(css(".marker")) == 0
+    tab.type("Try a price", "0")
+    expect group_sizes(tab) == ["4 of 4", "0 of 4", "0 of 4"]
+  })
+}
+
+test "the usual store prices say who accepts them, and a press on the chart tries that price"
+    with test_tabs {
+  play(() => {
+    (scene, _) = answered()
+    tab = open_results(scene.pia, scene)
+    expect tab.texts(css(".store-prices b"))
+      == ["$2.99", "$3.99", "$4.99", "$5.99", "$6.99", "$7.99"]
+    expect tab.texts(css(".store-prices small"))[1..3] == ["50% accept", "75% accept"]
+    tab.click("Try $2.99")
+    expect tab.value("Try a price") == "2.99"
+    tab.click(css(".plot"))
+    expect tab.value("Try a price") == "7.50"
+  })
+}
+
+test "a new answer moves the groups, and leaves the trial price alone" with test_tabs {
+  play(() => {
+    (scene, _) = answered()
+    tab = open_results(scene.pia, scene)
+    tab.type("Try a price", "4")
+    _ = seated(scene, "flo").send(giving(scene, scene.caves, prices_of(5, 6, 7, 8)))
+    expect becomes_true(5s, () => group_sizes(tab) == ["2 of 5", "2 of 5", "1 of 5"])
   })
 }

@@ -2,34 +2,57 @@
 // HTML.
 import locale
 import ../../share/fairest { PriceRange }
-import ../../share/prices { Opinion, Prices }
+import ../../share/prices { Amount, Opinion, Price, Prices }
 import ../../share/study_terms { Currency }
 import ./chart_geometry { Axis, curve }
+import ./figures { money }
 
-pub view Chart(panel: List<Prices>, fairest: List<PriceRange>, axis: Axis, currency: Currency) {
+pub view Chart(
+  panel: List<Prices>,
+  fairest: List<PriceRange>,
+  axis: Axis,
+  currency: Currency,
+  edit trial: Price,
+) {
+  var is_dragging = false
+
+  // The axis can end a little past the highest price that there is.
+  fn move_trial(cents: Int) { @trial = Price.of(Amount.units(cents)) else return }
+
+  fn follow(event: PointerEvent) { move_trial(axis.cents_at(event.x / event.width)) }
+
   <figure class="chart">
     <Legend/>
-    <div class="plot">
-      for percent in [0, 25, 50, 75, 100] {
-        <div class="grid-line" style.bottom="{percent}%"><span>"{percent}%"</span></div>
+    <div
+      class="plot"
+      on.pointerdown={
+        @is_dragging = true
+        follow(event)
       }
-      for range in fairest if range.low <= axis.end key range.low {
-        <div
-          class="band"
-          style.left="{axis.percent_along(range.low).round_to(2)}%"
-          style.right="{(100.0 - axis.percent_along(range.high)).round_to(2)}%"
-        ></div>
-      }
+      on.pointermove={if @is_dragging { follow(event) }}
+      on.pointerup={@is_dragging = false}
+      on.pointercancel={@is_dragging = false}
+    >
+      <Scales axis={axis} currency={currency}/>
+      <Bands fairest={fairest} axis={axis}/>
       <Curves panel={panel} axis={axis}/>
-      for cents in axis.ticks() {
-        <span class="tick" style.left="{axis.percent_along(cents)}%">
-          {locale.money(
-            F64(cents) / 100.0,
-            currency.code,
-            decimals: if axis.step < 100 { 2 } else { 0 },
-          )}
-        </span>
+      if @trial.units <= axis.end {
+        <div class="marker" style.left="{axis.percent_along(@trial.units)}%">
+          <b>{money(@trial.units, currency)}</b>
+        </div>
       }
+
+      // This moves the marker for people who use the keys or a screen reader.
+      <input
+        class="sr-only"
+        type="range"
+        aria-label="Trial price"
+        aria-valuetext={money(@trial.units, currency)}
+        min="0"
+        max={axis.end}
+        value={@trial.units}
+        on.input={move_trial(value)}
+      />
     </div>
   </figure>
 }
@@ -41,6 +64,31 @@ view Legend() {
     }
     <span class="key band-key">"Fewest rejections"</span>
   </figcaption>
+}
+
+view Scales(axis: Axis, currency: Currency) {
+  for percent in [0, 25, 50, 75, 100] {
+    <div class="grid-line" style.bottom="{percent}%"><span>"{percent}%"</span></div>
+  }
+  for cents in axis.ticks() {
+    <span class="tick" style.left="{axis.percent_along(cents)}%">
+      {locale.money(
+        F64(cents) / 100.0,
+        currency.code,
+        decimals: if axis.step < 100 { 2 } else { 0 },
+      )}
+    </span>
+  }
+}
+
+view Bands(fairest: List<PriceRange>, axis: Axis) {
+  for range in fairest if range.low <= axis.end key range.low {
+    <div
+      class="band"
+      style.left="{axis.percent_along(range.low).round_to(2)}%"
+      style.right="{(100.0 - axis.percent_along(range.high)).round_to(2)}%"
+    ></div>
+  }
 }
 
 view Curves(panel: List<Prices>, axis: Axis) {

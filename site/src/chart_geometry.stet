@@ -28,6 +28,12 @@ pub fn Axis.ticks(self) -> List<Int> { List.filled_by(@end / @step + 1, i => i *
 
 pub fn Axis.percent_along(self, cents: Int) -> F64 { 100.0 * F64(min(cents, @end)) / F64(@end) }
 
+// A pointer can't pick out one cent, so this gives a fairly round price.
+pub fn Axis.cents_at(self, fraction: F64) -> Int {
+  notch = max(1, @step / 50)
+  (fraction * F64(@end / notch)).round().to_int_clamped(0, @end / notch) * notch
+}
+
 // The corners of a curve. It isn't smoothed, so its height at every cent is a true count.
 pub fn curve(panel: [Prices], opinion: Opinion, axis: Axis) -> List<(Int, Int)> {
   var corners = Set.of([0, axis.end])

@@ -1,21 +1,44 @@
 // A closer look at one add-on.
 import locale
 import ../../share/fairest { Fairest }
+import ../../share/prices { Amount, Price }
 import ../../share/study_terms { Currency }
 import ../../src/results { Answer, Finding }
 import ../../src/studies { StudySummary }
 import ./chart { Chart }
 import ./chart_geometry { axis_for }
 import ./figures { money, money_range }
+import ./trial { Groups, StorePrices, TrialField }
 
 pub view Explorer(study: StudySummary, finding: Finding, fairest: Fairest, answers: List<Answer>) {
   live currency = study.details.currency
   live panel = answers.map(answer => answer.prices)
   live axis = axis_for(@panel, fairest.suggestion())
+  var trial: Price = Amount.units(fairest.suggestion())
 
   <article class="card stack roomy">
     <Headline finding={finding} fairest={fairest} currency={@currency}/>
-    <Chart panel={@panel} fairest={fairest.ranges} axis={@axis} currency={@currency}/>
+    <div class="workbench">
+      <div class="stack">
+        <Chart
+          panel={@panel}
+          fairest={fairest.ranges}
+          axis={@axis}
+          currency={@currency}
+          trial={edit @trial}
+        />
+        <StorePrices
+          trial={edit @trial}
+          panel={@panel}
+          around={fairest.suggestion()}
+          currency={@currency}
+        />
+      </div>
+      <div class="stack">
+        <TrialField trial={edit @trial} currency={@currency}/>
+        <Groups answers={answers} cents={@trial.units}/>
+      </div>
+    </div>
   </article>
 }
 
