@@ -175,3 +175,22 @@ test "a new answer moves the groups, and leaves the trial price alone" with test
     expect becomes_true(5s, () => group_sizes(tab) == ["2 of 5", "2 of 5", "1 of 5"])
   })
 }
+
+test "the table has each tester's prices and verdict, and can be downloaded" with test_tabs {
+  play(() => {
+    (scene, ann) = answered()
+    tab = open_results(scene.pia, scene)
+    tab.type("Try a price", "4")
+    expect tab.texts(css("tbody td"))[..6]
+      == ["di", "$0.00", "$1.00", "$2.00", "$2.01", "Too expensive"]
+    expect tab.texts(css("tbody .badge"))
+      == ["Too expensive", "Acceptable", "Acceptable", "Too cheap"]
+    tab.click("Download CSV")
+    lines = tab.downloads()[0].text().replace("\"", "").lines().map(line => Text(line))
+    expect lines.size == 5 and lines[3] == "ann,2.00,4.00,6.00,10.00"
+
+    scene.pia.send(Server.stages.close(scene.id))
+    expect open_results(ann, scene).texts(css("tbody td:first-child"))
+      == ["Tester 1", "Tester 2", "You", "Tester 4"]
+  })
+}

@@ -5,6 +5,7 @@ import ../../share/prices { Amount, Price }
 import ../../share/study_terms { Currency }
 import ../../src/results { Answer, Finding }
 import ../../src/studies { StudySummary }
+import ./answer_table { AnswerTable }
 import ./chart { Chart }
 import ./chart_geometry { axis_for }
 import ./figures { money, money_range }
@@ -40,6 +41,14 @@ pub view Explorer(study: StudySummary, finding: Finding, fairest: Fairest, answe
       </div>
     </div>
   </article>
+  <div>
+    <AnswerTable
+      name={finding.add_on.details.name}
+      answers={answers}
+      cents={@trial.units}
+      currency={@currency}
+    />
+  </div>
 }
 
 // With fewer answers than this, one more can move the fairest prices a long way.

@@ -1,0 +1,72 @@
+// Every answer for one add-on, with each tester's verdict on the trial price.
+import browser
+import csv
+import fields
+import icons { Icon }
+import extra/data_table { DataTable, FilterOption }
+import ../../share/prices { Amount, Opinion, Prices, Verdict }
+import ../../share/study_terms { Currency }
+import ../../src/results { Answer }
+import ./figures { money, tester_label }
+
+data Row { position: Int, tester: Text, prices: Prices, verdict: Verdict }
+
+Row is fields.Fields
+
+pub view AnswerTable(name: Text, answers: List<Answer>, cents: Int, currency: Currency) {
+  live rows = List.filled_by(answers.size, i => Row {
+    position: i,
+    tester: tester_label(answers[i], i),
+    prices: answers[i].prices,
+    verdict: answers[i].prices.verdict(cents),
+  })
+
+  live columns = columns_at(money(cents, currency))
+  live table = data_table.table(@rows, row => "{row.position}", @columns)
+
+  <h2>"Every answer"</h2>
+  <DataTable table={@table} label="Every answer">
+    view cell(row, field) {
+      if Opinion.from_name(field.strip_prefix("prices.") else "") is some(opinion) {
+        {money(row.prices.cents_for(opinion), currency)}
+      } else if field == "verdict" {
+        <span class="badge toned verdict-{row.verdict.name}">{row.verdict.label}</span>
+      } else {
+        {row.tester}
+      }
+    }
+    view buttons() {
+      <button on.click={Files.download(File([spreadsheet(@rows, currency)], "{name}.csv"))}>
+        <Icon name={icons.download}/>"Download CSV"
+      </button>
+    }
+  </DataTable>
+}
+
+fn columns_at(trial: Str) -> List<data_table.Column> {
+  verdicts = Verdict.all.map(it => FilterOption { value: it.name, label: it.label })
+  var columns = Opinion.all.map(it => data_table.column("prices.{it.name}", it.label))
+  columns.insert(0, data_table.column("tester", "Tester"))
+  columns.push(data_table.column("verdict", "At {trial}", options: verdicts))
+  columns
+}
+
+// Excel needs this at the start of a file to read it as UTF-8.
+const byte_order_mark = "\u{feff}"
+
+fn spreadsheet(rows: [Row], currency: Currency) -> Text {
+  var sheet = csv.Writer.for_people(',', [:words])
+  sheet.write_cell("Tester")
+  for opinion in Opinion.all { sheet.write_cell("{opinion.label} ({currency.code})") }
+  sheet.end_row()
+  for row in rows {
+    sheet.write_cell(row.tester)
+    for opinion in Opinion.all {
+      sheet.write_cell(Amount.units(row.prices.cents_for(opinion)).text())
+    }
+
+    sheet.end_row()
+  }
+
+  "{byte_order_mark}{sheet.take_text()}"
+}
