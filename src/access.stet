@@ -86,6 +86,31 @@ pub fn read_prices(db: State, user: User, key: AnswerKey) -> Prices? {
   stored.read(private_rows.read_as(stored.owner))
 }
 
+// The study that a link leads to, if the user is on its panel or may join it.
+pub fn linked_study(db: State, user: User, id: Str, code: Str) -> Study {
+  no_such_link = calls.not_found("This link doesn't work any more. Ask the producer for a new one.")
+  study = db.studies.get(id) else fail no_such_link
+  if study.join_code != code { fail no_such_link }
+  if study.stage == :draft {
+    fail calls.forbidden("This study hasn't opened yet. Keep the link until it does.")
+  }
+
+  if db.seats.has((id, user.id)) { return study }
+
+  check_may_be_seated(user.role)
+  if study.stage == :closed {
+    fail calls.forbidden("This study has closed, so it's too late to join.")
+  }
+
+  if db.removals.has((id, user.id)) {
+    fail calls.forbidden(
+      "You've been removed from this panel. Only its producer can add you again."
+    )
+  }
+
+  study
+}
+
 pub fn check_may_be_seated(rank: Int) {
   if rank >= Role.producer.rank() {
     fail calls.forbidden(

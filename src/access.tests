@@ -6,6 +6,7 @@ import ../share/study_terms { AddOnDetails, StudyDetails }
 import ./account { joined, signed_in }
 import ./add_ons
 import ./answers { giving }
+import ./links { new_code }
 import ./main { play }
 import ./panel { seated }
 import ./people { id_of, invited }
@@ -18,7 +19,7 @@ test "each route keeps users apart" with scenarios {
   set_time_limit(5m)
   access_test.run(play, set_up_users, [
     :shared("/_calls/account/join"),
-    :shared("/_calls/reset/*"),
+    :shared("/_calls/reset/*"), :shared("/_calls/links/preview"), :shared("/_calls/links/join"),
   ])
 }
 
@@ -87,7 +88,7 @@ fn set_up_users(name: Str) -> Customer {
     staff: [copy admin, copy clerk],  // They may see every user's data.
     staff_only: [
       "/_calls/people/*", "/_calls/studies/create", "/_calls/studies/update", "/_calls/add_ons/*",
-      "/_calls/panel/*", "/_calls/stages/*",
+      "/_calls/links/switch", "/_calls/panel/*", "/_calls/stages/*",
     ],
     refused: [(signed_out, "/_calls/account/my_name"), (clerk, only_for_admins)],
     leavers: [(leaver, admin.new_call(Server.people.set_disabled(leaver_id, true)))],
@@ -106,6 +107,9 @@ fn add_study(producer: TestClient, tester: TestClient, name: Str, stage: Stage) 
   producer.send(Server.panel.add(id, [id_of(producer, name)]))
   if stage == :draft { return }
   producer.send(opening(scene))
+  code = new_code(scene)
+  _ = tester.send(Server.links.preview(id, code))
+  tester.send(Server.links.join(id, code))
   _ = tester.send(giving(scene, caves, prices_of(1, 2, 5, 8)))
   if stage == :closed { producer.send(Server.stages.close(id)) }
 }

@@ -12,7 +12,7 @@ pub const max_panel_size = 500
 pub data Tester { key id: Text, name: Text, joined: Moment, answered: Int }
 pub Tester is fields.Fields
 
-pub data Panel { testers: List<Tester> }
+pub data Panel { testers: List<Tester>, join_code: Text? }
 
 export query get(user: User, db: State, study_id: Text) -> Panel {
   visit = access.visit(db, user, study_id, :oversee)
@@ -26,7 +26,7 @@ export query get(user: User, db: State, study_id: Text) -> Panel {
     }
   })
 
-  Panel { testers }
+  Panel { testers, join_code: if visit.may(:manage) { visit.study.join_code } else { none } }
 }
 
 // Names needn't be unique, so the producer gets an address to tell people apart by.
@@ -54,7 +54,8 @@ export mutation add(
   spec seats_before = db.seats
   for id in tester_ids {
     invariant every key: (Text, Text) {
-      seats_before.row(key) is none or db.seats.row(key) is not none
+      db.seats.row(key) == seats_before.row(key)
+        or (key.0 == visit.id and db.seats.row(key) is not none)
     }
 
     member = tx.members.get(id) else fail calls.not_found("One of them no longer has an account.")
@@ -72,8 +73,10 @@ pub fn seat(edit db: State, study_id: Str, tester_id: Str, now: Moment) {
   db.seats.insert((study_id, tester_id), now)
 }
 
-export mutation remove(user: User, edit db: State, study_id: Text, tester_id: Text) {
+export mutation remove(user: User, edit db: State, edit tx: Tx, study_id: Text, tester_id: Text) {
   visit = access.visit(db, user, study_id, :manage)
+  if not db.seats.has((visit.id, tester_id)) { return }
   db.seats.remove((visit.id, tester_id))
+  db.removals.put((visit.id, tester_id), tx.now)
   _ = db.answers.remove_range(:under((visit.id, tester_id)))
 }

@@ -5,6 +5,7 @@ import ./account
 import ./account_mail
 import ./add_ons
 import ./answers
+import ./links
 import ./panel
 import ./people
 import ./reset
@@ -25,6 +26,7 @@ pub fn add(edit router: backend.Router) {
   account.add_routes(edit router)
   add_ons.add_routes(edit router)
   answers.add_routes(edit router)
+  links.add_routes(edit router)
   panel.add_routes(edit router)
   people.add_routes(edit router)
   reset.add_routes(edit router)

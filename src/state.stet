@@ -20,6 +20,7 @@ pub data Study {
   details: StudyDetails,
   stage: Stage = :draft,
   add_ons: List<AddOn> = [],
+  join_code: Text? = none,  // the secret part of its link, while that's turned on
 }
 
 pub fn Study.is_run_by(self, user_id: Str, rank: Int) -> Bool {
@@ -36,6 +37,11 @@ pub type State {
 
   // By study and tester. Each row is when they joined its panel.
   pub seats: store.Table<(Text, Text), Moment> = store.Table(),
+
+  // By study and tester too. Each row is when they were last removed, and stops them using its
+  // link.
+  pub removals: store.Table<(Text, Text), Moment> = store.Table(),
+
   pub answers: store.Table<AnswerKey, Private<Prices>> = store.Table(),
 }
 
@@ -63,7 +69,7 @@ pub State is saved_state.Stored {
   // nothing is saved. Each `proved require` has `stet prove` show that no mutation breaks its rule.
   fn rules(before: State, after: State, edit tx: saved_state.Tx) {
     // A new table won't compile until it's listed here. That's a reminder to give it a rule.
-    State { names, studies: _, seats: _, answers: _ } = after
+    State { names, studies: _, seats: _, removals: _, answers: _ } = after
 
     only_own_name = names.all_changes(before.names, (member_id, _, _) => member_id == tx.user_id)
     tx.guard_rule(

@@ -27,7 +27,11 @@ table role_of(user_id: Str) -> Role {
 }
 
 fn is_allowed(user_id: Str, stage: Stage, make_edit: fn(edit State)) -> Bool {
-  (before, role) = (state_at(stage), role_of(user_id).rank())
+  is_allowed_from(state_at(stage), user_id, make_edit)
+}
+
+fn is_allowed_from(before: State, user_id: Str, make_edit: fn(edit State)) -> Bool {
+  role = role_of(user_id).rank()
   var after = copy before, tx = saved_state.fake_tx(user_id, Moment.epoch(), role)
   make_edit(edit after)
   saved_state.run_rules(before, after, edit tx)
@@ -97,4 +101,15 @@ test "only the panel's prices are kept" {
   expect not is_allowed("cy", :open, db => answer(edit db, "cy"))
   expect not is_allowed("pia", :open, db => db.seats.remove(("s", "ann")))
   expect is_allowed("pia", :open, db => db.seats.remove(("s", "bo")))
+}
+
+test "a link lets a tester seat only themselves, and not once they've been removed" {
+  var before = state_at(:open)
+  before.studies.put("s", Study { ..study_at(:open), join_code: "code" })
+  before.removals.put(("s", "mal"), Moment.epoch())
+  expect is_allowed_from(before, "cy", db => seat(edit db, "cy"))
+  expect not is_allowed_from(before, "cy", db => seat(edit db, "di"))
+  expect not is_allowed_from(before, "quin", db => seat(edit db, "quin"))
+  expect not is_allowed_from(before, "mal", db => seat(edit db, "mal"))
+  expect not is_allowed_from(before, "mal", db => db.removals.remove(("s", "mal")))
 }

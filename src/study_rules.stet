@@ -29,9 +29,26 @@ pub fn questions_stay_fixed(before: State, after: State) -> Bool {
 }
 
 pub fn only_own_panels(before: State, after: State, tx: Tx) -> Bool {
-  after.seats.all_changes(before.seats, ((study_id, _), _, _) => {
-    before.studies.get(study_id) is some(study) and study.is_run_by(tx.user_id, tx.role)
-  })
+  after.removals.all_changes(
+    before.removals,
+    ((study_id, _), _, _) => is_in_charge(before, tx, study_id),
+  )
+    and after.seats.all_changes(before.seats, ((study_id, tester_id), _, seat) => {
+      is_in_charge(before, tx, study_id)
+        or (seat is not none and tester_id == tx.user_id and may_use_link(before, tx, study_id))
+    })
+}
+
+fn is_in_charge(db: State, tx: Tx, study_id: Str) -> Bool {
+  db.studies.get(study_id) is some(study) and study.is_run_by(tx.user_id, tx.role)
+}
+
+fn may_use_link(db: State, tx: Tx, study_id: Str) -> Bool {
+  db.studies.get(study_id) is some(study)
+    and study.stage == :open
+    and study.join_code is not none
+    and tx.role < Role.producer.rank()
+    and not db.removals.has((study_id, tx.user_id))
 }
 
 pub fn closed_studies_stay_fixed(before: State, after: State) -> Bool {

@@ -8,6 +8,7 @@ import widgets/dialog
 import widgets/relative_time { RelativeTime }
 import ../../src/panel { Tester }
 import ../../src/studies { StudySummary }
+import ./join_link { LinkCard }
 import ./study_layout { StudyLayout }
 
 view PanelScreen(id: Text) at "/studies/{id}/panel" in StudyLayout {
@@ -15,7 +16,10 @@ view PanelScreen(id: Text) at "/studies/{id}/panel" in StudyLayout {
   live roster = await Server.panel.get(id)
 
   if @study.may_manage {
-    <div class="columns"><TesterPicker study_id={id} seated={@roster.testers}/></div>
+    <div class="columns">
+      <TesterPicker study_id={id} seated={@roster.testers}/>
+      <LinkCard study_id={id} code={@roster.join_code}/>
+    </div>
   }
   if @roster.testers.is_empty() {
     <p class="empty">"Nobody is on the panel yet."</p>
@@ -36,18 +40,20 @@ view TesterPicker(study_id: Text, seated: List<Tester>) {
   )
 
   <form
-    class="card"
+    class="card stack"
     on.submit={
       await Server.panel.add(study_id, @chosen.map(option => option.value))
       @chosen = []
     }
   >
-    <h3>"Choose testers"</h3>
-    <p class="muted">
-      "Pick anyone who has an account, or "
-      <a href="/people">"invite someone by email"</a>
-      " first."
-    </p>
+    <hgroup>
+      <h3>"Choose testers"</h3>
+      <p>
+        "Pick anyone who has an account, or "
+        <a href="/people">"invite someone by email"</a>
+        " first."
+      </p>
+    </hgroup>
     <div class="row field-and-button">
       <MultiSelect
         aria-label="Testers to add"

@@ -1,0 +1,30 @@
+// A link that a producer shares, so that testers can put themselves on a panel.
+import server/backend { Tx, User }
+import ../share/study_terms { StudyDetails }
+import ./access
+import ./account
+import ./panel
+import ./state { State, Study }
+
+// Each link is new, so one that has been turned off never works again.
+export mutation switch(user: User, edit db: State, edit tx: Tx, study_id: Text, is_on: Bool) {
+  study = access.visit(db, user, study_id, :manage).study
+  join_code = if is_on { some(study.join_code else tx.new_id()) } else { none }
+  db.studies.put(study_id, Study { ..study, join_code })
+}
+
+pub data Invitation { details: StudyDetails, producer: Text, add_on_count: Int }
+
+export query preview(user: User, db: State, study_id: Text, code: Text) -> Invitation {
+  study = access.linked_study(db, user, study_id, code)
+  Invitation {
+    details: study.details,
+    producer: account.name_of(db, study.producer_id),
+    add_on_count: study.add_ons.size,
+  }
+}
+
+export mutation join(user: User, edit db: State, edit tx: Tx, study_id: Text, code: Text) {
+  _ = access.linked_study(db, user, study_id, code)
+  panel.seat(edit db, study_id, user.id, tx.now)
+}

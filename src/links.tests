@@ -1,0 +1,61 @@
+import test_tabs
+import server/scenarios { anonymous }
+import ./account { joined, signed_in }
+import ./main { play }
+import ./panel { testers }
+import ./stages { opened, opening }
+import ./studies { Scene, drafted }
+
+with scenarios
+
+pub fn new_code(scene: Scene) -> Text {
+  scene.pia.send(Server.links.switch(scene.id, true))
+  scene.pia.send(Server.panel.get(scene.id)).join_code else never
+}
+
+test "a newcomer follows the producer's link, makes an account and is on the panel" with test_tabs {
+  play(() => {
+    scene = opened()
+    pia = scene.pia.open_tab("/studies/{scene.id}/panel")
+    pia.click("Make a link")
+    path: Text = "/join/{scene.id}/{new_code(scene)}"
+    expect pia.value("The link").ends_with(path)
+
+    tab = test_tabs.open_tab(path, browser: "phone")
+    account.join_by_form(tab, "ann")
+    tab.click("Take part")
+    expect tab.is_visible("You've priced 0 of 2.") and testers(scene)[0].name == "ann"
+  })
+}
+
+test "a link works only while it's on and the study is open, and not for the studio" {
+  play(() => {
+    (scene, ann, bo) = (drafted(), joined("ann"), joined("bo"))
+    expect ann.send(Server.links.join(scene.id, "")) fails e and e.kind is :not_found
+    first = Server.links.join(scene.id, new_code(scene))
+    expect ann.send(first) fails e and e.message.contains("hasn't opened yet")
+    scene.pia.send(opening(scene))
+    scene.pia.send(Server.links.switch(scene.id, false))
+    second = Server.links.join(scene.id, new_code(scene))
+    expect ann.send(first) fails e and e.kind is :not_found
+    expect anonymous().send(second) fails e and e.kind is :signed_out
+    expect signed_in("admin").send(second) fails e and e.message.contains("can't be on a panel")
+    ann.send(second)
+    expect ann.send(Server.links.switch(scene.id, false)) fails e and e.kind is :forbidden
+
+    scene.pia.send(Server.stages.close(scene.id))
+    expect bo.send(second) fails e and e.message.contains("has closed")
+    ann.send(second)
+    expect testers(scene).size == 1
+  })
+}
+
+test "someone who was removed can't come back by the link" {
+  play(() => {
+    (scene, ann) = (opened(), joined("ann"))
+    joining = Server.links.join(scene.id, new_code(scene))
+    ann.send(joining)
+    scene.pia.send(Server.panel.remove(scene.id, testers(scene)[0].id))
+    expect ann.send(joining) fails e and e.message.contains("You've been removed")
+  })
+}
