@@ -3,7 +3,7 @@
 import calls
 import server/backend { User }
 import server/private_rows
-import ../share/prices { Prices }
+import ../share/prices { Price, Prices }
 import ../share/study_terms { Stage }
 import ./roles { Role }
 import ./state { AnswerKey, State, Study }
@@ -13,19 +13,19 @@ import ./state { AnswerKey, State, Study }
 pub type Part = producer | colleague | tester
 
 // To `oversee` is to read what's only for the studio, such as who is on the panel.
-pub type Action = read | see_results | oversee | manage | answer
+pub type Action = read | see_results | oversee | manage | pick | answer
 
 // The first row that matches wins.
 table refusal(action: Action, part: Part, stage: Stage) -> Str? {
-  :read              | _                       | _               => none
-  :see_results       | :tester                 | :draft or :open => "The results are sealed until the producer closes this study."
-  :see_results       | _                       | _               => none
-  :oversee           | :tester                 | _               => "Only the studio can see that."
-  :oversee           | _                       | _               => none
-  :manage            | :colleague or :tester   | _               => "Only this study's producer can do that."
-  :answer            | :producer or :colleague | _               => "Only the testers on this study's panel can give prices."
-  :manage or :answer | _                       | :closed         => "This study has closed, so nothing in it can change."
-  :manage or :answer | _                       | _               => none
+  :read                       | _                       | _               => none
+  :see_results                | :tester                 | :draft or :open => "The results are sealed until the producer closes this study."
+  :see_results                | _                       | _               => none
+  :oversee                    | :tester                 | _               => "Only the studio can see that."
+  :oversee                    | _                       | _               => none
+  :manage or :pick            | :colleague or :tester   | _               => "Only this study's producer can do that."
+  :answer                     | :producer or :colleague | _               => "Only the testers on this study's panel can give prices."
+  :manage or :answer          | _                       | :closed         => "This study has closed, so nothing in it can change."
+  :manage or :pick or :answer | _                       | _               => none
 }
 
 // A study that this user may see. Only this module can make one, so nothing can skip the check.
@@ -84,6 +84,12 @@ pub fn read_prices(db: State, user: User, key: AnswerKey) -> Prices? {
   if key.1 != user.id and refusal(:see_results, part, stage) is not none { return none }
   stored = try db.answers.get(key)
   stored.read(private_rows.read_as(stored.owner))
+}
+
+pub fn Visit.pick(self, db: State, add_on_id: Str) -> Price? {
+  claim if @part == :tester { result is none }
+
+  if @may(:oversee) { db.picks.get((@id, add_on_id)) } else { none }
 }
 
 // The study that a link leads to, if the user is on its panel or may join it.

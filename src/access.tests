@@ -1,3 +1,4 @@
+import calls { Seen }
 import server/access_test { Customer }
 import server/scenarios { TestClient, anonymous }
 import server/two_worlds
@@ -10,6 +11,7 @@ import ./links { new_code }
 import ./main { play }
 import ./panel { seated }
 import ./people { id_of, invited }
+import ./picks
 import ./stages { opened, opening }
 import ./studies { Scene }
 
@@ -88,7 +90,8 @@ fn set_up_users(name: Str) -> Customer {
     staff: [copy admin, copy clerk],  // They may see every user's data.
     staff_only: [
       "/_calls/people/*", "/_calls/studies/create", "/_calls/studies/update", "/_calls/add_ons/*",
-      "/_calls/links/switch", "/_calls/panel/*", "/_calls/stages/*",
+      "/_calls/links/switch", "/_calls/panel/*",
+      "/_calls/picks/*", "/_calls/stages/*",
     ],
     refused: [(signed_out, "/_calls/account/my_name"), (clerk, only_for_admins)],
     leavers: [(leaver, admin.new_call(Server.people.set_disabled(leaver_id, true)))],
@@ -105,6 +108,7 @@ fn add_study(producer: TestClient, tester: TestClient, name: Str, stage: Stage) 
   cloaks = producer.send(Server.add_ons.add(id, AddOnDetails { name: "{name} cloaks" }))
   scene = Scene { pia: producer, id, caves, cloaks }
   producer.send(Server.panel.add(id, [id_of(producer, name)]))
+  producer.send(Server.picks.set(id, caves, Seen.of(none), 4.99))
   if stage == :draft { return }
   producer.send(opening(scene))
   code = new_code(scene)

@@ -1,14 +1,14 @@
 // What a study's panel thinks of each add-on.
 import server/backend { User }
 import ../share/fairest { Fairest, fairest_prices }
-import ../share/prices { Opinion, Prices }
+import ../share/prices { Opinion, Price, Prices }
 import ./access { Visit }
 import ./account
 import ./add_ons { AddOn }
 import ./state { State }
 
 // `fairest` is none until someone has answered.
-pub data Finding { add_on: AddOn, answer_count: Int, fairest: Fairest? }
+pub data Finding { add_on: AddOn, answer_count: Int, fairest: Fairest?, pick: Price? }
 
 // Only the studio is sent a `name`.
 pub data Answer { name: Text?, is_mine: Bool, prices: Prices }
@@ -25,6 +25,7 @@ export query get(user: User, db: State, study_id: Text, add_on_id: Text) -> Resu
       add_on: add_ons.shown(add_on),
       answer_count: panel.size,
       fairest: fairest_prices(panel),
+      pick: visit.pick(db, add_on.id),
     }
   })
 

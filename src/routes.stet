@@ -8,6 +8,7 @@ import ./answers
 import ./links
 import ./panel
 import ./people
+import ./picks
 import ./reset
 import ./results
 import ./stages
@@ -29,6 +30,7 @@ pub fn add(edit router: backend.Router) {
   links.add_routes(edit router)
   panel.add_routes(edit router)
   people.add_routes(edit router)
+  picks.add_routes(edit router)
   reset.add_routes(edit router)
   results.add_routes(edit router)
   stages.add_routes(edit router)

@@ -4,7 +4,7 @@ import server/members
 import server/private_rows { Private }
 import server/saved_state
 import server/store
-import ../share/prices { Prices }
+import ../share/prices { Price, Prices }
 import ../share/study_terms { AddOnDetails, Stage, StudyDetails }
 import ./roles { Role }
 import ./study_rules
@@ -43,6 +43,7 @@ pub type State {
   pub removals: store.Table<(Text, Text), Moment> = store.Table(),
 
   pub answers: store.Table<AnswerKey, Private<Prices>> = store.Table(),
+  pub picks: store.Table<(Text, Text), Price> = store.Table(),  // by study and add-on
 }
 
 pub State is store.Tables
@@ -69,7 +70,7 @@ pub State is saved_state.Stored {
   // nothing is saved. Each `proved require` has `stet prove` show that no mutation breaks its rule.
   fn rules(before: State, after: State, edit tx: saved_state.Tx) {
     // A new table won't compile until it's listed here. That's a reminder to give it a rule.
-    State { names, studies: _, seats: _, removals: _, answers: _ } = after
+    State { names, studies: _, seats: _, removals: _, answers: _, picks: _ } = after
 
     only_own_name = names.all_changes(before.names, (member_id, _, _) => member_id == tx.user_id)
     tx.guard_rule(
@@ -118,5 +119,11 @@ pub State is saved_state.Stored {
       study_rules.prices_have_seats(before, after),
     )
     proved require kept_panel_prices
+
+    kept_own_picks = tx.keeps_rule(
+      "only a study's producer picks its prices",
+      study_rules.only_own_picks(before, after, tx),
+    )
+    proved require kept_own_picks
   }
 }

@@ -113,3 +113,8 @@ test "a link lets a tester seat only themselves, and not once they've been remov
   expect not is_allowed_from(before, "mal", db => seat(edit db, "mal"))
   expect not is_allowed_from(before, "mal", db => db.removals.remove(("s", "mal")))
 }
+
+test "only a study's producer picks its prices" {
+  expect is_allowed(each("pia", "admin"), :closed, db => db.picks.put(("s", "caves"), 4.99))
+  expect not is_allowed(each("quin", "ann"), :closed, db => db.picks.put(("s", "caves"), 4.99))
+}

@@ -89,3 +89,7 @@ pub fn prices_have_seats(before: State, after: State) -> Bool {
       (key, _, seat) => seat is not none or after.answers.count_under(key) == 0,
     )
 }
+
+pub fn only_own_picks(before: State, after: State, tx: Tx) -> Bool {
+  after.picks.all_changes(before.picks, ((study_id, _), _, _) => is_in_charge(before, tx, study_id))
+}

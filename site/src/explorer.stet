@@ -1,8 +1,10 @@
 // A closer look at one add-on.
+import calls
 import locale
 import ../../share/fairest { Fairest }
 import ../../share/prices { Amount, Price }
 import ../../share/study_terms { Currency }
+import ../../src/picks
 import ../../src/results { Answer, Finding }
 import ../../src/studies { StudySummary }
 import ./answer_table { AnswerTable }
@@ -38,6 +40,9 @@ pub view Explorer(study: StudySummary, finding: Finding, fairest: Fairest, answe
       <div class="stack">
         <TrialField trial={edit @trial} currency={@currency}/>
         <Groups answers={answers} cents={@trial.units}/>
+        if study.part == :producer {
+          <PickButton study={study} finding={finding} trial={@trial}/>
+        }
       </div>
     </div>
   </article>
@@ -68,4 +73,20 @@ view Headline(finding: Finding, fairest: Fairest, currency: Currency) {
       if finding.answer_count < steady_panel_size { " With so few answers, take it as a hint." }
     </p>
   </hgroup>
+}
+
+view PickButton(study: StudySummary, finding: Finding, trial: Price) {
+  live decision = calls.deciding_on(finding.pick)
+  live new_pick = if finding.pick == trial { none } else { some(trial) }
+
+  <button
+    data-tip="Only the studio sees which price you pick."
+    on.click={await Server.picks.set(study.id, finding.add_on.id, @decision.seen, @new_pick)}
+  >
+    if @new_pick is none {
+      "Clear the pick"
+    } else {
+      "Pick {money(trial.units, study.details.currency)}"
+    }
+  </button>
 }

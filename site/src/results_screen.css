@@ -7,3 +7,4 @@
 .finding b { font-weight: 600 }
 .finding strong { font-size: 1.7rem; line-height: 1.25; font-variant-numeric: tabular-nums }
 .finding small { color: var(--muted-foreground) }
+.finding .badge { justify-self: start; margin-top: 0.4rem }

@@ -54,6 +54,9 @@ view FindingCard(finding: Finding, currency: Currency, ...button) {
       } else {
         <small>"No prices"</small>
       }
+      if finding.pick is some(price) {
+        <span class="badge primary">"Picked {money(price.units, currency)}"</span>
+      }
     </span>
   </button>
 }
