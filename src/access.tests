@@ -89,7 +89,9 @@ fn set_up_users(name: Str) -> Customer {
     people: [user],
     staff: [copy admin, copy clerk],  // They may see every user's data.
     staff_only: [
-      "/_calls/people/*", "/_calls/studies/create", "/_calls/studies/update", "/_calls/add_ons/*",
+      "/_calls/people/*", "/_calls/studies/create", "/_calls/studies/update",
+      "/_calls/studies/duplicate",
+      "/_calls/studies/delete", "/_calls/add_ons/*",
       "/_calls/links/switch", "/_calls/panel/*",
       "/_calls/picks/*", "/_calls/stages/*",
     ],

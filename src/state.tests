@@ -67,6 +67,10 @@ test "a study goes from draft to open to closed" {
   expect is_allowed("pia", from, db => db.studies.put("new", study_at(to))) == (to == :draft)
 }
 
+test "a study that has prices isn't deleted" {
+  expect not is_allowed("pia", :open, db => db.studies.remove("s"))
+}
+
 fn may_edit_study(stage: Stage, make_edit: fn(edit Study)) -> Bool {
   is_allowed("pia", stage, db => { _ = db.studies.update("s", make_edit) })
 }

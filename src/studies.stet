@@ -1,7 +1,7 @@
 // Starting, reading and running studies.
-import calls { Edit }
+import calls { Edit, Seen }
 import server/backend { Staff, Tx, User }
-import ../share/study_terms { Stage, StudyDetails }
+import ../share/study_terms { Stage, StudyDetails, Title }
 import ./access { Part, Visit }
 import ./account
 import ./add_ons { AddOn }
@@ -76,4 +76,28 @@ export mutation update(
 
   db.studies.put(id, Study { ..study, details })
   details
+}
+
+// Starts a draft with the same add-ons. It has no panel, since the old one may have seen the
+// results.
+export mutation duplicate(user: User, edit db: State, edit tx: Tx, id: Text) -> Text {
+  original = access.visit(db, user, id, :oversee).study
+  title = Title.of("{original.details.title} (copy)") else original.details.title
+  details = StudyDetails { ..original.details, title }
+  new_id = tx.new_id()
+  db.studies.insert(new_id, Study { producer_id: user.id, details, add_ons: original.add_ons })
+  new_id
+}
+
+export mutation delete(user: User, edit db: State, seen: Seen<StudySummary>) {
+  visit = access.visit(db, user, seen.value.id, :manage)
+  if db.answers.count_under(visit.id) > 0 {
+    fail calls.invalid("Testers have given prices in this study, so close it instead.")
+  }
+
+  seen.check_unchanged(summary(db, user, visit))
+  db.studies.remove(visit.id)
+  _ = db.seats.remove_range(:under(visit.id))
+  _ = db.removals.remove_range(:under(visit.id))
+  _ = db.picks.remove_range(:under(visit.id))
 }

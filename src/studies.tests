@@ -4,6 +4,8 @@ import ../share/study_terms { AddOnDetails }
 import ./account { joined }
 import ./main { play }
 import ./people { invited }
+import ./results { answered }
+import ./stages
 
 with scenarios
 
@@ -54,5 +56,34 @@ test "a colleague can read a study, an admin can change it, and a stranger can't
     expect quin.send(adding) fails e and e.message == "Only this study's producer can do that."
     _ = account.signed_in("admin").send(adding)
     expect joined("mal").send(Server.studies.get(scene.id)) fails e and e.kind is :not_found
+  })
+}
+
+test "a closed study is copied without its panel or prices, and the copy is deleted"
+    with test_tabs {
+  play(() => {
+    (scene, _) = answered()
+    scene.pia.send(Server.stages.close(scene.id))
+    tab = invited("quin", :producer).0.open_tab("/studies/{scene.id}")
+    tab.click("More")
+    tab.click("Copy to a new draft")
+    expect tab.texts(css("h1")) == ["Launch (copy)"]
+      and tab.texts(css(".pitch h3")) == ["Caves", "Cloaks"]
+    tab.click("Panel")
+    expect tab.is_visible("Nobody is on the panel yet.")
+    tab.click("More")
+    tab.click("Delete")
+    tab.click("Delete it")
+    expect tab.address() == "/" and tab.texts(css(".study-card h3")) == ["Launch"]
+  })
+}
+
+test "a study can't be deleted once it has prices, or copied by a tester" {
+  play(() => {
+    (scene, ann) = answered()
+    deleting = Server.studies.delete(Seen.of(scene.summary()))
+    expect scene.pia.send(deleting) fails e and e.message.contains("close it instead")
+    expect ann.send(deleting) fails e and e.kind is :forbidden
+    expect ann.send(Server.studies.duplicate(scene.id)) fails e and e.kind is :forbidden
   })
 }

@@ -13,9 +13,9 @@ pub fn only_own_studies(before: State, after: State, tx: Tx) -> Bool {
 }
 
 pub fn stages_go_forward(before: State, after: State) -> Bool {
-  after.studies.all_changes(before.studies, (_, was, now) => match (was?.stage, now?.stage) {
+  after.studies.all_changes(before.studies, (id, was, now) => match (was?.stage, now?.stage) {
     (none, some(:draft)) | (some(:draft), some(:open)) | (some(:open), some(:closed)) => true
-    (some(_), none) => true
+    (some(_), none) => before.answers.count_under(id) == 0  // Deleting never loses any prices.
     (old_stage, new_stage) => old_stage == new_stage
   })
 }

@@ -1,6 +1,7 @@
 // What a producer can do to a study as a whole.
 import calls
 import icons { Icon }
+import router
 import widgets/dialog
 import widgets/menus
 import ../../src/stages { Questions }
@@ -9,17 +10,44 @@ import ./figures { finished }
 import ./study_forms { EditStudyDialog }
 
 pub view StudyButtons(study: StudySummary) {
-  var is_editing = false
-
   <div class="row">
     if study.may_manage {
       if study.stage == :draft { <OpenButton study={study}/> } else { <CloseButton study={study}/> }
-      <menus.Menu class="icon" aria-label="More">
-        view label() { <Icon name={icons.ellipsis}/> }
-        <menus.MenuItem on.click={@is_editing = true}>"Edit details"</menus.MenuItem>
-      </menus.Menu>
     }
+    <MoreMenu study={study}/>
   </div>
+}
+
+view MoreMenu(study: StudySummary) {
+  live decision = calls.deciding_on(study)
+  var is_editing = false
+
+  action duplicate() {
+    skip if running
+
+    id = await Server.studies.duplicate(study.id)
+    router.push("/studies/{id}")
+  }
+
+  action delete() {
+    skip if running
+
+    if await dialog.confirm("Delete this study?", accept: "Delete it", is_destructive: true) {
+      await Server.studies.delete(@decision.seen)
+      router.replace("/")
+    }
+  }
+
+  <menus.Menu class="icon" aria-label="More">
+    view label() { <Icon name={icons.ellipsis}/> }
+    if study.may_manage {
+      <menus.MenuItem on.click={@is_editing = true}>"Edit details"</menus.MenuItem>
+    }
+    <menus.MenuItem on.click={duplicate()}>"Copy to a new draft"</menus.MenuItem>
+    if study.may_manage {
+      <menus.MenuItem class="danger" on.click={delete()}>"Delete"</menus.MenuItem>
+    }
+  </menus.Menu>
   if @is_editing {
     <EditStudyDialog study={study} on.close={@is_editing = false}/>
   }
