@@ -42,3 +42,5 @@ pub data AddOnDetails { name: Title, kind: Kind = :chapter, description: Descrip
 
 // Four prices for each of these is already as much as a tester will think about with care.
 pub const max_add_ons = 20
+
+pub const max_picture_bytes = 5_000_000

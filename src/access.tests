@@ -12,6 +12,7 @@ import ./main { play }
 import ./panel { seated }
 import ./people { id_of, invited }
 import ./picks
+import ./pictures { one_pixel }
 import ./stages { opened, opening }
 import ./studies { Scene }
 
@@ -93,7 +94,8 @@ fn set_up_users(name: Str) -> Customer {
       "/_calls/studies/duplicate",
       "/_calls/studies/delete", "/_calls/add_ons/*",
       "/_calls/links/switch", "/_calls/panel/*",
-      "/_calls/picks/*", "/_calls/stages/*",
+      "/_calls/picks/*",
+      "/_calls/pictures/*", "/_calls/stages/*",
     ],
     refused: [(signed_out, "/_calls/account/my_name"), (clerk, only_for_admins)],
     leavers: [(leaver, admin.new_call(Server.people.set_disabled(leaver_id, true)))],
@@ -111,6 +113,8 @@ fn add_study(producer: TestClient, tester: TestClient, name: Str, stage: Stage) 
   scene = Scene { pia: producer, id, caves, cloaks }
   producer.send(Server.panel.add(id, [id_of(producer, name)]))
   producer.send(Server.picks.set(id, caves, Seen.of(none), 4.99))
+  producer.send(Server.pictures.set(id, caves, one_pixel()))
+  producer.send(Server.add_ons.move(id, cloaks, caves))
   if stage == :draft { return }
   producer.send(opening(scene))
   code = new_code(scene)

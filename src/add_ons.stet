@@ -5,16 +5,18 @@ import ../share/study_terms { AddOnDetails, max_add_ons }
 import ./access
 import ./state { State, Study }
 
-pub data AddOn { key id: Text, details: AddOnDetails }
+pub data AddOn { key id: Text, details: AddOnDetails, picture_id: Text? }
 
-pub fn shown(saved: state.AddOn) -> AddOn { AddOn { id: saved.id, details: saved.details } }
+pub fn shown(saved: state.AddOn) -> AddOn {
+  AddOn { id: saved.id, details: saved.details, picture_id: saved.picture?.id }
+}
 
 pub fn position(study: Study, id: Str) -> Size {
   study.add_ons.find_where(add_on => add_on.id == id)
     else fail calls.not_found("That add-on isn't in this study.")
 }
 
-fn draft(db: State, user: User, study_id: Str) -> Study {
+pub fn draft(db: State, user: User, study_id: Str) -> Study {
   study = access.visit(db, user, study_id, :manage).study
   if study.stage != :draft {
     fail calls.invalid("This study has been opened, so its add-ons can't change.")

@@ -1,6 +1,7 @@
 // The server's routes.
 import server/backend
 import server/http
+import server/verbs { Verbs }
 import ./account
 import ./account_mail
 import ./add_ons
@@ -9,6 +10,7 @@ import ./links
 import ./panel
 import ./people
 import ./picks
+import ./pictures
 import ./reset
 import ./results
 import ./stages
@@ -31,10 +33,12 @@ pub fn add(edit router: backend.Router) {
   panel.add_routes(edit router)
   people.add_routes(edit router)
   picks.add_routes(edit router)
+  pictures.add_routes(edit router)
   reset.add_routes(edit router)
   results.add_routes(edit router)
   stages.add_routes(edit router)
   studies.add_routes(edit router)
+  router.stream("GET /pictures/:study_id/:id", pictures.send)
   backend.add_sign_out(edit router, database)
   router.background(() => account_mail.send_codes(database))
   router.background(() => account_mail.send_links(database))

@@ -1,5 +1,6 @@
 // What the server saves, and the rules that it follows. Rows are held in memory, and each change is
 // synced to a log on disk before the reply is sent.
+import server/backend_uploads { SavedFile }
 import server/members
 import server/private_rows { Private }
 import server/saved_state
@@ -13,7 +14,10 @@ import ./study_rules
 pub type UserName = Text
   where not it.is_blank() and it.char_count() <= 100, "Enter a name of up to 100 characters."
 
-pub data AddOn { id: Text, details: AddOnDetails }
+// A new picture has a new id, so a browser never shows the one that it replaced.
+pub data Picture { id: Text, file: SavedFile }
+
+pub data AddOn { id: Text, details: AddOnDetails, picture: Picture? = none }
 
 pub data Study {
   producer_id: Text,
@@ -64,6 +68,7 @@ pub const store_options: saved_state.Options = saved_state.Options {
 pub State is saved_state.Stored {
   keeps_members = true
   keeps_jobs = true
+  keeps_files = true
   staff_role = Role.producer.rank()  // The lowest rank for an export that takes `Staff`.
 
   // This runs after every change, whichever mutation, job or sign-up made it. If a rule is broken,

@@ -1,14 +1,14 @@
 // The studio's list of a study's add-ons, which its producer can change while it's a draft.
 import calls
-import editing { Draft }
 import icons { Icon }
+import uploads
 import extra/sortable { Sortable }
-import widgets/dialog { Dialog }
-import ../../share/study_terms { AddOnDetails, Kind }
+import widgets/dialog
 import ../../src/add_ons { AddOn }
+import ../../src/pictures
 import ../../src/studies { StudySummary }
+import ./add_on_forms { EditAddOnDialog, NewAddOnDialog }
 import ./add_on_views { AddOnPitch }
-import ./layout { Field, FormButtons }
 
 pub view AddOnList(study: StudySummary) {
   if study.add_ons.is_empty() {
@@ -20,7 +20,9 @@ pub view AddOnList(study: StudySummary) {
     <EditableList study_id={study.id} saved={study.add_ons}/>
   } else {
     <ul class="add-ons">
-      for add_on in study.add_ons { <li class="card"><AddOnPitch add_on={add_on}/></li> }
+      for add_on in study.add_ons {
+        <li class="card"><AddOnPitch study_id={study.id} add_on={add_on}/></li>
+      }
     </ul>
   }
 }
@@ -50,6 +52,7 @@ view EditableList(study_id: Text, saved: List<AddOn>) {
   >
     view row(add_on) { <EditableRow study_id={study_id} add_on={add_on}/> }
   </Sortable>
+  <uploads.UploadList/>
   <div>
     <button on.click={@is_adding = true}><Icon name={icons.plus}/>"Describe an add-on"</button>
   </div>
@@ -63,9 +66,10 @@ view EditableRow(study_id: Text, add_on: AddOn) {
   live decision = calls.deciding_on(add_on)
   var is_editing = false
 
-  <div class="add-on-row">
-    <AddOnPitch add_on={add_on}/>
+  <uploads.DropZone class="add-on-row" on.files={set_picture(value, study_id, add_on.id)}>
+    <AddOnPitch study_id={study_id} add_on={add_on}/>
     <div class="row">
+      <PictureButton study_id={study_id} add_on={add_on}/>
       <button
         class="ghost icon"
         aria-label="Edit {@name}"
@@ -87,62 +91,41 @@ view EditableRow(study_id: Text, add_on: AddOn) {
         <Icon name={icons.trash}/>
       </button>
     </div>
-  </div>
+  </uploads.DropZone>
   if @is_editing {
     <EditAddOnDialog study_id={study_id} add_on={add_on} on.close={@is_editing = false}/>
   }
 }
 
-view NewAddOnDialog(study_id: Text, on.close) {
-  var draft = Draft<AddOnDetails>.blank()
+action set_picture(files: List<File>, study_id: Text, add_on_id: Text) {
+  overlap if running
 
-  <Dialog aria-label="New add-on" on.close={on.close()}>
-    <form
-      edits={edit @draft}
-      key={study_id}
-      on.submit={
-        _ = await Server.add_ons.add(study_id, form)
-        on.close()
-      }
-    >
-      <h2>"New add-on"</h2>
-      <AddOnFields details={edit @draft}/>
-      <FormButtons submit="Add to the study" on.cancel={on.close()}/>
-    </form>
-  </Dialog>
+  file = files.first() else return
+  _ = await uploads.send(file, () => await Server.pictures.set(study_id, add_on_id, file))
 }
 
-view EditAddOnDialog(study_id: Text, add_on: AddOn, on.close) {
-  var draft = Draft.of(add_on.details)
+view PictureButton(study_id: Text, add_on: AddOn) {
+  live decision = calls.deciding_on(add_on)
 
-  <Dialog aria-label="Edit the add-on" on.close={on.close()}>
-    <form
-      edits={edit @draft}
-      key={add_on.id}
-      on.submit={
-        await Server.add_ons.update(study_id, add_on.id, form)
-        on.close()
-      }
+  if add_on.picture_id is none {
+    <uploads.FileButton
+      class="ghost icon"
+      accept="image/*"
+      multiple={false}
+      aria-label="Add a picture of {add_on.details.name}"
+      data-tip="Add a picture"
+      on.files={set_picture(value, study_id, add_on.id)}
     >
-      <h2>"Edit the add-on"</h2>
-      <AddOnFields details={edit @draft}/>
-      <FormButtons submit="Save" on.cancel={on.close()}/>
-    </form>
-  </Dialog>
-}
-
-view AddOnFields(edit details: Draft<AddOnDetails>) {
-  <Field label="Name" value={edit @details.name} required/>
-  <label>
-    "Kind"
-    <select value={edit @details.kind}>
-      for kind in Kind.all { <option value={kind.name}>{kind.label}</option> }
-    </select>
-  </label>
-  <div>
-    <label>"What players get" <textarea value={edit @details.description}></textarea></label>
-    <small class="muted">
-      "Leave out the price that you have in mind, or testers will lean toward it."
-    </small>
-  </div>
+      <Icon name={icons.image_plus}/>
+    </uploads.FileButton>
+  } else {
+    <button
+      class="ghost icon"
+      aria-label="Remove the picture of {add_on.details.name}"
+      data-tip="Remove the picture"
+      on.click={await Server.pictures.remove(study_id, @decision.seen)}
+    >
+      <Icon name={icons.image_off}/>
+    </button>
+  }
 }

@@ -1,4 +1,6 @@
-.pitch { display: flex; flex: 1; gap: 1rem; align-items: start; min-width: 0 }
+.pitch { display: flex; flex: 1; flex-wrap: wrap; gap: 1rem; align-items: start; min-width: 0 }
+.pitch > div { flex: 1 1 12rem }
+.pitch img { display: block; max-width: min(20rem, 100%); max-height: 11rem; border-radius: var(--radius) }
 .pitch h3 { margin: 0; font-size: 1.2rem }
 .pitch p { max-width: 44rem; margin: 0.4rem 0 0; white-space: pre-line }
 

@@ -3,7 +3,7 @@ import icons { Icon }
 import ../../share/study_terms { Kind }
 import ../../src/add_ons { AddOn }
 
-pub view AddOnPitch(add_on: AddOn) {
+pub view AddOnPitch(study_id: Text, add_on: AddOn) {
   <div class="pitch">
     <KindTile kind={add_on.details.kind}/>
     <div>
@@ -11,6 +11,11 @@ pub view AddOnPitch(add_on: AddOn) {
       <small class="muted">{add_on.details.kind.label}</small>
       if not add_on.details.description.is_blank() { <p>{add_on.details.description}</p> }
     </div>
+    if add_on.picture_id is some(id) {
+      <a href="/pictures/{study_id}/{id}" target="_blank">
+        <img src="/pictures/{study_id}/{id}" alt="Artwork for {add_on.details.name}"/>
+      </a>
+    }
   </div>
 }
 

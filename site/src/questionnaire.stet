@@ -29,7 +29,7 @@ view QuestionCard(study: StudySummary, question: Question) {
   var is_changing = false
 
   <article class="card stack question" tabindex="-1" aria-label={question.add_on.details.name}>
-    <AddOnPitch add_on={question.add_on}/>
+    <AddOnPitch study_id={study.id} add_on={question.add_on}/>
     if study.stage == :open and (@is_changing or question.answer is none) {
       <PriceForm study={study} question={question} on.close={@is_changing = false}/>
     } else if question.answer is some(prices) {

@@ -1,0 +1,55 @@
+import codec
+import test_tabs { css }
+import server/scenarios { anonymous, becomes_true }
+import ./account { joined }
+import ./main { play }
+import ./panel { seated }
+import ./stages { opening }
+import ./studies { drafted }
+
+with scenarios
+
+pub fn one_pixel() -> Upload<max_picture_bytes> {
+  png = "iVBORw0KGgoAAAANSUhEUgAAAAEAAAABCAYAAAAfFcSJAAAADUlEQVR42mNk+M9QDwADhgGAWjR9awAAAABJRU5ErkJggg=="
+  Upload {
+    client_file_name: "a.png",
+    client_content_type: "image/png",
+    bytes: codec.from_base64(png) else never,
+  }
+}
+
+test "a producer drops a picture on an add-on, and removes it" with test_tabs {
+  play(() => {
+    scene = drafted()
+    tab = scene.pia.open_tab("/studies/{scene.id}")
+    tab.add_file("a.png", "image/png", one_pixel().bytes)
+    tab.drop_files(css("h3", text: "Caves"), ["a.png"])
+    expect becomes_true(5s, () => tab.count(css(".pitch img")) == 1)
+    tab.click("Remove the picture of Caves")
+    expect tab.count(css(".pitch img")) == 0
+  })
+}
+
+test "a picture is only for those who may see its study, and is fixed once that opens" {
+  play(() => {
+    scene = drafted()
+    ann = seated(scene, "ann")
+    script = Upload { ..one_pixel(), bytes: concat(["<script></script>"]) }
+    expect scene.pia.send(Server.pictures.set(scene.id, scene.caves, script)) fails e
+      and e.message.contains("Choose a picture")
+    scene.pia.send(Server.pictures.set(scene.id, scene.caves, one_pixel()))
+    caves = scene.summary().add_ons[0]
+    path: Text = "/pictures/{scene.id}/{caves.picture_id else never}"
+    expect ann.get(path).status() == 404
+
+    scene.pia.send(opening(scene))
+    expect [ann, joined("mal"), anonymous()].map(person => person.get(path).status())
+      == [200, 404, 401]
+    for call in [
+      Server.pictures.set(scene.id, scene.caves, one_pixel()),
+      Server.pictures.remove(scene.id, Seen.of(caves)),
+    ] {
+      expect scene.pia.send(call) fails e and e.message.contains("has been opened")
+    }
+  })
+}
