@@ -19,7 +19,6 @@
 h1 { font-size: 2.1rem }
 h1, h2, h3, p { overflow-wrap: anywhere }
 .eyebrow { color: var(--primary-text); font-size: 0.8rem; font-weight: 600; letter-spacing: 0.06em; text-transform: uppercase }
-.card-grid { display: grid; grid-template-columns: repeat(auto-fill, minmax(min(19rem, 100%), 1fr)); gap: 1rem; padding: 0; list-style: none }
 
 .byline { margin-top: 0.4rem }
 .intro { max-width: 46rem; margin-bottom: 0.5rem; padding-inline-start: 1rem; border-inline-start: 3px solid var(--ring); white-space: pre-line }

@@ -87,3 +87,31 @@ test "a study can't be deleted once it has prices, or copied by a tester" {
     expect ann.send(Server.studies.duplicate(scene.id)) fails e and e.kind is :forbidden
   })
 }
+
+fn status_lines(person: TestClient) -> List<Text> {
+  person.open_tab("/").texts(css(".study-card small"))
+}
+
+test "the first screen tells each person where a study stands" with test_tabs {
+  play(() => {
+    (scene, ann) = answered()
+    _ = scene.pia.send(Server.studies.duplicate(scene.id))
+    expect status_lines(scene.pia) == ["2 add-ons and 0 testers so far", "1 of 5 testers finished"]
+    expect status_lines(account.signed_in("bo")) == ["You've priced 1 of 2"]
+    expect status_lines(joined("mal")).is_empty()
+
+    scene.pia.send(Server.stages.close(scene.id))
+    expect status_lines(ann) == ["The results are in"]
+    tab = ann.open_tab("/")
+    tab.click("Launch")
+    expect tab.address() == "/studies/{scene.id}/results"
+  })
+}
+
+test "a visitor is shown an example, and no real study" with test_tabs {
+  play(() => {
+    tab = anonymous().open_tab("/studies/{drafted().id}")
+    expect tab.has_text(css("body"), "7 of 8 testers accept $4.99")
+      and not tab.has_text(css("body"), "Caves")
+  })
+}
