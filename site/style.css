@@ -26,6 +26,7 @@ h1, h2, h3, p { overflow-wrap: anywhere }
 .add-on-row { display: flex; flex: 1; flex-wrap: wrap; gap: 0.5rem; align-items: start; justify-content: end; min-width: 0; padding: 0.5rem }
 .toned { background: color-mix(in srgb, var(--tone) 18%, transparent) }
 .invitation { width: 100%; max-width: 34rem; margin-inline: auto }
+.full-width { max-width: none }
 .roomy { gap: 1.5rem }
 .person { display: inline-flex; gap: 0.6rem; align-items: center }
 .person b { font-weight: 500 }

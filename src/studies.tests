@@ -108,10 +108,11 @@ test "the first screen tells each person where a study stands" with test_tabs {
   })
 }
 
-test "a visitor is shown an example, and no real study" with test_tabs {
+test "a visitor is shown an example with no prices, and no real study" with test_tabs {
   play(() => {
     tab = anonymous().open_tab("/studies/{drafted().id}")
-    expect tab.has_text(css("body"), "7 of 8 testers accept $4.99")
+    expect tab.has_text(css("body"), "Fewest rejections")
+      and not tab.has_text(css("body"), "$")
       and not tab.has_text(css("body"), "Caves")
   })
 }

@@ -12,7 +12,7 @@ pub view AddOnPitch(study_id: Text, add_on: AddOn) {
       if not add_on.details.description.is_blank() { <p>{add_on.details.description}</p> }
     </div>
     if add_on.picture_id is some(id) {
-      <a href="/pictures/{study_id}/{id}" target="_blank">
+      <a href="/pictures/{study_id}/{id}" target="_blank" rel="external">
         <img src="/pictures/{study_id}/{id}" alt="Artwork for {add_on.details.name}"/>
       </a>
     }

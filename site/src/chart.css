@@ -23,3 +23,6 @@ polyline { fill: none; stroke: var(--tone); stroke-width: 3; stroke-linejoin: ro
 .marker b::before { content: "‹ " }
 .marker b::after { content: " ›" }
 .plot:has(input:focus-visible) .marker b { outline: 2px solid var(--ring); outline-offset: 2px }
+
+.sketch .plot { height: 15rem; margin: 0 0 1.25rem; cursor: auto }
+.sketch figcaption { column-gap: 0.75rem }

@@ -57,6 +57,16 @@ pub view Chart(
   </figure>
 }
 
+// The curves with no prices on them.
+pub view Sketch(panel: List<Prices>, fairest: List<PriceRange>, axis: Axis) {
+  <figure class="chart sketch">
+    <div class="plot">
+      <Bands fairest={fairest} axis={axis}/><Curves panel={panel} axis={axis}/>
+    </div>
+    <Legend/>
+  </figure>
+}
+
 view Legend() {
   <figcaption>
     for opinion in Opinion.all {

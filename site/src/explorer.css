@@ -1,5 +1,5 @@
 .headline h2 { font-family: var(--font-heading); font-size: 1.5rem }
-.headline em { color: var(--success); font-style: normal }
+.headline em { display: inline-block; color: var(--success); font-style: normal }
 
 .workbench { display: grid; grid-template-columns: minmax(0, 1fr) 19rem; gap: 2rem }
 

@@ -1,6 +1,6 @@
 .study-cards { display: grid; grid-template-columns: repeat(auto-fill, minmax(min(19rem, 100%), 1fr)); gap: 1rem; padding: 0; list-style: none }
 
-.study-card { --tile-size: 1.75rem; position: relative; display: flex; flex-direction: column; gap: 0.5rem; margin: 0 }
+.study-card { position: relative; display: flex; flex-direction: column; gap: 0.5rem; margin: 0 }
 .study-card:hover { border-color: var(--ring) }
 .study-card :is(h3, p, li) { margin: 0 }
 .study-card .top { display: flex; gap: 0.5rem; align-items: baseline; justify-content: space-between }

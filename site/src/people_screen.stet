@@ -43,7 +43,7 @@ view PeopleScreen() at "/people" in Shell {
 
 view InviteForm(is_admin: Bool) {
   <form
-    class="card stack"
+    class="card stack full-width"
     on.submit={
       await Server.people.invite(form)
       form.reset()

@@ -8,3 +8,9 @@
 .finding strong { font-size: 1.7rem; line-height: 1.25; font-variant-numeric: tabular-nums }
 .finding small { color: var(--muted-foreground) }
 .finding .badge { justify-self: start; margin-top: 0.4rem }
+
+/* On a phone the cards scroll sideways, so that the chart is never far below the one that's chosen. */
+@media (max-width: 44rem) {
+  .findings { display: flex; padding: 1px; overflow-x: auto }
+  .finding { flex: 0 0 16.5rem }
+}

@@ -19,5 +19,7 @@
 .store-prices [aria-pressed=true] small { color: inherit }
 
 @media (max-width: 44rem) {
-  .store-prices { grid-template-columns: repeat(3, 1fr) }
+  .store-prices, .groups { grid-template-columns: repeat(3, minmax(0, 1fr)) }
+  .groups li { grid-template-columns: 1fr; gap: 0.15rem; padding: 0.6rem 0.5rem }
+  .groups li > span, .dots { font-size: 0.75rem }
 }

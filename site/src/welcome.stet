@@ -1,9 +1,10 @@
-// What a visitor sees: the sign-in form, beside a made-up panel that shows what the app does.
+// What a visitor sees: the sign-in form, beside a made-up panel that shows what the app does. Its
+// prices aren't shown, since testers pass through here and would lean toward them.
+import router
 import ../../share/fairest { fairest_prices }
-import ../../share/prices { Price, Prices, group_size }
-import ./chart { Chart }
+import ../../share/prices { Prices }
+import ./chart { Sketch }
 import ./chart_geometry { axis_for }
-import ./figures { money }
 import ./sign_in { SignInForm }
 
 const example: List<Prices> = [
@@ -18,9 +19,6 @@ const example: List<Prices> = [
 ]
 
 pub view Welcome() {
-  var trial: Price = 4.99
-  live accepting = group_size(example, @trial.units, :acceptable)
-
   <main class="welcome">
     <hgroup>
       <h1>"What Feels Like Fair"</h1>
@@ -28,18 +26,18 @@ pub view Welcome() {
         "A game's testers name four prices for each planned add-on, and the studio sees which prices the most people find reasonable."
       </p>
     </hgroup>
-    <div class="door"><SignInForm/></div>
-    <div>
-      <Chart
-        panel={example}
-        fairest={fairest_prices(example)?.ranges else []}
-        axis={axis_for(example, 0)}
-        currency={:usd}
-        trial={edit @trial}
-      />
-      <p class="muted">
-        "In this example, {@accepting} of {example.size} testers accept {money(@trial.units, :usd)}. Drag to try another price."
-      </p>
+    <div class="door stack">
+      if router.segments().first() == "join" {
+        <p class="alert primary">
+          "You've been invited to a panel. Sign in or create an account to take part."
+        </p>
+      }
+      <SignInForm/>
     </div>
+    <Sketch
+      panel={example}
+      fairest={fairest_prices(example)?.ranges else []}
+      axis={axis_for(example, 0)}
+    />
   </main>
 }
