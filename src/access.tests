@@ -15,6 +15,7 @@ import ./picks
 import ./pictures { one_pixel }
 import ./stages { opened, opening }
 import ./studies { Scene }
+import ./results
 
 // This fails if a user can see or change what's another's, or use what's only for staff. It finds
 // each export by itself, and the list has those that are meant to be shared.
@@ -52,6 +53,12 @@ test "nothing that a tester is sent in an open study depends on another's prices
       () => ann.post_call(giving(scene, scene.caves, prices_of(1, 2, 5, 8))),
     )
     _ = bo.send(giving(scene, scene.caves, prices_of(2, 4, 6, 10)))
+    for outsider in [bo, stranger] {
+      _ = outsider.post_call(Server.results.get(scene.id, scene.caves))
+      _ = outsider.post_call(
+        Server.answers.withdraw(scene.id, scene.caves, Seen.of(prices_of(1, 2, 5, 8)))
+      )
+    }
   })
 }
 
@@ -69,6 +76,7 @@ test "a tester can't tell who gave which prices, even after the close" with scen
     )
     _ = bo.send(giving(scene, scene.caves, prices_of(2, 4, 6, 10)))
     scene.pia.send(Server.stages.close(scene.id))
+    _ = bo.send(Server.results.get(scene.id, scene.caves))
   })
 }
 
@@ -115,7 +123,12 @@ fn add_study(producer: TestClient, tester: TestClient, name: Str, stage: Stage) 
   producer.send(Server.picks.set(id, caves, Seen.of(none), 4.99))
   producer.send(Server.pictures.set(id, caves, one_pixel()))
   producer.send(Server.add_ons.move(id, cloaks, caves))
-  if stage == :draft { return }
+  if stage == :draft {
+    producer.send(Server.pictures.remove(id, Seen.of(scene.summary().add_ons[1])))
+    producer.send(Server.add_ons.remove(id, Seen.of(scene.summary().add_ons[0])))
+    return
+  }
+
   producer.send(opening(scene))
   code = new_code(scene)
   _ = tester.send(Server.links.preview(id, code))
