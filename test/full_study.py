@@ -1,0 +1,116 @@
+#!/usr/bin/env python3
+"""Runs the largest study there can be through the built server, and checks its results.
+
+That's 500 testers and 20 add-ons, with prices that seldom repeat, which is the slowest case.
+"""
+import json
+import os
+import random
+import re
+import subprocess
+import time
+import urllib.request
+import uuid
+from concurrent.futures import ThreadPoolExecutor
+from itertools import accumulate
+
+URL = os.environ["URL"]
+PASSWORD = "a-long-enough-password"
+OPINIONS = ["suspicious", "bargain", "expensive", "out_of_question"]
+TESTERS, ADD_ONS, MAX_CENTS = 500, 20, 5_000
+
+
+class Person:
+    def __init__(self):
+        self.cookie = ""
+
+    def call(self, export, **arguments):
+        headers = {
+            "content-type": "application/json",
+            "idempotency-key": str(uuid.uuid4()),
+            "cookie": self.cookie,
+            "origin": URL,
+        }
+        request = urllib.request.Request(f"{URL}/_calls/{export}", json.dumps(arguments).encode(), headers)
+        with urllib.request.urlopen(request, timeout=60) as reply:
+            if cookies := reply.headers.get_all("set-cookie"):
+                self.cookie = "; ".join(cookie.split(";")[0] for cookie in cookies)
+            return json.loads(reply.read() or "null")
+
+
+def logged(pattern):
+    """Waits for the server to log this, and returns the match."""
+    for _ in range(400):
+        with open("server.log") as log:
+            if found := re.search(pattern, log.read(), re.DOTALL):
+                return found
+        time.sleep(0.05)
+    raise TimeoutError(f"the server never logged {pattern}")
+
+
+def new_tester(number):
+    tester = Person()
+    details = {"name": f"Tester {number}", "email": f"t{number}@example.com", "password": PASSWORD}
+    tester.call("account/join", **details)
+    code = logged(rf'to "t{number}@example\.com".*?mail: +(\w+-\w+-\w+)\n')[1]
+    tester.call("account/join", **details, code=code)
+    return tester
+
+
+def check_finding(finding, panel):
+    changes = [0] * (MAX_CENTS + 1)
+    for suspicious, _, _, out_of_question in panel:
+        changes[suspicious + 1] += 1
+        changes[out_of_question] -= 1
+    accepting = list(accumulate(changes))
+    most = max(accepting)
+
+    fairest = finding["fairest"]
+    found = [cents for span in fairest["ranges"] for cents in range(span["low"], span["high"] + 1)]
+    assert found == [cents for cents, count in enumerate(accepting) if count == most], finding
+    assert (finding["answer_count"], fairest["rejections"]) == (TESTERS, TESTERS - most), finding
+
+
+def run_study():
+    admin = Person()
+    admin.call("account/sign_in", email="admin@example.com", password=PASSWORD)
+    study = admin.call("studies/create", details={"game": "Vale", "title": "Everything"})
+    add_ons = [admin.call("add_ons/add", study_id=study, details={"name": f"No. {n}"}) for n in range(ADD_ONS)]
+    seen = {"add_ons": admin.call("studies/get", id=study)["add_ons"], "currency": "usd"}
+    admin.call("stages/open", id=study, seen=seen)
+    admin.call("links/switch", study_id=study, is_on=True)
+    code = admin.call("panel/get", study_id=study)["join_code"]
+
+    draw = random.Random(1)
+    panels = [[sorted(draw.sample(range(MAX_CENTS), 4)) for _ in range(TESTERS)] for _ in add_ons]
+
+    def take_part(number):
+        tester = new_tester(number)
+        tester.call("links/join", study_id=study, code=code)
+        for add_on, panel in zip(add_ons, panels):
+            prices = {opinion: cents / 100 for opinion, cents in zip(OPINIONS, panel[number])}
+            tester.call("answers/give", study_id=study, add_on_id=add_on, change={"was": None, "now": prices})
+
+    with ThreadPoolExecutor(4) as pool:
+        list(pool.map(take_part, range(TESTERS)))
+
+    started = time.monotonic()
+    findings = admin.call("results/get", study_id=study, add_on_id="")["findings"]
+    print(f"The results took {time.monotonic() - started:.2f} s.")
+    for finding, panel in zip(findings, panels, strict=True):
+        check_finding(finding, panel)
+
+
+settings = {
+    "ADMIN_EMAIL": "admin@example.com",
+    "ADMIN_PASSWORD": PASSWORD,
+    "SMTP": "log",
+}
+with open("server.log", "w") as output:
+    server = subprocess.Popen([os.environ["PROGRAM"]], env=os.environ | settings, stdout=output, stderr=output)
+try:
+    logged("listening")
+    run_study()
+finally:
+    server.terminate()
+    server.wait()
