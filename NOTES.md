@@ -21,6 +21,7 @@ The brief leaves these open. Each says what the app does today.
 - A **tester** sees only the studies whose panel they're on, and none that's still a draft. While a
   study is open they can give, change and withdraw their own prices.
 - A **producer** can start studies and read all of the studio's. They can change only their own.
+  They can also invite testers, see their email addresses and disable their accounts.
 - An **admin** is a producer who also gives out roles, and can run any producer's study.
 - Someone who is on a panel is only a tester in that study, even if they're promoted later.
 
@@ -42,3 +43,21 @@ The brief leaves these open. Each says what the app does today.
 - A study goes from draft to open to closed, and never back.
 - Once a study is open, its add-ons and its currency don't change, so everyone prices the same thing.
 - Once a study is closed, its panel and their prices never change.
+
+## Other rules that a user would notice
+
+- A price is from 0 to 99,999.99, in whole cents. Only currencies that have cents are offered.
+- A study has up to 20 add-ons and 500 testers. It can't be opened with no add-ons.
+- A tester may skip an add-on. Each add-on's results count only those who priced it.
+- After the close, everyone on the panel sees the results, whether or not they answered.
+- Removing a tester deletes their prices in that study, and only its producer can add them again.
+  Disabling their account leaves their prices in place.
+- A study's link works only while the study is open. Once it's turned off it never works again.
+- Nobody is mailed when they're put on a panel, or when a study opens or closes.
+- A study can be deleted only if it isn't closed and has no prices.
+- Any producer can copy a study to a draft of their own, which has its add-ons and no panel.
+- The suggested price ends in 99 if one of the fairest prices does, and failing that in 49 or in 9.
+- A producer can pick any price for an add-on, and change that pick after the study has closed.
+- The chart's axis leaves out prices over four times the median "out of the question" price, unless
+  the suggestion is out there. They still count.
+- An add-on can have one picture, of up to 5 MB. It's shown as it was sent, with any metadata in it.
