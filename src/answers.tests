@@ -135,7 +135,10 @@ test "a tester gives, changes and withdraws their prices, and is told of mistake
     type_prices(tab, ["0.99", "3", "3", "10"])
     expect tab.is_visible("Needs to be more than $3.00.")
     tab.click("Save prices for Caves")
-    expect tab.has_text(css("body"), "Each price has to be higher than the one before it.")
+    expect tab.has_text(
+      css("[aria-label=Caves] .opinion-expensive"),
+      "Each price has to be higher than the one before it.",
+    )
     expect own_prices(scene, ann) == [none, none]
 
     type_prices(tab, ["0.99", "3", "5.5", "10"])
