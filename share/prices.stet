@@ -5,7 +5,7 @@ import json { Json }
 pub type Amount = Decimal(2)
 pub type Price = Amount where 0 <= it <= 99_999.99, "Enter a price from 0 to 99,999.99."
 
-// With a `where` for each step, a form shows its message at the price that's out of order.
+// With a condition for each step, a form shows its message at the price that's out of order.
 pub data Prices { suspicious: Price, bargain: Price, expensive: Price, out_of_question: Price }
   where suspicious < bargain, "Each price has to be higher than the one before it.",
     bargain < expensive, "Each price has to be higher than the one before it.",

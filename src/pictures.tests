@@ -25,6 +25,7 @@ test "a producer drops a picture on an add-on, and removes it" with test_tabs {
     tab.add_file("a.png", "image/png", one_pixel().bytes)
     tab.drop_files(css("h3", text: "Caves"), ["a.png"])
     expect becomes_true(5s, () => tab.count(css(".pitch img")) == 1)
+    expect scene.pia.get(tab.attribute(css(".pitch img"), "src") else "").status() == 200
     tab.click("Remove the picture of Caves")
     expect tab.count(css(".pitch img")) == 0
   })

@@ -1,7 +1,9 @@
+import calls { Edit }
 import test_tabs { BrowserTab, css }
 import server/scenarios { TestClient, becomes_true, wait }
 import ../share/fairest { PriceRange }
 import ../share/prices { prices_of }
+import ../share/study_terms { StudyDetails }
 import ./account { joined, signed_in }
 import ./answers { giving }
 import ./main { play }
@@ -97,6 +99,8 @@ test "the chart draws each opinion's count at each price, and shades the fairest
       "0,0 199,0 200,1 499,1 500,2 599,2 600,3 899,3 900,4 1500,4",
       "0,0 200,0 201,1 799,1 800,2 999,2 1000,3 1199,3 1200,4 1500,4",
     ]
+    expect tab.attribute(css(".plot svg"), "viewBox") == "0 0 1500 4"
+    expect (tab.attribute(css(".marker"), "style") else "").contains("left: 39.93")
     band = tab.attribute(css(".band"), "style") else ""
     expect band.contains("left: 26.73%") and band.contains("right: 46.73%")
   })
@@ -192,5 +196,22 @@ test "the table has each tester's prices and verdict, and can be downloaded" wit
     scene.pia.send(Server.stages.close(scene.id))
     expect open_results(ann, scene).texts(css("tbody td:first-child"))
       == ["Tester 1", "Tester 2", "You", "Tester 4"]
+  })
+}
+
+test "prices are shown in the study's own currency" with test_tabs {
+  play(() => {
+    scene = studies.drafted()
+    details = scene.summary().details
+    _ = scene.pia.send(Server.studies.update(scene.id, Edit.of(details, StudyDetails {
+      ..details,
+      currency: :eur,
+    })))
+
+    scene.pia.send(stages.opening(scene))
+    _ = seated(scene, "ann").send(giving(scene, scene.caves, prices_of(0.20, 0.50, 1, 1.40)))
+    tab = open_results(scene.pia, scene)
+    expect tab.texts(css(".headline em")) == ["€0.21–€1.39"]
+    expect tab.texts(css(".tick")) == ["€0.00", "€0.50", "€1.00", "€1.50"]
   })
 }
