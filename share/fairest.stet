@@ -9,6 +9,11 @@ pub fn PriceRange.has(self, cents: Int) -> Bool { @low <= cents <= @high }
 fn PriceRange.middle(self) -> Int { @low + (@high - @low) / 2 }
 
 fn rejections(panel: [Prices], cents: Int) -> Int {
+  // The claims below rest on this count, so this ties it to the prices that testers named.
+  claim result == panel.count(
+    prices => cents <= prices.suspicious.units or cents >= prices.out_of_question.units
+  )
+
   group_size(panel, cents, :too_cheap) + group_size(panel, cents, :too_expensive)
 }
 

@@ -28,6 +28,10 @@ pub data Study {
 }
 
 pub fn Study.is_run_by(self, user_id: Str, rank: Int) -> Bool {
+  // The rules and access.stet both call this, so only these claims would notice a mistake in it.
+  claim if rank < Role.producer.rank() { not result }
+  claim if rank < Role.admin.rank() and user_id != @producer_id { not result }
+
   rank >= Role.admin.rank() or (rank >= Role.producer.rank() and @producer_id == user_id)
 }
 
