@@ -68,6 +68,10 @@ fn Prices.holds(self, opinion: Opinion, cents: Int) -> Bool {
   claim if opinion == :suspicious { result == (@verdict(cents) == :too_cheap) }
   claim if opinion == :out_of_question { result == (@verdict(cents) == :too_expensive) }
 
+  // The inner ones turn at the tester's two middle prices, and include those.
+  claim if opinion == :bargain { result == (cents <= @bargain.units) }
+  claim if opinion == :expensive { result == (cents >= @expensive.units) }
+
   match opinion {
     :suspicious | :bargain => cents <= @cents_for(opinion)
     :expensive | :out_of_question => cents >= @cents_for(opinion)
@@ -76,5 +80,32 @@ fn Prices.holds(self, opinion: Opinion, cents: Int) -> Bool {
 
 // How many testers hold this opinion of a price.
 pub fn curve_height(panel: [Prices], opinion: Opinion, cents: Int) -> Int {
+  claim result == match opinion {
+    :suspicious => group_size(panel, cents, :too_cheap)
+    :bargain => panel.count(prices => cents <= prices.bargain.units)
+    :expensive => panel.count(prices => cents >= prices.expensive.units)
+    :out_of_question => group_size(panel, cents, :too_expensive)
+  }
+
   panel.count(prices => prices.holds(opinion, cents))
+}
+
+// The chart never contradicts itself.
+pub proof fn curves_agree(panel: [Prices], cents: Int) {
+  // Each inner curve is at or above its outer one.
+  claim curve_height(panel, :suspicious, cents) <= curve_height(panel, :bargain, cents)
+  claim curve_height(panel, :out_of_question, cents) <= curve_height(panel, :expensive, cents)
+
+  // Nobody is counted as finding one price both a bargain and expensive.
+  claim curve_height(panel, :bargain, cents) + curve_height(panel, :expensive, cents) <= panel.size
+}
+
+// Raising a price never makes more testers find it cheap, or fewer find it dear.
+pub proof fn curves_go_one_way(panel: [Prices], opinion: Opinion, low: Int, high: Int) {
+  require low <= high
+  claim if opinion is :suspicious | :bargain {
+    curve_height(panel, opinion, low) >= curve_height(panel, opinion, high)
+  } else {
+    curve_height(panel, opinion, low) <= curve_height(panel, opinion, high)
+  }
 }

@@ -36,8 +36,31 @@ pub fn Axis.cents_at(self, fraction: F64) -> Int {
 
 // The corners of a curve. It isn't smoothed, so its height at every cent is a true count.
 pub fn curve(panel: [Prices], opinion: Opinion, axis: Axis) -> List<(Int, Int)> {
+  claim every point in result {
+    point.0 <= axis.end and point.1 == curve_height(panel, opinion, point.0)
+  }
+
+  // It's drawn from left to right, across the whole axis.
+  claim every i in 1..result.size { result[i - 1].0 <= result[i].0 }
+  claim if axis.end >= 0 { has_corner(result, 0) and has_corner(result, axis.end) }
+
+  // There's a corner on both sides of each step, so the straight lines between them are true too.
+  claim every cents in 0..axis.end {
+    if curve_height(panel, opinion, cents) != curve_height(panel, opinion, cents + 1) {
+      has_corner(result, cents) and has_corner(result, cents + 1)
+    }
+  }
+
   var corners = Set.of([0, axis.end])
-  for prices in panel {
+  for at, prices in panel {
+    invariant corners.has(0) and corners.has(axis.end)
+    invariant every cents in 0..axis.end {
+      if curve_height(panel[..at], opinion, cents)
+          != curve_height(panel[..at], opinion, cents + 1) {
+        corners.has(cents) and corners.has(cents + 1)
+      }
+    }
+
     named = prices.cents_for(opinion)
     _ = corners.add(named)
     _ = corners.add(if opinion is :suspicious | :bargain { named + 1 } else { named - 1 })
@@ -45,8 +68,21 @@ pub fn curve(panel: [Prices], opinion: Opinion, axis: Axis) -> List<(Int, Int)> 
 
   var points = List<(Int, Int)>()
   for cents in corners {
+    invariant every done in 0..=axis.end {
+      if corners.has(done) and not _rest.has(done) { has_corner(points, done) }
+    }
+
     if cents <= axis.end { points.push((cents, curve_height(panel, opinion, cents))) }
   }
 
-  points.sorted()
+  points.sort()
+  prove every cents in 0..=axis.end {
+    if corners.has(cents) { has_corner(points, cents) }
+  }
+
+  points
+}
+
+spec fn has_corner(points: [(Int, Int)], cents: Int) -> Bool {
+  any point in points { point.0 == cents }
 }
