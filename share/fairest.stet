@@ -1,8 +1,8 @@
 // Finds the prices that the fewest testers reject.
-import ./prices { Prices, group_size, groups_add_up }
+import ./prices { Amount, Price, Prices, group_size, groups_add_up }
 
 // In cents, with both ends included.
-pub data PriceRange { low: Int, high: Int } where low <= high
+pub data PriceRange { low: Int, high: Int } where 0 <= low <= high
 
 pub fn PriceRange.has(self, cents: Int) -> Bool { @low <= cents <= @high }
 
@@ -35,6 +35,13 @@ pub fn fairest_prices(panel: [Prices]) -> Fairest? {
 
   // There's always a price to offer, and it's never one that everybody rejects.
   claim if result is some(found) { found.ranges.size > 0 and found.rejections < panel.size }
+
+  // Each of them can be typed or picked, so the page can start its trial price at the suggestion.
+  claim if result is some(found) {
+    every cents: Int {
+      if found.has(cents) { Price.of(Amount.units(cents)) is not none }
+    }
+  }
 
   points = turning_points(panel)
   fewest = try points.map(cents => rejections(panel, cents)).min()
@@ -111,16 +118,43 @@ fn Fairest.add(edit self, range: PriceRange) {
 pub fn Fairest.suggestion(self) -> Int {
   require @ranges.size > 0
   claim @has(result)
+  claim every cents: Int {
+    if @has(cents) and cents % 100 == 99 { result % 100 == 99 }
+  }
+
+  claim every cents: Int {
+    if @has(cents) and cents % 100 == 49 { result % 100 is 99 | 49 }
+  }
+
+  claim every cents: Int {
+    if @has(cents) and cents % 10 == 9 { result % 10 == 9 }
+  }
 
   widest_first = @ranges.sorted_by(range => range.low - range.high)
-  for step in [100, 50, 10] {
-    for range in widest_first {
-      nearest = (range.middle() + 1 + step / 2) / step * step - 1
-      if range.has(nearest) { return nearest }
+  cent_under_multiple(widest_first, 100)
+    else cent_under_multiple(widest_first, 50)
+    else cent_under_multiple(widest_first, 10)
+    else widest_first[0].middle()
+}
+
+// A price that's a cent under a multiple of `step`, near the middle of the first range that has
+// one.
+fn cent_under_multiple(ranges: [PriceRange], step: Int) -> Int? {
+  require step is 100 | 50 | 10
+  claim if result is some(cents) {
+    cents % step == step - 1 and ranges.any(range => range.has(cents))
+  } else {
+    every range in ranges {
+      every cents in range.low..=range.high { cents % step != step - 1 }
     }
   }
 
-  widest_first[0].middle()
+  for range in ranges {
+    nearest = (range.middle() + 1 + step / 2) / step * step - 1
+    if range.has(nearest) { return nearest }
+  }
+
+  none
 }
 
 proof fn level_between_points(panel: [Prices], low: Int, high: Int) {

@@ -61,3 +61,16 @@ test "the suggestion looks like a store's price whenever one is among the faires
   expect suggested([(211, 225)]) == 219
   expect suggested([(1, 3)]) == 2
 }
+
+test "a range's only store price is suggested, even from its very edge" {
+  (only, room) = each((199, 99), (149, 49), (119, 9))
+  for below in 0..=room {
+    for above in 0..=room { expect suggested([(only - below, only + above)]) == only }
+  }
+}
+
+test "a better ending wins over a wider range" {
+  expect suggested([(100, 148), (249, 249)]) == 249
+  expect suggested([(100, 108), (119, 119)]) == 119
+  expect suggested([(100, 102), (110, 118)]) == 114
+}
