@@ -65,10 +65,17 @@ pub fn visits(db: State, user: User) -> List<Visit> {
   db.studies.all().reversed().keys().filter_map(id => find_visit(db, user, id))
 }
 
+// What's saved under a key, whoever is asking. Only claims can call this.
+pub spec fn saved_prices(db: State, key: AnswerKey) -> Prices? {
+  stored = try db.answers.row(key)
+  stored.read(private_rows.read_as(stored.owner))
+}
+
 // The only way to look at saved prices. It's none if there are none, or the user may not see them.
 pub fn read_prices(db: State, user: User, key: AnswerKey) -> Prices? {
   spec is_own = key.1 == user.id
-  spec is_closed = db.studies.row(key.0)?.stage == :closed
+  spec saved_stage = db.studies.row(key.0)?.stage
+  spec is_closed = saved_stage == :closed
   spec is_on_panel = db.seats.row((key.0, user.id)) is not none
 
   // Until the study closes, a tester gets nobody's prices but their own, whatever their role.
@@ -76,6 +83,19 @@ pub fn read_prices(db: State, user: User, key: AnswerKey) -> Prices? {
 
   // Someone who is neither on the panel nor in the studio never gets any.
   claim if not is_on_panel and user.role < Role.producer.rank() { result is none }
+
+  // Any prices that it gives are the ones that are saved under this key.
+  claim result is none or result == saved_prices(db, key)
+
+  // A tester does get their own once the study has opened, and everyone's once it has closed.
+  claim if is_on_panel and (is_closed or (is_own and saved_stage == :open)) {
+    result == saved_prices(db, key)
+  }
+
+  // The studio gets everyone's at any time.
+  claim if not is_on_panel and user.role >= Role.producer.rank() and saved_stage is not none {
+    result == saved_prices(db, key)
+  }
 
   // This is called for every answer in a study, so it doesn't copy the study as a Visit does.
   is_seated = db.seats.has((key.0, user.id))

@@ -10,6 +10,16 @@ import ./state { State }
 pub data Question { add_on: AddOn, answer: Prices? }
 
 export query mine(user: User, db: State, study_id: Text) -> List<Question> {
+  // Each add-on comes with what the user saved for it.
+  claim if succeeds {
+    db.studies.row(study_id) is some(study)
+      and result.size == study.add_ons.size
+      and every i, add_on in study.add_ons {
+        result[i].add_on.id == add_on.id
+          and result[i].answer == access.saved_prices(db, (study_id, user.id, add_on.id))
+      }
+  }
+
   visit = access.visit(db, user, study_id, :read)
   visit.study.add_ons.map(add_on => Question {
     add_on: add_ons.shown(add_on),
@@ -26,6 +36,20 @@ export mutation give(
   add_on_id: Text,
   change: Edit<Prices?>,
 ) -> Prices? {
+  spec own_key = (study_id, user.id, add_on_id)
+  spec may_answer = (old db).seats.row((study_id, user.id)) is not none
+    and (old db).studies.row(study_id) is some(study)
+    and study.stage == :open
+    and study.add_ons.any(add_on => add_on.id == add_on_id)
+
+  // Unless their screen is behind, a tester's prices are accepted, and saved just as they were
+  // sent.
+  claim if may_answer and change.over(access.saved_prices(old db, own_key)) returns some(sent) {
+    succeeds and result == sent and access.saved_prices(db, own_key) == sent
+  }
+
+  claim db.answers.differs_only_at(old db.answers, own_key)
+
   visit = access.visit(db, user, study_id, :answer)
   _ = add_ons.position(visit.study, add_on_id)
   key = (study_id, user.id, add_on_id)
@@ -43,6 +67,10 @@ export mutation withdraw(
   add_on_id: Text,
   seen: Seen<Prices>,
 ) {
+  spec own_key = (study_id, user.id, add_on_id)
+  claim if succeeds { access.saved_prices(db, own_key) is none }
+  claim db.answers.differs_only_at(old db.answers, own_key)
+
   _ = access.visit(db, user, study_id, :answer)
   key = (study_id, user.id, add_on_id)
   seen.check_unchanged(access.read_prices(db, user, key) else return)
