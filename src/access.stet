@@ -54,6 +54,35 @@ fn find_visit(db: State, user: User, id: Str) -> Visit? {
 
 // A stranger gets the same answer as for a study that doesn't exist.
 pub fn visit(db: State, user: User, id: Str, action: Action) -> Visit {
+  spec stage = db.studies.row(id)?.stage
+  spec is_on_panel = db.seats.row((id, user.id)) is not none
+  spec is_in_charge = user.role >= Role.admin.rank() or db.studies.row(id)?.producer_id == user.id
+
+  claim if succeeds {
+    result.id == id
+      and identical(db.studies.row(id), some(result.study))
+      and (result.part == :tester) == is_on_panel
+  }
+
+  // These are the rules in NOTES.md. They don't use `refusal`, so they'd notice a mistake in it.
+  claim if is_on_panel {
+    succeeds == match action {
+      :read => stage is some(:open | :closed)
+      :answer => stage == :open
+      :see_results => stage == :closed
+      :oversee | :manage | :pick => false
+    }
+  } else if user.role >= Role.producer.rank() and stage is not none {
+    succeeds == match action {
+      :read | :see_results | :oversee => true
+      :manage => is_in_charge and stage != :closed
+      :pick => is_in_charge
+      :answer => false
+    }
+  } else {
+    fails
+  }
+
   found = find_visit(db, user, id)
     else fail calls.not_found("That study isn't here, or you aren't on its panel.")
   if refusal(action, found.part, found.study.stage) is some(reason) { fail calls.forbidden(reason) }
