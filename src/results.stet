@@ -18,32 +18,101 @@ pub data Results { findings: List<Finding>, chosen: Finding?, answers: List<Answ
 
 // If no add-on has this id, the first is chosen.
 export query get(user: User, db: State, study_id: Text, add_on_id: Text) -> Results {
-  visit = access.visit(db, user, study_id, :see_results)
-  findings = visit.study.add_ons.map(add_on => {
-    panel = answers_to(db, user, visit, add_on.id).map(answer => answer.prices)
-    Finding {
-      add_on: add_ons.shown(add_on),
-      answer_count: panel.size,
-      fairest: fairest_prices(panel),
-      pick: visit.pick(db, add_on.id),
-    }
-  })
+  claim succeeds == access.visit(db, user, study_id, :see_results) returns _
 
+  // Each add-on has a finding, which is worked out from all of its saved answers and no others.
+  claim if succeeds {
+    db.studies.row(study_id) is some(study)
+      and result.findings.size == study.add_ons.size
+      and every i, finding in result.findings {
+        finding.add_on.id == study.add_ons[i].id
+          and finding.is_true_of(saved_answers(db, user, study_id, finding.add_on.id))
+      }
+  }
+
+  // The page draws its curves and groups from `answers`, so each saved one has to be there once.
+  claim if succeeds and result.chosen is some(finding) {
+    result.findings.has(finding)
+      and is_permutation(result.answers, saved_answers(db, user, study_id, finding.add_on.id))
+  }
+
+  claim if succeeds and result.findings.any(finding => finding.add_on.id == add_on_id) {
+    result.chosen?.add_on.id == add_on_id
+  }
+
+  visit = access.visit(db, user, study_id, :see_results)
+  findings = visit.study.add_ons.map(add_on => finding_for(db, user, visit, add_on))
   chosen = findings.first_where(it => it.add_on.id == add_on_id)
     else findings.first()
     else return Results { findings, chosen: none, answers: [] }
   Results { findings, chosen, answers: answers_to(db, user, visit, chosen.add_on.id) }
 }
 
+fn finding_for(db: State, user: User, visit: Visit, add_on: state.AddOn) -> Finding {
+  proved require may_see_results(db, user, visit)
+  claim result.add_on.id == add_on.id
+  claim result.is_true_of(saved_answers(db, user, visit.id, add_on.id))
+
+  answers = answers_to(db, user, visit, add_on.id)
+  panel = answers.map(answer => answer.prices)
+  prove every cents: Int {
+    rejections(answers, cents) == rejections(saved_answers(db, user, visit.id, add_on.id), cents)
+  }
+
+  Finding {
+    add_on: add_ons.shown(add_on),
+    answer_count: panel.size,
+    fairest: fairest_prices(panel),
+    pick: visit.pick(db, add_on.id),
+  }
+}
+
 // These are in order of price, so their order says nothing about who gave them.
 fn answers_to(db: State, user: User, visit: Visit, add_on_id: Str) -> List<Answer> {
+  proved require may_see_results(db, user, visit)
+  claim is_permutation(result, saved_answers(db, user, visit.id, add_on_id))
+
   answers = db.seats.all().under(visit.id).keys().filter_map(((_, tester_id)) => {
     prices = try access.read_prices(db, user, (visit.id, tester_id, add_on_id))
     name = if visit.may(:oversee) { some(account.name_of(db, tester_id)) } else { none }
     Answer { name, is_mine: tester_id == user.id, prices }
   })
 
+  prove identical(answers, saved_answers(db, user, visit.id, add_on_id))
   answers.sorted_by(
     answer => (Opinion.all.map(opinion => answer.prices.cents_for(opinion)), answer.is_mine)
   )
+}
+
+// ## What the claims mean
+
+spec fn may_see_results(db: State, user: User, visit: Visit) -> Bool {
+  access.visit(db, user, visit.id, :see_results) returns granted and identical(granted, visit)
+}
+
+// An answer for each tester on the panel who has prices saved for this add-on.
+spec fn saved_answers(db: State, user: User, study_id: Str, add_on_id: Str) -> List<Answer> {
+  is_on_panel = db.seats.row((study_id, user.id)) is not none
+  db.seats.all().under(study_id).keys().filter_map(((_, tester_id)) => {
+    prices = try access.saved_prices(db, (study_id, tester_id, add_on_id))
+    name = if is_on_panel { none } else { some(db.names.row(tester_id) else "") }
+    Answer { name, is_mine: tester_id == user.id, prices }
+  })
+}
+
+spec fn Finding.is_true_of(self, answers: [Answer]) -> Bool {
+  opaque
+  @answer_count == answers.size
+    and if @fairest is some(found) {
+      found.ranges.size > 0 and every cents: Int {
+        rejections(answers, cents) >= found.rejections
+          and found.has(cents) == (rejections(answers, cents) == found.rejections)
+      }
+    } else {
+      answers.is_empty()
+    }
+}
+
+spec fn rejections(answers: [Answer], cents: Int) -> Int {
+  answers.count(answer => answer.prices.verdict(cents) != :acceptable)
 }
