@@ -91,6 +91,14 @@ pub fn visit(db: State, user: User, id: Str, action: Action) -> Visit {
 
 // Every study that the user may see, newest first.
 pub fn visits(db: State, user: User) -> List<Visit> {
+  claim every listed in result {
+    visit(db, user, listed.id, :read) returns found and identical(found, listed)
+  }
+
+  claim every id: Text {
+    if visit(db, user, id, :read) returns _ { result.any(listed => listed.id == id) }
+  }
+
   db.studies.all().reversed().keys().filter_map(id => find_visit(db, user, id))
 }
 
@@ -143,6 +151,17 @@ pub fn Visit.pick(self, db: State, add_on_id: Str) -> Price? {
 
 // The study that a link leads to, if the user is on its panel or may join it.
 pub fn linked_study(db: State, user: User, id: Str, code: Str) -> Study {
+  spec is_on_panel = db.seats.row((id, user.id)) is not none
+  spec may_join = user.role < Role.producer.rank() and db.removals.row((id, user.id)) is none
+
+  claim if succeeds { identical(db.studies.row(id), some(result)) }
+  claim succeeds
+    == (db.studies.row(id) is some(linked) and linked.join_code == code and match linked.stage {
+      :draft => false
+      :open => is_on_panel or may_join
+      :closed => is_on_panel
+    })
+
   no_such_link = calls.not_found("This link doesn't work any more. Ask the producer for a new one.")
   study = db.studies.get(id) else fail no_such_link
   if study.join_code != code { fail no_such_link }

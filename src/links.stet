@@ -25,6 +25,12 @@ export query preview(user: User, db: State, study_id: Text, code: Text) -> Invit
 }
 
 export mutation join(user: User, edit db: State, edit tx: Tx, study_id: Text, code: Text) {
+  // `State.rules` can't see the code that was sent, so this is what ties joining to it.
+  claim if succeeds {
+    (old db).studies.row(study_id)?.join_code == code
+      and db.seats.row((study_id, user.id)) is not none
+  }
+
   _ = access.linked_study(db, user, study_id, code)
   panel.seat(edit db, study_id, user.id, tx.now)
 }
