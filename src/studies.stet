@@ -38,7 +38,8 @@ fn summary(db: State, user: User, visit: Visit) -> StudySummary {
 fn progress(db: State, user: User, visit: Visit) -> Progress {
   total = visit.study.add_ons.size
   if visit.part == :tester {
-    return Progress { done: db.answers.count_under((visit.id, user.id)), total }
+    done = visit.study.add_ons.count(add_on => db.answers.has((visit.id, user.id, add_on.id)))
+    return Progress { done, total }
   }
 
   seats = db.seats.all().under(visit.id).keys()

@@ -1,0 +1,145 @@
+// Proves that what a tester is sent doesn't depend on a secret. Each public function below makes
+// one call on two States, and claims that the replies or refusals are the same. Nothing calls them.
+//
+// Add one for each new export that a tester can use, if it reads `answers` or `picks`.
+import calls { Edit, Seen }
+import server/backend { User }
+import ../share/prices { Prices }
+import ./access
+import ./answers
+import ./links
+import ./panel
+import ./results
+import ./roles { Role }
+import ./state { AnswerKey, State }
+import ./studies
+
+// Other people's prices and the studio's picks may be anything at all. The rest is the same.
+spec fn differ_only_in_secrets(one: State, other: State, user: User) -> Bool {
+  identical(other, State { ..one, answers: other.answers, picks: other.picks })
+    and every key: AnswerKey {
+      if key.1 == user.id { identical(one.answers.row(key), other.answers.row(key)) }
+    }
+}
+
+// These don't ask access.stet, or a mistake there would change the rule along with the code.
+spec fn is_on_panel(db: State, user: User, id: Str) -> Bool {
+  db.seats.row((id, user.id)) is not none
+}
+
+spec fn is_in_studio(user: User) -> Bool { user.role >= Role.producer.rank() }
+
+type Outcome<T, E> = replied(T) | refused(E)
+
+fn outcome<T, E>(call: fn() -> T fails E) -> Outcome<T, E> {
+  :replied(call() catch refusal { return :refused(refusal) })
+}
+
+fn agree<T, E>(one: State, other: State, call: fn(State) -> T fails E) -> ProofOnly<Bool>
+    fails nothing {
+  (first, second) = (outcome(() => call(one)), outcome(() => call(other)))
+  proof_only(identical(first, second))
+}
+
+pub fn results_are_sealed(
+  one: State,
+  other: State,
+  user: User,
+  id: Text,
+  add_on_id: Text,
+) -> ProofOnly<Bool> {
+  proved require differ_only_in_secrets(one, other, user)
+  proved require if is_on_panel(one, user, id) {
+    one.studies.row(id)?.stage != :closed
+  } else {
+    not is_in_studio(user)
+  }
+
+  claim result
+
+  agree(one, other, db => results.get(user, db, id, add_on_id))
+}
+
+pub fn study_keeps_secrets(one: State, other: State, user: User, id: Text) -> ProofOnly<Bool> {
+  proved require differ_only_in_secrets(one, other, user)
+  proved require is_on_panel(one, user, id) or not is_in_studio(user)
+  claim result
+
+  agree(one, other, db => studies.get(user, db, id))
+}
+
+// This leaves out a tester who has been promoted, whose list has the studio's other studies too.
+pub fn list_keeps_secrets(one: State, other: State, user: User) -> ProofOnly<Bool> {
+  proved require differ_only_in_secrets(one, other, user) and not is_in_studio(user)
+  claim result
+
+  prove identical(access.visits(one, user), access.visits(other, user))
+  prove every visit in access.visits(one, user) { visit.part == :tester }
+  agree(one, other, db => studies.list(user, db))
+}
+
+pub fn panel_keeps_secrets(one: State, other: State, user: User, id: Text) -> ProofOnly<Bool> {
+  proved require differ_only_in_secrets(one, other, user)
+  proved require is_on_panel(one, user, id) or not is_in_studio(user)
+  claim result
+
+  agree(one, other, db => panel.get(user, db, id))
+}
+
+pub fn link_keeps_secrets(
+  one: State,
+  other: State,
+  user: User,
+  id: Text,
+  code: Text,
+) -> ProofOnly<Bool> {
+  proved require differ_only_in_secrets(one, other, user)
+  claim result
+
+  agree(one, other, db => links.preview(user, db, id, code))
+}
+
+pub fn own_prices_keep_secrets(one: State, other: State, user: User, id: Text) -> ProofOnly<Bool> {
+  proved require differ_only_in_secrets(one, other, user)
+  claim result
+
+  agree(one, other, db => answers.mine(user, db, id))
+}
+
+pub fn giving_keeps_secrets(
+  one: State,
+  other: State,
+  user: User,
+  id: Text,
+  add_on_id: Text,
+  change: Edit<Prices?>,
+) -> ProofOnly<Bool> {
+  proved require differ_only_in_secrets(one, other, user)
+  claim result
+
+  agree(one, other, db => {
+    var changed = copy db
+
+    // allow(lost-edit): only the reply matters here.
+    answers.give(user, edit changed, id, add_on_id, change)
+  })
+}
+
+pub fn withdrawing_keeps_secrets(
+  one: State,
+  other: State,
+  user: User,
+  id: Text,
+  add_on_id: Text,
+  seen: Seen<Prices>,
+) -> ProofOnly<Bool> {
+  proved require differ_only_in_secrets(one, other, user)
+  claim result
+
+  agree(one, other, db => {
+    var changed = copy db
+
+    // allow(lost-edit): only the reply matters here.
+    answers.withdraw(user, edit changed, id, add_on_id, seen)
+  })
+}
