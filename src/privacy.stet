@@ -15,7 +15,7 @@ import ./state { AnswerKey, State }
 import ./studies
 
 // Other people's prices and the studio's picks may be anything at all. The rest is the same.
-spec fn differ_only_in_secrets(one: State, other: State, user: User) -> Bool {
+pub spec fn differ_only_in_secrets(one: State, other: State, user: User) -> Bool {
   identical(other, State { ..one, answers: other.answers, picks: other.picks })
     and every key: AnswerKey {
       if key.1 == user.id { identical(one.answers.row(key), other.answers.row(key)) }
@@ -23,7 +23,7 @@ spec fn differ_only_in_secrets(one: State, other: State, user: User) -> Bool {
 }
 
 // These don't ask access.stet, or a mistake there would change the rule along with the code.
-spec fn is_on_panel(db: State, user: User, id: Str) -> Bool {
+pub spec fn is_on_panel(db: State, user: User, id: Str) -> Bool {
   db.seats.row((id, user.id)) is not none
 }
 
@@ -35,7 +35,7 @@ fn outcome<T, E>(call: fn() -> T fails E) -> Outcome<T, E> {
   :replied(call() catch refusal { return :refused(refusal) })
 }
 
-fn agree<T, E>(one: State, other: State, call: fn(State) -> T fails E) -> ProofOnly<Bool>
+pub fn agree<T, E>(one: State, other: State, call: fn(State) -> T fails E) -> ProofOnly<Bool>
     fails nothing {
   (first, second) = (outcome(() => call(one)), outcome(() => call(other)))
   proof_only(identical(first, second))

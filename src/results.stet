@@ -1,7 +1,9 @@
 // What a study's panel thinks of each add-on.
+part anonymity
+
 import server/backend { User }
 import ../share/fairest { Fairest, fairest_prices }
-import ../share/prices { Opinion, Price, Prices }
+import ../share/prices { Price, Prices }
 import ./access { Visit }
 import ./account
 import ./add_ons { AddOn }
@@ -71,6 +73,7 @@ fn finding_for(db: State, user: User, visit: Visit, add_on: state.AddOn) -> Find
 fn answers_to(db: State, user: User, visit: Visit, add_on_id: Str) -> List<Answer> {
   proved require may_see_results(db, user, visit)
   claim is_permutation(result, saved_answers(db, user, visit.id, add_on_id))
+  claim is_in_order(result)
 
   answers = db.seats.all().under(visit.id).keys().filter_map(((_, tester_id)) => {
     prices = try access.read_prices(db, user, (visit.id, tester_id, add_on_id))
@@ -79,9 +82,12 @@ fn answers_to(db: State, user: User, visit: Visit, add_on_id: Str) -> List<Answe
   })
 
   prove identical(answers, saved_answers(db, user, visit.id, add_on_id))
-  answers.sorted_by(
-    answer => (Opinion.all.map(opinion => answer.prices.cents_for(opinion)), answer.is_mine)
-  )
+  answers.sorted_by(answer => answer.place())
+}
+
+fn Answer.place(self) -> (Int, Int, Int, Int, Bool) {
+  Prices { suspicious, bargain, expensive, out_of_question } = @prices
+  (suspicious.units, bargain.units, expensive.units, out_of_question.units, @is_mine)
 }
 
 // ## What the claims mean
@@ -92,13 +98,25 @@ spec fn may_see_results(db: State, user: User, visit: Visit) -> Bool {
 
 // An answer for each tester on the panel who has prices saved for this add-on.
 spec fn saved_answers(db: State, user: User, study_id: Str, add_on_id: Str) -> List<Answer> {
+  answers_from(db.seats.all().under(study_id).keys(), db, user, study_id, add_on_id)
+}
+
+spec fn answers_from(
+  seats: [(Text, Text)],
+  db: State,
+  user: User,
+  study_id: Str,
+  add_on_id: Str,
+) -> List<Answer> {
   is_on_panel = db.seats.row((study_id, user.id)) is not none
-  db.seats.all().under(study_id).keys().filter_map(((_, tester_id)) => {
+  seats.filter_map(((_, tester_id)) => {
     prices = try access.saved_prices(db, (study_id, tester_id, add_on_id))
     name = if is_on_panel { none } else { some(db.names.row(tester_id) else "") }
     Answer { name, is_mine: tester_id == user.id, prices }
   })
 }
+
+spec fn is_in_order(answers: [Answer]) -> Bool { answers.sorted((a, b) => a.place() < b.place()) }
 
 spec fn Finding.is_true_of(self, answers: [Answer]) -> Bool {
   opaque

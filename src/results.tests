@@ -2,7 +2,7 @@ import calls { Edit }
 import test_tabs { BrowserTab, css }
 import server/scenarios { TestClient, becomes_true, wait }
 import ../share/fairest { PriceRange }
-import ../share/prices { prices_of }
+import ../share/prices { Opinion, prices_of }
 import ../share/study_terms { StudyDetails }
 import ./account { joined, signed_in }
 import ./answers { giving }
