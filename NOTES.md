@@ -57,6 +57,8 @@ The brief leaves these open. Each says what the app does today.
 - A study can be deleted only if it isn't closed and has no prices.
 - Any producer can copy a study to a draft of their own, which has its add-ons and no panel.
 - The suggested price ends in 99 if one of the fairest prices does, and failing that in 49 or in 9.
+- Text in "Try a price" that isn't a price is marked, and the page goes on showing the price from
+  before that edit. Leaving the field puts that price back, with a notice unless the field was blank.
 - A producer can pick any price for an add-on, and change that pick after the study has closed.
 - The chart's axis leaves out prices over four times the median "out of the question" price, unless
   the suggestion is out there. They still count.

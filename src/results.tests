@@ -155,6 +155,30 @@ test "a trial price divides the panel in three, to the cent" with test_tabs {
   })
 }
 
+test "what isn't a price is turned down, and the last price stands" with test_tabs {
+  play(() => {
+    (scene, _) = answered()
+    tab = open_results(scene.pia, scene)
+    tab.type("Try a price", "4")
+    tab.press("tab")
+    for typed in ["abc", "", "-1", "100000", "1.001", "4,50", "$4", "NaN", "1e999"] {
+      tab.type("Try a price", typed)
+      expect tab.count(css(".trial-field input:invalid")) == 1
+      expect group_sizes(tab) == ["1 of 4", "2 of 4", "1 of 4"]
+      expect tab.texts(css(".marker")) == ["$4.00"] and tab.is_visible("Pick $4.00")
+
+      tab.press("tab")
+      expect tab.value("Try a price") == "4.00"
+      expect tab.screen().contains("Try a price: This isn't valid.") == (typed != "")
+      if typed != "" { tab.click("Dismiss") }
+    }
+
+    tab.type("Try a price", "99999.99")
+    expect tab.count(css(".trial-field input:invalid")) == 0
+    expect group_sizes(tab) == ["0 of 4", "0 of 4", "4 of 4"]
+  })
+}
+
 test "the usual store prices say who accepts them, and a press on the chart tries that price"
     with test_tabs {
   play(() => {

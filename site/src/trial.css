@@ -1,6 +1,7 @@
 .trial-field { font-weight: 600 }
 .trial-field .input { height: auto }
 .trial-field input { min-width: 0; height: 3rem; font-size: 1.6rem; font-weight: 600 }
+.trial-field input:invalid { color: var(--destructive); text-decoration: underline wavy 1px }
 
 .groups { display: grid; flex: 1; grid-auto-rows: 1fr; gap: 0.6rem; margin: 0; padding: 0; list-style: none }
 .groups li { display: grid; grid-template-columns: 1fr auto auto; gap: 0.35rem 0.6rem; align-content: start; align-items: baseline; margin: 0; padding: 0.7rem 0.9rem; border-radius: var(--radius); background: color-mix(in srgb, var(--tone) 10%, transparent) }
