@@ -1,4 +1,4 @@
-import calls { Edit }
+import calls { Edit, Seen }
 import test_tabs { BrowserTab, css }
 import server/scenarios { TestClient, becomes_true, wait }
 import ../share/fairest { PriceRange }
@@ -8,7 +8,7 @@ import ./account { joined, signed_in }
 import ./answers { giving }
 import ./main { play }
 import ./panel { seated }
-import ./people { invited }
+import ./people { id_of, invited }
 import ./stages { opened }
 import ./studies { Scene }
 
@@ -61,6 +61,41 @@ test "a tester who is made an admin still can't look early, or leave the panel t
     expect ann.send(Server.results.get(scene.id, "")) fails e and e.kind is :forbidden
     expect ann.send(Server.panel.remove(scene.id, ann_id)) fails e and e.kind is :forbidden
     expect ann.send(Server.stages.close(scene.id)) fails e and e.kind is :forbidden
+  })
+}
+
+test "a disabled tester's prices still count, before and after the close" {
+  play(() => {
+    (scene, ann) = answered()
+    asking = Server.results.get(scene.id, scene.caves)
+    before = scene.pia.send(asking)
+    scene.pia.send(Server.people.set_disabled(id_of(scene.pia, "ann"), true))
+    withdrawing = Server.answers.withdraw(scene.id, scene.caves, Seen.of(prices_of(2, 4, 6, 10)))
+    expect ann.send(withdrawing) fails e and e.kind is :signed_out
+    expect scene.pia.send(asking) == before
+    expect scene.summary().progress == studies.Progress { done: 1, total: 5 }
+
+    // Ed never answered, and is shown the results all the same.
+    scene.pia.send(Server.stages.close(scene.id))
+    shown = signed_in("ed").send(Server.results.get(scene.id, scene.cloaks))
+    expect shown.findings.map(finding => finding.answer_count) == [4, 1]
+    expect shown.answers
+      == [Answer { name: none, is_mine: false, prices: prices_of(0.50, 1, 1.50, 1.80) }]
+  })
+}
+
+test "changed prices count once, and withdrawn ones and a removed tester's don't count" {
+  play(() => {
+    (scene, ann) = answered()
+    change = Edit.of(some(prices_of(2, 4, 6, 10)), some(prices_of(5, 6, 7, 9)))
+    _ = ann.send(Server.answers.give(scene.id, scene.caves, change))
+    signed_in("bo")
+      .send(Server.answers.withdraw(scene.id, scene.caves, Seen.of(prices_of(1, 2, 5, 8))))
+    scene.pia.send(Server.panel.remove(scene.id, id_of(scene.pia, "di")))
+    results = scene.pia.send(Server.results.get(scene.id, scene.caves))
+    expect results.answers.filter_map(answer => answer.name) == ["cy", "ann"]
+    expect results.chosen?.fairest
+      == Fairest { ranges: [PriceRange { low: 501, high: 899 }], rejections: 0 }
   })
 }
 
