@@ -80,6 +80,24 @@ test "a tester can't tell who gave which prices, even after the close" with scen
   })
 }
 
+test "a tester can't tell that the studio has picked a price" with scenarios {
+  set_time_limit(5m)
+  two_worlds.run(play, worlds => {
+    scene = opened()
+    ann = seated(scene, "ann")
+    _ = worlds.secretly(
+      owner: scene.pia,
+      outsiders: [ann],
+      () => scene.pia.post_call(Server.picks.set(scene.id, scene.caves, Seen.of(none), 4.99)),
+    )
+    usual = prices_of(1, 2, 5, 8)
+    for add_on_id in [scene.caves, scene.cloaks] { _ = ann.send(giving(scene, add_on_id, usual)) }
+    ann.send(Server.answers.withdraw(scene.id, scene.cloaks, Seen.of(usual)))
+    scene.pia.send(Server.stages.close(scene.id))
+    _ = ann.send(Server.results.get(scene.id, scene.caves))
+  })
+}
+
 // List what a lower role may use after `except`, so that a route that's added later is refused too.
 const only_for_admins = """
   /_calls/people/* except /_calls/people/list /_calls/people/invite /_calls/people/withdraw
