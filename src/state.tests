@@ -50,6 +50,7 @@ test "only its producer or an admin changes a study" {
 
   anns_own = Study { ..study_at(:draft), producer_id: "ann" }
   expect not is_allowed("ann", :draft, db => db.studies.put("new", anns_own))
+  expect not may_edit_study(:draft, study => { study.producer_id = "quin" })
 }
 
 fn seat(edit db: State, tester_id: Str) { db.seats.put(("s", tester_id), Moment.epoch()) }
@@ -80,6 +81,10 @@ test "an opened study keeps its add-ons and its currency" {
   expect may_edit_study(stage, study => { study.details.currency = :eur }) == (stage == :draft)
   expect may_edit_study(stage, study => { study.add_ons[0].details.name = "Pits" })
     == (stage == :draft)
+
+  fox = AddOn { id: "fox", details: AddOnDetails { name: "Fox" } }
+  expect may_edit_study(stage, study => study.add_ons.push(fox)) == (stage == :draft)
+  expect may_edit_study(stage, study => study.add_ons.clear()) == (stage == :draft)
 }
 
 test "a closed study never changes" {
@@ -87,6 +92,13 @@ test "a closed study never changes" {
   expect not is_allowed("ann", :closed, db => db.answers.remove(("s", "ann", "caves")))
   expect not is_allowed("admin", :closed, db => seat(edit db, "cy"))
   expect not is_allowed("admin", :closed, db => db.seats.remove(("s", "bo")))
+}
+
+test "a closed study isn't deleted, even if it has no prices" {
+  stage = Stage.all[each(0..3)]
+  var before = State {}
+  before.studies.insert("s", study_at(stage))
+  expect is_allowed_from(before, "pia", db => db.studies.remove("s")) == (stage != :closed)
 }
 
 fn answer(edit db: State, tester_id: Str, add_on_id: Str = "caves") {
@@ -98,7 +110,8 @@ test "testers give only their own prices, in an open study" {
   expect not is_allowed(each("ann", "pia", "admin"), :open, db => answer(edit db, "bo"))
   expect not is_allowed("bo", each(:draft, :closed), db => answer(edit db, "bo"))
   expect not is_allowed("bo", :open, db => answer(edit db, "bo", "made-up"))
-  expect not is_allowed("pia", :open, db => db.answers.remove(("s", "ann", "caves")))
+  expect not is_allowed(each("pia", "bo"), :open, db => db.answers.remove(("s", "ann", "caves")))
+  expect is_allowed("ann", :open, db => db.answers.remove(("s", "ann", "caves")))
 }
 
 test "only the panel's prices are kept" {
@@ -116,9 +129,17 @@ test "a link lets a tester seat only themselves, and not once they've been remov
   expect not is_allowed_from(before, "quin", db => seat(edit db, "quin"))
   expect not is_allowed_from(before, "mal", db => seat(edit db, "mal"))
   expect not is_allowed_from(before, "mal", db => db.removals.remove(("s", "mal")))
+  expect not is_allowed_from(before, "bo", db => db.seats.remove(("s", "bo")))
+
+  before.studies.put("s", Study { ..study_at(:draft), join_code: "code" })
+  expect not is_allowed_from(before, "cy", db => seat(edit db, "cy"))
 }
 
 test "only a study's producer picks its prices" {
   expect is_allowed(each("pia", "admin"), :closed, db => db.picks.put(("s", "caves"), 4.99))
   expect not is_allowed(each("quin", "ann"), :closed, db => db.picks.put(("s", "caves"), 4.99))
+
+  var before = state_at(:closed)
+  before.picks.put(("s", "caves"), 4.99)
+  expect not is_allowed_from(before, "quin", db => db.picks.remove(("s", "caves")))
 }
