@@ -10,6 +10,8 @@ const most_steps = 6
 // One tester who names a wild price would squeeze everyone else into a corner, so the axis leaves
 // out prices over four times the usual highest one. It always reaches `must_show`.
 pub fn axis_for(panel: [Prices], must_show: Int) -> Axis {
+  claim result.end > max(must_show, 0) and result.step > 0
+
   highest = panel.map(prices => prices.out_of_question.units).sorted()
   median = highest.get((highest.size - 1) / 2) else 0
   reach = max(highest.last_where(cents => cents <= 4 * median) else 0, must_show) + 1
