@@ -12,6 +12,8 @@ The brief leaves these open. Each says what the app does today.
   plus those who find it too expensive. That isn't always where two curves cross, which is the
   textbook's answer. Every price that ties is shown, even if that makes several ranges.
 - **Can a closed study be reopened?** No, since its testers have seen each other's prices by then.
+- **May a producer who is demoted to tester join a study that they've watched?** Yes. Only their
+  role today counts, though they may remember the prices and the names that they saw.
 
 ## Rules that must always hold
 

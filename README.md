@@ -17,24 +17,51 @@ NOTES.md has the rules, and what was decided where SPEC.md is silent.
 
 `stet prove` shows these for every input.
 
+**The arithmetic**
+
 - At any trial price, each tester is in exactly one group, and the three groups add up to all who answered. Nobody is said to reject a price from their own "bargain" to their own "getting expensive".
-- No price is rejected by fewer testers than those that are called fairest, and none that ties is left out. The suggested price is one of them, and somebody accepts it.
-- Only one function can look inside saved prices. It gives someone on a study's panel nobody's but their own until that study closes, and gives a stranger none.
+- No price is rejected by fewer testers than those that are called fairest, and none that ties is left out. The suggested price is one of them, and somebody accepts it. It ends in 99 if any of them does, and failing that in 49 or in 9.
+- Each of the four curves counts exactly the testers who hold that opinion of a price. The cheap curves never rise, the dear ones never fall, and neither inner curve dips below its outer one. The corners that are worked out for the chart are true counts, in order, and miss no step along its axis.
+
+**Which prices count**
+
+- Unless their screen is behind, a tester's prices for an open study are accepted, and saved as they were sent. Giving or withdrawing prices touches no other answer.
+- Only one function can look inside saved prices, and it gives exactly what's saved. It gives a tester their own once the study opens, and the others' once it closes and no sooner. It gives the studio everyone's, and a stranger none.
+- An add-on's count, its fairest prices and its list of answers come from every answer that the panel has saved for it, each once, and from no others.
+
+**What a tester is told**
+
+- Testers are never told who gave which prices. Deal the others' prices out among them in any way, and a tester is sent exactly the same results.
+- Until the close, asking for the results gets the same refusal whatever the others have said. At any stage, the others' prices make no difference to a tester's list of studies, a study's summary, its panel, a link's preview, or reading, giving or withdrawing their own prices. That includes refusals.
+- The studio's picked prices make no difference to any of those, or to a tester's results.
+
+**Who may do what**
+
+- The test of who may read a study, see its results or its panel, change it, pick its prices or answer it allows just what NOTES.md says, no more and no less. Nobody joins by a link without its code.
 - No call to the server can break these rules, which are also checked at every save:
   - Testers give only their own prices, for an add-on of an open study whose panel they're on. Taking someone off a panel takes their prices too.
   - Only its producer or an admin changes a study, its panel or its picked prices, except that a tester who hasn't been removed may join while its link is on.
   - A study goes from draft to open to closed, and isn't deleted while it has prices. Once it's open, its add-ons and currency are fixed. Once it's closed, so are its panel and their prices.
 
-That a tester's four prices rise strictly is part of their type, and is checked on every call.
+### Where the proofs stop
+
+- They take it that sign-in found the right person, and that Stet's store works as it says. They don't cover a call that panics, or how long a reply takes.
+- They end at the server's reply and at the arithmetic. The page that puts those together is only tested.
+- The proofs of what a tester is told cover just the calls that are named above, so a new call needs its own in src/privacy.stet. The one for the list of studies leaves out a tester who has since been promoted.
+- The rules for saved data are about each change. They don't look at rows that another release saved.
+
+That a tester's four prices rise strictly is part of their type, and is checked on every call. That only the studio sets someone else's name is checked at every save.
 
 ## What's only tested
 
 `stet test --scripts` covers the rest, mostly by opening the real page against the real server as several people.
 
-- That the right answers are gathered for each add-on, and all that the page shows, including the curves. One script checks a study of 500 testers and 20 add-ons against a plain count of every cent.
-- That nothing else in a reply gives away another tester's prices, or who gave which. Scenes are played twice, with only that secret changed, and the replies are compared.
-- Who may see a draft, a picture, the panel or a picked price, and that joining by a link takes its secret code.
-- That people can do what they should be able to, and what happens with a screen that's behind, a race with the close, a lost reply or a restart.
+- All that the page shows, including the drawing of the curves, and what it does when "Try a price" is given something that isn't a price.
+- That no other route gives away another tester's prices, who gave which, or a picked price. Scenes are played twice, with only that secret changed, and the replies are compared.
+- That a disabled tester's prices stay, and so still count.
+- That the calls for a draft, a picture or the panel ask for the right permission, and who may manage accounts.
+- That people can do the rest of what they should be able to, and what happens with a screen that's behind, a race with the close, a lost reply or a restart.
+- The built server at full size. One script checks a study of 500 testers and 20 add-ons against a plain count of every cent.
 
 Nothing stops one person from joining by a link with two email addresses. If that matters, choose the panel by hand.
 
@@ -42,6 +69,7 @@ Nothing stops one person from joining by a link with two email addresses. If tha
 
 - share/prices.stet and share/fairest.stet have the arithmetic, which the server and the page both use.
 - src/state.stet has the saved data and its rules, and src/access.stet says who may see and do what. Most other files in src/ export what the page calls.
+- src/privacy.stet and src/anonymity.stet never run. They prove that a tester's replies give no secret away.
 - site/src/ is the page, starting at app.stet.
 
 The page uses Stet's look, data_table, sortable, uploads, icons, dialog, toasts, tabs, menus, tooltips and combobox. The chart is drawn by hand, since there's no part for charts.

@@ -1,5 +1,5 @@
-// Proves that what a tester is sent doesn't depend on a secret. Each public function below makes
-// one call on two States, and claims that the replies or refusals are the same. Nothing calls them.
+// Proves that what a tester is sent doesn't depend on a secret. Each proof makes one call on two
+// States, and claims that the replies or refusals are the same. Nothing calls this code.
 //
 // Add one for each new export that a tester can use, if it reads `answers` or `picks`.
 import calls { Edit, Seen }
