@@ -1,7 +1,8 @@
 import test_tabs { css }
 import server/scenarios { TestClient }
 import ./main { play }
-import ./people { invited }
+import ./people { id_of, invited }
+import ./stages { opened }
 import ./studies { Scene, drafted }
 
 with scenarios
@@ -59,4 +60,22 @@ test "a panel has at most 500 testers" {
   for number in 1..=500 { seat(edit db, "s", "{number}", Moment.epoch()) }
   expect seat(edit db, "s", "late", Moment.epoch()) fails e and e.message.contains("more than 500")
   seat(edit db, "other", "late", Moment.epoch())
+}
+
+// Returns the id of someone who is on Pia's panel, and hasn't accepted their invitation.
+fn seated_invitee(scene: Scene, name: Str) -> Text {
+  scene.pia.send(Server.people.invite(name, "{name}@example.com", :tester))
+  id = id_of(scene.pia, name)
+  scene.pia.send(Server.panel.add(scene.id, [id]))
+  id
+}
+
+test "a study doesn't wait for someone whose invitation has been withdrawn" {
+  play(() => {
+    scene = opened()
+    _ = seated(scene, "ann")
+    scene.pia.send(Server.people.withdraw(seated_invitee(scene, "typo")))
+    expect testers(scene).map(tester => tester.name) == ["ann"]
+    expect scene.summary().progress.total == 1
+  })
 }
