@@ -87,6 +87,11 @@ pub State is saved_state.Stored {
       only_own_name or tx.role >= Role.producer.rank(),
     )
 
+    tx.guard_rule(
+      "a study only waits for testers who have accounts",
+      study_rules.seats_have_accounts(before, after),
+    )
+
     kept_own_studies = tx.keeps_rule(
       "only its producer or an admin changes a study",
       study_rules.only_own_studies(before, after, tx),

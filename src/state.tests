@@ -14,6 +14,7 @@ fn study_at(stage: Stage) -> Study {
 // Pia's study has the id "s", and Ann and Bo are on its panel. Only Ann has answered.
 fn state_at(stage: Stage) -> State {
   var sample = State {}
+  for id in ["admin", "pia", "quin", "ann", "bo", "cy", "di", "mal"] { sample.names.insert(id, id) }
   sample.studies.insert("s", study_at(stage))
   for tester_id in ["ann", "bo"] { seat(edit sample, tester_id) }
   answer(edit sample, "ann")
@@ -59,6 +60,13 @@ test "a study's producer decides who is on its panel" {
   expect is_allowed(each("pia", "admin"), :open, db => seat(edit db, "cy"))
   expect not is_allowed(each("quin", "ann", "cy"), :open, db => seat(edit db, "cy"))
   expect not is_allowed("bo", :open, db => db.seats.remove(("s", "bo")))
+}
+
+test "a study only waits for testers who have accounts" {
+  stage = Stage.all[each(0..3)]
+  expect not is_allowed("pia", stage, db => seat(edit db, "nobody"))
+  expect is_allowed("pia", stage, db => db.names.remove("bo")) == (stage == :closed)
+  expect is_allowed("pia", stage, db => db.names.remove("cy"))
 }
 
 test "a study goes from draft to open to closed" {
