@@ -44,6 +44,7 @@ The brief leaves these open. Each says what the app does today.
 
 - A study goes from draft to open to closed, and never back.
 - Once a study is open, its add-ons and its currency don't change, so everyone prices the same thing.
+- Until a study is closed, everyone on its panel has an account or an invitation.
 - Once a study is closed, its panel and their prices never change.
 
 ## Other rules that a user would notice
@@ -54,6 +55,8 @@ The brief leaves these open. Each says what the app does today.
 - After the close, everyone on the panel sees the results, whether or not they answered.
 - Removing a tester deletes their prices in that study, and only its producer can add them again.
   Disabling their account leaves their prices in place.
+- Withdrawing an invitation takes that person off their panels, so it's refused while they're on one
+  that only someone else may change. A closed study keeps the seat, as "Invitation withdrawn".
 - A study's link works only while the study is open. Once it's turned off it never works again.
 - Nobody is mailed when they're put on a panel, or when a study opens or closes.
 - A study can be deleted only if it isn't closed and has no prices.

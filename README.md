@@ -50,7 +50,7 @@ NOTES.md has the rules, and what was decided where SPEC.md is silent.
 - The proofs of what a tester is told cover just the calls that are named above, so a new call needs its own in src/privacy.stet. The one for the list of studies leaves out a tester who has since been promoted.
 - The rules for saved data are about each change. They don't look at rows that another release saved.
 
-That a tester's four prices rise strictly is part of their type, and is checked on every call. That only the studio sets someone else's name is checked at every save.
+That a tester's four prices rise strictly is part of their type, and is checked on every call. Two rules are only checked at every save: that only the studio sets someone else's name, and that a study doesn't wait for a tester whose account has gone.
 
 ## What's only tested
 

@@ -20,7 +20,7 @@ export query get(user: User, db: State, study_id: Text) -> Panel {
     id = seat.key().1
     Tester {
       id,
-      name: account.name_of(db, id),
+      name: db.names.get(id) else "Invitation withdrawn",
       joined: seat.value(),
       answered: db.answers.count_under(seat.key()),
     }
@@ -79,4 +79,33 @@ export mutation remove(user: User, edit db: State, edit tx: Tx, study_id: Text, 
   db.seats.remove((visit.id, tester_id))
   db.removals.put((visit.id, tester_id), tx.now)
   _ = db.answers.remove_range(:under((visit.id, tester_id)))
+}
+
+// Takes someone whose invitation is being withdrawn off every panel but a closed study's.
+pub fn unseat_invitee(edit db: State, tx: Tx, user: User, invitee_id: Str) {
+  // The rules go by `tx`, and `User.of_staff` doesn't claim to give the same person.
+  require user.id == tx.user_id and user.role == tx.role
+
+  spec seats_before = db.seats
+  for study_id in db.studies.all().keys() {
+    invariant every place: (Text, Text) {
+      identical(db.seats.row(place), seats_before.row(place))
+        or (db.seats.row(place) is none
+          and db.answers.count_under(place) == 0
+          and db.studies.row(place.0) is some(study)
+          and study.is_run_by(tx.user_id, tx.role)
+          and study.stage != :closed)
+    }
+
+    key = (study_id, invitee_id)
+    if not db.seats.has(key) or db.studies.get(study_id)?.stage == :closed { continue }
+    _ = access.visit(db, user, study_id, :manage) catch _ {
+      fail calls.forbidden(
+        "They're on the panel of a study that you don't run. Ask its producer to remove them first."
+      )
+    }
+
+    if db.answers.count_under(key) > 0 { panic("an invitee can't sign in to give prices") }
+    db.seats.remove(key)
+  }
 }

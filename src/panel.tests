@@ -79,3 +79,20 @@ test "a study doesn't wait for someone whose invitation has been withdrawn" {
     expect scene.summary().progress.total == 1
   })
 }
+
+test "withdrawing an invitation changes neither another producer's panel nor a closed one" {
+  play(() => {
+    (scene, (quin, _)) = (opened(), invited("quin", :producer))
+    id = seated_invitee(scene, "typo")
+    quins = quin.send(Server.studies.duplicate(scene.id))
+    quin.send(Server.panel.add(quins, [id]))
+    expect quin.send(Server.people.withdraw(id)) fails e
+      and e.message.contains("a study that you don't run")
+    expect testers(scene).size == 1 and quin.send(Server.panel.get(quins)).testers.size == 1
+
+    scene.pia.send(Server.stages.close(scene.id))
+    quin.send(Server.people.withdraw(id))
+    expect quin.send(Server.panel.get(quins)).testers.is_empty()
+    expect testers(scene).map(tester => tester.name) == ["Invitation withdrawn"]
+  })
+}

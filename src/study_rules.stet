@@ -54,7 +54,10 @@ fn may_use_link(db: State, tx: Tx, study_id: Str) -> Bool {
 // Every account has a row in `names`. This can be broken from either side: by adding a seat, or by
 // removing an account. A closed study's panel never changes, so it can outlast one.
 pub fn seats_have_accounts(before: State, after: State) -> Bool {
-  after.seats.all_changes(before.seats, ((_, tester_id), _, seat) => seat is none or after.names.has(tester_id))
+  after.seats.all_changes(
+    before.seats,
+    ((_, tester_id), _, seat) => seat is none or after.names.has(tester_id),
+  )
     and after.names.all_changes(before.names, (member_id, _, name) => {
       name is not none or after.studies.all().keys().all(study_id => {
         not after.seats.has((study_id, member_id)) or is_closed(after, study_id)
