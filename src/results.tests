@@ -168,6 +168,19 @@ test "a tester's page offers the results when the study closes" with test_tabs {
   })
 }
 
+test "other people's saves don't have a tester's final results worked out again" with test_tabs {
+  play(() => {
+    (scene, ann) = answered()
+    scene.pia.send(Server.stages.close(scene.id))
+    tab = open_results(ann, scene)
+    wait(5s)
+    before = tab.received_text()
+    _ = joined("mal").send(Server.account.rename(Edit.of("mal", "Mallory")))
+    wait(1m)
+    expect tab.received_text().size == before.size
+  })
+}
+
 fn group_sizes(tab: BrowserTab) -> List<Text> { tab.texts(css(".groups small")) }
 
 test "a trial price divides the panel in three, to the cent" with test_tabs {
