@@ -181,6 +181,35 @@ test "other people's saves don't have a tester's final results worked out again"
   })
 }
 
+// A page that follows changes hears from the server more than once a minute, even with no news.
+fn is_following(tab: BrowserTab) -> Bool {
+  wait(5s)
+  before = tab.received_text().size
+  wait(1m)
+  tab.received_text().size > before
+}
+
+test "every screen follows changes, except a tester's of a closed study" with test_tabs {
+  play(() => {
+    (scene, ann) = answered()
+    is_tester = each(true, false)
+    tab = (if is_tester { ann } else { scene.pia }).open_tab(
+      "/studies/{scene.id}{each("", "/results")}"
+    )
+    expect is_following(tab)
+    scene.pia.send(Server.stages.close(scene.id))
+    expect is_following(tab) != is_tester
+    tab.click("Results")
+    expect tab.texts(css(".headline em")) == ["$4.01–$7.99"]
+    tab.click(css(".finding b", text: "Cloaks"))
+    expect tab.texts(css(".headline em")) == ["$0.51–$1.79"] and is_following(tab) != is_tester
+    tab.click("What Feels Like Fair")
+    expect is_following(tab)
+    tab.back()
+    expect is_following(tab) != is_tester
+  })
+}
+
 fn group_sizes(tab: BrowserTab) -> List<Text> { tab.texts(css(".groups small")) }
 
 test "a trial price divides the panel in three, to the cent" with test_tabs {
