@@ -53,6 +53,7 @@ The brief leaves these open. Each says what the app does today.
 - A study has up to 20 add-ons and 500 testers. It can't be opened with no add-ons.
 - A tester may skip an add-on. Each add-on's results count only those who priced it.
 - After the close, everyone on the panel sees the results, whether or not they answered.
+- Screens follow other people's changes, except a tester's screens of a closed study.
 - Removing a tester deletes their prices in that study, and only its producer can add them again.
   Disabling their account leaves their prices in place.
 - Withdrawing an invitation takes that person off their panels, so it's refused while they're on one

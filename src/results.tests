@@ -183,7 +183,7 @@ test "other people's saves don't have a tester's final results worked out again"
 
 // A page that follows changes hears from the server more than once a minute, even with no news.
 fn is_following(tab: BrowserTab) -> Bool {
-  wait(5s)
+  wait(30s)  // One that has just stopped may still have a request waiting, for up to 25 seconds.
   before = tab.received_text().size
   wait(1m)
   tab.received_text().size > before

@@ -38,6 +38,15 @@ test "a study reaches its panel when the producer opens it, and is then closed" 
   })
 }
 
+test "a tester who went to a study's address too early sees it when it opens" with test_tabs {
+  play(() => {
+    scene = drafted()
+    tab = seated(scene, "ann").open_tab("/studies/{scene.id}")
+    scene.pia.send(opening(scene))
+    expect becomes_true(5s, () => tab.is_visible("You've priced 0 of 2."))
+  })
+}
+
 test "a study isn't opened empty, twice, or with add-ons that its producer hasn't seen" {
   play(() => {
     scene = drafted()

@@ -19,6 +19,13 @@ const config = site.Config {}
 // This takes a screen's place if there's no such address, or if a query that the screen awaits is
 // refused.
 view ErrorPage(error: CallError) at else in Layout {
+  // A study that's refused now may open later, and StudyLayout isn't drawn until then.
+  task live {
+    run while error.kind is :not_found
+
+    await Server.follow_changes()
+  }
+
   // If a session has just ended, the layout is already offering a sign-in.
   if error.kind is :signed_out and not Server.session_ended {
     <Welcome/>

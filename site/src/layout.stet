@@ -21,13 +21,18 @@ pub view Layout(children: view()) {
   if Server.session_ended { <title>"Sign in again"</title> }
 }
 
-// Goes around the screens that need an account.
-pub view Shell(children: view()) in Layout {
+// Goes around the screens that need an account, and keeps them up to date.
+pub view Shell(children: view()) in Frame {
+  task live { await Server.follow_changes() }
+
+  children()
+}
+
+// A screen that uses this in place of Shell has to follow changes itself.
+pub view Frame(children: view()) in Layout {
   live name = await Server.account.my_name()
   live is_staff = await Server.account.is_staff()
   live section = router.segments().first() else "studies"
-
-  task live { await Server.follow_changes() }
 
   <div class="shell">
     <header>

@@ -3,11 +3,19 @@ import router
 import widgets/tabs
 import ../../share/study_terms { Stage }
 import ../../src/studies { StudySummary }
-import ./layout { Shell }
+import ./layout { Frame }
 import ./study_buttons { StudyButtons }
 
-pub view StudyLayout(id: Text, children: view()) at "/studies/{id}" in Shell {
+pub view StudyLayout(id: Text, children: view()) at "/studies/{id}" in Frame {
   live study = await Server.studies.get(id)
+
+  // The server runs a followed query again after anyone's save, and the results are too costly to
+  // work out that often for a whole panel. Only the studio's can change after the close.
+  task live {
+    run while @study.stage != :closed or @study.part != :tester
+
+    await Server.follow_changes()
+  }
 
   <title>{@study.details.title}</title>
   <header>
