@@ -16,7 +16,11 @@ pub fn money_range(range: PriceRange, currency: Currency) -> Text {
   "{money(range.low, currency)}–{money(range.high, currency)}"
 }
 
-pub fn share_of(count: Int, total: Int) -> Text { locale.percent(F64(count) / F64(total)) }
+// Near either end it has a decimal, so that 0% is always nobody and 100% is everybody.
+pub fn share_of(count: Int, total: Int) -> Text {
+  is_near_an_end = 100 * min(count, total - count) < total
+  locale.percent(F64(count) / F64(total), max_decimals: if is_near_an_end { 1 } else { 0 })
+}
 
 pub fn tester_label(answer: Answer, position: Int) -> Text {
   answer.name else if answer.is_mine { "You" } else { "Tester {position + 1}" }
