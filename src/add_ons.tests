@@ -1,4 +1,4 @@
-import test_tabs { css }
+import test_tabs { BrowserTab, css }
 import server/scenarios { wait }
 import ./main { play }
 import ./studies { drafted }
@@ -34,6 +34,23 @@ test "a producer describes, edits, reorders and removes add-ons" with test_tabs 
     tab.click("Remove")
     expect tab.texts(css(".pitch h3")) == ["Fox", "Cloaks"]
   })
+}
+
+test "a stray click beside the dialog doesn't lose a description" with test_tabs {
+  play(() => {
+    scene = drafted()
+    tab = scene.pia.open_tab("/studies/{scene.id}")
+    tab.click("Describe an add-on")
+    tab.type("What players get", "A fox who finds secrets.")
+    click_beside_dialog(tab)
+    expect tab.screen().contains("A fox who finds secrets.")
+  })
+}
+
+fn click_beside_dialog(tab: BrowserTab) {
+  tab.point_at(css("dialog"), -30.0, -30.0)
+  tab.pointer_down()
+  tab.pointer_up()
 }
 
 test "a screen that's behind can't overwrite or remove an edited add-on" {
