@@ -47,6 +47,48 @@ test "a stray click beside the dialog doesn't lose a description" with test_tabs
   })
 }
 
+type FormInDialog = new_add_on | edit_add_on | new_study | edit_study
+
+// Opens it from a draft's screen, and returns the label of a field in it.
+fn FormInDialog.open(self, tab: BrowserTab) -> Text {
+  buttons: List<Text> = match self {
+    :new_add_on => ["Describe an add-on"]
+    :edit_add_on => ["Edit Caves"]
+    :new_study => ["Studies", "New study"]
+    :edit_study => ["More", "Edit details"]
+  }
+
+  for button in buttons { tab.click(button) }
+  if self is :new_add_on | :edit_add_on { "What players get" } else { "A note for your testers" }
+}
+
+test "however a dialog is dismissed, it asks first just if something has been typed"
+    with test_tabs {
+  set_time_limit(2m)
+  play(() => {
+    scene = drafted()
+    (form, is_by_key) = (FormInDialog.all[each(0..4)], each(true, false))
+    untouched = scene.pia.open_tab("/studies/{scene.id}")
+    _ = form.open(untouched)
+    dismiss(untouched, is_by_key)
+    expect untouched.count(css("dialog")) == 0
+
+    tab = scene.pia.open_tab("/studies/{scene.id}")
+    field = form.open(tab)
+    tab.type(field, "Some careful words.")
+    dismiss(tab, is_by_key)
+    tab.click("Keep editing")
+    expect tab.value(field) == "Some careful words."
+    dismiss(tab, is_by_key)
+    tab.click("Discard it")
+    expect tab.count(css("dialog")) == 0
+  })
+}
+
+fn dismiss(tab: BrowserTab, is_by_key: Bool) {
+  if is_by_key { tab.press("escape") } else { click_beside_dialog(tab) }
+}
+
 fn click_beside_dialog(tab: BrowserTab) {
   tab.point_at(css("dialog"), -30.0, -30.0)
   tab.pointer_down()
