@@ -64,6 +64,7 @@ The brief leaves these open. Each says what the app does today.
 - Any producer can copy a study to a draft of their own, which has its add-ons and no panel.
 - Shares of the panel are rounded to whole percents, so three may not add up to 100. One that's under
   1% or over 99% has a decimal, so 0% is always nobody and 100% is everybody.
+- Escape or a click outside a dialog asks before it discards any typing. Cancel doesn't ask.
 - The suggested price ends in 99 if one of the fairest prices does, and failing that in 49 or in 9.
 - Text in "Try a price" that isn't a price is marked, and the page goes on showing the price from
   before that edit. Leaving the field puts that price back, with a notice unless the field was blank.

@@ -1,14 +1,13 @@
 // The forms that describe an add-on.
 import editing { Draft }
-import widgets/dialog { Dialog }
 import ../../share/study_terms { AddOnDetails, Kind }
 import ../../src/add_ons { AddOn }
-import ./layout { Field, FormButtons }
+import ./layout { Field, FormButtons, FormDialog }
 
 pub view NewAddOnDialog(study_id: Text, on.close) {
   var draft = Draft<AddOnDetails>.blank()
 
-  <Dialog aria-label="New add-on" on.close={on.close()}>
+  <FormDialog label="New add-on" on.close={on.close()}>
     <form
       edits={edit @draft}
       key={study_id}
@@ -21,13 +20,13 @@ pub view NewAddOnDialog(study_id: Text, on.close) {
       <AddOnFields details={edit @draft}/>
       <FormButtons submit="Add to the study" on.cancel={on.close()}/>
     </form>
-  </Dialog>
+  </FormDialog>
 }
 
 pub view EditAddOnDialog(study_id: Text, add_on: AddOn, on.close) {
   var draft = Draft.of(add_on.details)
 
-  <Dialog aria-label="Edit the add-on" on.close={on.close()}>
+  <FormDialog label="Edit the add-on" on.close={on.close()}>
     <form
       edits={edit @draft}
       key={add_on.id}
@@ -40,7 +39,7 @@ pub view EditAddOnDialog(study_id: Text, add_on: AddOn, on.close) {
       <AddOnFields details={edit @draft}/>
       <FormButtons submit="Save" on.cancel={on.close()}/>
     </form>
-  </Dialog>
+  </FormDialog>
 }
 
 view AddOnFields(edit details: Draft<AddOnDetails>) {

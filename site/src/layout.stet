@@ -71,6 +71,30 @@ pub view Doorway(children: view()) in Layout {
 // the div.
 pub view Field(label: Str, ...input) {<div><label>{label} <input .../></label></div>}
 
+// A click outside a dialog or a press of Escape may be a slip, so this asks before it drops any
+// typing.
+pub view FormDialog(label: Str, on.close, children: view()) {
+  var is_touched = false
+
+  action dismiss() {
+    skip if running
+
+    if not @is_touched
+        or await dialog.confirm(
+          "Discard what you've typed?",
+          accept: "Discard it",
+          decline: "Keep editing",
+          is_destructive: true,
+        ) {
+      await on.close()
+    }
+  }
+
+  <dialog.Dialog aria-label={label} on.input={@is_touched = true} on.close={dismiss()}>
+    children()
+  </dialog.Dialog>
+}
+
 pub view FormButtons(submit: Str, on.cancel) {
   <footer>
     <button type="button" on.click={on.cancel()}>"Cancel"</button>

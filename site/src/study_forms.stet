@@ -1,15 +1,14 @@
 // The forms for a study's own details.
 import editing { Draft }
 import router
-import widgets/dialog { Dialog }
 import ../../share/study_terms { Currency, StudyDetails }
 import ../../src/studies { StudySummary }
-import ./layout { Field, FormButtons }
+import ./layout { Field, FormButtons, FormDialog }
 
 pub view NewStudyDialog(on.close) {
   var draft = Draft<StudyDetails>.blank()
 
-  <Dialog aria-label="Start a study" on.close={on.close()}>
+  <FormDialog label="Start a study" on.close={on.close()}>
     <form
       edits={edit @draft}
       key={1}
@@ -22,13 +21,13 @@ pub view NewStudyDialog(on.close) {
       <StudyFields details={edit @draft}/>
       <FormButtons submit="Start the study" on.cancel={on.close()}/>
     </form>
-  </Dialog>
+  </FormDialog>
 }
 
 pub view EditStudyDialog(study: StudySummary, on.close) {
   var draft = Draft.of(study.details)
 
-  <Dialog aria-label="Edit the study" on.close={on.close()}>
+  <FormDialog label="Edit the study" on.close={on.close()}>
     <form
       edits={edit @draft}
       key={study.id}
@@ -41,7 +40,7 @@ pub view EditStudyDialog(study: StudySummary, on.close) {
       <StudyFields details={edit @draft} is_currency_fixed={study.stage != :draft}/>
       <FormButtons submit="Save" on.cancel={on.close()}/>
     </form>
-  </Dialog>
+  </FormDialog>
 }
 
 view StudyFields(edit details: Draft<StudyDetails>, is_currency_fixed: Bool = false) {
