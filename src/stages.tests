@@ -1,6 +1,6 @@
 import calls { Edit, ExportCall }
 import test_tabs { css }
-import server/scenarios { becomes_true }
+import server/scenarios { becomes_true, wait }
 import ../share/study_terms { AddOnDetails, StudyDetails }
 import ./main { play }
 import ./panel { seated, testers }
@@ -83,6 +83,25 @@ test "an open study's add-ons and currency are fixed, though it can be renamed" 
       ..details,
       title: "Spring",
     })))
+  })
+}
+
+test "details that were being edited as the study opened can still be saved" with test_tabs {
+  play(() => {
+    scene = drafted()
+    tab = scene.pia.open_tab("/studies/{scene.id}")
+    tab.click("More")
+    tab.click("Edit details")
+    tab.type("Name of the study", "Spring")
+    tab.type("Currency", "eur")
+    scene.pia.send(opening(scene))
+    wait(3s)
+    tab.click("Save")
+    expect tab.is_visible("This study has been opened, so its currency can't change.")
+    expect tab.is_enabled("Currency")
+    tab.type("Currency", "usd")
+    tab.click("Save")
+    expect scene.summary().details == StudyDetails { game: "Lantern Vale", title: "Spring" }
   })
 }
 
