@@ -27,6 +27,10 @@ pub view NewStudyDialog(on.close) {
 pub view EditStudyDialog(study: StudySummary, on.close) {
   var draft = Draft.of(study.details)
 
+  // If the study opens after they've changed the currency, they have to be able to put it back.
+  live is_currency_fixed =
+    study.stage != :draft and @draft.currency.value() == study.details.currency
+
   <FormDialog label="Edit the study" on.close={on.close()}>
     <form
       edits={edit @draft}
@@ -37,7 +41,7 @@ pub view EditStudyDialog(study: StudySummary, on.close) {
       }
     >
       <h2>"Edit the study"</h2>
-      <StudyFields details={edit @draft} is_currency_fixed={study.stage != :draft}/>
+      <StudyFields details={edit @draft} is_currency_fixed={@is_currency_fixed}/>
       <FormButtons submit="Save" on.cancel={on.close()}/>
     </form>
   </FormDialog>
