@@ -316,3 +316,22 @@ test "prices are shown in the study's own currency" with test_tabs {
     expect tab.texts(css(".tick")) == ["€0.00", "€0.50", "€1.00", "€1.50"]
   })
 }
+
+test "on a phone, the prices along the chart don't run into each other" with test_tabs {
+  play(() => {
+    scene = studies.drafted()
+    details = scene.summary().details
+    _ = scene.pia.send(Server.studies.update(scene.id, Edit.of(details, StudyDetails {
+      ..details,
+      currency: :cad,
+    })))
+
+    scene.pia.send(stages.opening(scene))
+    _ = seated(scene, "ann").send(giving(scene, scene.caves, prices_of(0.10, 0.20, 0.30, 2.99)))
+    tab = open_results(scene.pia, scene)
+    tab.resize(360, 800)
+    labels = tab.bounding_boxes(css(".tick"))
+    expect labels.size >= 3
+    for i in 1..labels.size { expect not labels[i].overlaps(labels[i - 1]) }
+  })
+}
