@@ -318,6 +318,7 @@ test "prices are shown in the study's own currency" with test_tabs {
 }
 
 test "on a phone, the prices along the chart don't run into each other" with test_tabs {
+  set_time_limit(2m)
   play(() => {
     scene = studies.drafted()
     details = scene.summary().details
@@ -327,7 +328,10 @@ test "on a phone, the prices along the chart don't run into each other" with tes
     })))
 
     scene.pia.send(stages.opening(scene))
-    _ = seated(scene, "ann").send(giving(scene, scene.caves, prices_of(0.10, 0.20, 0.30, 2.99)))
+
+    // These give the widest labels that there are, on an axis with each number of them.
+    prices = prices_of(0.10, 0.20, 0.30, each(2.99, 14_999, 19_999, 59_999, 99_999.99))
+    _ = seated(scene, "ann").send(giving(scene, scene.caves, prices))
     tab = open_results(scene.pia, scene)
     tab.resize(360, 800)
     labels = tab.bounding_boxes(css(".tick"))
