@@ -26,3 +26,8 @@ polyline { fill: none; stroke: var(--tone); stroke-width: 3; stroke-linejoin: ro
 
 .sketch .plot { height: 15rem; margin: 0 0 1.25rem; cursor: auto }
 .sketch figcaption { column-gap: 0.75rem }
+
+/* A phone has room for four prices, so where there are more it shows every other one. */
+@media (max-width: 44rem) {
+  .plot:has(.tick:nth-of-type(5)) .tick:nth-of-type(even) { display: none }
+}
