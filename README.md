@@ -37,7 +37,8 @@ NOTES.md has the rules, and what was decided where SPEC.md is silent.
 
 **Who may do what**
 
-- The test of who may read a study, see its results or its panel, change it, pick its prices or answer it allows just what NOTES.md says, no more and no less. Nobody joins by a link without its code.
+- The test of who may read a study, see its results or its panel, change it, pick its prices or answer it allows just what NOTES.md says, no more and no less. Nobody joins by a link without its code, or while it's turned off.
+- Nobody who is in the studio joins a panel or is put on one. Removing a tester bars them from its link, and touches nobody else's seat or prices.
 - No call to the server can break these rules, which are also checked at every save:
   - Testers give only their own prices, for an add-on of an open study whose panel they're on. Taking someone off a panel takes their prices too.
   - Only its producer or an admin changes a study, its panel or its picked prices, except that a tester who hasn't been removed may join while its link is on.

@@ -8,6 +8,8 @@ import ./state { State, Study }
 
 // Each link is new, so one that has been turned off never works again.
 export mutation switch(user: User, edit db: State, edit tx: Tx, study_id: Text, is_on: Bool) {
+  claim if succeeds { (db.studies.row(study_id)?.join_code is not none) == is_on }
+
   study = access.visit(db, user, study_id, :manage).study
   join_code = if is_on { some(study.join_code else tx.new_id()) } else { none }
   db.studies.put(study_id, Study { ..study, join_code })

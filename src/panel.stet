@@ -5,7 +5,7 @@ import server/backend { Staff, Tx, User }
 import ./access
 import ./account
 import ./roles { Role }
-import ./state { database, State }
+import ./state { AnswerKey, database, State }
 
 pub const max_panel_size = 500
 
@@ -50,6 +50,13 @@ export mutation add(
   study_id: Text,
   tester_ids: List<Text>,
 ) {
+  // The studio can see sealed prices, so nobody in it is put on a panel.
+  claim if succeeds {
+    every id in tester_ids {
+      tx.members.get(id) is some(added) and added.role < Role.producer.rank()
+    }
+  }
+
   visit = access.visit(db, user, study_id, :manage)
   spec seats_before = db.seats
   for id in tester_ids {
@@ -74,6 +81,19 @@ pub fn seat(edit db: State, study_id: Str, tester_id: Str, now: Moment) {
 }
 
 export mutation remove(user: User, edit db: State, edit tx: Tx, study_id: Text, tester_id: Text) {
+  spec their_seat = (study_id, tester_id)
+
+  // They're off the panel, with the row that stops them coming back by its link.
+  claim if succeeds and (old db).seats.row(their_seat) is not none {
+    db.seats.row(their_seat) is none and db.removals.row(their_seat) is not none
+  }
+
+  // `State.rules` would let a producer remove anyone else too, along with their prices.
+  claim db.seats.differs_only_at(old db.seats, their_seat)
+  claim every key: AnswerKey {
+    if (key.0, key.1) != their_seat { identical(db.answers.row(key), (old db).answers.row(key)) }
+  }
+
   visit = access.visit(db, user, study_id, :manage)
   if not db.seats.has((visit.id, tester_id)) { return }
   db.seats.remove((visit.id, tester_id))

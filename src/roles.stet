@@ -11,6 +11,10 @@ pub table Role.rank(self) -> Int {
   :admin    => 5
 }
 
+// The claims about who may do what go by these ranks, so they wouldn't notice a mistake in them.
+// Whoever signs up gets rank 0.
+claim Role.tester.rank() == 0 and 0 < Role.producer.rank() < Role.admin.rank()
+
 pub fn with_rank(rank: Int) -> Role {
   Role.all.filter(role => role.rank() <= rank).max_by(role => role.rank()) else :tester
 }
