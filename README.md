@@ -25,9 +25,9 @@ NOTES.md has the rules, and what was decided where SPEC.md is silent.
 
 **Which prices count**
 
-- Unless their screen is behind, a tester's prices for an open study are accepted, and saved as they were sent. Giving or withdrawing prices touches no other answer.
+- Unless their screen is behind, a tester's prices for an open study are accepted, saved as they were sent, and can be withdrawn. They can read them back, even after the close. Giving or withdrawing prices touches no other answer.
 - Only one function can look inside saved prices, and it gives exactly what's saved. It gives a tester their own once the study opens, and the others' once it closes and no sooner. It gives the studio everyone's, and a stranger none.
-- An add-on's count, its fairest prices and its list of answers come from every answer that the panel has saved for it, each once, and from no others.
+- An add-on's count, its fairest prices and its list of answers come from every answer that the panel has saved for it, each once, and from no others. The studio's results have the pick that's saved for it.
 
 **What a tester is told**
 

@@ -144,7 +144,7 @@ pub fn read_prices(db: State, user: User, key: AnswerKey) -> Prices? {
 }
 
 pub fn Visit.pick(self, db: State, add_on_id: Str) -> Price? {
-  claim if @part == :tester { result is none }
+  claim if @part == :tester { result is none } else { result == db.picks.row((@id, add_on_id)) }
 
   if @may(:oversee) { db.picks.get((@id, add_on_id)) } else { none }
 }

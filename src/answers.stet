@@ -10,6 +10,8 @@ import ./state { State }
 pub data Question { add_on: AddOn, answer: Prices? }
 
 export query mine(user: User, db: State, study_id: Text) -> List<Question> {
+  claim succeeds == access.visit(db, user, study_id, :read) returns _
+
   // Each add-on comes with what the user saved for it.
   claim if succeeds {
     db.studies.row(study_id) is some(study)
@@ -68,6 +70,14 @@ export mutation withdraw(
   seen: Seen<Prices>,
 ) {
   spec own_key = (study_id, user.id, add_on_id)
+
+  // Unless their screen is behind, a tester can take their prices back until the close.
+  claim if access.visit(old db, user, study_id, :answer) returns _
+      and access.saved_prices(old db, own_key) is some(given)
+      and seen.check_unchanged(given) returns _ {
+    succeeds
+  }
+
   claim if succeeds { access.saved_prices(db, own_key) is none }
   claim db.answers.differs_only_at(old db.answers, own_key)
 

@@ -32,6 +32,11 @@ export query get(user: User, db: State, study_id: Text, add_on_id: Text) -> Resu
       }
   }
 
+  // The studio is shown the price that's picked for each.
+  claim if succeeds and db.seats.row((study_id, user.id)) is none {
+    every finding in result.findings { finding.pick == db.picks.row((study_id, finding.add_on.id)) }
+  }
+
   // The page draws its curves and groups from `answers`, so each saved one has to be there once.
   claim if succeeds and result.chosen is some(finding) {
     result.findings.has(finding)
@@ -52,7 +57,7 @@ export query get(user: User, db: State, study_id: Text, add_on_id: Text) -> Resu
 
 fn finding_for(db: State, user: User, visit: Visit, add_on: state.AddOn) -> Finding {
   proved require may_see_results(db, user, visit)
-  claim result.add_on.id == add_on.id
+  claim result.add_on.id == add_on.id and result.pick == visit.pick(db, add_on.id)
   claim result.is_true_of(saved_answers(db, user, visit.id, add_on.id))
 
   answers = answers_to(db, user, visit, add_on.id)
