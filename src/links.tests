@@ -2,7 +2,8 @@ import test_tabs
 import server/scenarios { anonymous }
 import ./account { joined, signed_in }
 import ./main { play }
-import ./panel { testers }
+import ./panel { seated, testers }
+import ./people { invited }
 import ./stages { opened, opening }
 import ./studies { Scene, drafted }
 
@@ -57,5 +58,19 @@ test "someone who was removed can't come back by the link" {
     ann.send(joining)
     scene.pia.send(Server.panel.remove(scene.id, testers(scene)[0].id))
     expect ann.send(joining) fails e and e.message.contains("You've been removed")
+  })
+}
+
+test "only those who run a study are sent its link" with test_tabs {
+  play(() => {
+    scene = opened()
+    (code, ann, (quin, _)) = (new_code(scene), seated(scene, "ann"), invited("quin", :producer))
+    were_sent = [copy scene.pia, quin, ann].map(person => {
+      tab = person.open_tab("/")
+      for screen in ["", "/results", "/panel"] { tab.visit("/studies/{scene.id}{screen}") }
+      tab.received_text().contains(code)
+    })
+
+    expect were_sent == [true, false, false]
   })
 }
