@@ -13,7 +13,17 @@ The brief leaves these open. Each says what the app does today.
   textbook's answer. Every price that ties is shown, even if that makes several ranges.
 - **Can a closed study be reopened?** No, since its testers have seen each other's prices by then.
 - **May a producer who is demoted to tester join a study that they've watched?** Yes. Only their
-  role today counts, though they may remember the prices and the names that they saw.
+  role today counts, so they can give prices knowing the others', with their names, and the studio's
+  pick. A study's own producer can even use the link that they made, and then can't run it if they're
+  promoted again. The alternative is to bar them from each study that was unfinished at the demotion.
+- **Should joining by a link need the producer's approval?** It doesn't. So one person can count
+  twice, even from one mailbox (ann@ and ann+2@), and a producer can answer from a second account.
+- **Should testers be shown results that have very few answers?** They are, even with one. So a tester
+  who knows who else answered may work out whose prices are whose. A minimum would make that harder.
+- **Should closing a study or removing a tester be refused if answers change while the producer is
+  confirming?** It isn't, though neither can be undone. So the count in the question may be old, and
+  a removal deletes prices that have only just come. Refusing would let a tester put off either one
+  by changing their answers over and over.
 
 ## Rules that must always hold
 
