@@ -2,28 +2,8 @@
 
 ## Open questions
 
-The brief leaves these open. Each says what the app does today.
-
-- **May the studio see prices before a study closes?** Yes. The brief hides them only from testers,
-  so the studio watches the curves as they form. In return, nobody from the studio can join a panel.
-- **Which group is a tester in at exactly a price that they named?** They reject it. Their
-  "suspiciously cheap" price is too cheap, and their "out of the question" price is too expensive.
-- **What does "the fewest testers reject at either end" count?** Those who find a price too cheap
-  plus those who find it too expensive. That isn't always where two curves cross, which is the
-  textbook's answer. Every price that ties is shown, even if that makes several ranges.
-- **Can a closed study be reopened?** No, since its testers have seen each other's prices by then.
-- **May a producer who is demoted to tester join a study that they've watched?** Yes. Only their
-  role today counts, so they can give prices knowing the others', with their names, and the studio's
-  pick. A study's own producer can even use the link that they made, and then can't run it if they're
-  promoted again. The alternative is to bar them from each study that was unfinished at the demotion.
-- **Should joining by a link need the producer's approval?** It doesn't. So one person can count
-  twice, even from one mailbox (ann@ and ann+2@), and a producer can answer from a second account.
-- **Should testers be shown results that have very few answers?** They are, even with one. So a tester
-  who knows who else answered may work out whose prices are whose. A minimum would make that harder.
-- **Should closing a study or removing a tester be refused if answers change while the producer is
-  confirming?** It isn't, though neither can be undone. So the count in the question may be old, and
-  a removal deletes prices that have only just come. Refusing would let a tester put off either one
-  by changing their answers over and over.
+- **May a producer who is demoted to tester join a study that they've watched?** Today they can.
+  The ticket bars them, which is still to be built.
 
 ## Rules that must always hold
 
@@ -35,6 +15,7 @@ The brief leaves these open. Each says what the app does today.
 - A **producer** can start studies and read all of the studio's. They can change only their own.
   They can also invite testers, see their email addresses and disable their accounts.
 - An **admin** is a producer who also gives out roles, and can run any producer's study.
+- The studio sees prices while a study is open, so nobody in it joins a panel or is put on one.
 - Someone who is on a panel is only a tester in that study, even if they're promoted later.
 
 ### Prices
@@ -44,15 +25,16 @@ The brief leaves these open. Each says what the app does today.
 - A tester's four prices rise strictly: suspiciously cheap, a bargain, getting expensive, out of the
   question.
 - At any trial price, each tester who answered is in exactly one group: too cheap, acceptable or too
-  expensive.
-- No price is rejected by fewer testers than one that the app calls fairest, and no price that ties
-  with those is left out.
+  expensive. They reject their own two outer prices: "suspiciously cheap" is too cheap, and "out of
+  the question" is too expensive.
+- Fairest means the fewest rejections in total, too cheap plus too expensive, which isn't always
+  where two curves cross. Every price that ties is shown, even if that makes several ranges.
 - Nobody gives prices in someone else's name, and nobody counts twice for one add-on.
 - Only the prices of people who are on the panel count.
 
 ### Studies
 
-- A study goes from draft to open to closed, and never back.
+- A study goes from draft to open to closed, and never back. Closing is final.
 - Once a study is open, its add-ons and its currency don't change, so everyone prices the same thing.
 - Until a study is closed, everyone on its panel has an account or an invitation.
 - Once a study is closed, its panel and their prices never change.
@@ -62,13 +44,17 @@ The brief leaves these open. Each says what the app does today.
 - A price is from 0 to 99,999.99, in whole cents. Only currencies that have cents are offered.
 - A study has up to 20 add-ons and 500 testers. It can't be opened with no add-ons.
 - A tester may skip an add-on. Each add-on's results count only those who priced it.
-- After the close, everyone on the panel sees the results, whether or not they answered.
+- After the close, everyone on the panel sees the results, whether or not they answered, and however
+  few did. So one who knows who else answered may work out whose prices are whose.
 - Screens follow other people's changes, except a tester's screens of a closed study.
 - Removing a tester deletes their prices in that study, and only its producer can add them again.
   Disabling their account leaves their prices in place.
 - Withdrawing an invitation takes that person off their panels, so it's refused while they're on one
   that only someone else may change. A closed study keeps the seat, as "Invitation withdrawn".
 - A study's link works only while the study is open. Once it's turned off it never works again.
+- Joining by a link needs no approval, so one person can join twice with two addresses.
+- Closing a study and removing a tester go ahead even if answers change during the confirmation. So
+  the count in the question may be old, and a removal deletes prices that have only just come.
 - Nobody is mailed when they're put on a panel, or when a study opens or closes.
 - A study can be deleted only if it isn't closed and has no prices.
 - Any producer can copy a study to a draft of their own, which has its add-ons and no panel.

@@ -49,7 +49,7 @@ NOTES.md has the rules, and what was decided where SPEC.md is silent.
 - They take it that sign-in found the right person, and that Stet's store works as it says. They don't cover a call that panics, or how long a reply takes.
 - They end at the server's reply and at the arithmetic. The page that puts those together is only tested.
 - The proofs of what a tester is told cover just the calls that are named above, so a new call needs its own in src/privacy.stet. The one for the list of studies leaves out a tester who has since been promoted.
-- They go by each person's role today, and can't cover what someone remembers or can guess. NOTES.md's open questions have those cases.
+- They go by each person's role today, and can't cover what someone remembers or can guess. NOTES.md has those cases.
 - The rules for saved data are about each change. They don't look at rows that another release saved.
 
 That a tester's four prices rise strictly is part of their type, and is checked on every call. Two rules are only checked at every save: that only the studio sets someone else's name, and that a study doesn't wait for a tester whose account has gone.
