@@ -1,0 +1,159 @@
+// What a change of role does to someone's place on a panel.
+import calls { Edit, ExportCall }
+import test_tabs { css }
+import server/scenarios { TestClient, kill, start }
+import ../share/prices { prices_of }
+import ../share/study_terms { AddOnDetails, StudyDetails }
+import ./account { signed_in }
+import ./answers { giving, own_prices }
+import ./links { new_code }
+import ./main { play }
+import ./panel { seated, testers }
+import ./people { id_of, invited }
+import ./stages { opened, opening }
+import ./studies { Scene }
+import ./results
+import ./add_ons
+
+with scenarios
+
+const anns_prices = prices_of(2, 4, 6, 10)
+
+// Pia's study is open. Ann and Bo are on its panel, and Ann has priced Caves.
+pub fn launched() -> Scene {
+  scene = opened()
+  _ = seated(scene, "ann").send(giving(scene, scene.caves, anns_prices))
+  _ = seated(scene, "bo")
+  scene
+}
+
+pub fn give_role(name: Str, role: Role) {
+  admin = signed_in("admin")
+  admin.send(Server.people.set_role(id_of(admin, name), role))
+}
+
+fn adding(scene: Scene, names: [Str]) -> ExportCall<()> {
+  admin = signed_in("admin")
+  Server.panel.add(scene.id, names.map(name => id_of(admin, name)))
+}
+
+const why_barred = "in the studio while this study was under way"
+
+fn expect_barred(caller: TestClient, call: ExportCall<()>) {
+  expect caller.send(call) fails e and e.kind is :forbidden and e.message.contains(why_barred)
+}
+
+fn panel_names(scene: Scene) -> List<Text> { testers(scene).map(tester => tester.name).sorted() }
+
+fn offered(scene: Scene) -> List<Text> {
+  tab = scene.pia.open_tab("/studies/{scene.id}/panel")
+  tab.type("Testers to add", "example")
+  tab.texts(css("[role=option]")).sorted()
+}
+
+test "a demoted producer can't join or be added to a study that was open" with test_tabs {
+  play(() => {
+    (scene, (quin, _), _) = (launched(), invited("quin", :producer), invited("cy"))
+    code = new_code(scene)
+    give_role("quin", :tester)
+    expect_barred(quin, Server.links.join(scene.id, code))
+    tab = quin.open_tab("/join/{scene.id}/{code}")
+    expect tab.has_text(css("body"), "You were {why_barred}") and not tab.is_visible("Take part")
+    expect offered(scene) == ["cy (cy@example.com)"]
+
+    expect_barred(scene.pia, adding(scene, ["cy", "quin"]))
+    expect_barred(signed_in("admin"), adding(scene, ["quin", "cy"]))
+    expect panel_names(scene) == ["ann", "bo"]
+    scene.pia.send(adding(scene, ["cy"]))
+
+    kill()
+    start([])
+    scene.pia.send(Server.links.switch(scene.id, false))
+    expect_barred(quin, Server.links.join(scene.id, new_code(scene)))
+    expect_barred(quin, Server.links.join(scene.id, code))
+    expect_barred(scene.pia, adding(scene, ["quin"]))
+    expect panel_names(scene) == ["ann", "bo", "cy"]
+  })
+}
+
+test "a demoted producer can't use her own link, and runs her study again once she's promoted" {
+  play(() => {
+    scene = launched()
+    joining = Server.links.join(scene.id, new_code(scene))
+    give_role("pia", :tester)
+    expect_barred(scene.pia, joining)
+
+    give_role("pia", :producer)
+    expect_barred(scene.pia, joining)
+    results = scene.pia.send(Server.results.get(scene.id, scene.caves))
+    expect results.answers.map(answer => answer.prices) == [anns_prices]
+    scene.pia.send(Server.stages.close(scene.id))
+    expect scene.summary().stage == :closed
+  })
+}
+
+test "a demotion bars someone from a draft, but not from a copy that's made later" with test_tabs {
+  play(() => {
+    (scene, (quin, _)) = (launched(), invited("quin", :producer))
+    id = scene.pia.send(Server.studies.create(StudyDetails { game: "Vale", title: "Winter" }))
+    winter = Scene { ..scene, id }
+    _ = scene.pia.send(Server.add_ons.add(winter.id, AddOnDetails { name: "Sleds" }))
+    give_role("quin", :tester)
+    copied = Scene { ..scene, id: scene.pia.send(Server.studies.duplicate(scene.id)) }
+
+    expect_barred(scene.pia, adding(winter, ["quin"]))
+    expect_barred(quin, Server.links.join(winter.id, new_code(winter)))
+    scene.pia.send(opening(winter))
+    expect_barred(scene.pia, adding(winter, ["quin"]))
+
+    expect offered(copied).has("quin (quin@example.com)")
+    scene.pia.send(adding(copied, ["quin"]))
+    scene.pia.send(opening(copied))
+    _ = quin.send(giving(copied, copied.caves, prices_of(1, 2, 5, 8)))
+    expect own_prices(copied, quin) == [some(prices_of(1, 2, 5, 8)), none]
+  })
+}
+
+test "a tester who is promoted and demoted keeps her seat and prices, and isn't barred" {
+  play(() => {
+    (scene, ann) = (launched(), signed_in("ann"))
+    give_role("ann", :producer)
+    give_role("ann", :tester)
+    expect own_prices(scene, ann) == [some(anns_prices), none]
+    changed = prices_of(3, 5, 7, 9)
+    _ = ann.send(
+      Server.answers.give(scene.id, scene.caves, Edit.of(some(anns_prices), some(changed)))
+    )
+    expect own_prices(scene, ann) == [some(changed), none]
+
+    scene.pia.send(Server.panel.remove(scene.id, id_of(scene.pia, "ann")))
+    scene.pia.send(adding(scene, ["ann"]))
+    expect panel_names(scene) == ["ann", "bo"]
+  })
+}
+
+test "a tester who is taken off a panel while promoted can't come back to it" {
+  play(() => {
+    (scene, bo) = (launched(), signed_in("bo"))
+    give_role("bo", :producer)
+    scene.pia.send(Server.panel.remove(scene.id, id_of(scene.pia, "bo")))
+    expect bo.send(Server.results.get(scene.id, scene.caves)).answers[0].prices == anns_prices
+    give_role("bo", :tester)
+    expect_barred(scene.pia, adding(scene, ["bo"]))
+    expect_barred(bo, Server.links.join(scene.id, new_code(scene)))
+  })
+}
+
+test "correcting an invitation's role bars nobody" {
+  play(() => {
+    (scene, admin) = (launched(), signed_in("admin"))
+    for name in ["di", "ed"] {
+      admin.send(Server.people.invite(name, "{name}@example.com", :producer))
+    }
+
+    give_role("di", :tester)
+    admin.send(Server.people.invite("ed", "ed@example.com", :tester))
+    scene.pia.send(adding(scene, ["di", "ed"]))
+    expect panel_names(scene) == ["ann", "bo", "di", "ed"]
+  })
+}
