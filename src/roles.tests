@@ -3,7 +3,7 @@ import calls { Edit, ExportCall }
 import test_tabs { css }
 import server/scenarios { TestClient, kill, start }
 import ../share/prices { prices_of }
-import ../share/study_terms { AddOnDetails, StudyDetails }
+import ../share/study_terms { AddOnDetails, Stage, StudyDetails }
 import ./account { signed_in }
 import ./answers { giving, own_prices }
 import ./links { new_code }
@@ -155,5 +155,110 @@ test "correcting an invitation's role bars nobody" {
     admin.send(Server.people.invite("ed", "ed@example.com", :tester))
     scene.pia.send(adding(scene, ["di", "ed"]))
     expect panel_names(scene) == ["ann", "bo", "di", "ed"]
+  })
+}
+
+// ## Any series of changes
+
+type Which = oldest | newest
+
+type Step =
+  | make(Role)
+  | add(Which)
+  | join(Which)
+  | remove(Which)
+  | advance(Which)
+  | duplicate
+  | restart
+
+type Steps = List<Step> where it.size <= 12
+
+// Quin's history in one study. `has_watched` is noted when the server lets him read its panel.
+data History {
+  scene: Scene,
+  code: Text,
+  stage: Stage,
+  is_seated: Bool = false,
+  was_removed: Bool = false,
+  has_watched: Bool = false,
+}
+
+fn history_of(scene: Scene) -> History {
+  History { scene, code: new_code(scene), stage: scene.summary().stage }
+}
+
+fn is_accepted<T: Owned>(caller: TestClient, call: ExportCall<T>) -> Bool {
+  status = caller.post_call(call).status()
+  expect status is 200 | 403 | 404
+  status == 200
+}
+
+test "a tester can have a seat just if they've never had the studio's view of that study" (
+  first_role: Role,
+  steps: Steps,
+) {
+  set_time_limit(3m)
+  play(() => {
+    (launch, (quin, quin_id), admin) = (launched(), invited("quin", first_role), signed_in("admin"))
+    (pia, ann) = (launch.pia, signed_in("ann"))
+    var role = first_role
+    var histories: List<History> = [history_of(launch)]
+
+    // Whatever has happened, he ends as a tester who tries each way onto a panel.
+    ending: List<Step> = [:make(:tester), :join(:oldest), :add(:oldest), :add(:newest)]
+    for step in steps + ending {
+      for edit history in histories {
+        if is_accepted(quin, Server.panel.get(history.scene.id)) { history.has_watched = true }
+      }
+
+      at = if step is :add(:newest) | :join(:newest) | :remove(:newest) | :advance(:newest) {
+        histories.size - 1
+      } else {
+        0
+      }
+
+      History { scene, code, stage, is_seated, was_removed, has_watched } = copy histories[at]
+      is_welcome = role == :tester and not has_watched
+      match step {
+        :make(next) => {
+          admin.send(Server.people.set_role(quin_id, next))
+          role = next
+        }
+        :add(_) => {
+          may_add = is_welcome and stage != :closed
+          expect is_accepted(pia, Server.panel.add(scene.id, [quin_id])) == may_add
+          if may_add { histories[at].is_seated = true }
+        }
+        :join(_) => {
+          may_join = is_welcome and stage == :open and not was_removed
+          expect is_accepted(quin, Server.links.join(scene.id, code))
+            == (may_join or (is_seated and stage != :draft))
+          if may_join { histories[at].is_seated = true }
+        }
+        :remove(_) => if is_seated and stage != :closed {
+          pia.send(Server.panel.remove(scene.id, quin_id))
+          (histories[at].is_seated, histories[at].was_removed) = (false, true)
+        }
+        :advance(_) => if stage != :closed {
+          pia.send(if stage == :draft { opening(scene) } else { Server.stages.close(scene.id) })
+          histories[at].stage = if stage == :draft { :open } else { :closed }
+        }
+        :duplicate => {
+          id = pia.send(Server.studies.duplicate(scene.id))
+          histories.push(history_of(Scene { ..scene, id }))
+        }
+        :restart => {
+          kill()
+          start([])
+        }
+      }
+
+      for history in histories {
+        expect panel_names(history.scene).has("quin") == history.is_seated
+        expect not (history.is_seated and history.has_watched)
+      }
+
+      expect own_prices(launch, ann) == [some(anns_prices), none]
+    }
   })
 }
