@@ -50,6 +50,10 @@ pub type State {
   // link.
   pub removals: store.Table<(Text, Text), Moment> = store.Table(),
 
+  // By study and tester too. Each row is when they left the studio while that study was under way,
+  // and keeps them off its panel for good.
+  pub bars: store.Table<(Text, Text), Moment> = store.Table(),
+
   pub answers: store.Table<AnswerKey, Private<Prices>> = store.Table(),
   pub picks: store.Table<(Text, Text), Price> = store.Table(),  // by study and add-on
 }
@@ -79,7 +83,7 @@ pub State is saved_state.Stored {
   // nothing is saved. Each `proved require` has `stet prove` show that no mutation breaks its rule.
   fn rules(before: State, after: State, edit tx: saved_state.Tx) {
     // A new table won't compile until it's listed here. That's a reminder to give it a rule.
-    State { names, studies: _, seats: _, removals: _, answers: _, picks: _ } = after
+    State { names, studies: _, seats: _, removals: _, bars: _, answers: _, picks: _ } = after
 
     only_own_name = names.all_changes(before.names, (member_id, _, _) => member_id == tx.user_id)
     tx.guard_rule(
@@ -91,6 +95,26 @@ pub State is saved_state.Stored {
       "a study only waits for testers who have accounts",
       study_rules.seats_have_accounts(before, after),
     )
+
+    tx.guard_rule(
+      "whoever is made a tester is barred from the studies that they could watch",
+      study_rules.demotions_leave_bars(after, tx),
+    )
+
+    tx.guard_rule(
+      "a change of role alters no panel and no prices",
+      study_rules.roles_leave_panels_alone(before, after, tx),
+    )
+
+    kept_bars =
+      tx.keeps_rule("a bar lasts as long as its study", study_rules.bars_never_end(before, after))
+    proved require kept_bars
+
+    kept_barred_off = tx.keeps_rule(
+      "nobody is on a panel that they're barred from",
+      study_rules.barred_have_no_seats(before, after),
+    )
+    proved require kept_barred_off
 
     kept_own_studies = tx.keeps_rule(
       "only its producer or an admin changes a study",

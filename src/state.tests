@@ -69,6 +69,29 @@ test "a study only waits for testers who have accounts" {
   expect is_allowed("pia", stage, db => db.names.remove("cy"))
 }
 
+fn bar(edit db: State, tester_id: Str) { db.bars.put(("s", tester_id), Moment.epoch()) }
+
+test "nobody is on a panel that they're barred from" {
+  var before = state_at(:open)
+  before.studies.put("s", Study { ..study_at(:open), join_code: "code" })
+  bar(edit before, "cy")
+  expect not is_allowed_from(before, each("pia", "admin", "cy"), db => seat(edit db, "cy"))
+  expect is_allowed_from(before, "pia", db => seat(edit db, "di"))
+  expect not is_allowed("admin", :open, db => bar(edit db, "bo"))
+  expect is_allowed("admin", :open, db => bar(edit db, "di"))
+}
+
+test "a bar lasts as long as its study" {
+  var before = State {}
+  before.studies.insert("s", study_at(:draft))
+  bar(edit before, "cy")
+  expect not is_allowed_from(before, each("pia", "admin", "cy"), db => db.bars.remove(("s", "cy")))
+  expect is_allowed_from(before, "pia", db => {
+    db.studies.remove("s")
+    db.bars.remove(("s", "cy"))
+  })
+}
+
 test "a study goes from draft to open to closed" {
   (from, to) = (Stage.all[each(0..3)], Stage.all[each(0..3)])
   expect is_allowed("pia", from, db => db.studies.put("s", study_at(to)))

@@ -65,6 +65,40 @@ pub fn seats_have_accounts(before: State, after: State) -> Bool {
     })
 }
 
+// A rule can't see the role that someone had before, so this takes anyone who is given a tester's
+// role to be leaving the studio, unless they haven't accepted their invitation.
+pub fn demotions_leave_bars(after: State, tx: Tx) -> Bool {
+  tx.members.new_roles().all(given => {
+    if given.role >= Role.producer.rank() or tx.members.get(given.id)?.invited == true {
+      return true
+    }
+
+    after.studies.all().keys().all(study_id => {
+      key = (study_id, given.id)
+      after.bars.has(key) or after.seats.has(key) or is_closed(after, study_id)
+    })
+  })
+}
+
+pub fn roles_leave_panels_alone(before: State, after: State, tx: Tx) -> Bool {
+  tx.members.new_roles().is_empty()
+    or (after.seats.all_changes(before.seats, (_, _, _) => false)
+      and after.answers.all_changes(before.answers, (_, _, _) => false))
+}
+
+pub fn bars_never_end(before: State, after: State) -> Bool {
+  after.bars.all_changes(
+    before.bars,
+    ((study_id, _), _, bar) => bar is not none or not after.studies.has(study_id),
+  )
+}
+
+// This can be broken from either side: by adding a seat, or by adding a bar.
+pub fn barred_have_no_seats(before: State, after: State) -> Bool {
+  after.seats.all_changes(before.seats, (key, _, seat) => seat is none or not after.bars.has(key))
+    and after.bars.all_changes(before.bars, (key, _, bar) => bar is none or not after.seats.has(key))
+}
+
 pub fn closed_studies_stay_fixed(before: State, after: State) -> Bool {
   after.studies.all_old_rows(before.studies, study => study.stage != :closed)
     and after.seats.all_changes(
