@@ -2,8 +2,7 @@
 
 ## Open questions
 
-- **May a producer who is demoted to tester join a study that they've watched?** Today they can.
-  The ticket bars them, which is still to be built.
+None.
 
 ## Rules that must always hold
 
@@ -18,9 +17,20 @@
 - The studio sees prices while a study is open, so nobody in it joins a panel or is put on one.
 - Someone who is on a panel is only a tester in that study, even if they're promoted later.
 
+### Changes of role
+
+- Nobody gets a seat on a panel after they've had the studio's view of that study.
+- So a producer or an admin who is made a tester is **barred** from the panel of every study that's
+  then a draft or open, unless they're on it. They can't join by any link, and nobody can add them.
+- Correcting the role of someone who hasn't accepted their invitation bars them from nothing.
+- A bar never ends. It only keeps them off that panel, so they can run the study if they're promoted
+  again, and can be on the panel of a study or a copy that's started later.
+- A change of role never alters a panel or anyone's prices.
+
 ### Prices
 
-- No tester sees anyone else's prices, or anything worked out from them, until the study is closed.
+- No tester sees anyone else's prices, or anything worked out from them, until the study is closed,
+  whatever their role has become.
 - Testers are never told who gave which prices, or which price the studio has picked.
 - A tester's four prices rise strictly: suspiciously cheap, a bargain, getting expensive, out of the
   question.
@@ -49,6 +59,10 @@
 - Screens follow other people's changes, except a tester's screens of a closed study.
 - Removing a tester deletes their prices in that study, and only its producer can add them again.
   Disabling their account leaves their prices in place.
+- "Choose testers" leaves out anyone who is barred. A request to add several people, with one who is
+  barred, adds nobody, and its refusal names that person.
+- A barred person is told that they were in the studio while the study was under way, even if the
+  link is an old one, the study is a draft or has closed, or they've been promoted again.
 - Withdrawing an invitation takes that person off their panels, so it's refused while they're on one
   that only someone else may change. A closed study keeps the seat, as "Invitation withdrawn".
 - A study's link works only while the study is open. Once it's turned off it never works again.

@@ -152,15 +152,22 @@ pub fn Visit.pick(self, db: State, add_on_id: Str) -> Price? {
 // The study that a link leads to, if the user is on its panel or may join it.
 pub fn linked_study(db: State, user: User, id: Str, code: Str) -> Study {
   spec is_on_panel = db.seats.row((id, user.id)) is not none
+  spec is_barred = db.bars.row((id, user.id)) is not none
   spec may_join = user.role < Role.producer.rank() and db.removals.row((id, user.id)) is none
 
   claim if succeeds { identical(db.studies.row(id), some(result)) }
   claim succeeds
-    == (db.studies.row(id) is some(linked) and linked.join_code == code and match linked.stage {
-      :draft => false
-      :open => is_on_panel or may_join
-      :closed => is_on_panel
-    })
+    == (not is_barred
+      and db.studies.row(id) is some(linked)
+      and linked.join_code == code
+      and match linked.stage {
+        :draft => false
+        :open => is_on_panel or may_join
+        :closed => is_on_panel
+      })
+
+  // This comes first, since the other refusals tell them to wait or to ask the producer.
+  check_not_barred(db, id, user.id, "You were")
 
   no_such_link = calls.not_found("This link doesn't work any more. Ask the producer for a new one.")
   study = db.studies.get(id) else fail no_such_link
@@ -183,6 +190,15 @@ pub fn linked_study(db: State, user: User, id: Str, code: Str) -> Study {
   }
 
   study
+}
+
+// `who_was` begins the refusal, as in "You were".
+pub fn check_not_barred(db: State, study_id: Str, member_id: Str, who_was: Str) {
+  if db.bars.has((study_id, member_id)) {
+    fail calls.forbidden(
+      "{who_was} in the studio while this study was under way, and so can't be on its panel."
+    )
+  }
 }
 
 pub fn check_may_be_seated(rank: Int) {

@@ -32,13 +32,16 @@ export query get(user: User, db: State, study_id: Text) -> Panel {
 // Names needn't be unique, so the producer gets an address to tell people apart by.
 pub data Candidate { key id: Text, name: Text, email: Text }
 
-export query candidates(_: Staff) -> List<Candidate> {
+export query candidates(staff: Staff, study_id: Text) -> List<Candidate> {
+  db = database.state()
+  visit = access.visit(db, User.of_staff(staff), study_id, :oversee)
   everyone = database.members().list().items
   everyone
     .filter(member => member.role == Role.tester.rank() and not member.disabled)
+    .filter(member => not db.bars.has((visit.id, member.id)))
     .map(member => Candidate {
       id: member.id,
-      name: account.name_of(database.state(), member.id),
+      name: account.name_of(db, member.id),
       email: member.name,
     })
 }
@@ -66,6 +69,7 @@ export mutation add(
     }
 
     member = tx.members.get(id) else fail calls.not_found("One of them no longer has an account.")
+    access.check_not_barred(db, visit.id, id, "{account.name_of(db, id)} was")
     access.check_may_be_seated(member.role)
     seat(edit db, visit.id, id, tx.now)
   }
@@ -99,6 +103,27 @@ export mutation remove(user: User, edit db: State, edit tx: Tx, study_id: Text, 
   db.seats.remove((visit.id, tester_id))
   db.removals.put((visit.id, tester_id), tx.now)
   _ = db.answers.remove_range(:under((visit.id, tester_id)))
+}
+
+// For someone who is leaving the studio. On a panel where they have a seat, they've only been a
+// tester.
+pub fn bar_from_unfinished(edit db: State, member_id: Str, now: Moment) {
+  spec bars_before = db.bars
+  study_ids = db.studies.all().keys()
+  for done, study_id in study_ids {
+    invariant every place: (Text, Text) {
+      (db.bars.row(place) is not none)
+        == (bars_before.row(place) is not none
+          or (place.1 == member_id
+            and study_ids[..done].has(place.0)
+            and db.studies.row(place.0)?.stage != :closed
+            and db.seats.row(place) is none))
+    }
+
+    key = (study_id, member_id)
+    if db.seats.has(key) or db.studies.get(study_id)?.stage == :closed { continue }
+    db.bars.put(key, now)
+  }
 }
 
 // Takes someone whose invitation is being withdrawn off every panel but a closed study's.

@@ -8,6 +8,7 @@ import fields
 import server/backend { After, Staff, Tx, User }
 import server/members
 import server/password_reset
+import ./access
 import ./account
 import ./account { UserName }
 import ./account_mail
@@ -79,8 +80,48 @@ export mutation withdraw(staff: Staff, edit db: State, edit tx: Tx, id: Text) {
   db.names.remove(id)
 }
 
-export mutation set_role(staff: Staff, edit _db: State, edit tx: Tx, id: Text, role: Role) {
+export mutation set_role(staff: Staff, edit db: State, edit tx: Tx, id: Text, role: Role) {
+  spec leaves_studio = role == :tester
+    and (old tx).members.get(id) is some(was)
+    and was.role >= Role.producer.rank()
+    and not was.invited
+
+  // Leaving the studio bars them from each draft or open study, unless they're on its panel. No
+  // other change of role bars anyone.
+  claim if succeeds {
+    every key: (Text, Text) {
+      (db.bars.row(key) is not none)
+        == ((old db).bars.row(key) is not none
+          or (leaves_studio
+            and key.1 == id
+            and db.studies.row(key.0)?.stage is some(:draft | :open)
+            and db.seats.row(key) is none))
+    }
+  }
+
+  // So they can't get a seat in any study that they were allowed to watch.
+  claim if succeeds and leaves_studio {
+    every former: User {
+      every study_id: Text {
+        if former.id == id and access.visit(old db, former, study_id, :oversee) returns watched {
+          watched.study.stage == :closed or db.bars.row((study_id, id)) is not none
+        }
+      }
+    }
+  }
+
+  // No panel and no prices change.
+  claim identical(db, State { ..old db, bars: db.bars })
+
   roles.check_at_least(staff.role, :admin)
+
+  // Someone who hasn't accepted their invitation has seen nothing.
+  if role == :tester and tx.members.get(id) is some(member) and not member.invited {
+    // `State.rules` would take making a tester a tester again for a demotion.
+    if member.role < Role.producer.rank() { return }
+    panel.bar_from_unfinished(edit db, id, tx.now)
+  }
+
   members.set_role(edit tx, id, role.rank(), members.as_staff(staff), database)
 }
 

@@ -50,8 +50,8 @@ pub type State {
   // link.
   pub removals: store.Table<(Text, Text), Moment> = store.Table(),
 
-  // By study and tester too. Each row is when they left the studio while that study was under way,
-  // and keeps them off its panel for good.
+  // By study and tester too. Each row is when they last left the studio while that study was under
+  // way, and keeps them off its panel for good.
   pub bars: store.Table<(Text, Text), Moment> = store.Table(),
 
   pub answers: store.Table<AnswerKey, Private<Prices>> = store.Table(),

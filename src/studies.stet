@@ -100,5 +100,6 @@ export mutation delete(user: User, edit db: State, seen: Seen<StudySummary>) {
   db.studies.remove(visit.id)
   _ = db.seats.remove_range(:under(visit.id))
   _ = db.removals.remove_range(:under(visit.id))
+  _ = db.bars.remove_range(:under(visit.id))
   _ = db.picks.remove_range(:under(visit.id))
 }

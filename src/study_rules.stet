@@ -96,7 +96,10 @@ pub fn bars_never_end(before: State, after: State) -> Bool {
 // This can be broken from either side: by adding a seat, or by adding a bar.
 pub fn barred_have_no_seats(before: State, after: State) -> Bool {
   after.seats.all_changes(before.seats, (key, _, seat) => seat is none or not after.bars.has(key))
-    and after.bars.all_changes(before.bars, (key, _, bar) => bar is none or not after.seats.has(key))
+    and after.bars.all_changes(
+      before.bars,
+      (key, _, bar) => bar is none or not after.seats.has(key),
+    )
 }
 
 pub fn closed_studies_stay_fixed(before: State, after: State) -> Bool {

@@ -31,7 +31,7 @@ view PanelScreen(id: Text) at "/studies/{id}/panel" in StudyLayout {
 view TesterPicker(study_id: Text, seated: List<Tester>) {
   var chosen: List<Option> = []
   var search = ""
-  live candidates = Server.panel.candidates()
+  live candidates = Server.panel.candidates(study_id)
   live options = @candidates.map(
     everyone => everyone
       .filter(person => not seated.any(tester => tester.id == person.id))
