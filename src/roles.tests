@@ -1,5 +1,6 @@
 // What a change of role does to someone's place on a panel.
-import calls { Edit, ExportCall }
+import calls { Edit, ExportCall, Seen }
+import tasks
 import test_tabs { css }
 import server/scenarios { TestClient, kill, start }
 import ../share/prices { prices_of }
@@ -155,6 +156,63 @@ test "correcting an invitation's role bars nobody" {
     admin.send(Server.people.invite("ed", "ed@example.com", :tester))
     scene.pia.send(adding(scene, ["di", "ed"]))
     expect panel_names(scene) == ["ann", "bo", "di", "ed"]
+  })
+}
+
+test "an admin is barred too, even if they're demoted in two steps and while disabled" {
+  play(() => {
+    (scene, (_, quin_id), admin) = (launched(), invited("quin", :admin), signed_in("admin"))
+    admin.send(Server.people.set_disabled(quin_id, true))
+    if each(true, false) { give_role("quin", :producer) }
+    give_role("quin", :tester)
+    admin.send(Server.people.set_disabled(quin_id, false))
+    expect scene.pia.send(adding(scene, ["quin"])) fails e
+      and e.message == "quin was {why_barred}, and so can't be on its panel."
+  })
+}
+
+test "making a tester a tester again, or a demotion that's refused, bars nobody" {
+  play(() => {
+    (scene, _, admin) = (launched(), invited("cy"), signed_in("admin"))
+    give_role("cy", :tester)
+    scene.pia.send(adding(scene, ["cy"]))
+
+    demoting = Server.people.set_role(id_of(admin, "admin"), :tester)
+    for caller in [admin, scene.pia] { expect caller.send(demoting) fails e and e.kind is :forbidden }
+    expect admin.send(Server.links.join(scene.id, new_code(scene))) fails e
+      and e.message.starts_with("Producers and admins")
+  })
+}
+
+test "a study that someone is barred from can still be deleted" {
+  play(() => {
+    (scene, (quin, _)) = (opened(), invited("quin", :producer))
+    joining = Server.links.join(scene.id, new_code(scene))
+    give_role("quin", :tester)
+    scene.pia.send(Server.studies.delete(Seen.of(scene.summary())))
+    expect quin.send(joining) fails e and e.kind is :not_found
+  })
+}
+
+test "a promoted tester can't ask who may be added to their own panel" {
+  play(() => {
+    scene = launched()
+    give_role("bo", :admin)
+    expect signed_in("bo").send(Server.panel.candidates(scene.id)) fails e and e.kind is :forbidden
+  })
+}
+
+test "joining or being added during a demotion gets no seat" {
+  play(() => {
+    (scene, (quin, quin_id), admin) = (opened(), invited("quin", :producer), signed_in("admin"))
+    code = new_code(scene)
+    statuses = simulate(only: [], () => tasks.map_index(3, i => match i {
+      0 => admin.post_call(Server.people.set_role(quin_id, :tester)).status()
+      1 => quin.post_call(Server.links.join(scene.id, code)).status()
+      else => scene.pia.post_call(Server.panel.add(scene.id, [quin_id])).status()
+    }))
+
+    expect statuses == [200, 403, 403] and testers(scene).is_empty()
   })
 }
 

@@ -1,5 +1,6 @@
 // These tests break each rule in `State.rules` on purpose. The mutations never do, so nothing else
 // would notice if a rule were weakened or removed.
+import system
 import ../share/prices { prices_of }
 
 fn study_at(stage: Stage) -> Study {
@@ -90,6 +91,39 @@ test "a bar lasts as long as its study" {
     db.studies.remove("s")
     db.bars.remove(("s", "cy"))
   })
+}
+
+// An account with no password would count as an invitation.
+fn some_password() -> members.PasswordHash {
+  with Fs, Disk, FileInfo, FileControl = system.FakeDisk() {
+    with saved_state.Store = database.open_in("data") {
+      members.hash_password("a-password", database)
+    }
+  }
+}
+
+// The admin gives a role to a new account, in a change that also makes this edit.
+fn may_give_role(role: Role, stage: Stage, make_edit: fn(edit State, Str)) -> Bool {
+  var tx = saved_state.fake_tx("admin", Moment.epoch(), Role.admin.rank())
+  id = members.add_account(edit tx, "ed@example.com", some_password(), database).id
+  members.set_role(edit tx, id, role.rank(), members.allowed_by_app(), database)
+  before = state_at(stage)
+  var after = copy before
+  make_edit(edit after, id)
+  saved_state.run_rules(before, after, edit tx)
+  tx.broken_rule is none
+}
+
+test "whoever is made a tester is barred from the studies that they could watch" {
+  stage = Stage.all[each(0..3)]
+  expect may_give_role(:tester, stage, (_, _) => {}) == (stage == :closed)
+  expect may_give_role(:tester, stage, (db, id) => bar(edit db, id))
+}
+
+test "a change of role alters no panel and no prices" {
+  expect may_give_role(:producer, :open, (_, _) => {})
+  expect not may_give_role(:producer, :open, (db, _) => db.seats.remove(("s", "bo")))
+  expect not may_give_role(:producer, :open, (db, _) => seat(edit db, "cy"))
 }
 
 test "a study goes from draft to open to closed" {
