@@ -3,7 +3,7 @@ import test_tabs { BrowserTab, css }
 import server/scenarios { TestClient, becomes_true, wait }
 import ../share/fairest { PriceRange }
 import ../share/prices { Opinion, prices_of }
-import ../share/study_terms { StudyDetails }
+import ../share/study_terms { Currency, StudyDetails }
 import ./account { joined, signed_in }
 import ./answers { giving }
 import ./main { play }
@@ -300,16 +300,50 @@ test "the table has each tester's prices and verdict, and can be downloaded" wit
   })
 }
 
+// Pia's "Every answer" for Caves, which Ann, Bo and Cy have priced.
+fn open_answers(currency: Currency, panel: [Prices]) -> BrowserTab {
+  scene = opened_in(currency)
+  for i, name in ["ann", "bo", "cy"] {
+    _ = seated(scene, name).send(giving(scene, scene.caves, panel[i]))
+  }
+
+  open_results(scene.pia, scene)
+}
+
+fn opened_in(currency: Currency) -> Scene {
+  scene = studies.drafted()
+  details = scene.summary().details
+  _ = scene.pia.send(Server.studies.update(scene.id, Edit.of(details, StudyDetails {
+    ..details,
+    currency,
+  })))
+
+  scene.pia.send(stages.opening(scene))
+  scene
+}
+
+fn found_by(tab: BrowserTab, typed: Str) -> List<Text> {
+  tab.type(css("input[type=search]"), typed)
+  wait(1s)
+  tab.texts(css("tbody tr:has(.badge) td:first-child")).sorted()
+}
+
+test "the table finds a price with its currency's sign, or without" with test_tabs {
+  play(() => {
+    (currency, sign) = each((Currency.usd, "$"), (Currency.gbp, "£"))
+    tab = open_answers(currency, [
+      prices_of(2, 4, 6, 10), prices_of(1, 2, 5, 8), prices_of(4, 6, 9, 12),
+    ])
+    expect found_by(tab, "4.00") == ["ann", "cy"]
+    expect found_by(tab, "{sign}4.00") == ["ann", "cy"]
+    expect found_by(tab, "{sign}8.00") == ["bo"]
+    expect found_by(tab, "{sign}7.00").is_empty()
+  })
+}
+
 test "prices are shown in the study's own currency" with test_tabs {
   play(() => {
-    scene = studies.drafted()
-    details = scene.summary().details
-    _ = scene.pia.send(Server.studies.update(scene.id, Edit.of(details, StudyDetails {
-      ..details,
-      currency: :eur,
-    })))
-
-    scene.pia.send(stages.opening(scene))
+    scene = opened_in(:eur)
     _ = seated(scene, "ann").send(giving(scene, scene.caves, prices_of(0.20, 0.50, 1, 1.40)))
     tab = open_results(scene.pia, scene)
     expect tab.texts(css(".headline em")) == ["€0.21–€1.39"]
@@ -320,14 +354,7 @@ test "prices are shown in the study's own currency" with test_tabs {
 test "on a phone, the prices along the chart don't run into each other" with test_tabs {
   set_time_limit(2m)
   play(() => {
-    scene = studies.drafted()
-    details = scene.summary().details
-    _ = scene.pia.send(Server.studies.update(scene.id, Edit.of(details, StudyDetails {
-      ..details,
-      currency: :cad,
-    })))
-
-    scene.pia.send(stages.opening(scene))
+    scene = opened_in(:cad)
 
     // These give the widest labels that there are, on an axis with each number of them.
     prices = prices_of(0.10, 0.20, 0.30, each(2.99, 14_999, 19_999, 59_999, 99_999.99))
