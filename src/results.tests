@@ -341,6 +341,34 @@ test "the table finds a price with its currency's sign, or without" with test_ta
   })
 }
 
+test "in each currency, what a cell shows finds the rows that show it" with test_tabs {
+  set_time_limit(2m)
+  play(() => {
+    // These have both ends of the range, thousands, and prices that end as others do.
+    tab = open_answers(Currency.all[each(0..Currency.all.size)], [
+      prices_of(0, 4, 14, 1_234.50),
+      prices_of(0.40, 4, 234.50, 99_999.99),
+      prices_of(0.04, 0.40, 10, 999.99),
+    ])
+    rows = tab.texts(css("tbody td")).chunks(6).map(cells => cells.list())
+    expect rows.size == 3
+    for cell in rows.flatten() {
+      expect found_by(tab, cell) == rows.filter(row => row.has(cell)).map(row => row[0]).sorted()
+    }
+  })
+}
+
+test "the table finds and sorts prices as plain numbers too" with test_tabs {
+  play(() => {
+    tab = open_answers(:usd, [
+      prices_of(1, 2, 3, 1_234.50), prices_of(2, 3, 4, 10), prices_of(3, 4, 5, 9),
+    ])
+    tab.click("Out of the question")
+    expect tab.texts(css("tbody td:first-child")) == ["cy", "bo", "ann"]
+    expect found_by(tab, each("1234.50", "1,234.50", "1234.5", "ann 3.00")) == ["ann"]
+  })
+}
+
 test "prices are shown in the study's own currency" with test_tabs {
   play(() => {
     scene = opened_in(:eur)
