@@ -78,6 +78,7 @@ None.
 - The suggested price ends in 99 if one of the fairest prices does, and failing that in 49 or in 9.
 - Text in "Try a price" that isn't a price is marked, and the page goes on showing the price from
   before that edit. Leaving the field puts that price back, with a notice unless the field was blank.
+- The search in "Every answer" finds a price as the table shows it ($1,234.50) or as a plain number.
 - A producer can pick any price for an add-on, and change that pick after the study has closed.
 - The chart's axis leaves out prices over four times the median "out of the question" price, unless
   the suggestion is out there. They still count.

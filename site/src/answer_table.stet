@@ -9,15 +9,30 @@ import ../../share/study_terms { Currency }
 import ../../src/results { Answer }
 import ./figures { money, tester_label }
 
-data Row { position: Int, tester: Text, prices: Prices, verdict: Verdict }
+data Row { position: Int, tester: Text, prices: Prices, shown: ShownPrices, verdict: Verdict }
 
 Row is fields.Fields
 
+// The table's search reads a row's fields, and not what its cells draw.
+data ShownPrices { suspicious: Text, bargain: Text, expensive: Text, out_of_question: Text }
+
+fn shown_in(currency: Currency, prices: Prices) -> ShownPrices {
+  ShownPrices {
+    suspicious: money(prices.suspicious.units, currency),
+    bargain: money(prices.bargain.units, currency),
+    expensive: money(prices.expensive.units, currency),
+    out_of_question: money(prices.out_of_question.units, currency),
+  }
+}
+
 pub view AnswerTable(name: Text, answers: List<Answer>, cents: Int, currency: Currency) {
+  // This is apart from `rows`, so that moving the trial price doesn't write every price again.
+  live shown = answers.map(answer => shown_in(currency, answer.prices))
   live rows = List.filled_by(answers.size, i => Row {
     position: i,
     tester: tester_label(answers[i], i),
     prices: answers[i].prices,
+    shown: @shown[i],
     verdict: answers[i].prices.verdict(cents),
   })
 
@@ -45,7 +60,7 @@ pub view AnswerTable(name: Text, answers: List<Answer>, cents: Int, currency: Cu
 
 fn columns_at(trial: Str) -> List<data_table.Column> {
   verdicts = Verdict.all.map(it => FilterOption { value: it.name, label: it.label })
-  var columns = Opinion.all.map(it => data_table.column("prices.{it.name}", it.label))
+  var columns = Opinion.all.map(it => data_table.column("prices.{it.name}", it.label, also_shows: ["shown.{it.name}"]))
   columns.insert(0, data_table.column("tester", "Tester"))
   columns.push(data_table.column("verdict", "At {trial}", options: verdicts))
   columns
