@@ -178,7 +178,10 @@ test "making a tester a tester again, or a demotion that's refused, bars nobody"
     scene.pia.send(adding(scene, ["cy"]))
 
     demoting = Server.people.set_role(id_of(admin, "admin"), :tester)
-    for caller in [admin, scene.pia] { expect caller.send(demoting) fails e and e.kind is :forbidden }
+    for caller in [admin, scene.pia] {
+      expect caller.send(demoting) fails e and e.kind is :forbidden
+    }
+
     expect admin.send(Server.links.join(scene.id, new_code(scene))) fails e
       and e.message.starts_with("Producers and admins")
   })

@@ -60,7 +60,9 @@ pub view AnswerTable(name: Text, answers: List<Answer>, cents: Int, currency: Cu
 
 fn columns_at(trial: Str) -> List<data_table.Column> {
   verdicts = Verdict.all.map(it => FilterOption { value: it.name, label: it.label })
-  var columns = Opinion.all.map(it => data_table.column("prices.{it.name}", it.label, also_shows: ["shown.{it.name}"]))
+  var columns = Opinion.all.map(it => data_table.column("prices.{it.name}", it.label, also_shows: [
+    "shown.{it.name}",
+  ]))
   columns.insert(0, data_table.column("tester", "Tester"))
   columns.push(data_table.column("verdict", "At {trial}", options: verdicts))
   columns
