@@ -13,6 +13,7 @@ import ./panel { seated }
 import ./people { id_of, invited }
 import ./picks
 import ./pictures { one_pixel }
+import ./roles { give_role, launched }
 import ./stages { opened, opening }
 import ./studies { Scene }
 import ./results
@@ -59,6 +60,18 @@ test "nothing that a tester is sent in an open study depends on another's prices
         Server.answers.withdraw(scene.id, scene.caves, Seen.of(prices_of(1, 2, 5, 8)))
       )
     }
+  })
+}
+
+test "nothing that a promoted tester is sent depends on prices or picks" with scenarios {
+  set_time_limit(5m)
+  two_worlds.run(play, worlds => {
+    (scene, ann, bo) = (launched(), signed_in("ann"), signed_in("bo"))
+    give_role("bo", :producer)
+    _ = worlds.secretly(owner: ann, outsiders: [bo], () => {
+      scene.pia.send(Server.picks.set(scene.id, scene.caves, Seen.of(none), 4.99))
+      ann.post_call(giving(scene, scene.cloaks, prices_of(1, 2, 5, 8)))
+    })
   })
 }
 

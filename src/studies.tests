@@ -1,10 +1,14 @@
 import test_tabs { css }
 import server/scenarios { TestClient, anonymous }
+import ../share/prices { prices_of }
 import ../share/study_terms { AddOnDetails }
 import ./account { joined }
+import ./answers { giving }
 import ./main { play }
 import ./people { invited }
+import ./picks
 import ./results { answered }
+import ./roles { give_role, launched }
 import ./stages
 
 with scenarios
@@ -105,6 +109,22 @@ test "the first screen tells each person where a study stands" with test_tabs {
     tab = ann.open_tab("/")
     tab.click("Launch")
     expect tab.address() == "/studies/{scene.id}/results"
+  })
+}
+
+test "a promoted tester's list doesn't move with the others' prices or the studio's picks"
+    with test_tabs {
+  play(() => {
+    (scene, bo) = (launched(), account.signed_in("bo"))
+    give_role("bo", each(:producer, :admin))
+    before = bo.send(Server.studies.list())
+    expect before.map(study => study.progress) == [Progress { done: 0, total: 2 }]
+
+    _ = account.signed_in("ann").send(giving(scene, scene.cloaks, prices_of(1, 2, 3, 4)))
+    scene.pia.send(Server.picks.set(scene.id, scene.caves, Seen.of(none), 4.99))
+    expect scene.summary().progress == Progress { done: 1, total: 2 }
+    expect bo.send(Server.studies.list()) == before
+    expect status_lines(bo) == ["You've priced 0 of 2"]
   })
 }
 
