@@ -68,7 +68,7 @@ pub fn study_keeps_secrets(one: State, other: State, user: User, id: Text) -> Pr
   agree(one, other, db => studies.get(user, db, id))
 }
 
-// This leaves out a tester who has been promoted, whose list has the studio's other studies too.
+// For someone who isn't in the studio, this covers their whole list.
 pub fn list_keeps_secrets(one: State, other: State, user: User) -> ProofOnly<Bool> {
   proved require differ_only_in_secrets(one, other, user) and not is_in_studio(user)
   claim result
@@ -76,6 +76,19 @@ pub fn list_keeps_secrets(one: State, other: State, user: User) -> ProofOnly<Boo
   prove identical(access.visits(one, user), access.visits(other, user))
   prove every visit in access.visits(one, user) { visit.part == :tester }
   agree(one, other, db => studies.list(user, db))
+}
+
+// A promoted tester's list has the studio's other studies too. But each study whose panel they're
+// on has the same entry, at the same place.
+pub fn list_entry_keeps_secrets(one: State, other: State, user: User, at: Size) -> ProofOnly<Bool> {
+  proved require differ_only_in_secrets(one, other, user)
+  proved require studies.list(user, one) returns listed
+    and listed.get(at) is some(entry)
+    and is_on_panel(one, user, entry.id)
+  claim result
+
+  prove identical(access.visits(one, user), access.visits(other, user))
+  agree(one, other, db => studies.list(user, db).get(at).map(found => copy found))
 }
 
 pub fn panel_keeps_secrets(one: State, other: State, user: User, id: Text) -> ProofOnly<Bool> {
