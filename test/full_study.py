@@ -9,6 +9,7 @@ import random
 import re
 import subprocess
 import time
+import urllib.error
 import urllib.request
 import uuid
 from concurrent.futures import ThreadPoolExecutor
@@ -71,6 +72,26 @@ def check_finding(finding, panel):
     assert (finding["answer_count"], fairest["rejections"]) == (TESTERS, TESTERS - most), finding
 
 
+def check_bar(admin, study):
+    """Copies the study's full panel to a draft, with and without a former producer."""
+    draft = admin.call("studies/duplicate", id=study)
+    new_tester(TESTERS)
+    former = next(person["id"] for person in admin.call("people/list") if person["name"] == f"Tester {TESTERS}")
+    for role in ["producer", "tester"]:
+        admin.call("people/set_role", id=former, role=role)
+
+    offered = [person["id"] for person in admin.call("panel/candidates", study_id=draft)]
+    assert len(offered) == TESTERS and former not in offered
+    try:
+        admin.call("panel/add", study_id=draft, tester_ids=offered[1:] + [former])
+    except urllib.error.HTTPError as refusal:
+        assert b"was in the studio while this study was under way" in refusal.read()
+    assert admin.call("panel/get", study_id=draft)["testers"] == []
+
+    admin.call("panel/add", study_id=draft, tester_ids=offered)
+    assert len(admin.call("panel/get", study_id=draft)["testers"]) == TESTERS
+
+
 def run_study():
     admin = Person()
     admin.call("account/sign_in", email="admin@example.com", password=PASSWORD)
@@ -99,6 +120,8 @@ def run_study():
     print(f"The results took {time.monotonic() - started:.2f} s.")
     for finding, panel in zip(findings, panels, strict=True):
         check_finding(finding, panel)
+
+    check_bar(admin, study)
 
 
 settings = {
