@@ -33,33 +33,38 @@ NOTES.md has the rules, and what was decided where SPEC.md is silent.
 
 - Testers are never told who gave which prices. Deal the others' prices out among them in any way, and a tester is sent exactly the same results.
 - Until the close, asking for the results gets the same refusal whatever the others have said. At any stage, the others' prices make no difference to a tester's list of studies, a study's summary, its panel, a link's preview, or reading, giving or withdrawing their own prices. That includes refusals.
+- If a tester is promoted, that still holds for each study whose panel they're on, including its entry in their list and its place there.
 - The studio's picked prices make no difference to any of those, or to a tester's results.
 
 **Who may do what**
 
 - The test of who may read a study, see its results or its panel, change it, pick its prices or answer it allows just what NOTES.md says, no more and no less. Nobody joins by a link without its code, or while it's turned off.
 - Nobody who is in the studio joins a panel or is put on one. Removing a tester bars them from its link, and touches nobody else's seat or prices.
+- When an admin makes a producer or an admin a tester, they're barred from each draft or open study whose panel they aren't on. That's every unfinished study that they could watch. Giving any other role, or correcting an invitee's, bars nobody. Either way, the call alters no panel and no prices.
 - No call to the server can break these rules, which are also checked at every save:
   - Testers give only their own prices, for an add-on of an open study whose panel they're on. Taking someone off a panel takes their prices too.
   - Only its producer or an admin changes a study, its panel or its picked prices, except that a tester who hasn't been removed may join while its link is on.
+  - Nobody gets a seat on a panel that they're barred from, and a bar lasts as long as its study.
   - A study goes from draft to open to closed, and isn't deleted while it has prices. Once it's open, its add-ons and currency are fixed. Once it's closed, so are its panel and their prices.
 
 ### Where the proofs stop
 
 - They take it that sign-in found the right person, and that Stet's store works as it says. They don't cover a call that panics, or how long a reply takes.
 - They end at the server's reply and at the arithmetic. The page that puts those together is only tested.
-- The proofs of what a tester is told cover just the calls that are named above, so a new call needs its own in src/privacy.stet. The one for the list of studies leaves out a tester who has since been promoted.
-- They go by each person's role today, and can't cover what someone remembers or can guess. NOTES.md has those cases.
+- The proofs of what a tester is told cover just the calls that are named above, so a new call needs its own in src/privacy.stet. In a promoted tester's list, they leave out the entries for the studio's other studies.
+- They go by each account's role and bars, and can't cover what someone is told or can guess.
 - The rules for saved data are about each change. They don't look at rows that another release saved.
 
-That a tester's four prices rise strictly is part of their type, and is checked on every call. Two rules are only checked at every save: that only the studio sets someone else's name, and that a study doesn't wait for a tester whose account has gone.
+That a tester's four prices rise strictly is part of their type, and is checked on every call. Some rules are only checked at every save: that only the studio sets someone else's name, that a study doesn't wait for a tester whose account has gone, and that no other call demotes someone without barring them, or alters a panel or prices along with a role.
 
 ## What's only tested
 
 `stet test --scripts` covers the rest, mostly by opening the real page against the real server as several people.
 
-- All that the page shows, including the drawing of the curves, and what it does when "Try a price" is given something that isn't a price.
-- That no other route gives away another tester's prices, who gave which, or a picked price. Scenes are played twice, with only that secret changed, and the replies are compared.
+- All that the page shows, including the drawing of the curves, searching the answers, and what it does when "Try a price" is given something that isn't a price.
+- That no other route gives away another tester's prices, who gave which, or a picked price. Scenes are played twice, with only that secret changed, and the replies are compared. One has a promoted tester.
+- That over a whole series of role changes, additions, removals and restarts, a tester can have a seat just if they've never had the studio's view of that study. The series are drawn at random.
+- What a barred person's refusal says, and that "Choose testers" leaves them out.
 - That a study's link is sent only to those who run it, and that turning it on again gives a new one.
 - That a picked price is saved as it was sent.
 - That a disabled tester's prices stay, and so still count.
@@ -67,7 +72,9 @@ That a tester's four prices rise strictly is part of their type, and is checked 
 - That people can do the rest of what they should be able to, and what happens with a screen that's behind, a race with the close, a lost reply or a restart.
 - The built server at full size. One script checks a study of 500 testers and 20 add-ons against a plain count of every cent.
 
-Nothing stops one person from joining by a link with two email addresses. If that matters, choose the panel by hand.
+Nothing stops one person from joining by a link with two email addresses. If that matters, choose the panel by hand. A bar is on an account too, so it doesn't stop a former producer who makes another.
+
+Saved data can't tell who was demoted before the app had bars, so those people aren't barred from anything, and keep any seats that they have. Check the panels of studies that were under way then.
 
 ## Reading the code
 
