@@ -2,7 +2,10 @@
 
 ## Open questions
 
-None.
+- A copy of a study has its segments, and the whole studio can read a copy. So a promoted tester can
+  read the names of their own study's segments in a copy that someone else makes, though never who
+  was in them. A copy is taken to be another study. Should it be kept from them?
+- Do repeats count toward a paste's 2,000 addresses? They're said not to matter, so they don't.
 
 ## Rules that must always hold
 
@@ -49,6 +52,18 @@ None.
 - Until a study is closed, everyone on its panel has an account or an invitation.
 - Once a study is closed, its panel and their prices never change.
 
+### Segments
+
+- Segments are the studio's own notes. A study's producer or an admin changes them, at any stage,
+  even after the close. The rest of the studio can only read them.
+- Each tester on a panel is in one segment or in "No segment", where everyone starts. Someone who
+  leaves the panel leaves their segment, and a deleted segment's testers are in "No segment".
+- Every answer counts in exactly one segment or in "No segment". So at any trial price, those add up
+  to the whole panel, in each of the three groups.
+- Segments make no difference to what a tester is shown or sent about their study, before or after
+  the close, even if they're promoted.
+- No change to segments alters a panel, anyone's prices, a pick or the whole panel's figures.
+
 ## Other rules that a user would notice
 
 - A price is from 0 to 99,999.99, in whole cents. Only currencies that have cents are offered.
@@ -71,7 +86,8 @@ None.
   the count in the question may be old, and a removal deletes prices that have only just come.
 - Nobody is mailed when they're put on a panel, or when a study opens or closes.
 - A study can be deleted only if it isn't closed and has no prices.
-- Any producer can copy a study to a draft of their own, which has its add-ons and no panel.
+- Any producer can copy a study to a draft of their own, which has its add-ons, its segments
+  with nobody in them, and no panel.
 - Shares of the panel are rounded to whole percents, so three may not add up to 100. One that's under
   1% or over 99% has a decimal, so 0% is always nobody and 100% is everybody.
 - Escape or a click outside a dialog asks before it discards any typing. Cancel doesn't ask.
@@ -83,3 +99,19 @@ None.
 - The chart's axis leaves out prices over four times the median "out of the question" price, unless
   the suggestion is out there. They still count.
 - An add-on can have one picture, of up to 5 MB. It's shown as it was sent, with any metadata in it.
+- A study has up to 8 segments, in the order added. A name has 1 to 40 characters once the spaces
+  around it are dropped, and differs from the others, "Whole panel" and "No segment", ignoring case.
+- Deleting a segment asks first. It goes ahead even if testers are moved into it meanwhile.
+- Ticked testers move together. If the segment has gone, or one of them has left the panel, nobody
+  moves, and the page says why.
+- A paste has up to 2,000 different entries, between commas, semicolons, spaces or line breaks, and a
+  longer one is refused whole. It moves everyone on the panel whose address is there, in any case,
+  to a segment or to "No segment", and seats nobody. Each entry that didn't match is listed once.
+- The studio's results are for "Whole panel", a segment or "No segment", as if its testers were the
+  whole panel. The choice survives a reload and a change of add-on, and changing it keeps the trial
+  price. If the chosen segment is deleted, they're the whole panel's. An add-on still has one pick.
+- An add-on's trial price starts at the suggestion for whoever is chosen, or at the whole panel's if
+  none of them priced it.
+- "Compare segments" has a row for each segment, "No segment" and the whole panel, whichever is
+  chosen. It, the choice, and the "Segment" column of "Every answer" and its CSV are there only if
+  the study has a segment.
