@@ -4,6 +4,7 @@ import calls
 import server/backend { User }
 import server/private_rows
 import ../share/prices { Price, Prices }
+import ../share/segment_terms { Segment }
 import ../share/study_terms { Stage }
 import ./roles { Role }
 import ./state { AnswerKey, State, Study }
@@ -12,8 +13,9 @@ import ./state { AnswerKey, State, Study }
 // other producer.
 pub type Part = producer | colleague | tester
 
-// To `oversee` is to read what's only for the studio, such as who is on the panel.
-pub type Action = read | see_results | oversee | manage | pick | answer
+// To `oversee` is to read what's only for the studio, such as who is on the panel. To `segment`
+// is to change its segments, or who is in them.
+pub type Action = read | see_results | oversee | manage | pick | segment | answer
 
 // The first row that matches wins.
 table refusal(action: Action, part: Part, stage: Stage) -> Str? {
@@ -22,10 +24,10 @@ table refusal(action: Action, part: Part, stage: Stage) -> Str? {
   :see_results                | _                       | _               => none
   :oversee                    | :tester                 | _               => "Only the studio can see that."
   :oversee                    | _                       | _               => none
-  :manage or :pick            | :colleague or :tester   | _               => "Only this study's producer can do that."
+  :manage or :pick or :segment | :colleague or :tester   | _               => "Only this study's producer can do that."
   :answer                     | :producer or :colleague | _               => "Only the testers on this study's panel can give prices."
   :manage or :answer          | _                       | :closed         => "This study has closed, so nothing in it can change."
-  :manage or :pick or :answer | _                       | _               => none
+  :manage or :pick or :segment or :answer | _                       | _               => none
 }
 
 // A study that this user may see. Only this module can make one, so nothing can skip the check.
@@ -70,13 +72,13 @@ pub fn visit(db: State, user: User, id: Str, action: Action) -> Visit {
       :read => stage is some(:open | :closed)
       :answer => stage == :open
       :see_results => stage == :closed
-      :oversee | :manage | :pick => false
+      :oversee | :manage | :pick | :segment => false
     }
   } else if user.role >= Role.producer.rank() and stage is not none {
     succeeds == match action {
       :read | :see_results | :oversee => true
       :manage => is_in_charge and stage != :closed
-      :pick => is_in_charge
+      :pick | :segment => is_in_charge
       :answer => false
     }
   } else {
@@ -147,6 +149,12 @@ pub fn Visit.pick(self, db: State, add_on_id: Str) -> Price? {
   claim if @part == :tester { result is none } else { result == db.picks.row((@id, add_on_id)) }
 
   if @may(:oversee) { db.picks.get((@id, add_on_id)) } else { none }
+}
+
+// In the order that they were added. To a tester, a study has none.
+pub fn Visit.segments(self, db: State) -> List<Segment> {
+  if not @may(:oversee) { return [] }
+  db.segments.all().under(@id).to_list().map((((_, id), name)) => Segment { id, name })
 }
 
 // The study that a link leads to, if the user is on its panel or may join it.

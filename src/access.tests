@@ -14,6 +14,7 @@ import ./people { id_of, invited }
 import ./picks
 import ./pictures { one_pixel }
 import ./roles { give_role, launched }
+import ./segments { add_segment }
 import ./stages { opened, opening }
 import ./studies { Scene }
 import ./results
@@ -133,7 +134,7 @@ fn set_up_users(name: Str) -> Customer {
       "/_calls/studies/duplicate",
       "/_calls/studies/delete", "/_calls/add_ons/*",
       "/_calls/links/switch", "/_calls/panel/*",
-      "/_calls/picks/*",
+      "/_calls/picks/*", "/_calls/segments/*",
       "/_calls/pictures/*", "/_calls/stages/*",
     ],
     refused: [(signed_out, "/_calls/account/my_name"), (clerk, only_for_admins)],
@@ -152,6 +153,8 @@ fn add_study(producer: TestClient, tester: TestClient, name: Str, stage: Stage) 
   scene = Scene { pia: producer, id, caves, cloaks }
   producer.send(Server.panel.add(id, [id_of(producer, name)]))
   producer.send(Server.picks.set(id, caves, Seen.of(none), 4.99))
+  _ = add_segment(scene, "{name} payers")
+  producer.send(Server.segments.delete(id, Seen.of(add_segment(scene, "{name} lapsed"))))
   producer.send(Server.pictures.set(id, caves, one_pixel()))
   producer.send(Server.add_ons.move(id, cloaks, caves))
   if stage == :draft {

@@ -2,6 +2,7 @@
 import calls
 import fields
 import server/backend { Staff, Tx, User }
+import ../share/segment_terms { Segment }
 import ./access
 import ./account
 import ./roles { Role }
@@ -12,7 +13,7 @@ pub const max_panel_size = 500
 pub data Tester { key id: Text, name: Text, joined: Moment, answered: Int }
 pub Tester is fields.Fields
 
-pub data Panel { testers: List<Tester>, join_code: Text? }
+pub data Panel { testers: List<Tester>, segments: List<Segment>, join_code: Text? }
 
 export query get(user: User, db: State, study_id: Text) -> Panel {
   visit = access.visit(db, user, study_id, :oversee)
@@ -26,7 +27,8 @@ export query get(user: User, db: State, study_id: Text) -> Panel {
     }
   })
 
-  Panel { testers, join_code: if visit.may(:manage) { visit.study.join_code } else { none } }
+  join_code = if visit.may(:manage) { visit.study.join_code } else { none }
+  Panel { testers, segments: visit.segments(db), join_code }
 }
 
 // Names needn't be unique, so the producer gets an address to tell people apart by.

@@ -13,6 +13,7 @@ import ./picks
 import ./pictures
 import ./reset
 import ./results
+import ./segments
 import ./stages
 import ./state { database }
 import ./studies
@@ -36,6 +37,7 @@ pub fn add(edit router: backend.Router) {
   pictures.add_routes(edit router)
   reset.add_routes(edit router)
   results.add_routes(edit router)
+  segments.add_routes(edit router)
   stages.add_routes(edit router)
   studies.add_routes(edit router)
   router.stream("GET /pictures/:study_id/:id", pictures.send)

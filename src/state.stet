@@ -6,6 +6,7 @@ import server/private_rows { Private }
 import server/saved_state
 import server/store
 import ../share/prices { Price, Prices }
+import ../share/segment_terms { SegmentName }
 import ../share/study_terms { AddOnDetails, Stage, StudyDetails }
 import ./roles { Role }
 import ./study_rules
@@ -56,6 +57,9 @@ pub type State {
 
   pub answers: store.Table<AnswerKey, Private<Prices>> = store.Table(),
   pub picks: store.Table<(Text, Text), Price> = store.Table(),  // by study and add-on
+
+  // By study and segment. Ids sort by age, so these are in the order that they were added.
+  pub segments: store.Table<(Text, Text), SegmentName> = store.Table(),
 }
 
 pub State is store.Tables
@@ -83,7 +87,8 @@ pub State is saved_state.Stored {
   // nothing is saved. Each `proved require` has `stet prove` show that no mutation breaks its rule.
   fn rules(before: State, after: State, edit tx: saved_state.Tx) {
     // A new table won't compile until it's listed here. That's a reminder to give it a rule.
-    State { names, studies: _, seats: _, removals: _, bars: _, answers: _, picks: _ } = after
+    State { names, studies: _, seats: _, removals: _, bars: _, answers: _, picks: _, segments: _ } =
+      after
 
     only_own_name = names.all_changes(before.names, (member_id, _, _) => member_id == tx.user_id)
     tx.guard_rule(
@@ -163,5 +168,11 @@ pub State is saved_state.Stored {
       study_rules.only_own_picks(before, after, tx),
     )
     proved require kept_own_picks
+
+    kept_own_segments = tx.keeps_rule(
+      "only a study's producer changes its segments",
+      study_rules.only_own_segments(before, after, tx),
+    )
+    proved require kept_own_segments
   }
 }

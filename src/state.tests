@@ -208,3 +208,14 @@ test "only a study's producer picks its prices" {
   before.picks.put(("s", "caves"), 4.99)
   expect not is_allowed_from(before, "quin", db => db.picks.remove(("s", "caves")))
 }
+
+fn add_payers(edit db: State) { db.segments.put(("s", "payers"), "Payers") }
+
+test "only a study's producer changes its segments" {
+  expect is_allowed(each("pia", "admin"), :closed, db => add_payers(edit db))
+  expect not is_allowed(each("quin", "ann"), :closed, db => add_payers(edit db))
+
+  var before = state_at(:closed)
+  add_payers(edit before)
+  expect not is_allowed_from(before, "quin", db => db.segments.remove(("s", "payers")))
+}

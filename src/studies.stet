@@ -79,14 +79,16 @@ export mutation update(
   details
 }
 
-// Starts a draft with the same add-ons. It has no panel, since the old one may have seen the
-// results.
+// Starts a draft with the same add-ons and segments. It has no panel, since the old one may have
+// seen the results.
 export mutation duplicate(user: User, edit db: State, edit tx: Tx, id: Text) -> Text {
-  original = access.visit(db, user, id, :oversee).study
+  visit = access.visit(db, user, id, :oversee)
+  original = visit.study
   title = Title.of("{original.details.title} (copy)") else original.details.title
   details = StudyDetails { ..original.details, title }
   new_id = tx.new_id()
   db.studies.insert(new_id, Study { producer_id: user.id, details, add_ons: original.add_ons })
+  for segment in visit.segments(db) { db.segments.put((new_id, segment.id), segment.name) }
   new_id
 }
 
@@ -102,4 +104,5 @@ export mutation delete(user: User, edit db: State, seen: Seen<StudySummary>) {
   _ = db.removals.remove_range(:under(visit.id))
   _ = db.bars.remove_range(:under(visit.id))
   _ = db.picks.remove_range(:under(visit.id))
+  _ = db.segments.remove_range(:under(visit.id))
 }

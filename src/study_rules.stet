@@ -144,3 +144,10 @@ pub fn prices_have_seats(before: State, after: State) -> Bool {
 pub fn only_own_picks(before: State, after: State, tx: Tx) -> Bool {
   after.picks.all_changes(before.picks, ((study_id, _), _, _) => is_in_charge(before, tx, study_id))
 }
+
+// A copy gets its segments in the change that starts it.
+pub fn only_own_segments(before: State, after: State, tx: Tx) -> Bool {
+  after.segments.all_changes(before.segments, ((study_id, _), _, _) => {
+    is_in_charge(before, tx, study_id) or is_in_charge(after, tx, study_id)
+  })
+}

@@ -9,6 +9,7 @@ import widgets/relative_time { RelativeTime }
 import ../../src/panel { Tester }
 import ../../src/studies { StudySummary }
 import ./join_link { LinkCard }
+import ./segment_list { SegmentCard }
 import ./study_layout { StudyLayout }
 
 view PanelScreen(id: Text) at "/studies/{id}/panel" in StudyLayout {
@@ -21,6 +22,7 @@ view PanelScreen(id: Text) at "/studies/{id}/panel" in StudyLayout {
       <LinkCard study_id={id} code={@roster.join_code}/>
     </div>
   }
+  <SegmentCard study={@study} segments={@roster.segments}/>
   if @roster.testers.is_empty() {
     <p class="empty">"Nobody is on the panel yet."</p>
   } else {

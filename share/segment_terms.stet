@@ -1,0 +1,21 @@
+// The segments that the studio splits a panel into.
+import unicode
+
+pub const max_segments = 8
+
+// It's saved without the spaces around it.
+pub type SegmentName = Text
+  where 1 <= unicode.trim(it).char_count() <= 40, "Enter a name of 1 to 40 characters."
+
+pub data Segment { key id: Text, name: SegmentName }
+
+// Some of a panel's testers, or all of them.
+pub type Scope = segment(Segment) | no_segment | whole_panel
+
+pub fn Scope.label(self) -> Text {
+  match self {
+    :segment(segment) => segment.name
+    :no_segment => "No segment"
+    :whole_panel => "Whole panel"
+  }
+}

@@ -1,0 +1,59 @@
+// The studio's own notes on how a panel splits. Testers are never sent them.
+import calls { Edit, Seen }
+import unicode
+import server/backend { Tx, User }
+import ../share/segment_terms { Scope, Segment, SegmentName, max_segments }
+import ./access
+import ./state { State }
+
+export mutation add(
+  user: User,
+  edit db: State,
+  edit tx: Tx,
+  study_id: Text,
+  name: SegmentName,
+) -> Text {
+  others = access.visit(db, user, study_id, :segment).segments(db)
+  if others.size >= max_segments {
+    fail calls.invalid("A study can have up to {max_segments} segments.")
+  }
+
+  id = tx.new_id()
+  db.segments.insert((study_id, id), free_name(name, others))
+  id
+}
+
+export mutation rename(
+  user: User,
+  edit db: State,
+  study_id: Text,
+  id: Text,
+  change: Edit<SegmentName>,
+) -> SegmentName {
+  others = access.visit(db, user, study_id, :segment).segments(db).filter(other => other.id != id)
+  name = free_name(change.over(saved_name(db, study_id, id)), others)
+  db.segments.put((study_id, id), name)
+  name
+}
+
+export mutation delete(user: User, edit db: State, study_id: Text, seen: Seen<Segment>) {
+  _ = access.visit(db, user, study_id, :segment)
+  id = seen.value.id
+  seen.check_unchanged(Segment { id, name: saved_name(db, study_id, id) })
+  db.segments.remove((study_id, id))
+}
+
+fn saved_name(db: State, study_id: Str, id: Str) -> SegmentName {
+  db.segments.get((study_id, id)) else fail calls.not_found("That segment has been deleted.")
+}
+
+// The name as it's saved, unless it could be taken for another choice in the results.
+fn free_name(typed: SegmentName, others: [Segment]) -> SegmentName {
+  taken = others.map(other => Scope.segment(other)) + [Scope.no_segment, Scope.whole_panel]
+  key = unicode.name_key(typed)
+  if taken.first_where(scope => unicode.name_key(scope.label()) == key) is some(clash) {
+    fail calls.invalid("The name \"{clash.label()}\" is already in use.", field: "name")
+  }
+
+  Text(unicode.trim(typed))
+}
