@@ -19,3 +19,7 @@ pub fn Scope.label(self) -> Text {
     :whole_panel => "Whole panel"
   }
 }
+
+pub fn label_of(segment: Segment?) -> Text {
+  if segment is some(found) { found.name } else { Scope.no_segment.label() }
+}

@@ -19,14 +19,14 @@ pub type Action = read | see_results | oversee | manage | pick | segment | answe
 
 // The first row that matches wins.
 table refusal(action: Action, part: Part, stage: Stage) -> Str? {
-  :read                       | _                       | _               => none
-  :see_results                | :tester                 | :draft or :open => "The results are sealed until the producer closes this study."
-  :see_results                | _                       | _               => none
-  :oversee                    | :tester                 | _               => "Only the studio can see that."
-  :oversee                    | _                       | _               => none
-  :manage or :pick or :segment | :colleague or :tester   | _               => "Only this study's producer can do that."
-  :answer                     | :producer or :colleague | _               => "Only the testers on this study's panel can give prices."
-  :manage or :answer          | _                       | :closed         => "This study has closed, so nothing in it can change."
+  :read                                   | _                       | _               => none
+  :see_results                            | :tester                 | :draft or :open => "The results are sealed until the producer closes this study."
+  :see_results                            | _                       | _               => none
+  :oversee                                | :tester                 | _               => "Only the studio can see that."
+  :oversee                                | _                       | _               => none
+  :manage or :pick or :segment            | :colleague or :tester   | _               => "Only this study's producer can do that."
+  :answer                                 | :producer or :colleague | _               => "Only the testers on this study's panel can give prices."
+  :manage or :answer                      | _                       | :closed         => "This study has closed, so nothing in it can change."
   :manage or :pick or :segment or :answer | _                       | _               => none
 }
 
@@ -155,6 +155,13 @@ pub fn Visit.pick(self, db: State, add_on_id: Str) -> Price? {
 pub fn Visit.segments(self, db: State) -> List<Segment> {
   if not @may(:oversee) { return [] }
   db.segments.all().under(@id).to_list().map((((_, id), name)) => Segment { id, name })
+}
+
+// To a tester, everyone is in no segment.
+pub fn Visit.segment_of(self, db: State, tester_id: Str) -> Segment? {
+  if not @may(:oversee) { return none }
+  id = try db.placings.get((@id, tester_id))
+  Segment { id, name: try db.segments.get((@id, id)) }
 }
 
 // The study that a link leads to, if the user is on its panel or may join it.

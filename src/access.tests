@@ -153,7 +153,8 @@ fn add_study(producer: TestClient, tester: TestClient, name: Str, stage: Stage) 
   scene = Scene { pia: producer, id, caves, cloaks }
   producer.send(Server.panel.add(id, [id_of(producer, name)]))
   producer.send(Server.picks.set(id, caves, Seen.of(none), 4.99))
-  _ = add_segment(scene, "{name} payers")
+  payers = add_segment(scene, "{name} payers")
+  producer.send(Server.segments.move(id, payers.id, [id_of(producer, name)]))
   producer.send(Server.segments.delete(id, Seen.of(add_segment(scene, "{name} lapsed"))))
   producer.send(Server.pictures.set(id, caves, one_pixel()))
   producer.send(Server.add_ons.move(id, cloaks, caves))

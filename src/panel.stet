@@ -2,7 +2,7 @@
 import calls
 import fields
 import server/backend { Staff, Tx, User }
-import ../share/segment_terms { Segment }
+import ../share/segment_terms { Segment, label_of }
 import ./access
 import ./account
 import ./roles { Role }
@@ -10,7 +10,7 @@ import ./state { AnswerKey, database, State }
 
 pub const max_panel_size = 500
 
-pub data Tester { key id: Text, name: Text, joined: Moment, answered: Int }
+pub data Tester { key id: Text, name: Text, joined: Moment, answered: Int, segment: Text }
 pub Tester is fields.Fields
 
 pub data Panel { testers: List<Tester>, segments: List<Segment>, join_code: Text? }
@@ -24,6 +24,7 @@ export query get(user: User, db: State, study_id: Text) -> Panel {
       name: db.names.get(id) else "Invitation withdrawn",
       joined: seat.value(),
       answered: db.answers.count_under(seat.key()),
+      segment: label_of(visit.segment_of(db, id)),
     }
   })
 
@@ -103,6 +104,7 @@ export mutation remove(user: User, edit db: State, edit tx: Tx, study_id: Text, 
   visit = access.visit(db, user, study_id, :manage)
   if not db.seats.has((visit.id, tester_id)) { return }
   db.seats.remove((visit.id, tester_id))
+  db.placings.remove((visit.id, tester_id))
   db.removals.put((visit.id, tester_id), tx.now)
   _ = db.answers.remove_range(:under((visit.id, tester_id)))
 }
@@ -154,5 +156,6 @@ pub fn unseat_invitee(edit db: State, tx: Tx, user: User, invitee_id: Str) {
 
     if db.answers.count_under(key) > 0 { panic("an invitee can't sign in to give prices") }
     db.seats.remove(key)
+    db.placings.remove(key)
   }
 }

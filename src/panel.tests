@@ -63,7 +63,7 @@ test "a panel has at most 500 testers" {
 }
 
 // Returns the id of someone who is on Pia's panel, and hasn't accepted their invitation.
-fn seated_invitee(scene: Scene, name: Str) -> Text {
+pub fn seated_invitee(scene: Scene, name: Str) -> Text {
   scene.pia.send(Server.people.invite(name, "{name}@example.com", :tester))
   id = id_of(scene.pia, name)
   scene.pia.send(Server.panel.add(scene.id, [id]))

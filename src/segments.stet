@@ -41,6 +41,32 @@ export mutation delete(user: User, edit db: State, study_id: Text, seen: Seen<Se
   id = seen.value.id
   seen.check_unchanged(Segment { id, name: saved_name(db, study_id, id) })
   db.segments.remove((study_id, id))
+  for key in db.placings.all().under(study_id).keys() {
+    if db.placings.get(key) == id { db.placings.remove(key) }
+  }
+}
+
+// With no `segment_id`, they go to "No segment".
+export mutation move(
+  user: User,
+  edit db: State,
+  study_id: Text,
+  segment_id: Text?,
+  tester_ids: List<Text>,
+) {
+  _ = access.visit(db, user, study_id, :segment)
+  if segment_id is some(id) and not db.segments.has((study_id, id)) {
+    fail calls.not_found("That segment has been deleted, so nobody was moved.")
+  }
+
+  if not tester_ids.all(id => db.seats.has((study_id, id))) {
+    fail calls.not_found("One of them has left the panel, so nobody was moved.")
+  }
+
+  for tester_id in tester_ids {
+    key = (study_id, tester_id)
+    if segment_id is some(id) { db.placings.put(key, id) } else { db.placings.remove(key) }
+  }
 }
 
 fn saved_name(db: State, study_id: Str, id: Str) -> SegmentName {

@@ -1,10 +1,14 @@
+import calls { ExportCall }
 import tasks
 import test_tabs { BrowserTab, css }
-import server/scenarios { TestClient, becomes_true }
-import ./account { signed_in }
+import server/scenarios { TestClient, becomes_true, kill, start, wait }
+import ../share/prices { prices_of }
+import ./account { joined, signed_in }
+import ./answers { giving }
+import ./links { new_code }
 import ./main { play }
-import ./panel { testers }
-import ./people { invited }
+import ./panel { seated, testers }
+import ./people { id_of, invited }
 import ./stages { opened }
 import ./studies { Scene, drafted }
 
@@ -128,5 +132,170 @@ test "a screen that's behind can't rename or delete a segment that has changed" 
 
     scene.pia.send(Server.segments.delete(scene.id, Seen.of(Segment { ..payers, name: "Whales" })))
     expect scene.pia.send(renaming) fails e and e.message == "That segment has been deleted."
+  })
+}
+
+// ## Sorting testers
+
+pub fn moving(scene: Scene, to: Segment?, names: [Str]) -> ExportCall<()> {
+  Server.segments.move(scene.id, to?.id, names.map(name => id_of(scene.pia, name)))
+}
+
+// Ann, Bo and Gus are in Payers, Cy, Di and Ed are in Free, and Flo is in no segment. All but Gus
+// have priced Caves, and only Cy has priced Cloaks. Payers and Free are returned too.
+pub fn segmented() -> (Scene, Segment, Segment) {
+  scene = opened()
+  for (name, prices) in [
+    ("ann", prices_of(4, 6, 9, 12)), ("bo", prices_of(5, 8, 10, 15)),
+    ("cy", prices_of(0.50, 1, 2, 3)), ("di", prices_of(0, 1, 2, 4)),
+    ("ed", prices_of(1, 2, 3, 5)), ("flo", prices_of(2, 3, 5, 8)),
+  ] {
+    _ = seated(scene, name).send(giving(scene, scene.caves, prices))
+  }
+
+  _ = seated(scene, "gus")
+  _ = signed_in("cy").send(giving(scene, scene.cloaks, prices_of(0.50, 1, 2, 3)))
+  (payers, free) = (add_segment(scene, "Payers"), add_segment(scene, "Free"))
+  scene.pia.send(moving(scene, payers, ["ann", "bo", "gus"]))
+  scene.pia.send(moving(scene, free, ["cy", "di", "ed"]))
+  (scene, payers, free)
+}
+
+fn members_of(scene: Scene, label: Str) -> List<Text> {
+  testers(scene).filter(tester => tester.segment == label).map(tester => tester.name).sorted()
+}
+
+fn tick(tab: BrowserTab, names: [Str]) {
+  for name in names { tab.click("Select {name}") }
+}
+
+fn move_to(tab: BrowserTab, label: Str) {
+  tab.click("Move to…")
+  tab.click(css("[role=menuitem]", text: label))
+}
+
+test "the panel's table shows each tester's segment, and is filtered by it" with test_tabs {
+  play(() => {
+    (scene, payers, _) = segmented()
+    tab = open_panel(invited("quin", :producer).0, scene)
+    expect tab.texts(css("tbody td:nth-child(2)"))
+      == ["Payers", "Payers", "Free", "Free", "Free", "No segment", "Payers"]
+    expect tab.texts(css(".segments small")) == ["3 testers", "3 testers"]
+    expect tab.count(css("tbody input")) == 0 and not tab.is_visible("Move to…")
+
+    tab.click("Filter by Segment")
+    tab.click("Payers")
+    expect tab.texts(css("tbody b")) == ["ann", "bo", "gus"]
+    scene.pia.send(moving(scene, payers, ["flo"]))
+    expect becomes_true(5s, () => tab.texts(css("tbody b")) == ["ann", "bo", "flo", "gus"])
+  })
+}
+
+test "ticked testers move in one step, even after the close" with test_tabs {
+  play(() => {
+    (scene, _, _) = segmented()
+    if each(false, true) { scene.pia.send(Server.stages.close(scene.id)) }
+    tab = open_panel(scene.pia, scene)
+    expect tab.is_disabled("Move to…")
+    tick(tab, ["ed", "flo"])
+    move_to(tab, "Payers")
+    expect tab.is_visible("Moved 2 testers to Payers.") and tab.is_disabled("Move to…")
+    tick(tab, ["ann", "di"])
+    move_to(tab, "No segment")
+    kill()
+    start([])
+    expect members_of(scene, "Payers") == ["bo", "ed", "flo", "gus"]
+    expect members_of(scene, "Free") == ["cy"] and members_of(scene, "No segment") == ["ann", "di"]
+  })
+}
+
+test "nobody moves if one of them has left, whether or not the page has heard" with test_tabs {
+  play(() => {
+    (scene, _, _) = segmented()
+    (tab, ed) = (open_panel(scene.pia, scene), id_of(scene.pia, "ed"))
+    tick(tab, ["ann", "ed"])
+    has_heard = each(false, true)
+    if not has_heard {
+      tab.set_network(:late_request(2s))
+      move_to(tab, "No segment")
+    }
+
+    signed_in("admin").send(Server.panel.remove(scene.id, ed))
+    wait(10s)
+    tab.set_network(:ok)
+    if has_heard { move_to(tab, "No segment") }
+    expect tab.has_text(css("body"), "One of them has left the panel, so nobody was moved.")
+    expect members_of(scene, "Payers") == ["ann", "bo", "gus"]
+
+    // Ann is still ticked, and can be moved without him.
+    move_to(tab, "Free")
+    expect members_of(scene, "Free") == ["ann", "cy", "di"]
+
+    scene.pia.send(Server.panel.add(scene.id, [ed]))
+    expect testers(scene).any(it => it.id == ed and it.segment == "No segment" and it.answered == 0)
+  })
+}
+
+test "nobody moves to a segment that has gone, whose testers are in no segment" with test_tabs {
+  play(() => {
+    (scene, _, free) = segmented()
+    tab = open_panel(scene.pia, scene)
+    tick(tab, ["ann"])
+    tab.set_network(:late_request(2s))
+    move_to(tab, "Free")
+    signed_in("admin").send(Server.segments.delete(scene.id, Seen.of(free)))
+    wait(10s)
+    expect tab.has_text(css("body"), "That segment has been deleted, so nobody was moved.")
+    expect members_of(scene, "Payers") == ["ann", "bo", "gus"]
+
+    _ = add_segment(scene, "Free")
+    expect members_of(scene, "No segment") == ["cy", "di", "ed", "flo"]
+  })
+}
+
+test "a copy's segments are empty, and everyone starts in no segment" {
+  play(() => {
+    (scene, _, _) = segmented()
+    second = Scene { ..scene, id: scene.pia.send(Server.studies.duplicate(scene.id)) }
+    expect testers(second).is_empty()
+    scene.pia.send(Server.panel.add(second.id, [id_of(scene.pia, "ann")]))
+    expect members_of(second, "No segment") == ["ann"]
+
+    joined("hal").send(Server.links.join(scene.id, new_code(scene)))
+    expect members_of(scene, "No segment") == ["flo", "hal"]
+  })
+}
+
+test "an invitee in a segment can be withdrawn, and a study with segments can be deleted" {
+  play(() => {
+    scene = opened()
+    _ = seated(scene, "ann")
+    typo = panel.seated_invitee(scene, "typo")
+    scene.pia.send(moving(scene, add_segment(scene, "Payers"), ["ann", "typo"]))
+    scene.pia.send(Server.people.withdraw(typo))
+    expect members_of(scene, "Payers") == ["ann"]
+    scene.pia.send(Server.studies.delete(Seen.of(scene.summary())))
+  })
+}
+
+test "a move that races a removal and a deletion happens whole or not at all" {
+  play(() => {
+    (scene, admin) = (opened(), signed_in("admin"))
+    _ = (seated(scene, "ann"), seated(scene, "ed"))
+    (payers, free) = (add_segment(scene, "Payers"), add_segment(scene, "Free"))
+    scene.pia.send(moving(scene, payers, ["ann"]))
+    racing = [
+      moving(scene, free, ["ann", "ed"]),
+      Server.panel.remove(scene.id, id_of(admin, "ed")),
+      Server.segments.delete(scene.id, Seen.of(free)),
+    ]
+    replies = simulate(only: [], () => tasks.map_index(3, i => {
+      (if i == 0 { scene.pia } else { admin }).post_call(racing[i])
+    }))
+
+    is_refused = replies[0].contains("nobody was moved")
+    expect testers(scene).map(tester => tester.segment)
+      == [if is_refused { "Payers" } else { "No segment" }]
+    expect names_in(admin, scene.id) == ["Payers"]
   })
 }

@@ -60,6 +60,9 @@ pub type State {
 
   // By study and segment. Ids sort by age, so these are in the order that they were added.
   pub segments: store.Table<(Text, Text), SegmentName> = store.Table(),
+
+  // By study and tester. Each row is the id of their segment, and "No segment" has no rows.
+  pub placings: store.Table<(Text, Text), Text> = store.Table(),
 }
 
 pub State is store.Tables
@@ -87,8 +90,17 @@ pub State is saved_state.Stored {
   // nothing is saved. Each `proved require` has `stet prove` show that no mutation breaks its rule.
   fn rules(before: State, after: State, edit tx: saved_state.Tx) {
     // A new table won't compile until it's listed here. That's a reminder to give it a rule.
-    State { names, studies: _, seats: _, removals: _, bars: _, answers: _, picks: _, segments: _ } =
-      after
+    State {
+      names,
+      studies: _,
+      seats: _,
+      removals: _,
+      bars: _,
+      answers: _,
+      picks: _,
+      segments: _,
+      placings: _,
+    } = after
 
     only_own_name = names.all_changes(before.names, (member_id, _, _) => member_id == tx.user_id)
     tx.guard_rule(
@@ -174,5 +186,11 @@ pub State is saved_state.Stored {
       study_rules.only_own_segments(before, after, tx),
     )
     proved require kept_own_segments
+
+    kept_placings = tx.keeps_rule(
+      "only the panel is in segments, and only in its study's",
+      study_rules.placings_have_seats_and_segments(before, after),
+    )
+    proved require kept_placings
   }
 }

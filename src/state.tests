@@ -219,3 +219,32 @@ test "only a study's producer changes its segments" {
   add_payers(edit before)
   expect not is_allowed_from(before, "quin", db => db.segments.remove(("s", "payers")))
 }
+
+fn place(edit db: State, tester_id: Str) { db.placings.put(("s", tester_id), "payers") }
+
+// Bo is in Payers.
+fn with_a_payer() -> State {
+  var sample = state_at(:open)
+  add_payers(edit sample)
+  place(edit sample, "bo")
+  sample
+}
+
+test "only a study's producer moves its testers" {
+  expect is_allowed_from(with_a_payer(), each("pia", "admin"), db => place(edit db, "ann"))
+  other = each("quin", "ann", "bo")
+  expect not is_allowed_from(with_a_payer(), other, db => place(edit db, "ann"))
+  expect not is_allowed_from(with_a_payer(), other, db => db.placings.remove(("s", "bo")))
+}
+
+test "only the panel is in segments, and only in its study's" {
+  expect not is_allowed("pia", :open, db => place(edit db, "ann"))
+  expect not is_allowed_from(with_a_payer(), "pia", db => place(edit db, "cy"))
+  (loses_seat, is_taken_out) = (each(false, true), each(false, true))
+  is_saved = is_allowed_from(with_a_payer(), "pia", db => {
+    if loses_seat { db.seats.remove(("s", "bo")) } else { db.segments.remove(("s", "payers")) }
+    if is_taken_out { db.placings.remove(("s", "bo")) }
+  })
+
+  expect is_saved == is_taken_out
+}

@@ -105,4 +105,5 @@ export mutation delete(user: User, edit db: State, seen: Seen<StudySummary>) {
   _ = db.bars.remove_range(:under(visit.id))
   _ = db.picks.remove_range(:under(visit.id))
   _ = db.segments.remove_range(:under(visit.id))
+  _ = db.placings.remove_range(:under(visit.id))
 }

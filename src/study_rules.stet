@@ -150,4 +150,23 @@ pub fn only_own_segments(before: State, after: State, tx: Tx) -> Bool {
   after.segments.all_changes(before.segments, ((study_id, _), _, _) => {
     is_in_charge(before, tx, study_id) or is_in_charge(after, tx, study_id)
   })
+    and after.placings.all_changes(
+      before.placings,
+      ((study_id, _), _, _) => is_in_charge(before, tx, study_id),
+    )
+}
+
+// This can be broken by placing a tester, by removing a seat, or by removing a segment.
+pub fn placings_have_seats_and_segments(before: State, after: State) -> Bool {
+  after.placings.all_changes(before.placings, (key, _, placing) => {
+    segment_id = placing else return true
+    after.seats.has(key) and after.segments.has((key.0, segment_id))
+  })
+    and after.seats.all_changes(
+      before.seats,
+      (key, _, seat) => seat is not none or not after.placings.has(key),
+    )
+    and after.segments.all_changes(before.segments, ((study_id, id), _, name) => {
+      name is not none or not after.placings.all().under(study_id).values().has(id)
+    })
 }

@@ -2,11 +2,15 @@
 import avatar { Avatar }
 import icons { Icon }
 import text_search
-import extra/data_table { DataTable }
+import extra/data_table { DataTable, FilterOption }
 import widgets/combobox { MultiSelect, Option }
 import widgets/dialog
+import widgets/menus
 import widgets/relative_time { RelativeTime }
+import widgets/toasts
+import ../../share/segment_terms { Segment, label_of }
 import ../../src/panel { Tester }
+import ../../src/segments
 import ../../src/studies { StudySummary }
 import ./join_link { LinkCard }
 import ./segment_list { SegmentCard }
@@ -22,11 +26,11 @@ view PanelScreen(id: Text) at "/studies/{id}/panel" in StudyLayout {
       <LinkCard study_id={id} code={@roster.join_code}/>
     </div>
   }
-  <SegmentCard study={@study} segments={@roster.segments}/>
+  <SegmentCard study={@study} segments={@roster.segments} testers={@roster.testers}/>
   if @roster.testers.is_empty() {
     <p class="empty">"Nobody is on the panel yet."</p>
   } else {
-    <TesterTable study={@study} testers={@roster.testers}/>
+    <TesterTable study={@study} testers={@roster.testers} segments={@roster.segments}/>
   }
 }
 
@@ -70,14 +74,56 @@ view TesterPicker(study_id: Text, seated: List<Tester>) {
   </form>
 }
 
-view TesterTable(study: StudySummary, testers: List<Tester>) {
+view TesterTable(study: StudySummary, testers: List<Tester>, segments: List<Segment>) {
+  live may_move = study.part == :producer and not segments.is_empty()
+  live places = segments.map(segment => some(copy segment)) + [none]
   live columns = [
     data_table.column("name", "Tester"),
+    data_table.column("segment", "Segment", options: @places.map(place => FilterOption {
+      value: label_of(place),
+      label: label_of(place),
+    })),
     data_table.column("answered", "Add-ons priced", searchable: false),
     data_table.column("joined", "Joined", searchable: false),
     data_table.actions_column("Remove"),
   ]
-  live table = data_table.table(testers, tester => tester.id, @columns, default_sort: "name")
+  live table = data_table.table(
+    testers,
+    tester => tester.id,
+    @columns,
+    default_sort: "name",
+    selectable: @may_move,
+  )
+
+  // The table unticks anyone who leaves the panel, without a word. They stay in `ticked` until the
+  // server has refused a move and said why.
+  var ticked: List<Text> = []
+
+  task remember_ticks {
+    restart on @table.selected, testers
+
+    selected = @table.selected_rows().map(tester => tester.id)
+    departed = @ticked.filter(id => not testers.any(tester => tester.id == id))
+    @ticked = if selected.is_empty() { [] } else { selected + departed }
+  }
+
+  action move_ticked(to: Segment?) {
+    skip if running
+
+    ids = copy @ticked
+    await Server.segments.move(study.id, to?.id, ids) catch refusal {
+      if refusal.kind is :not_found {
+        // The table may not have heard yet who has left.
+        staying = (await Server.panel.get(study.id)).testers
+        @ticked.retain(id => staying.any(tester => tester.id == id))
+      }
+
+      fail refusal
+    }
+
+    @table.clear_selection()
+    toasts.show("Moved {ids.size.with_noun("tester", "testers")} to {label_of(to)}.")
+  }
 
   <DataTable table={@table} label="The panel">
     view cell(tester, field) {
@@ -89,8 +135,19 @@ view TesterTable(study: StudySummary, testers: List<Tester>) {
         >
           "{tester.answered} of {study.add_ons.size}"
         </span>
+        "segment" => "{tester.segment}"
         "joined" => <RelativeTime at={tester.joined} is_past={true}/>
         else => if study.may_manage { <RemoveButton study_id={study.id} tester={tester}/> }
+      }
+    }
+    view buttons() {
+      if @may_move {
+        <menus.Menu disabled={@table.selected.is_empty()}>
+          view label() { "Move to…" }
+          for place in @places key place?.id else "" {
+            <menus.MenuItem on.click={move_ticked(place)}>{label_of(place)}</menus.MenuItem>
+          }
+        </menus.Menu>
       }
     }
   </DataTable>

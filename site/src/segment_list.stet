@@ -4,11 +4,12 @@ import editing { Draft }
 import icons { Icon }
 import widgets/dialog
 import ../../share/segment_terms { Segment }
+import ../../src/panel { Tester }
 import ../../src/segments
 import ../../src/studies { StudySummary }
 import ./layout { Field, FormButtons, FormDialog }
 
-pub view SegmentCard(study: StudySummary, segments: List<Segment>) {
+pub view SegmentCard(study: StudySummary, segments: List<Segment>, testers: List<Tester>) {
   <div class="card stack">
     <hgroup>
       <h3>"Segments"</h3>
@@ -19,8 +20,9 @@ pub view SegmentCard(study: StudySummary, segments: List<Segment>) {
     } else {
       <ul class="list segments">
         for segment in segments {
+          size = testers.count(tester => tester.segment == segment.name)
           <li>
-            <div><b>{segment.name}</b></div>
+            <div><b>{segment.name}</b><small>{size.with_noun("tester", "testers")}</small></div>
             if study.part == :producer { <SegmentButtons study_id={study.id} segment={segment}/> }
           </li>
         }
@@ -39,8 +41,8 @@ view NewSegmentForm(study_id: Text) {
     }
   >
     <div class="row field-and-button">
-      <div>
-        <input name="name" aria-label="New segment" placeholder="Payers" autocomplete="off"/>
+      <div class="stack">
+        <input name="name" aria-label="New segment" placeholder="Name a segment" autocomplete="off"/>
       </div>
       <button>"Add the segment"</button>
     </div>
