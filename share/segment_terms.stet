@@ -3,6 +3,9 @@ import unicode
 
 pub const max_segments = 8
 
+// Different entries in one pasted list of addresses.
+pub const max_pasted = 2_000
+
 // It's saved without the spaces around it.
 pub type SegmentName = Text
   where 1 <= unicode.trim(it).char_count() <= 40, "Enter a name of 1 to 40 characters."

@@ -155,6 +155,7 @@ fn add_study(producer: TestClient, tester: TestClient, name: Str, stage: Stage) 
   producer.send(Server.picks.set(id, caves, Seen.of(none), 4.99))
   payers = add_segment(scene, "{name} payers")
   producer.send(Server.segments.move(id, payers.id, [id_of(producer, name)]))
+  _ = producer.send(Server.segments.paste(id, payers.id, "{name}@example.com"))
   producer.send(Server.segments.delete(id, Seen.of(add_segment(scene, "{name} lapsed"))))
   producer.send(Server.pictures.set(id, caves, one_pixel()))
   producer.send(Server.add_ons.move(id, cloaks, caves))

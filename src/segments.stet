@@ -2,7 +2,7 @@
 import calls { Edit, Seen }
 import unicode
 import server/backend { Tx, User }
-import ../share/segment_terms { Scope, Segment, SegmentName, max_segments }
+import ../share/segment_terms { Scope, Segment, SegmentName, max_pasted, max_segments }
 import ./access
 import ./state { State }
 
@@ -67,6 +67,56 @@ export mutation move(
     key = (study_id, tester_id)
     if segment_id is some(id) { db.placings.put(key, id) } else { db.placings.remove(key) }
   }
+}
+
+// `unmatched` has each other entry once, as it was first written.
+pub data Matches { count: Int, unmatched: List<Text> }
+
+// Moves everyone on the panel whose email address is in the list.
+export mutation paste(
+  user: User,
+  edit db: State,
+  edit tx: Tx,
+  study_id: Text,
+  segment_id: Text?,
+  addresses: Text,
+) -> Matches {
+  _ = access.visit(db, user, study_id, :segment)
+  entries = entries_in(addresses)
+  var tester_ids = List<Text>(), matched = Set<Text>()
+  for (_, tester_id) in db.seats.all().under(study_id).keys() {
+    // A closed study keeps the seat of someone whose invitation has been withdrawn.
+    member = tx.members.get(tester_id) else continue
+    address = address_key(member.name)
+    if entries.has(address) {
+      tester_ids.push(tester_id)
+      matched.add(address)
+    }
+  }
+
+  move(user, edit db, study_id, segment_id, tester_ids)
+  entries_left = entries.filter((address, _) => not matched.has(address))
+  Matches { count: tester_ids.size, unmatched: entries_left.values() }
+}
+
+// Accounts are told apart in this way too. `name_key` would take "ß" for "ss".
+fn address_key(address: Str) -> Text { unicode.fold_simple(address) }
+
+// Each entry as it was first written, by its `address_key`.
+fn entries_in(pasted: Str) -> Map<Text, Text> {
+  var entries = Map<Text, Text>()
+  for part in unicode.split_where(pasted, c => c is ',' | ';' or c.is_space()) {
+    entry = unicode.trim(part)  // A list from a file may begin with a byte order mark.
+    if entry.is_empty() { continue }
+    _ = entries.get_or_insert(address_key(entry), entry)
+    if entries.size > max_pasted {
+      fail calls.invalid(
+        "That's more than {max_pasted.with_commas()} addresses, so nobody was moved."
+      )
+    }
+  }
+
+  entries
 }
 
 fn saved_name(db: State, study_id: Str, id: Str) -> SegmentName {

@@ -299,3 +299,86 @@ test "a move that races a removal and a deletion happens whole or not at all" {
     expect names_in(admin, scene.id) == ["Payers"]
   })
 }
+
+// ## Pasting addresses
+
+fn paste_into(tab: BrowserTab, label: Str, addresses: Str) {
+  tab.type("Segment to move them to", label)
+  tab.type("Email addresses", addresses)
+  tab.click("Move them")
+}
+
+pub const untidy_list =
+  "FLO@example.com, cy@example.com;ann@example.com\nflo@example.com hal@example.com oops"
+
+test "a paste moves those on the panel, and lists the other entries" with test_tabs {
+  play(() => {
+    ((scene, _, _), _) = (segmented(), joined("hal"))
+    tab = open_panel(scene.pia, scene)
+    paste_into(tab, "Payers", untidy_list)
+    expect tab.texts(css(".matched")) == ["3 matched. 2 didn't match anyone on the panel:"]
+    expect tab.texts(css(".unmatched li")) == ["hal@example.com", "oops"]
+    expect members_of(scene, "Payers") == ["ann", "bo", "cy", "flo", "gus"]
+    expect members_of(scene, "Free") == ["di", "ed"] and testers(scene).size == 7
+
+    scene.pia.send(Server.stages.close(scene.id))
+    paste_into(tab, "No segment", "bo@example.com")
+    expect tab.texts(css(".matched")) == ["1 matched."] and tab.count(css(".unmatched")) == 0
+    expect members_of(scene, "No segment") == ["bo"]
+  })
+}
+
+test "a paste into a segment that has gone moves nobody, and keeps the list" with test_tabs {
+  play(() => {
+    (scene, _, free) = segmented()
+    tab = open_panel(scene.pia, scene)
+    tab.type("Segment to move them to", "Free")
+    tab.type("Email addresses", "ann@example.com")
+    signed_in("admin").send(Server.segments.delete(scene.id, Seen.of(free)))
+    wait(5s)
+    tab.click("Move them")
+    expect tab.is_visible("That segment has been deleted, so nobody was moved.")
+    expect members_of(scene, "Payers") == ["ann", "bo", "gus"]
+    expect tab.value("Email addresses") == "ann@example.com"
+  })
+}
+
+test "a list is split at commas, semicolons and any white space, and repeats don't count" {
+  expect entries_in("\u{feff}A@x,,b@x;\tc@x\r\na@X\u{a0}Oops oops; ").values()
+    == ["A@x", "b@x", "c@x", "Oops"]
+  expect entries_in(" ,;\n").is_empty()
+  expect entries_in("É@x é@x ß@x ss@x").values() == ["É@x", "ß@x", "ss@x"]
+}
+
+test "a paste can have 2,000 different addresses, and a longer one moves nobody" {
+  play(() => {
+    scene = opened()
+    _ = seated(scene, "ann")
+    payers = add_segment(scene, "Payers")
+    full = "ann@example.com {List.filled_by(1_999, n => "t{n}@example.com").join(" ")}"
+    expect scene.pia.send(Server.segments.paste(scene.id, payers.id, "{full} one-more")) fails e
+      and e.message == "That's more than 2,000 addresses, so nobody was moved."
+    expect members_of(scene, "Payers").is_empty()
+
+    matches = scene.pia.send(Server.segments.paste(scene.id, payers.id, "{full},{full}"))
+    expect matches.count == 1 and matches.unmatched.size == 1_999
+    expect members_of(scene, "Payers") == ["ann"]
+  })
+}
+
+test "a paste finds an invitee and a disabled tester, and not a withdrawn invitation" {
+  play(() => {
+    (scene, (quin, _)) = (opened(), invited("quin", :producer))
+    _ = (seated(scene, "ann"), panel.seated_invitee(scene, "Bo"))
+    typo = panel.seated_invitee(scene, "typo")
+    scene.pia.send(Server.people.set_disabled(id_of(scene.pia, "ann"), true))
+    scene.pia.send(Server.stages.close(scene.id))
+    scene.pia.send(Server.people.withdraw(typo))
+
+    listed_addresses = "ann@example.com bo@example.com typo@example.com"
+    pasting = Server.segments.paste(scene.id, add_segment(scene, "Payers").id, listed_addresses)
+    expect quin.send(pasting) fails e and e.kind is :forbidden
+    expect scene.pia.send(pasting) == Matches { count: 2, unmatched: ["typo@example.com"] }
+    expect members_of(scene, "Payers") == ["Bo", "ann"]
+  })
+}

@@ -13,6 +13,7 @@ import ../../src/panel { Tester }
 import ../../src/segments
 import ../../src/studies { StudySummary }
 import ./join_link { LinkCard }
+import ./paste_form { PasteForm }
 import ./segment_list { SegmentCard }
 import ./study_layout { StudyLayout }
 
@@ -26,7 +27,12 @@ view PanelScreen(id: Text) at "/studies/{id}/panel" in StudyLayout {
       <LinkCard study_id={id} code={@roster.join_code}/>
     </div>
   }
-  <SegmentCard study={@study} segments={@roster.segments} testers={@roster.testers}/>
+  <div class="columns">
+    <SegmentCard study={@study} segments={@roster.segments} testers={@roster.testers}/>
+    if @study.part == :producer and not @roster.segments.is_empty() {
+      <PasteForm study_id={id} segments={@roster.segments}/>
+    }
+  </div>
   if @roster.testers.is_empty() {
     <p class="empty">"Nobody is on the panel yet."</p>
   } else {

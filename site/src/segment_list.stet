@@ -42,7 +42,12 @@ view NewSegmentForm(study_id: Text) {
   >
     <div class="row field-and-button">
       <div class="stack">
-        <input name="name" aria-label="New segment" placeholder="Name a segment" autocomplete="off"/>
+        <input
+          name="name"
+          aria-label="New segment"
+          placeholder="Name a segment"
+          autocomplete="off"
+        />
       </div>
       <button>"Add the segment"</button>
     </div>
