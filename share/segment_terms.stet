@@ -26,3 +26,21 @@ pub fn Scope.label(self) -> Text {
 pub fn label_of(segment: Segment?) -> Text {
   if segment is some(found) { found.name } else { Scope.no_segment.label() }
 }
+
+// What stands for it in a request, a page's address or a select. No segment's id is this short.
+pub fn Scope.id(self) -> Text {
+  match self {
+    :segment(segment) => segment.id
+    :no_segment => "none"
+    :whole_panel => ""
+  }
+}
+
+// Whether it includes a tester who is in this segment, or in none.
+pub fn Scope.has(self, segment: Segment?) -> Bool {
+  match self {
+    :segment(own) => segment == own
+    :no_segment => segment is none
+    :whole_panel => true
+  }
+}

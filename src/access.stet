@@ -157,8 +157,16 @@ pub fn Visit.segments(self, db: State) -> List<Segment> {
   db.segments.all().under(@id).to_list().map((((_, id), name)) => Segment { id, name })
 }
 
+// The segment that's saved for a tester, whoever is asking. Only claims can call this.
+pub spec fn saved_segment(db: State, study_id: Str, tester_id: Str) -> Segment? {
+  id = try db.placings.row((study_id, tester_id))
+  Segment { id, name: try db.segments.row((study_id, id)) }
+}
+
 // To a tester, everyone is in no segment.
 pub fn Visit.segment_of(self, db: State, tester_id: Str) -> Segment? {
+  claim result == if @part == :tester { none } else { saved_segment(db, @id, tester_id) }
+
   if not @may(:oversee) { return none }
   id = try db.placings.get((@id, tester_id))
   Segment { id, name: try db.segments.get((@id, id)) }

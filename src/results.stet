@@ -4,6 +4,7 @@ part anonymity
 import server/backend { User }
 import ../share/fairest { Fairest, fairest_prices }
 import ../share/prices { Price, Prices }
+import ../share/segment_terms { Scope, Segment }
 import ./access { Visit }
 import ./account
 import ./add_ons { AddOn }
@@ -12,14 +13,30 @@ import ./state { State }
 // `fairest` is none until someone has answered.
 pub data Finding { add_on: AddOn, answer_count: Int, fairest: Fairest?, pick: Price? }
 
-// Only the studio is sent a `name`.
-pub data Answer { name: Text?, is_mine: Bool, prices: Prices }
+// Only the studio is sent a `name` or a `segment`.
+pub data Answer { name: Text?, is_mine: Bool, prices: Prices, segment: Segment? = none }
 
-// A finding for every add-on, and the answers for the one that's `chosen`.
-pub data Results { findings: List<Finding>, chosen: Finding?, answers: List<Answer> }
+// What the testers in one scope said of the chosen add-on.
+pub data Tally { scope: Scope, panel: List<Prices>, fairest: Fairest? }
 
-// If no add-on has this id, the first is chosen.
-export query get(user: User, db: State, study_id: Text, add_on_id: Text) -> Results {
+// A finding for every add-on, and the answers for the one that's `chosen`, from the testers in
+// `scope`. The `comparison` has every scope that can be asked for, unless there are no segments.
+pub data Results {
+  scope: Scope,
+  findings: List<Finding>,
+  chosen: Finding?,
+  answers: List<Answer>,
+  comparison: List<Tally>,
+}
+
+// If no add-on has this id, the first is chosen. If no scope has that one, it's the whole panel.
+export query get(
+  user: User,
+  db: State,
+  study_id: Text,
+  add_on_id: Text,
+  scope_id: Text = "",
+) -> Results {
   claim succeeds == access.visit(db, user, study_id, :see_results) returns _
 
   // Each add-on has a finding, which is worked out from all of its saved answers and no others.
@@ -28,7 +45,9 @@ export query get(user: User, db: State, study_id: Text, add_on_id: Text) -> Resu
       and result.findings.size == study.add_ons.size
       and every i, finding in result.findings {
         finding.add_on.id == study.add_ons[i].id
-          and finding.is_true_of(saved_answers(db, user, study_id, finding.add_on.id))
+          and finding.is_true_of(
+            within(result.scope, saved_answers(db, user, study_id, finding.add_on.id))
+          )
       }
   }
 
@@ -40,7 +59,10 @@ export query get(user: User, db: State, study_id: Text, add_on_id: Text) -> Resu
   // The page draws its curves and groups from `answers`, so each saved one has to be there once.
   claim if succeeds and result.chosen is some(finding) {
     result.findings.has(finding)
-      and is_permutation(result.answers, saved_answers(db, user, study_id, finding.add_on.id))
+      and is_permutation(
+        result.answers,
+        within(result.scope, saved_answers(db, user, study_id, finding.add_on.id)),
+      )
   }
 
   claim if succeeds and result.findings.any(finding => finding.add_on.id == add_on_id) {
@@ -48,22 +70,55 @@ export query get(user: User, db: State, study_id: Text, add_on_id: Text) -> Resu
   }
 
   visit = access.visit(db, user, study_id, :see_results)
-  findings = visit.study.add_ons.map(add_on => finding_for(db, user, visit, add_on))
+  scopes = scopes_of(visit.segments(db))
+  scope = scopes.first_where(it => it.id() == scope_id) else Scope.whole_panel
+  findings = visit.study.add_ons.map(add_on => finding_for(db, user, visit, scope, add_on))
   chosen = findings.first_where(it => it.add_on.id == add_on_id)
     else findings.first()
-    else return Results { findings, chosen: none, answers: [] }
-  Results { findings, chosen, answers: answers_to(db, user, visit, chosen.add_on.id) }
+    else return Results {
+      scope,
+      findings,
+      chosen: none,
+      answers: [],
+      comparison: compare(scopes, []),
+    }
+
+  everyone = answers_to(db, user, visit, chosen.add_on.id)
+  Results {
+    scope,
+    findings,
+    chosen,
+    answers: within(scope, everyone),
+    comparison: compare(scopes, everyone),
+  }
 }
 
-fn finding_for(db: State, user: User, visit: Visit, add_on: state.AddOn) -> Finding {
+fn scopes_of(segments: [Segment]) -> List<Scope> {
+  if segments.is_empty() { return [] }
+  segments.map(segment => Scope.segment(segment)) + [Scope.no_segment, Scope.whole_panel]
+}
+
+fn within(scope: Scope, answers: [Answer]) -> List<Answer> {
+  answers.filter(answer => scope.has(answer.segment))
+}
+
+fn compare(scopes: [Scope], everyone: [Answer]) -> List<Tally> {
+  scopes.map(scope => {
+    panel = within(scope, everyone).map(answer => answer.prices)
+    Tally { scope, fairest: fairest_prices(panel), panel }
+  })
+}
+
+fn finding_for(db: State, user: User, visit: Visit, scope: Scope, add_on: state.AddOn) -> Finding {
   proved require may_see_results(db, user, visit)
   claim result.add_on.id == add_on.id and result.pick == visit.pick(db, add_on.id)
-  claim result.is_true_of(saved_answers(db, user, visit.id, add_on.id))
+  claim result.is_true_of(within(scope, saved_answers(db, user, visit.id, add_on.id)))
 
-  answers = answers_to(db, user, visit, add_on.id)
+  answers = within(scope, answers_to(db, user, visit, add_on.id))
   panel = answers.map(answer => answer.prices)
   prove every cents: Int {
-    rejections(answers, cents) == rejections(saved_answers(db, user, visit.id, add_on.id), cents)
+    rejections(answers, cents)
+      == rejections(within(scope, saved_answers(db, user, visit.id, add_on.id)), cents)
   }
 
   Finding {
@@ -83,7 +138,7 @@ fn answers_to(db: State, user: User, visit: Visit, add_on_id: Str) -> List<Answe
   answers = db.seats.all().under(visit.id).keys().filter_map(((_, tester_id)) => {
     prices = try access.read_prices(db, user, (visit.id, tester_id, add_on_id))
     name = if visit.may(:oversee) { some(account.name_of(db, tester_id)) } else { none }
-    Answer { name, is_mine: tester_id == user.id, prices }
+    Answer { name, is_mine: tester_id == user.id, prices, segment: visit.segment_of(db, tester_id) }
   })
 
   prove identical(answers, saved_answers(db, user, visit.id, add_on_id))
@@ -117,7 +172,8 @@ spec fn answers_from(
   seats.filter_map(((_, tester_id)) => {
     prices = try access.saved_prices(db, (study_id, tester_id, add_on_id))
     name = if is_on_panel { none } else { some(db.names.row(tester_id) else "") }
-    Answer { name, is_mine: tester_id == user.id, prices }
+    segment = if is_on_panel { none } else { access.saved_segment(db, study_id, tester_id) }
+    Answer { name, is_mine: tester_id == user.id, prices, segment }
   })
 }
 

@@ -1,6 +1,6 @@
 import calls { Edit, Seen }
 import test_tabs { BrowserTab, css }
-import server/scenarios { TestClient, becomes_true, wait }
+import server/scenarios { TestClient, becomes_true, kill, start, wait }
 import ../share/fairest { PriceRange }
 import ../share/prices { Opinion, prices_of }
 import ../share/study_terms { Currency, StudyDetails }
@@ -9,6 +9,8 @@ import ./answers { giving }
 import ./main { play }
 import ./panel { seated }
 import ./people { id_of, invited }
+import ./picks
+import ./segments { add_segment, moving, segmented }
 import ./stages { opened }
 import ./studies { Scene }
 
@@ -392,5 +394,66 @@ test "on a phone, the prices along the chart don't run into each other" with tes
     labels = tab.bounding_boxes(css(".tick"))
     expect labels.size >= 3
     for i in 1..labels.size { expect not labels[i].overlaps(labels[i - 1]) }
+  })
+}
+
+// ## Segments
+
+fn fairest_at(low: Int, high: Int, rejections: Int) -> Fairest {
+  Fairest { ranges: [PriceRange { low, high }], rejections }
+}
+
+test "a segment's results count only its testers, for every add-on" {
+  play(() => {
+    (scene, payers, free) = segmented()
+    results = scene.pia.send(Server.results.get(scene.id, scene.caves, payers.id))
+    expect results.scope == :segment(payers)
+    expect results.findings.map(finding => finding.fairest)
+      == [some(fairest_at(501, 1_199, 0)), none]
+    expect results.answers.filter_map(answer => answer.name) == ["ann", "bo"]
+    expect results.comparison.map(row => (row.scope.label(), row.panel.size))
+      == [("Payers", 2), ("Free", 3), ("No segment", 1), ("Whole panel", 6)]
+
+    for (scope_id, counts) in [
+      (free.id[..], [3, 1]),
+      ("none", [1, 0]),
+      ("", [6, 1]),
+      ("gone", [6, 1]),
+    ] {
+      other = scene.pia.send(Server.results.get(scene.id, scene.caves, scope_id))
+      expect other.findings.map(finding => finding.answer_count) == counts
+      expect other.comparison == results.comparison
+    }
+  })
+}
+
+test "a move after the close changes the segments' figures alone, and lasts" {
+  play(() => {
+    ((scene, payers, free), (quin, _)) = (segmented(), invited("quin", :producer))
+    scene.pia.send(Server.picks.set(scene.id, scene.caves, Seen.of(none), 4.99))
+    asking = Server.results.get(scene.id, scene.caves)
+    before = scene.pia.send(asking)
+    scene.pia.send(Server.stages.close(scene.id))
+    scene.pia.send(moving(scene, payers, ["ed"]))
+    expect quin.send(moving(scene, free, ["ed"])) fails e and e.kind is :forbidden
+    kill()
+    start([])
+
+    after = signed_in(each("pia", "quin")).send(asking)
+    two_ranges = [PriceRange { low: 401, high: 499 }, PriceRange { low: 501, high: 1_199 }]
+    expect after.comparison[0].fairest == Fairest { ranges: two_ranges, rejections: 1 }
+    expect after.comparison[1].fairest == fairest_at(51, 299, 0)
+    expect after.comparison.map(row => row.panel.size) == [3, 2, 1, 6]
+    expect after.comparison[3] == before.comparison[3] and after.findings == before.findings
+    expect quin.send(Server.results.get(scene.id, scene.caves, free.id)).chosen?.pick == 4.99
+  })
+}
+
+test "a study with no segments has only the whole panel's results" {
+  play(() => {
+    (scene, _) = answered()
+    results = scene.pia.send(Server.results.get(scene.id, "", each("", "none", "gone")))
+    expect results.scope == :whole_panel and results.comparison.is_empty()
+    expect results.answers.size == 4
   })
 }

@@ -1,9 +1,8 @@
 // Moving testers to a segment by pasting their email addresses.
-import ../../share/segment_terms { Segment, label_of, max_pasted }
+import ../../share/segment_terms { Scope, Segment, label_of, max_pasted }
 import ../../src/segments { Matches }
 
-// No segment's id is this short.
-const no_segment = "none"
+const no_segment = Scope.no_segment.id()
 
 pub view PasteForm(study_id: Text, segments: List<Segment>) {
   var choice = ""
