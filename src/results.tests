@@ -457,3 +457,104 @@ test "a study with no segments has only the whole panel's results" {
     expect results.answers.size == 4
   })
 }
+
+fn headline(tab: BrowserTab) -> List<Text> { tab.texts(css(".headline .eyebrow, .headline h2")) }
+
+fn answer_cells(tab: BrowserTab, which: Str) -> List<Text> {
+  tab.texts(css("table[aria-label='Every answer'] {which}"))
+}
+
+// Without the byte order mark or any quotes.
+fn downloaded(tab: BrowserTab) -> List<Text> {
+  tab.click("Download CSV")
+  file = tab.downloads().last() else panic("nothing was downloaded")
+  file.text().replace("\u{feff}", "").replace("\"", "").lines().map(line => Text(line))
+}
+
+const csv_headings = "Tester,Suspiciously cheap (USD),A bargain (USD),Getting expensive (USD),Out of the question (USD)"
+
+test "choosing a segment shows everything as if it were the panel, at the same trial price"
+    with test_tabs {
+  play(() => {
+    (scene, _, _) = segmented()
+    tab = open_results(scene.pia, scene)
+    expect tab.texts(css("select option"))[..4] == ["Whole panel", "Payers", "Free", "No segment"]
+    expect tab.is_visible("These are the results of the whole panel.")
+    expect answer_cells(tab, "td:last-child")
+      == ["Free", "Free", "Free", "No segment", "Payers", "Payers"]
+
+    tab.type("Try a price", "5.00")
+    tab.type("Results for", "Payers")
+    expect tab.is_visible("These are the results of the testers in \"Payers\".")
+    expect tab.value("Try a price") == "5.00" and group_sizes(tab) == ["1 of 2", "1 of 2", "0 of 2"]
+    expect headline(tab) == ["Payers", "Caves: fairest at $5.01–$11.99"]
+    expect tab.has_text(css(".headline"), "Rejected by 0 of 2 testers")
+    expect tab.texts(css(".finding strong")) == ["$8.99"]
+    expect tab.texts(css(".finding small")) == ["Acceptable to 2 of 2", "No prices"]
+    expect tab.texts(css(".store-prices b")).has("$8.99")
+    expect tab.texts(css(".store-prices small")).count(share => share == "100% accept") == 6
+    expect (tab.attribute(css(".opinion-suspicious polyline"), "points") else "").starts_with(
+      "0,2 400,2 401,1 500,1 501,0 "
+    )
+    expect answer_cells(tab, "td:first-child") == ["ann", "bo"]
+    expect answer_cells(tab, "th").last() == "Segment"
+    expect downloaded(tab) == [
+      "{csv_headings},Segment",
+      "ann,4.00,6.00,9.00,12.00,Payers",
+      "bo,5.00,8.00,10.00,15.00,Payers",
+    ]
+
+    // The pick is the add-on's, and not the segment's.
+    tab.click("Pick $5.00")
+    tab.type("Results for", "No segment")
+    expect headline(tab) == ["No segment", "Caves: fairest at $2.01–$7.99"]
+    expect tab.texts(css(".finding .badge")) == ["Picked $5.00"]
+    expect downloaded(tab)[1..] == ["flo,2.00,3.00,5.00,8.00,No segment"]
+  })
+}
+
+test "the choice lasts, and so does the trial price through a segment with no answers"
+    with test_tabs {
+  play(() => {
+    (scene, payers, _) = segmented()
+    tab = open_results(scene.pia, scene)
+    tab.type("Results for", "Payers")
+    tab.click(css(".finding b", text: "Cloaks"))
+    tab.reload()
+    expect tab.value("Results for") == payers.id and headline(tab).is_empty()
+    expect tab.is_visible("None of the testers in \"Payers\" priced this add-on.")
+
+    tab.type("Results for", "Free")
+    expect headline(tab) == ["Free", "Cloaks: fairest at $0.51–$2.99"]
+    tab.type("Try a price", "0.25")
+    for label in ["Payers", "Whole panel"] { tab.type("Results for", label) }
+    expect tab.value("Try a price") == "0.25" and group_sizes(tab) == ["1 of 1", "0 of 1", "0 of 1"]
+  })
+}
+
+test "the results follow a segment's changes, and are the whole panel's once it's deleted"
+    with test_tabs {
+  play(() => {
+    (scene, payers, free) = segmented()
+    tab = open_results(invited("quin", :producer).0, scene)
+    tab.type("Results for", "Free")
+    scene.pia.send(Server.panel.remove(scene.id, id_of(scene.pia, "ed")))
+    _ = scene.pia.send(Server.segments.rename(scene.id, free.id, Edit.of("Free", "3-4")))
+    expect becomes_true(5s, () => headline(tab) == ["3-4", "Caves: fairest at $0.51–$2.99"])
+    expect downloaded(tab)[1] == "di,0.00,1.00,2.00,4.00,'3-4"
+
+    scene.pia.send(Server.segments.delete(scene.id, Seen.of(Segment { ..free, name: "3-4" })))
+    expect becomes_true(5s, () => tab.is_visible("These are the results of the whole panel."))
+    expect tab.value("Results for") == "" and answer_cells(tab, "td:first-child").size == 5
+    tab.type("Results for", "No segment")
+    expect answer_cells(tab, "td:first-child") == ["di", "cy", "flo"]
+    expect headline(tab) == ["No segment", "Caves: fairest at $2.01–$2.99"]
+    expect tab.has_text(css(".headline"), "Rejected by 0 of 3 testers")
+
+    // With the last segment goes every sign of them.
+    scene.pia.send(Server.segments.delete(scene.id, Seen.of(payers)))
+    expect becomes_true(5s, () => answer_cells(tab, "td:first-child").size == 5)
+    expect not tab.has_text(css("main"), "egment") and not tab.is_visible("Results for")
+    expect downloaded(tab)[..2] == [csv_headings, "di,0.00,1.00,2.00,4.00"]
+  })
+}

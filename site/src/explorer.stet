@@ -5,22 +5,59 @@ import ../../share/fairest { Fairest }
 import ../../share/prices { Amount, Price }
 import ../../share/study_terms { Currency }
 import ../../src/picks
-import ../../src/results { Answer, Finding }
+import ../../src/results { Finding, Results }
 import ../../src/studies { StudySummary }
 import ./answer_table { AnswerTable }
 import ./chart { Chart }
 import ./chart_geometry { axis_for }
 import ./figures { money, money_range }
+import ./scope_views { NoPrices, has_segments }
 import ./trial { Groups, StorePrices, TrialField }
 
-pub view Explorer(study: StudySummary, finding: Finding, fairest: Fairest, answers: List<Answer>) {
+pub view Explorer(study: StudySummary, results: Results, finding: Finding, first_trial: Int) {
   live currency = study.details.currency
-  live panel = answers.map(answer => answer.prices)
+  var trial: Price = Amount.units(first_trial)
+
+  if finding.fairest is some(fairest) {
+    <Workbench
+      study={study}
+      results={results}
+      finding={finding}
+      fairest={fairest}
+      trial={edit @trial}
+    />
+    <div>
+      <AnswerTable
+        name={finding.add_on.details.name}
+        answers={results.answers}
+        has_segments={has_segments(results)}
+        cents={@trial.units}
+        currency={@currency}
+      />
+    </div>
+  } else {
+    <NoPrices scope={results.scope} stage={study.stage}/>
+  }
+}
+
+view Workbench(
+  study: StudySummary,
+  results: Results,
+  finding: Finding,
+  fairest: Fairest,
+  edit trial: Price,
+) {
+  live currency = study.details.currency
+  live panel = results.answers.map(answer => answer.prices)
   live axis = axis_for(@panel, fairest.suggestion())
-  var trial: Price = Amount.units(fairest.suggestion())
 
   <article class="card stack roomy">
-    <Headline finding={finding} fairest={fairest} currency={@currency}/>
+    <Headline
+      finding={finding}
+      fairest={fairest}
+      currency={@currency}
+      whose={if has_segments(results) { some(results.scope.label()) } else { none }}
+    />
     <div class="workbench">
       <div class="stack">
         <Chart
@@ -39,28 +76,21 @@ pub view Explorer(study: StudySummary, finding: Finding, fairest: Fairest, answe
       </div>
       <div class="stack">
         <TrialField trial={edit @trial} currency={@currency}/>
-        <Groups answers={answers} cents={@trial.units}/>
+        <Groups answers={results.answers} cents={@trial.units}/>
         if study.part == :producer {
           <PickButton study={study} finding={finding} trial={@trial}/>
         }
       </div>
     </div>
   </article>
-  <div>
-    <AnswerTable
-      name={finding.add_on.details.name}
-      answers={answers}
-      cents={@trial.units}
-      currency={@currency}
-    />
-  </div>
 }
 
 // With fewer answers than this, one more can move the fairest prices a long way.
 const steady_panel_size = 10
 
-view Headline(finding: Finding, fairest: Fairest, currency: Currency) {
+view Headline(finding: Finding, fairest: Fairest, currency: Currency, whose: Text?) {
   <hgroup class="headline">
+    if whose is some(label) { <p class="eyebrow">{label}</p> }
     <h2>
       "{finding.add_on.details.name}: fairest at "
       <em>

@@ -1,20 +1,28 @@
 // A study's results: the fairest prices for every add-on, and a closer look at one of them.
 import ../../share/study_terms { Currency }
-import ../../src/results { Finding }
+import ../../src/results { Finding, Results }
 import ../../src/studies
 import ./add_on_views { KindTile }
 import ./explorer { Explorer }
 import ./figures { money }
+import ./scope_views { NoPrices, ScopePicker, has_segments }
 import ./study_layout { StudyLayout }
 
-view ResultsScreen(id: Text, edit add_on: Text = "") at "/studies/{id}/results" in StudyLayout {
+view ResultsScreen(
+  id: Text,
+  edit add_on: Text = "",
+  edit segment: Text = "",
+) at "/studies/{id}/results" in StudyLayout {
   live study = await Server.studies.get(id)
-  live found = await Server.results.get(id, @add_on)
+  live found = await Server.results.get(id, @add_on, @segment)
 
   if @study.stage == :open {
     <p class="muted">
       "These results change as prices come in. Testers can't see them until the study closes."
     </p>
+  }
+  if has_segments(@found) {
+    <ScopePicker results={@found} on.choose={@segment = value}/>
   }
   <div class="findings">
     for finding in @found.findings key finding.add_on.id {
@@ -26,19 +34,25 @@ view ResultsScreen(id: Text, edit add_on: Text = "") at "/studies/{id}/results" 
       />
     }
   </div>
-  if @found.chosen is some(chosen) and chosen.fairest is some(fairest) {
+  if @found.chosen is some(chosen) and first_trial(@found) is some(cents) {
     <Explorer
       key={chosen.add_on.id}
       study={@study}
+      results={@found}
       finding={chosen}
-      fairest={fairest}
-      answers={@found.answers}
+      first_trial={cents}
     />
-  } else if @study.stage == :closed {
-    <p class="empty">"Nobody priced this add-on."</p>
   } else {
-    <p class="empty">"No prices yet. The curves appear with the first tester's answer."</p>
+    <NoPrices scope={@found.scope} stage={@study.stage}/>
   }
+}
+
+// It's none only if nobody at all has priced the add-on, so the trial price outlasts a segment that
+// has no answers.
+fn first_trial(results: Results) -> Int? {
+  if results.chosen?.fairest is some(fairest) { return fairest.suggestion() }
+  whole_panel = try results.comparison.first_where(row => row.scope == :whole_panel)
+  whole_panel.fairest?.suggestion()
 }
 
 view FindingCard(finding: Finding, currency: Currency, ...button) {
