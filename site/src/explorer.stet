@@ -10,6 +10,7 @@ import ../../src/studies { StudySummary }
 import ./answer_table { AnswerTable }
 import ./chart { Chart }
 import ./chart_geometry { axis_for }
+import ./comparison { Comparison }
 import ./figures { money, money_range }
 import ./scope_views { NoPrices, has_segments }
 import ./trial { Groups, StorePrices, TrialField }
@@ -26,6 +27,14 @@ pub view Explorer(study: StudySummary, results: Results, finding: Finding, first
       fairest={fairest}
       trial={edit @trial}
     />
+  } else {
+    <NoPrices scope={results.scope} stage={study.stage}/>
+    <div class="row"><TrialField trial={edit @trial} currency={@currency}/></div>
+  }
+  if has_segments(results) {
+    <Comparison tallies={results.comparison} cents={@trial.units} currency={@currency}/>
+  }
+  if not results.answers.is_empty() {
     <div>
       <AnswerTable
         name={finding.add_on.details.name}
@@ -35,8 +44,6 @@ pub view Explorer(study: StudySummary, results: Results, finding: Finding, first
         currency={@currency}
       />
     </div>
-  } else {
-    <NoPrices scope={results.scope} stage={study.stage}/>
   }
 }
 

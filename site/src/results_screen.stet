@@ -3,6 +3,7 @@ import ../../share/study_terms { Currency }
 import ../../src/results { Finding, Results }
 import ../../src/studies
 import ./add_on_views { KindTile }
+import ./comparison { Comparison }
 import ./explorer { Explorer }
 import ./figures { money }
 import ./scope_views { NoPrices, ScopePicker, has_segments }
@@ -44,6 +45,9 @@ view ResultsScreen(
     />
   } else {
     <NoPrices scope={@found.scope} stage={@study.stage}/>
+    if has_segments(@found) and @found.chosen is not none {
+      <Comparison tallies={@found.comparison} cents={none} currency={@study.details.currency}/>
+    }
   }
 }
 
