@@ -14,7 +14,7 @@ import ./people { id_of, invited }
 import ./picks
 import ./pictures { one_pixel }
 import ./roles { give_role, launched }
-import ./segments { add_segment }
+import ./segments { add_segment, moving }
 import ./stages { opened, opening }
 import ./studies { Scene }
 import ./results
@@ -109,6 +109,23 @@ test "a tester can't tell that the studio has picked a price" with scenarios {
     ann.send(Server.answers.withdraw(scene.id, scene.cloaks, Seen.of(usual)))
     scene.pia.send(Server.stages.close(scene.id))
     _ = ann.send(Server.results.get(scene.id, scene.caves))
+  })
+}
+
+test "a tester can't tell that there are segments, even if they're promoted" with scenarios {
+  set_time_limit(10m)
+  is_closed = each(false, true)
+  two_worlds.run(play, worlds => {
+    (scene, ann, bo) = (launched(), signed_in("ann"), signed_in("bo"))
+    give_role("ann", :producer)
+    _ = worlds.secretly(owner: scene.pia, outsiders: [ann, bo], () => {
+      scene.pia.post_call(moving(scene, add_segment(scene, "Payers"), ["ann"]))
+    })
+
+    if is_closed { scene.pia.send(Server.stages.close(scene.id)) }
+    for tester in [ann, bo] {
+      _ = tester.post_call(Server.results.get(scene.id, "", "none"))
+    }
   })
 }
 

@@ -10,6 +10,7 @@ import ./main { play }
 import ./panel { seated }
 import ./people { id_of, invited }
 import ./picks
+import ./roles { give_role }
 import ./segments { add_segment, moving, segmented }
 import ./stages { opened }
 import ./studies { Scene }
@@ -650,5 +651,52 @@ test "on a phone, the comparison fits the screen, with a row's three groups side
       expect cell.x + cell.width <= 360.0 and not cells[..i].any(other => other.overlaps(cell))
       expect not tab.overflows_horizontally(css(".comparison tr:first-child td:nth-child({i + 1})"))
     }
+  })
+}
+
+// The replies to all that a tester might ask about the study, and about this segment.
+fn told_about(scene: Scene, segment: Segment, tester: TestClient) -> List<(Int, Text)> {
+  replies = [
+    tester.post_call(Server.studies.list()),
+    tester.post_call(Server.studies.get(scene.id)),
+    tester.post_call(Server.studies.duplicate(scene.id)),
+    tester.post_call(Server.panel.get(scene.id)),
+    tester.post_call(Server.answers.mine(scene.id)),
+    tester.post_call(Server.results.get(scene.id, scene.caves)),
+    tester.post_call(Server.results.get(scene.id, scene.caves, segment.id)),
+    tester.post_call(Server.results.get(scene.id, scene.caves, "none")),
+    tester.post_call(Server.results.get(scene.id, scene.cloaks, "made-up")),
+    tester.post_call(Server.segments.add(scene.id, segment.name)),
+    tester.post_call(Server.segments.rename(scene.id, segment.id, Edit.of(segment.name, "Free"))),
+    tester.post_call(Server.segments.delete(scene.id, Seen.of(segment))),
+    tester.post_call(moving(scene, segment, ["cy"])),
+    tester.post_call(Server.segments.paste(scene.id, segment.id, "cy@example.com")),
+  ]
+
+  replies.map(reply => (reply.status(), copy reply.body))
+}
+
+test "a tester is sent and shown what they would be with no segments, even if they're promoted"
+    with test_tabs {
+  play(() => {
+    (scene, payers, free) = segmented()
+    give_role("ann", :producer)
+    tester = signed_in(each("ann", "bo"))
+    is_closed = each(false, true)
+    if is_closed { scene.pia.send(Server.stages.close(scene.id)) }
+    address = "/studies/{scene.id}/results?segment={payers.id}"
+    (told, tab) = (told_about(scene, payers, tester), tester.open_tab(address))
+    shown = tab.texts(css("main"))
+    expect not tab.has_text(css("main"), "egment") and not tab.received_text().contains("Payers")
+    if is_closed {
+      expect downloaded(tab)[0] == csv_headings and downloaded(tab).size == 7
+    }
+
+    for segment in [copy payers, free] {
+      scene.pia.send(Server.segments.delete(scene.id, Seen.of(segment)))
+    }
+
+    expect told_about(scene, payers, tester) == told
+    expect tester.open_tab(address).texts(css("main")) == shown
   })
 }
