@@ -1,7 +1,8 @@
 #!/usr/bin/env python3
 """Runs the largest study there can be through the built server, and checks its results.
 
-That's 500 testers and 20 add-ons, with prices that seldom repeat, which is the slowest case.
+That's 500 testers, 20 add-ons and 8 segments, with prices that seldom repeat, which is the slowest
+case.
 """
 import json
 import os
@@ -13,12 +14,13 @@ import urllib.error
 import urllib.request
 import uuid
 from concurrent.futures import ThreadPoolExecutor
-from itertools import accumulate
+from itertools import accumulate, cycle
 
 URL = os.environ["URL"]
 PASSWORD = "a-long-enough-password"
 OPINIONS = ["suspicious", "bargain", "expensive", "out_of_question"]
 TESTERS, ADD_ONS, MAX_CENTS = 500, 20, 5_000
+SEGMENTS, MAX_PASTED = 8, 2_000
 
 
 class Person:
@@ -58,7 +60,7 @@ def new_tester(number):
     return tester
 
 
-def check_finding(finding, panel):
+def check_fairest(fairest, panel):
     changes = [0] * (MAX_CENTS + 1)
     for suspicious, _, _, out_of_question in panel:
         changes[suspicious + 1] += 1
@@ -66,10 +68,69 @@ def check_finding(finding, panel):
     accepting = list(accumulate(changes))
     most = max(accepting)
 
-    fairest = finding["fairest"]
     found = [cents for span in fairest["ranges"] for cents in range(span["low"], span["high"] + 1)]
-    assert found == [cents for cents, count in enumerate(accepting) if count == most], finding
-    assert (finding["answer_count"], fairest["rejections"]) == (TESTERS, TESTERS - most), finding
+    assert found == [cents for cents, count in enumerate(accepting) if count == most], fairest
+    assert fairest["rejections"] == len(panel) - most, fairest
+
+
+def check_finding(finding, panel):
+    assert finding["answer_count"] == len(panel), finding
+    check_fairest(finding["fairest"], panel)
+
+
+def in_cents(listed_prices):
+    return sorted([round(float(prices[opinion]) * 100) for opinion in OPINIONS] for prices in listed_prices)
+
+
+def check_pastes(admin, study, segment):
+    def labels():
+        return {tester["segment"] for tester in admin.call("panel/get", study_id=study)["testers"]}
+
+    # These are as long as an address can be.
+    strangers = [f"{n}@example.com".rjust(254, "x") for n in range(MAX_PASTED - TESTERS)]
+    addresses = "\n".join(strangers + [f"T{n}@example.com" for n in range(TESTERS)])
+    try:
+        admin.call("segments/paste", study_id=study, segment_id=segment, addresses=addresses + " one@more.com")
+    except urllib.error.HTTPError as refusal:
+        assert b"more than 2,000 addresses" in refusal.read()
+    assert labels() == {"No segment"}
+
+    started = time.monotonic()
+    matches = admin.call("segments/paste", study_id=study, segment_id=segment, addresses=addresses)
+    print(f"The paste took {time.monotonic() - started:.2f} s.")
+    assert matches == {"count": TESTERS, "unmatched": strangers} and labels() == {"Segment 0"}
+
+
+def check_segments(admin, study, add_ons, panels):
+    segments = [admin.call("segments/add", study_id=study, name=f"Segment {n}") for n in range(SEGMENTS)]
+    check_pastes(admin, study, segments[0])
+
+    # The testers' numbers in each row of "Compare segments", by its id.
+    draw = random.Random(2)
+    rows = {scope: [] for scope in segments + ["none"]}
+    for number in range(TESTERS):
+        draw.choice(list(rows.values())).append(number)
+    ids = {tester["name"]: tester["id"] for tester in admin.call("panel/get", study_id=study)["testers"]}
+    for scope, numbers in rows.items():
+        tester_ids = [ids[f"Tester {n}"] for n in numbers]
+        admin.call("segments/move", study_id=study, segment_id=None if scope == "none" else scope, tester_ids=tester_ids)
+    rows[""] = range(TESTERS)
+
+    slowest = 0
+    for (scope, numbers), add_on, chosen in zip(cycle(rows.items()), add_ons, panels):
+        started = time.monotonic()
+        results = admin.call("results/get", study_id=study, add_on_id=add_on, scope_id=scope)
+        slowest = max(slowest, time.monotonic() - started)
+
+        for finding, panel in zip(results["findings"], panels, strict=True):
+            check_finding(finding, [panel[n] for n in numbers])
+        assert in_cents(answer["prices"] for answer in results["answers"]) == sorted(chosen[n] for n in numbers)
+        for tally, members in zip(results["comparison"], rows.values(), strict=True):
+            assert in_cents(tally["panel"]) == sorted(chosen[n] for n in members)
+            check_fairest(tally["fairest"], [chosen[n] for n in members])
+
+    print(f"The slowest results with segments took {slowest:.2f} s.")
+    assert slowest < 1
 
 
 def check_bar(admin, study):
@@ -121,6 +182,7 @@ def run_study():
     for finding, panel in zip(findings, panels, strict=True):
         check_finding(finding, panel)
 
+    check_segments(admin, study, add_ons, panels)
     check_bar(admin, study)
 
 
