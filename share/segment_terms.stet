@@ -10,7 +10,7 @@ pub const max_pasted = 2_000
 pub type SegmentName = Text
   where 1 <= unicode.trim(it).char_count() <= 40, "Enter a name of 1 to 40 characters."
 
-pub data Segment { key id: Text, name: SegmentName }
+pub data Segment { key id: Text, name: Text }
 
 // Some of a panel's testers, or all of them.
 pub type Scope = segment(Segment) | no_segment | whole_panel
@@ -39,7 +39,7 @@ pub fn Scope.id(self) -> Text {
 // Whether it includes a tester who is in this segment, or in none.
 pub fn Scope.has(self, segment: Segment?) -> Bool {
   match self {
-    :segment(own) => segment == own
+    :segment(own) => segment?.id == own.id
     :no_segment => segment is none
     :whole_panel => true
   }

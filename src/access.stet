@@ -151,8 +151,24 @@ pub fn Visit.pick(self, db: State, add_on_id: Str) -> Price? {
   if @may(:oversee) { db.picks.get((@id, add_on_id)) } else { none }
 }
 
+pub spec fn are_distinct(segments: [Segment]) -> Bool {
+  every later in 0..segments.size {
+    every earlier in 0..later { segments[earlier].id != segments[later].id }
+  }
+}
+
 // In the order that they were added. To a tester, a study has none.
 pub fn Visit.segments(self, db: State) -> List<Segment> {
+  claim are_distinct(result)
+  claim if @part == :tester {
+    result.is_empty()
+  } else {
+    every segment: Segment {
+      result.has(segment)
+        == (db.segments.row((@id, segment.id)) is some(name) and name == segment.name)
+    }
+  }
+
   if not @may(:oversee) { return [] }
   db.segments.all().under(@id).to_list().map((((_, id), name)) => Segment { id, name })
 }

@@ -22,14 +22,15 @@ spec fn unsigned_from(
 }
 
 // Deal each add-on's prices out again among the other testers, in any way, and change the studio's
-// picks too. Someone on the panel is sent exactly the same results. The deal can differ for each
-// add-on, so they can't even tell which prices came from the same person.
+// picks and segments too. Someone on the panel is sent exactly the same results. The deal can
+// differ for each add-on, so they can't even tell which prices came from the same person.
 pub fn results_are_anonymous(
   one: State,
   other: State,
   user: User,
   id: Text,
   chosen_id: Text,
+  scope_id: Text,
 ) -> ProofOnly<Bool> {
   proved require differ_only_in_secrets(one, other, user) and privacy.is_on_panel(one, user, id)
   proved require every add_on_id: Text {
@@ -60,7 +61,36 @@ pub fn results_are_anonymous(
     )
   }
 
-  agree(one, other, db => get(user, db, id, chosen_id))
+  // So each scope's answers are the same too, and so is what's worked out from them.
+  prove every visit: Visit {
+    every add_on_id: Text {
+      every scope: Scope {
+        if visit.id == id
+            and may_see_results(one, user, visit)
+            and may_see_results(other, user, visit)
+            and answers_in(one, user, visit, scope, add_on_id) returns first
+            and answers_in(other, user, visit, scope, add_on_id) returns second {
+          identical(first, second)
+        }
+      }
+    }
+  }
+
+  prove every visit: Visit {
+    every add_on: state.AddOn {
+      every scope: Scope {
+        if visit.id == id
+            and may_see_results(one, user, visit)
+            and may_see_results(other, user, visit)
+            and finding_for(one, user, visit, scope, add_on) returns first
+            and finding_for(other, user, visit, scope, add_on) returns second {
+          identical(first, second)
+        }
+      }
+    }
+  }
+
+  agree(one, other, db => get(user, db, id, chosen_id, scope_id))
 }
 
 spec fn nameless(unsigned: [(Prices, Bool)]) -> List<Answer> {

@@ -136,10 +136,13 @@ pub fn unseat_invitee(edit db: State, tx: Tx, user: User, invitee_id: Str) {
   require user.id == tx.user_id and user.role == tx.role
 
   spec seats_before = db.seats
+  spec placings_before = db.placings
   for study_id in db.studies.all().keys() {
     invariant every place: (Text, Text) {
-      identical(db.seats.row(place), seats_before.row(place))
+      (identical(db.seats.row(place), seats_before.row(place))
+          and db.placings.row(place) == placings_before.row(place))
         or (db.seats.row(place) is none
+          and db.placings.row(place) is none
           and db.answers.count_under(place) == 0
           and db.studies.row(place.0) is some(study)
           and study.is_run_by(tx.user_id, tx.role)

@@ -1,22 +1,32 @@
 // Proves that what a tester is sent doesn't depend on a secret. Each proof makes one call on two
 // States, and claims that the replies or refusals are the same. Nothing calls this code.
 //
-// Add one for each new export that a tester can use, if it reads `answers` or `picks`.
+// Add one for each new export that a tester can use, if it reads `answers`, `picks`,
+// `segments` or `placings`.
 import calls { Edit, Seen }
-import server/backend { User }
+import server/backend { Tx, User }
 import ../share/prices { Prices }
+import ../share/segment_terms { Segment, SegmentName }
 import ./access
 import ./answers
 import ./links
 import ./panel
 import ./results
 import ./roles { Role }
+import ./segments
 import ./state { AnswerKey, State }
 import ./studies
 
-// Other people's prices and the studio's picks may be anything at all. The rest is the same.
+// Other people's prices, and the studio's picks and segments, may be anything at all. The rest is
+// the same.
 pub spec fn differ_only_in_secrets(one: State, other: State, user: User) -> Bool {
-  identical(other, State { ..one, answers: other.answers, picks: other.picks })
+  identical(other, State {
+    ..one,
+    answers: other.answers,
+    picks: other.picks,
+    segments: other.segments,
+    placings: other.placings,
+  })
     and every key: AnswerKey {
       if key.1 == user.id { identical(one.answers.row(key), other.answers.row(key)) }
     }
@@ -47,6 +57,7 @@ pub fn results_are_sealed(
   user: User,
   id: Text,
   add_on_id: Text,
+  scope_id: Text,
 ) -> ProofOnly<Bool> {
   proved require differ_only_in_secrets(one, other, user)
   proved require if is_on_panel(one, user, id) {
@@ -57,7 +68,7 @@ pub fn results_are_sealed(
 
   claim result
 
-  agree(one, other, db => results.get(user, db, id, add_on_id))
+  agree(one, other, db => results.get(user, db, id, add_on_id, scope_id))
 }
 
 pub fn study_keeps_secrets(one: State, other: State, user: User, id: Text) -> ProofOnly<Bool> {
@@ -155,4 +166,40 @@ pub fn withdrawing_keeps_secrets(
     // allow(lost-edit): only the reply matters here.
     answers.withdraw(user, edit changed, id, add_on_id, seen)
   })
+}
+
+// Each call that changes segments, with any arguments.
+pub type SegmentChange =
+  | add(SegmentName)
+  | rename(Text, Edit<SegmentName>)
+  | delete(Seen<Segment>)
+  | move(Text?, List<Text>)
+  | paste(Text?, Text)
+
+pub fn changing_segments_keeps_secrets(
+  one: State,
+  other: State,
+  user: User,
+  edit tx: Tx,
+  id: Text,
+  change: SegmentChange,
+) -> ProofOnly<Bool> {
+  proved require differ_only_in_secrets(one, other, user)
+  proved require is_on_panel(one, user, id) or not is_in_studio(user)
+  claim result
+
+  first = outcome(() => change_segments(copy one, user, edit tx, id, change))
+  second = outcome(() => change_segments(copy other, user, edit tx, id, change))
+  proof_only(first is :refused(_) and identical(first, second))
+}
+
+fn change_segments(take db: State, user: User, edit tx: Tx, id: Text, change: SegmentChange) {
+  // allow(lost-edit): only the refusal matters here.
+  match change {
+    :add(name) => _ = segments.add(user, edit db, edit tx, id, name)
+    :rename(segment_id, name) => _ = segments.rename(user, edit db, id, segment_id, name)
+    :delete(seen) => segments.delete(user, edit db, id, seen)
+    :move(to, tester_ids) => segments.move(user, edit db, id, to, tester_ids)
+    :paste(to, addresses) => _ = segments.paste(user, edit db, edit tx, id, to, addresses)
+  }
 }

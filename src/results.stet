@@ -1,9 +1,10 @@
 // What a study's panel thinks of each add-on.
 part anonymity
+part segment_claims
 
 import server/backend { User }
 import ../share/fairest { Fairest, fairest_prices }
-import ../share/prices { Price, Prices }
+import ../share/prices { Price, Prices, Verdict, group_size }
 import ../share/segment_terms { Scope, Segment }
 import ./access { Visit }
 import ./account
@@ -39,14 +40,15 @@ export query get(
 ) -> Results {
   claim succeeds == access.visit(db, user, study_id, :see_results) returns _
 
-  // Each add-on has a finding, which is worked out from all of its saved answers and no others.
+  // Each add-on has a finding, which is worked out from all of the scope's saved answers and no
+  // others.
   claim if succeeds {
     db.studies.row(study_id) is some(study)
       and result.findings.size == study.add_ons.size
       and every i, finding in result.findings {
         finding.add_on.id == study.add_ons[i].id
           and finding.is_true_of(
-            within(result.scope, saved_answers(db, user, study_id, finding.add_on.id))
+            those_in(result.scope, saved_answers(db, user, study_id, finding.add_on.id))
           )
       }
   }
@@ -61,7 +63,7 @@ export query get(
     result.findings.has(finding)
       and is_permutation(
         result.answers,
-        within(result.scope, saved_answers(db, user, study_id, finding.add_on.id)),
+        those_in(result.scope, saved_answers(db, user, study_id, finding.add_on.id)),
       )
   }
 
@@ -69,28 +71,33 @@ export query get(
     result.chosen?.add_on.id == add_on_id
   }
 
+  // The scope is the one that was asked for. Whichever that is, each row of the comparison has just
+  // its own testers' prices.
+  claim if succeeds
+      and result.chosen is some(finding)
+      and access.visit(db, user, study_id, :see_results) returns granted
+      and granted.segments(db) returns known {
+    result.scope == scope_named(known, scope_id)
+      and compares(result.comparison, known, saved_answers(db, user, study_id, finding.add_on.id))
+  }
+
+  // No answer is lost between the segments, or counted in two of them.
+  claim if succeeds and not result.comparison.is_empty() { adds_up(result.comparison) }
+
   visit = access.visit(db, user, study_id, :see_results)
-  scopes = scopes_of(visit.segments(db))
-  scope = scopes.first_where(it => it.id() == scope_id) else Scope.whole_panel
+  segments = visit.segments(db)
+  scope = choose_scope(segments, scope_id)
   findings = visit.study.add_ons.map(add_on => finding_for(db, user, visit, scope, add_on))
   chosen = findings.first_where(it => it.add_on.id == add_on_id)
     else findings.first()
-    else return Results {
-      scope,
-      findings,
-      chosen: none,
-      answers: [],
-      comparison: compare(scopes, []),
-    }
-
-  everyone = answers_to(db, user, visit, chosen.add_on.id)
-  Results {
-    scope,
-    findings,
-    chosen,
-    answers: within(scope, everyone),
-    comparison: compare(scopes, everyone),
+    else return Results { scope: :whole_panel, findings, chosen: none, answers: [], comparison: [] }
+  answers = answers_in(db, user, visit, scope, chosen.add_on.id)
+  comparison = compare(db, user, visit, segments, chosen.add_on.id)
+  proof if not segments.is_empty() {
+    rows_add_up(comparison, segments, saved_answers(db, user, visit.id, chosen.add_on.id))
   }
+
+  Results { scope, findings, chosen, answers, comparison }
 }
 
 fn scopes_of(segments: [Segment]) -> List<Scope> {
@@ -98,27 +105,51 @@ fn scopes_of(segments: [Segment]) -> List<Scope> {
   segments.map(segment => Scope.segment(segment)) + [Scope.no_segment, Scope.whole_panel]
 }
 
-fn within(scope: Scope, answers: [Answer]) -> List<Answer> {
-  answers.filter(answer => scope.has(answer.segment))
+fn choose_scope(segments: [Segment], id: Str) -> Scope {
+  claim identical(result, scope_named(segments, id))
+
+  scopes_of(segments).first_where(scope => scope.id() == id) else :whole_panel
 }
 
-fn compare(scopes: [Scope], everyone: [Answer]) -> List<Tally> {
-  scopes.map(scope => {
-    panel = within(scope, everyone).map(answer => answer.prices)
-    Tally { scope, fairest: fairest_prices(panel), panel }
-  })
+fn compare(
+  db: State,
+  user: User,
+  visit: Visit,
+  segments: [Segment],
+  add_on_id: Str,
+) -> List<Tally> {
+  proved require may_see_results(db, user, visit)
+  claim compares(result, segments, saved_answers(db, user, visit.id, add_on_id))
+  claim result.is_empty() == segments.is_empty()
+
+  scopes_of(segments).map(scope => tally(db, user, visit, scope, add_on_id))
+}
+
+fn tally(db: State, user: User, visit: Visit, scope: Scope, add_on_id: Str) -> Tally {
+  proved require may_see_results(db, user, visit)
+  claim identical(result.scope, scope)
+  claim result.is_true_of(those_in(scope, saved_answers(db, user, visit.id, add_on_id)))
+
+  answers = answers_in(db, user, visit, scope, add_on_id)
+  panel = answers.map(answer => answer.prices)
+  prove every cents: Int {
+    rejections(answers, cents)
+      == rejections(those_in(scope, saved_answers(db, user, visit.id, add_on_id)), cents)
+  }
+
+  Tally { scope, fairest: fairest_prices(panel), panel }
 }
 
 fn finding_for(db: State, user: User, visit: Visit, scope: Scope, add_on: state.AddOn) -> Finding {
   proved require may_see_results(db, user, visit)
   claim result.add_on.id == add_on.id and result.pick == visit.pick(db, add_on.id)
-  claim result.is_true_of(within(scope, saved_answers(db, user, visit.id, add_on.id)))
+  claim result.is_true_of(those_in(scope, saved_answers(db, user, visit.id, add_on.id)))
 
-  answers = within(scope, answers_to(db, user, visit, add_on.id))
+  answers = answers_in(db, user, visit, scope, add_on.id)
   panel = answers.map(answer => answer.prices)
   prove every cents: Int {
     rejections(answers, cents)
-      == rejections(within(scope, saved_answers(db, user, visit.id, add_on.id)), cents)
+      == rejections(those_in(scope, saved_answers(db, user, visit.id, add_on.id)), cents)
   }
 
   Finding {
@@ -127,6 +158,13 @@ fn finding_for(db: State, user: User, visit: Visit, scope: Scope, add_on: state.
     fairest: fairest_prices(panel),
     pick: visit.pick(db, add_on.id),
   }
+}
+
+fn answers_in(db: State, user: User, visit: Visit, scope: Scope, add_on_id: Str) -> List<Answer> {
+  proved require may_see_results(db, user, visit)
+  claim is_permutation(result, those_in(scope, saved_answers(db, user, visit.id, add_on_id)))
+
+  answers_to(db, user, visit, add_on_id).filter(answer => scope.has(answer.segment))
 }
 
 // These are in order of price, so their order says nothing about who gave them.
@@ -181,15 +219,15 @@ spec fn is_in_order(answers: [Answer]) -> Bool { answers.sorted((a, b) => a.plac
 
 spec fn Finding.is_true_of(self, answers: [Answer]) -> Bool {
   opaque
-  @answer_count == answers.size
-    and if @fairest is some(found) {
-      found.ranges.size > 0 and every cents: Int {
-        rejections(answers, cents) >= found.rejections
-          and found.has(cents) == (rejections(answers, cents) == found.rejections)
-      }
-    } else {
-      answers.is_empty()
-    }
+  @answer_count == answers.size and is_fairest_for(@fairest, answers)
+}
+
+spec fn is_fairest_for(fairest: Fairest?, answers: [Answer]) -> Bool {
+  found = fairest else return answers.is_empty()
+  found.ranges.size > 0 and every cents: Int {
+    rejections(answers, cents) >= found.rejections
+      and found.has(cents) == (rejections(answers, cents) == found.rejections)
+  }
 }
 
 spec fn rejections(answers: [Answer], cents: Int) -> Int {

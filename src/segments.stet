@@ -13,6 +13,8 @@ export mutation add(
   study_id: Text,
   name: SegmentName,
 ) -> Text {
+  claim identical(db, State { ..old db, segments: db.segments })
+
   others = access.visit(db, user, study_id, :segment).segments(db)
   if others.size >= max_segments {
     fail calls.invalid("A study can have up to {max_segments} segments.")
@@ -30,6 +32,9 @@ export mutation rename(
   id: Text,
   change: Edit<SegmentName>,
 ) -> SegmentName {
+  claim identical(db, State { ..old db, segments: db.segments })
+  claim db.segments.differs_only_at(old db.segments, (study_id, id))
+
   others = access.visit(db, user, study_id, :segment).segments(db).filter(other => other.id != id)
   name = free_name(change.over(saved_name(db, study_id, id)), others)
   db.segments.put((study_id, id), name)
@@ -37,11 +42,29 @@ export mutation rename(
 }
 
 export mutation delete(user: User, edit db: State, study_id: Text, seen: Seen<Segment>) {
+  claim identical(db, State { ..old db, segments: db.segments, placings: db.placings })
+  claim db.segments.differs_only_at(old db.segments, (study_id, seen.value.id))
+
+  // Its testers are in no segment, and everyone else stays where they were.
+  claim if succeeds {
+    every key: (Text, Text) {
+      was = (old db).placings.row(key)
+      db.placings.row(key) == if key.0 == study_id and was == seen.value.id { none } else { was }
+    }
+  }
+
   _ = access.visit(db, user, study_id, :segment)
   id = seen.value.id
   seen.check_unchanged(Segment { id, name: saved_name(db, study_id, id) })
   db.segments.remove((study_id, id))
-  for key in db.placings.all().under(study_id).keys() {
+  spec placings_before = db.placings
+  placed = db.placings.all().under(study_id).keys()
+  for done, key in placed {
+    invariant every place: (Text, Text) {
+      was = placings_before.row(place)
+      db.placings.row(place) == if placed[..done].has(place) and was == id { none } else { was }
+    }
+
     if db.placings.get(key) == id { db.placings.remove(key) }
   }
 }
@@ -54,6 +77,18 @@ export mutation move(
   segment_id: Text?,
   tester_ids: List<Text>,
 ) {
+  claim identical(db, State { ..old db, placings: db.placings })
+  claim succeeds
+    == (access.visit(old db, user, study_id, :segment) returns _
+      and (if segment_id is some(id) { db.segments.row((study_id, id)) is not none })
+      and every id in tester_ids { db.seats.row((study_id, id)) is not none })
+
+  // They all move or none of them does, and nobody else moves.
+  claim every key: (Text, Text) {
+    is_moved = succeeds and key.0 == study_id and tester_ids.has(key.1)
+    db.placings.row(key) == if is_moved { segment_id } else { (old db).placings.row(key) }
+  }
+
   _ = access.visit(db, user, study_id, :segment)
   if segment_id is some(id) and not db.segments.has((study_id, id)) {
     fail calls.not_found("That segment has been deleted, so nobody was moved.")
@@ -81,6 +116,11 @@ export mutation paste(
   segment_id: Text?,
   addresses: Text,
 ) -> Matches {
+  claim identical(db, State { ..old db, placings: db.placings })
+  claim if fails {
+    every key: (Text, Text) { db.placings.row(key) == (old db).placings.row(key) }
+  }
+
   _ = access.visit(db, user, study_id, :segment)
   entries = entries_in(addresses)
   var tester_ids = List<Text>(), matched = Set<Text>()

@@ -88,7 +88,16 @@ export mutation duplicate(user: User, edit db: State, edit tx: Tx, id: Text) -> 
   details = StudyDetails { ..original.details, title }
   new_id = tx.new_id()
   db.studies.insert(new_id, Study { producer_id: user.id, details, add_ons: original.add_ons })
-  for segment in visit.segments(db) { db.segments.put((new_id, segment.id), segment.name) }
+  spec segments_before = db.segments
+  for segment in visit.segments(db) {
+    invariant every key: (Text, Text) {
+      db.segments.row(key) == segments_before.row(key)
+        or (key.0 == new_id and db.segments.row(key) is not none)
+    }
+
+    db.segments.put((new_id, segment.id), segment.name)
+  }
+
   new_id
 }
 

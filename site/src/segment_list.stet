@@ -3,7 +3,7 @@ import calls
 import editing { Draft }
 import icons { Icon }
 import widgets/dialog
-import ../../share/segment_terms { Segment }
+import ../../share/segment_terms { Segment, SegmentName }
 import ../../src/panel { Tester }
 import ../../src/segments
 import ../../src/studies { StudySummary }
@@ -89,7 +89,7 @@ view SegmentButtons(study_id: Text, segment: Segment) {
 }
 
 view RenameDialog(study_id: Text, segment: Segment, on.close) {
-  var draft = Draft.of(segment.name)
+  var draft = Draft<SegmentName>.of(segment.name)
 
   <FormDialog label="Rename the segment" on.close={on.close()}>
     <form

@@ -1,0 +1,115 @@
+// What the results' claims about segments mean, and why the segments add up. None of this runs.
+part of results
+
+spec fn scope_named(segments: [Segment], id: Str) -> Scope {
+  if segments.first_where(segment => segment.id == id) is some(found) { return :segment(found) }
+  if id == "none" and not segments.is_empty() { :no_segment } else { :whole_panel }
+}
+
+spec fn counts_in(answer: Answer, scope: Scope) -> Bool {
+  match (scope, answer.segment) {
+    (:whole_panel, _) | (:no_segment, none) => true
+    (:segment(asked_for), some(own)) => own.id == asked_for.id
+    (:segment(_), none) | (:no_segment, some(_)) => false
+  }
+}
+
+spec fn those_in(scope: Scope, answers: [Answer]) -> List<Answer> {
+  answers.filter(answer => counts_in(answer, scope))
+}
+
+spec fn Tally.is_true_of(self, answers: [Answer]) -> Bool {
+  opaque
+  is_permutation(@panel, answers.map(answer => answer.prices)) and is_fairest_for(@fairest, answers)
+}
+
+// There's a row for each segment, for "No segment" and for the whole panel, in that order.
+spec fn compares(rows: [Tally], segments: [Segment], answers: [Answer]) -> Bool {
+  opaque
+  if segments.is_empty() { return rows.is_empty() }
+  rows.size == segments.size + 2
+    and (every i, segment in segments { rows[i].scope == Scope.segment(segment) })
+    and rows[segments.size].scope == :no_segment
+    and rows[segments.size + 1].scope == :whole_panel
+    and every row in rows { row.is_true_of(those_in(row.scope, answers)) }
+}
+
+// At any price, the other rows add up to the last one in each of the three groups.
+spec fn adds_up(rows: [Tally]) -> Bool {
+  opaque
+  rows.last() is some(whole) and every cents: Int {
+    every verdict: Verdict {
+      rows[..rows.size - 1].sum(row => group_size(row.panel, cents, verdict))
+        == group_size(whole.panel, cents, verdict)
+    }
+  }
+}
+
+proof fn rows_add_up(rows: [Tally], segments: [Segment], answers: [Answer]) {
+  require compares(rows, segments, answers) and not segments.is_empty()
+  require access.are_distinct(segments)
+  require every answer in answers { answer.segment is none or is_among(answer, segments) }
+  claim adds_up(rows)
+
+  prove every cents: Int {
+    every verdict: Verdict {
+      rows[..rows.size - 1].sum(row => group_size(row.panel, cents, verdict))
+        == group_size(rows[rows.size - 1].panel, cents, verdict)
+    }
+  } by {
+    group_adds_up(rows, segments, answers, cents, verdict)
+  }
+}
+
+proof fn group_adds_up(
+  rows: [Tally],
+  segments: [Segment],
+  answers: [Answer],
+  cents: Int,
+  verdict: Verdict,
+) {
+  require compares(rows, segments, answers) and not segments.is_empty()
+  require access.are_distinct(segments)
+  require every answer in answers { answer.segment is none or is_among(answer, segments) }
+  claim rows[..rows.size - 1].sum(row => group_size(row.panel, cents, verdict))
+    == group_size(rows[rows.size - 1].panel, cents, verdict)
+
+  segments_add_up(rows[..segments.size], segments, answers, cents, verdict)
+  row_counts(rows[segments.size], answers, cents, verdict)
+  row_counts(rows[segments.size + 1], answers, cents, verdict)
+}
+
+spec fn is_among(answer: Answer, segments: [Segment]) -> Bool {
+  segments.any(segment => counts_in(answer, :segment(segment)))
+}
+
+// No two segments have the same id, so their rows count each of their answers once.
+proof fn segments_add_up(
+  rows: [Tally],
+  segments: [Segment],
+  answers: [Answer],
+  cents: Int,
+  verdict: Verdict,
+) {
+  require access.are_distinct(segments) and rows.size == segments.size
+  require every i, row in rows {
+    row.scope == Scope.segment(segments[i]) and row.is_true_of(those_in(row.scope, answers))
+  }
+
+  claim rows.sum(row => group_size(row.panel, cents, verdict)) == answers.count(
+    answer => is_among(answer, segments) and answer.prices.verdict(cents) == verdict
+  )
+
+  if rows.size > 0 {
+    last = rows.size - 1
+    segments_add_up(rows[..last], segments[..last], answers, cents, verdict)
+    row_counts(rows[last], answers, cents, verdict)
+  }
+}
+
+proof fn row_counts(row: Tally, answers: [Answer], cents: Int, verdict: Verdict) {
+  require row.is_true_of(those_in(row.scope, answers))
+  claim group_size(row.panel, cents, verdict) == answers.count(
+    answer => counts_in(answer, row.scope) and answer.prices.verdict(cents) == verdict
+  )
+}
