@@ -103,7 +103,7 @@
   around it are dropped, and differs from the others, "Whole panel" and "No segment", ignoring case.
 - Deleting a segment asks first. It goes ahead even if testers are moved into it meanwhile.
 - Ticked testers move together. If the segment has gone, or one of them has left the panel, nobody
-  moves, and the page says why.
+  moves, and the page says why. The rest stay ticked, so they can then be moved.
 - A paste has up to 2,000 different entries, between commas, semicolons, spaces or line breaks, and a
   longer one is refused whole. It moves everyone on the panel whose address is there, in any case,
   to a segment or to "No segment", and seats nobody. Each entry that didn't match is listed once.
@@ -115,3 +115,4 @@
 - "Compare segments" has a row for each segment, "No segment" and the whole panel, whichever is
   chosen. It, the choice, and the "Segment" column of "Every answer" and its CSV are there only if
   the study has a segment.
+- In the CSV, a segment's name that a spreadsheet would change, such as 3-4, has a ' before it.

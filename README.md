@@ -10,6 +10,7 @@ That needs Node 22.15 or later. Open http://127.0.0.1:8081, and then:
 2. Start a study, describe its add-ons, and open it.
 3. Under Panel, choose testers or share a link. Anyone can create a tester's account, with a code that's mailed to them. `stet run` prints the mail.
 4. Watch the results come in, and try prices on the chart. Close the study to show them to the panel.
+5. To compare parts of the panel, such as payers and the rest, add segments under Panel. Tick testers or paste their addresses to sort them, and then choose a segment under Results.
 
 NOTES.md has the rules, and what was decided where SPEC.md is silent.
 
@@ -27,23 +28,33 @@ NOTES.md has the rules, and what was decided where SPEC.md is silent.
 
 - Unless their screen is behind, a tester's prices for an open study are accepted, saved as they were sent, and can be withdrawn. They can read them back, even after the close. Giving or withdrawing prices touches no other answer.
 - Only one function can look inside saved prices, and it gives exactly what's saved. It gives a tester their own once the study opens, and the others' once it closes and no sooner. It gives the studio everyone's, and a stranger none.
-- An add-on's count, its fairest prices and its list of answers come from every answer that the panel has saved for it, each once, and from no others. The studio's results have the pick that's saved for it.
+- An add-on's count, its fairest prices and its list of answers come from every answer that the panel has saved for it, each once, and from no others. That's so for the whole panel whatever its segments are. The studio's results have the pick that's saved for it.
+
+**Segments**
+
+- The studio gets the results of the segment that it asks for, or of "No segment", and they come from just those testers' answers. If there's no such segment, it gets the whole panel's.
+- Whichever is chosen, the comparison has a row for each segment, for "No segment" and for the whole panel, each with just its own testers' prices and their fairest prices. At any trial price, the other rows add up to the whole panel's in each of the three groups.
+- Adding, renaming or deleting a segment, moving testers or pasting addresses alters no study, panel, prices or pick.
+- A move takes all of its testers and nobody else. It's refused, and moves nobody, just if the caller doesn't run the study, the segment has gone or one of them isn't on the panel. A paste that's refused moves nobody too.
+- Deleting a segment puts its testers in "No segment", and moves nobody else.
 
 **What a tester is told**
 
 - Testers are never told who gave which prices. Deal the others' prices out among them in any way, and a tester is sent exactly the same results.
 - Until the close, asking for the results gets the same refusal whatever the others have said. At any stage, the others' prices make no difference to a tester's list of studies, a study's summary, its panel, a link's preview, or reading, giving or withdrawing their own prices. That includes refusals.
 - If a tester is promoted, that still holds for each study whose panel they're on, including its entry in their list and its place there.
-- The studio's picked prices make no difference to any of those, or to a tester's results.
+- The studio's picked prices and its segments make no difference to any of those, or to a tester's results, whichever segment they ask for.
+- A tester who tries to change their study's segments is refused, in the same way whatever segments there are, even if they've been promoted.
 
 **Who may do what**
 
-- The test of who may read a study, see its results or its panel, change it, pick its prices or answer it allows just what NOTES.md says, no more and no less. Nobody joins by a link without its code, or while it's turned off.
+- The test of who may read a study, see its results or its panel, change it, pick its prices, change its segments or answer it allows just what NOTES.md says, no more and no less. Nobody joins by a link without its code, or while it's turned off.
 - Nobody who is in the studio joins a panel or is put on one. Removing a tester bars them from its link, and touches nobody else's seat or prices.
 - When an admin makes a producer or an admin a tester, they're barred from each draft or open study whose panel they aren't on. That's every unfinished study that they could watch. Giving any other role, or correcting an invitee's, bars nobody. Either way, the call alters no panel and no prices.
 - No call to the server can break these rules, which are also checked at every save:
   - Testers give only their own prices, for an add-on of an open study whose panel they're on. Taking someone off a panel takes their prices too.
-  - Only its producer or an admin changes a study, its panel or its picked prices, except that a tester who hasn't been removed may join while its link is on.
+  - Only its producer or an admin changes a study, its panel, its segments or its picked prices, except that a tester who hasn't been removed may join while its link is on.
+  - Only someone on a panel is in one of its study's segments. Whoever leaves the panel leaves their segment, and nobody is left in one that's deleted.
   - Nobody gets a seat on a panel that they're barred from, and a bar lasts as long as its study.
   - A study goes from draft to open to closed, and isn't deleted while it has prices. Once it's open, its add-ons and currency are fixed. Once it's closed, so are its panel and their prices.
 
@@ -51,7 +62,7 @@ NOTES.md has the rules, and what was decided where SPEC.md is silent.
 
 - They take it that sign-in found the right person, and that Stet's store works as it says. They don't cover a call that panics, or how long a reply takes.
 - They end at the server's reply and at the arithmetic. The page that puts those together is only tested.
-- The proofs of what a tester is told cover just the calls that are named above, so a new call needs its own in src/privacy.stet. In a promoted tester's list, they leave out the entries for the studio's other studies.
+- The proofs of what a tester is told cover just the calls that are named above, so a new call needs its own in src/privacy.stet. In a promoted tester's list, they leave out the entries for the studio's other studies. A copy of their study is one of those, and has its segments' names.
 - They go by each account's role and bars, and can't cover what someone is told or can guess.
 - The rules for saved data are about each change. They don't look at rows that another release saved.
 
@@ -61,16 +72,18 @@ That a tester's four prices rise strictly is part of their type, and is checked 
 
 `stet test --scripts` covers the rest, mostly by opening the real page against the real server as several people.
 
-- All that the page shows, including the drawing of the curves, searching the answers, and what it does when "Try a price" is given something that isn't a price.
-- That no other route gives away another tester's prices, who gave which, or a picked price. Scenes are played twice, with only that secret changed, and the replies are compared. One has a promoted tester.
+- All that the page shows, including the drawing of the curves, searching the answers, the CSV, the counts in "Compare segments", and what it does when "Try a price" is given something that isn't a price.
+- That no other route gives away another tester's prices, who gave which, a picked price or a segment. Scenes are played twice, with only that secret changed, and the replies are compared. Two have a promoted tester.
 - That over a whole series of role changes, additions, removals and restarts, a tester can have a seat just if they've never had the studio's view of that study. The series are drawn at random.
 - What a barred person's refusal says, and that "Choose testers" leaves them out.
 - That a study's link is sent only to those who run it, and that turning it on again gives a new one.
+- Which names a segment may have, that a study has at most eight, their order, and that a copy has them empty.
+- Which testers a paste finds, what it reports, and its limit of 2,000.
 - That a picked price is saved as it was sent.
 - That a disabled tester's prices stay, and so still count.
 - That the calls for a draft, a picture or the panel ask for the right permission, and who may manage accounts.
 - That people can do the rest of what they should be able to, and what happens with a screen that's behind, a race with the close, a lost reply or a restart.
-- The built server at full size. One script checks a study of 500 testers and 20 add-ons against a plain count of every cent.
+- The built server at full size. One script checks a study of 500 testers, 20 add-ons and 8 segments against a plain count of every cent, and that each segment's results come within a second.
 
 Nothing stops one person from joining by a link with two email addresses. If that matters, choose the panel by hand. A bar is on an account too, so it doesn't stop a former producer who makes another.
 
@@ -81,9 +94,10 @@ Saved data can't tell who was demoted before the app had bars, so those people a
 - share/prices.stet and share/fairest.stet have the arithmetic, which the server and the page both use.
 - src/state.stet has the saved data and its rules, and src/access.stet says who may see and do what. Most other files in src/ export what the page calls.
 - src/privacy.stet and src/anonymity.stet never run. They prove that a tester's replies give no secret away.
+- src/segment_claims.stet never runs either. It proves that the segments add up.
 - site/src/ is the page, starting at app.stet.
 
-The page uses Stet's look, data_table, sortable, uploads, icons, dialog, toasts, tabs, menus, tooltips and combobox. The chart is drawn by hand, since there's no part for charts.
+The page uses Stet's look, data_table, sortable, uploads, icons, dialog, toasts, tabs, menus, tooltips and combobox. The chart is drawn by hand, since there's no part for charts. Addresses are pasted into a plain text box and not into combobox's chips, since there can be 2,000 and the server matches them all at once.
 
 ## Putting it online
 Stet's pages are experimental, and `stet doc KNOWN.pages` lists their known bugs.
