@@ -2,10 +2,12 @@
 
 ## Open questions
 
-- A copy of a study has its segments, and the whole studio can read a copy. So a promoted tester can
-  read the names of their own study's segments in a copy that someone else makes, though never who
-  was in them. A copy is taken to be another study. Should it be kept from them?
-- Do repeats count toward a paste's 2,000 addresses? They're said not to matter, so they don't.
+- Should "Copy with its panel" bring a tester who has since been made a producer or an admin? The
+  ticket leaves out only disabled accounts, but nobody in the studio is put on a panel. That rule is
+  kept, so they're left out and named.
+- A copy is read like any other study. So that promoted tester can read the copy's Panel, and learn
+  who was on their own panel and in which segment, themselves included. When that was settled, a
+  copy showed only the segments' names. Is it still wanted?
 
 ## Rules that must always hold
 
@@ -56,13 +58,23 @@
 
 - Segments are the studio's own notes. A study's producer or an admin changes them, at any stage,
   even after the close. The rest of the studio can only read them.
-- Each tester on a panel is in one segment or in "No segment", where everyone starts. Someone who
-  leaves the panel leaves their segment, and a deleted segment's testers are in "No segment".
+- Each tester on a panel is in one segment or in "No segment", where everyone starts unless they're
+  copied with the panel. Someone who leaves the panel leaves their segment, and a deleted segment's
+  testers are in "No segment".
 - Every answer counts in exactly one segment or in "No segment". So at any trial price, those add up
   to the whole panel, in each of the three groups.
 - Segments make no difference to what a tester is shown or sent about their study, before or after
   the close, even if they're promoted.
 - No change to segments alters a panel, anyone's prices, a pick or the whole panel's figures.
+
+### Copies
+
+- Whoever has the studio's view of a study can copy it, at any stage, with or without its panel. The
+  copy is a draft that they run. It's another study, which is read like any other.
+- Copying changes nothing in the original. Afterwards, changing one study's panel, segments or
+  prices doesn't change the other's.
+- A new copy has no prices. Everyone on its panel is on the original's, and is in the segment of the
+  same name, or in "No segment" in both.
 
 ## Other rules that a user would notice
 
@@ -86,8 +98,16 @@
   the count in the question may be old, and a removal deletes prices that have only just come.
 - Nobody is mailed when they're put on a panel, or when a study opens or closes.
 - A study can be deleted only if it isn't closed and has no prices.
-- Any producer can copy a study to a draft of their own, which has its add-ons, its segments
-  with nobody in them, and no panel.
+- A copy has the study's details, add-ons and segments, with no picks and its link off. "Copy to a
+  new draft" gives it no panel.
+- "Copy with its panel" also seats the testers, including invitees, who all join at the time of the
+  copy. It's one step, so a copy that fails leaves no draft.
+- It leaves out anyone whose account is disabled, who is now in the studio, or whose invitation has
+  been withdrawn, and gives the first of those reasons that applies. The last has no name to show.
+- The copy's Panel then says how many were copied and who was left out, or that there were no
+  testers to copy. That stays until it's dismissed or the page is left, as by a reload or another of
+  the study's tabs, and doesn't come back.
+- Removals and bars aren't copied, so someone who was kept off the original can join the copy.
 - Shares of the panel are rounded to whole percents, so three may not add up to 100. One that's under
   1% or over 99% has a decimal, so 0% is always nobody and 100% is everybody.
 - Escape or a click outside a dialog asks before it discards any typing. Cancel doesn't ask.
@@ -105,8 +125,9 @@
 - Ticked testers move together. If the segment has gone, or one of them has left the panel, nobody
   moves, and the page says why. The rest stay ticked, so they can then be moved.
 - A paste has up to 2,000 different entries, between commas, semicolons, spaces or line breaks, and a
-  longer one is refused whole. It moves everyone on the panel whose address is there, in any case,
-  to a segment or to "No segment", and seats nobody. Each entry that didn't match is listed once.
+  longer one is refused whole. Repeats don't count. It moves everyone on the panel whose address is
+  there, in any case, to a segment or to "No segment", and seats nobody. Each entry that didn't
+  match is listed once.
 - The studio's results are for "Whole panel", a segment or "No segment", as if its testers were the
   whole panel. The choice survives a reload and a change of add-on, and changing it keeps the trial
   price. If the chosen segment is deleted, they're the whole panel's. An add-on still has one pick.
