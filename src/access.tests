@@ -148,7 +148,7 @@ fn set_up_users(name: Str) -> Customer {
     staff: [copy admin, copy clerk],  // They may see every user's data.
     staff_only: [
       "/_calls/people/*", "/_calls/studies/create", "/_calls/studies/update",
-      "/_calls/studies/duplicate",
+      "/_calls/studies/duplicate", "/_calls/copies/*",
       "/_calls/studies/delete", "/_calls/add_ons/*",
       "/_calls/links/switch", "/_calls/panel/*",
       "/_calls/picks/*", "/_calls/segments/*",

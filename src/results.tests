@@ -6,6 +6,7 @@ import ../share/prices { Opinion, prices_of }
 import ../share/study_terms { Currency, StudyDetails }
 import ./account { joined, signed_in }
 import ./answers { giving }
+import ./copies
 import ./main { play }
 import ./panel { seated }
 import ./people { id_of, invited }
@@ -660,6 +661,7 @@ fn told_about(scene: Scene, segment: Segment, tester: TestClient) -> List<(Int, 
     tester.post_call(Server.studies.list()),
     tester.post_call(Server.studies.get(scene.id)),
     tester.post_call(Server.studies.duplicate(scene.id)),
+    tester.post_call(Server.copies.with_panel(scene.id)),
     tester.post_call(Server.panel.get(scene.id)),
     tester.post_call(Server.answers.mine(scene.id)),
     tester.post_call(Server.results.get(scene.id, scene.caves)),

@@ -6,6 +6,7 @@ import ./account
 import ./account_mail
 import ./add_ons
 import ./answers
+import ./copies
 import ./links
 import ./panel
 import ./people
@@ -30,6 +31,7 @@ pub fn add(edit router: backend.Router) {
   account.add_routes(edit router)
   add_ons.add_routes(edit router)
   answers.add_routes(edit router)
+  copies.add_routes(edit router)
   links.add_routes(edit router)
   panel.add_routes(edit router)
   people.add_routes(edit router)

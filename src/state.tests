@@ -248,3 +248,24 @@ test "only the panel is in segments, and only in its study's" {
 
   expect is_saved == is_taken_out
 }
+
+fn start_quins(edit db: State) {
+  db.studies.put("new", Study { ..study_at(:draft), producer_id: "quin" })
+  db.segments.put(("new", "payers"), "Payers")
+  db.seats.put(("new", "ann"), Moment.epoch())
+}
+
+test "starting a study lets a producer fill its panel and its segments, and no other study's" {
+  study_id = each("new", "s", "missing")
+  may_seat = is_allowed_from(with_a_payer(), "quin", db => {
+    start_quins(edit db)
+    db.seats.put((study_id, "cy"), Moment.epoch())
+  })
+
+  may_place = is_allowed_from(with_a_payer(), "quin", db => {
+    start_quins(edit db)
+    db.placings.put((study_id, "ann"), "payers")
+  })
+
+  expect may_seat == (study_id == "new") and may_place == (study_id == "new")
+}

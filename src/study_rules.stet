@@ -35,12 +35,18 @@ pub fn only_own_panels(before: State, after: State, tx: Tx) -> Bool {
   )
     and after.seats.all_changes(before.seats, ((study_id, tester_id), _, seat) => {
       is_in_charge(before, tx, study_id)
+        or is_starting(before, after, tx, study_id)
         or (seat is not none and tester_id == tx.user_id and may_use_link(before, tx, study_id))
     })
 }
 
 fn is_in_charge(db: State, tx: Tx, study_id: Str) -> Bool {
   db.studies.get(study_id) is some(study) and study.is_run_by(tx.user_id, tx.role)
+}
+
+// A copy gets its panel in the change that starts it.
+fn is_starting(before: State, after: State, tx: Tx, study_id: Str) -> Bool {
+  not before.studies.has(study_id) and is_in_charge(after, tx, study_id)
 }
 
 fn may_use_link(db: State, tx: Tx, study_id: Str) -> Bool {
@@ -150,10 +156,9 @@ pub fn only_own_segments(before: State, after: State, tx: Tx) -> Bool {
   after.segments.all_changes(before.segments, ((study_id, _), _, _) => {
     is_in_charge(before, tx, study_id) or is_in_charge(after, tx, study_id)
   })
-    and after.placings.all_changes(
-      before.placings,
-      ((study_id, _), _, _) => is_in_charge(before, tx, study_id),
-    )
+    and after.placings.all_changes(before.placings, ((study_id, _), _, _) => {
+      is_in_charge(before, tx, study_id) or is_starting(before, after, tx, study_id)
+    })
 }
 
 // This can be broken by placing a tester, by removing a seat, or by removing a segment.

@@ -1,0 +1,233 @@
+import calls { Seen }
+import tasks
+import server/scenarios { TestClient, checkpoint, kill, start, wait }
+import ../share/fairest { Fairest, PriceRange }
+import ../share/prices { prices_of }
+import ../share/segment_terms { Segment }
+import ./account { joined, signed_in }
+import ./answers { giving, own_prices }
+import ./links { new_code }
+import ./main { play }
+import ./panel { Panel, seated, seated_invitee, testers }
+import ./people { id_of, invited }
+import ./picks
+import ./results { Results }
+import ./roles { give_role }
+import ./segments { add_segment, moving }
+import ./stages { opened, opening }
+import ./studies { Scene, StudySummary }
+
+with scenarios
+
+// Pia's study is open, its link is on, and she has picked $2.99 for Caves, which everyone has
+// priced. They're sorted as in `first_panel`. Payers and Free are returned too.
+fn first_round() -> (Scene, Segment, Segment) {
+  scene = opened()
+  for (name, prices) in [
+    ("ann", prices_of(4, 6, 9, 12)), ("bo", prices_of(5, 8, 10, 15)),
+    ("cy", prices_of(0.50, 1, 2, 3)), ("di", prices_of(0, 1, 2, 4)), ("flo", prices_of(2, 3, 5, 8)),
+  ] {
+    _ = seated(scene, name).send(giving(scene, scene.caves, prices))
+  }
+
+  (payers, free) = (add_segment(scene, "Payers"), add_segment(scene, "Free"))
+  scene.pia.send(moving(scene, payers, ["ann", "bo"]))
+  scene.pia.send(moving(scene, free, ["cy", "di"]))
+  scene.pia.send(Server.picks.set(scene.id, scene.caves, Seen.of(none), 2.99))
+  _ = new_code(scene)
+  (scene, payers, free)
+}
+
+const first_panel: List<Text> = [
+  "ann: Payers", "bo: Payers", "cy: Free", "di: Free", "flo: No segment",
+]
+
+fn seating(scene: Scene) -> List<Text> {
+  testers(scene).map(tester => "{tester.name}: {tester.segment}").sorted()
+}
+
+// In the scene that's returned, `pia` is whoever made the copy.
+fn copied_by(producer: TestClient, scene: Scene) -> (Scene, Copied) {
+  copied = producer.send(Server.copies.with_panel(scene.id))
+  (Scene { ..scene, pia: producer, id: copied.study_id }, copied)
+}
+
+fn reasons(copied: Copied) -> List<Text> {
+  copied.left_out.map(person => "{person.name else "?"}: {person.reason.name}").sorted()
+}
+
+fn caves_in(scene: Scene, scope_id: Str = "") -> Results {
+  scene.pia.send(Server.results.get(scene.id, scene.caves, scope_id))
+}
+
+// All that the studio can read about a study.
+fn everything_in(scene: Scene) -> (StudySummary, Panel, Results) {
+  (scene.summary(), scene.pia.send(Server.panel.get(scene.id)), caves_in(scene))
+}
+
+fn titles(person: TestClient) -> List<Text> {
+  person.send(Server.studies.list()).map(study => Text(study.details.title))
+}
+
+test "a closed study's testers join its copy now, in their segments, and nothing else comes" {
+  play(() => {
+    (scene, _, _) = first_round()
+    scene.pia.send(Server.stages.close(scene.id))
+    wait(24h)
+    (before, since) = (everything_in(scene), checkpoint())
+    (second, copied) = copied_by(scene.pia, scene)
+    expect copied.count == 5 and copied.left_out.is_empty() and seating(second) == first_panel
+    expect testers(second)
+      .all(it => it.answered == 0 and since.at <= it.joined.ms() <= checkpoint().at)
+
+    (study, roster, results) = everything_in(second)
+    expect study.stage == :draft and study.add_ons == before.0.add_ons and roster.join_code is none
+    expect results.findings.map(finding => (finding.answer_count, finding.pick))
+      == [(0, none), (0, none)]
+    expect everything_in(scene) == before
+
+    ann = signed_in("ann")
+    expect titles(scene.pia) == ["Launch (copy)", "Launch"] and titles(ann) == ["Launch"]
+    expect ann.send(Server.studies.get(second.id)) fails e and e.kind is :not_found
+    wait(1m)
+    expect since.outgoing_calls("MAIL").is_empty()
+  })
+}
+
+test "a second round starts blank, and its prices count only there" {
+  play(() => {
+    ((scene, payers, _), ann, bo) = (first_round(), signed_in("ann"), signed_in("bo"))
+    scene.pia.send(Server.stages.close(scene.id))
+    (second, _) = copied_by(scene.pia, scene)
+    scene.pia.send(opening(second))
+    expect own_prices(second, ann) == [none, none]
+    _ = ann.send(giving(second, second.caves, prices_of(1, 2, 3, 4)))
+    for scope_id in [payers.id[..], ""] {
+      results = caves_in(second, scope_id)
+      expect results.scope.id() == scope_id and results.answers.size == 1
+      expect results.chosen?.fairest
+        == Fairest { ranges: [PriceRange { low: 101, high: 399 }], rejections: 0 }
+    }
+
+    original = caves_in(scene)
+    two_ranges = [PriceRange { low: 201, high: 299 }, PriceRange { low: 501, high: 799 }]
+    expect original.chosen?.fairest == Fairest { ranges: two_ranges, rejections: 2 }
+    expect original.answers.size == 5 and original.chosen?.pick == 2.99
+    expect bo.send(Server.results.get(scene.id, scene.caves)).answers.size == 5
+    expect bo.send(Server.results.get(second.id, second.caves)) fails e and e.kind is :forbidden
+  })
+}
+
+test "a colleague runs his copy, and changing either study leaves the other alone" {
+  play(() => {
+    ((scene, payers, free), (quin, _)) = (first_round(), invited("quin", :producer))
+    before = everything_in(scene)
+    (quins, _) = copied_by(quin, scene)
+    expect quins.summary().part == :producer and quins.summary().producer == "quin"
+    expect scene.pia.send(Server.studies.get(quins.id)).part == :colleague
+    expect scene.pia.send(moving(quins, payers, ["di"])) fails e and e.kind is :forbidden
+
+    quin.send(moving(quins, payers, ["cy"]))
+    quin.send(Server.panel.remove(quins.id, id_of(quin, "flo")))
+    quin.send(Server.segments.delete(quins.id, Seen.of(free)))
+    kill()
+    start([])
+    expect seating(quins) == ["ann: Payers", "bo: Payers", "cy: Payers", "di: No segment"]
+    expect seating(scene) == first_panel and everything_in(scene) == before
+
+    his = everything_in(quins)
+    scene.pia.send(Server.panel.remove(scene.id, id_of(quin, "ann")))
+    scene.pia.send(Server.segments.delete(scene.id, Seen.of(payers)))
+    expect everything_in(quins) == his
+  })
+}
+
+test "a tester can't copy their study, even if they're promoted" {
+  play(() => {
+    (scene, _, _) = first_round()
+    give_role("bo", each(:tester, :admin))
+    expect copied_by(signed_in("bo"), scene) fails e and e.kind is :forbidden
+    expect copied_by(joined("mal"), scene) fails e and e.kind is :not_found
+    expect titles(scene.pia) == ["Launch"]
+  })
+}
+
+test "a disabled tester is left out, and starts in no segment if she's added later" {
+  play(() => {
+    (scene, _, _) = first_round()
+    di = id_of(scene.pia, "di")
+    scene.pia.send(Server.people.set_disabled(di, true))
+    (second, copied) = copied_by(scene.pia, scene)
+    expect copied.count == 4 and reasons(copied) == ["di: disabled"]
+    expect caves_in(scene).answers.any(answer => answer.name == "di")
+
+    scene.pia.send(Server.people.set_disabled(di, false))
+    expect seating(second) == ["ann: Payers", "bo: Payers", "cy: Free", "flo: No segment"]
+    scene.pia.send(Server.panel.add(second.id, [di]))
+    expect seating(second).has("di: No segment")
+  })
+}
+
+test "an invitee comes too, and not someone who was removed or who joins afterwards" {
+  play(() => {
+    (scene, _, free) = first_round()
+    _ = seated_invitee(scene, "ivy")
+    scene.pia.send(moving(scene, free, ["ivy"]))
+    scene.pia.send(Server.panel.remove(scene.id, id_of(scene.pia, "bo")))
+    (second, copied) = copied_by(scene.pia, scene)
+    joined("hal").send(Server.links.join(scene.id, new_code(scene)))
+    expect copied.count == 5 and copied.left_out.is_empty()
+    expect seating(second)
+      == ["ann: Payers", "cy: Free", "di: Free", "flo: No segment", "ivy: Free"]
+    expect seating(scene).has("hal: No segment")
+
+    // Bo was only removed from the original.
+    scene.pia.send(opening(second))
+    signed_in("bo").send(Server.links.join(second.id, new_code(second)))
+  })
+}
+
+test "nobody in the studio is put on a copy's panel, and nor is a withdrawn invitee" {
+  play(() => {
+    ((scene, _, free), admin) = (first_round(), signed_in("admin"))
+    typo = seated_invitee(scene, "typo")
+    scene.pia.send(moving(scene, free, ["typo"]))
+    scene.pia.send(Server.stages.close(scene.id))
+    scene.pia.send(Server.people.withdraw(typo))
+    for name in ["ann", "bo", "cy"] { give_role(name, :producer) }
+    give_role("bo", :tester)
+    give_role("flo", :admin)
+    admin.send(Server.people.set_disabled(id_of(admin, "cy"), true))
+
+    (second, copied) = copied_by(scene.pia, scene)
+    expect copied.count == 2 and seating(second) == ["bo: Payers", "di: Free"]
+    expect reasons(copied) == ["?: withdrawn", "ann: in_studio", "cy: disabled", "flo: in_studio"]
+
+    // The copy is another study, so Ann reads it as the rest of the studio does.
+    ann = signed_in("ann")
+    expect seating(Scene { ..second, pia: ann }) == ["bo: Payers", "di: Free"]
+    expect ann.send(Server.panel.get(scene.id)) fails e and e.kind is :forbidden
+  })
+}
+
+test "a copy that races a move and a promotion has the panel as it was at one moment" {
+  play(() => {
+    (scene, admin) = (opened(), signed_in("admin"))
+    _ = (seated(scene, "ann"), seated(scene, "bo"), seated(scene, "cy"))
+    racing = [
+      moving(scene, add_segment(scene, "Payers"), ["ann", "bo"]),
+      Server.people.set_role(id_of(admin, "cy"), :producer),
+    ]
+    replies = simulate(only: [], () => tasks.map_index(3, i => match i {
+      2 => scene.pia.post_call(Server.copies.with_panel(scene.id))
+      else => admin.post_call(racing[i])
+    }))
+
+    expect replies.all(reply => reply.status() == 200)
+    seats = seating(Scene { ..scene, id: replies[2].text_at("study_id") })
+    expect seats[..2] == ["ann: Payers", "bo: Payers"]
+      or seats[..2] == ["ann: No segment", "bo: No segment"]
+    expect seats.size == replies[2].int_at("count")
+    expect seats.has("cy: No segment") != replies[2].contains("in_studio")
+  })
+}
