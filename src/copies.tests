@@ -1,6 +1,7 @@
 import calls { Seen }
 import tasks
-import server/scenarios { TestClient, checkpoint, kill, start, wait }
+import test_tabs { BrowserTab, css }
+import server/scenarios { TestClient, becomes_true, checkpoint, kill, set_disk_fault, start, wait }
 import ../share/fairest { Fairest, PriceRange }
 import ../share/prices { prices_of }
 import ../share/segment_terms { Segment }
@@ -229,5 +230,125 @@ test "a copy that races a move and a promotion has the panel as it was at one mo
       or seats[..2] == ["ann: No segment", "bo: No segment"]
     expect seats.size == replies[2].int_at("count")
     expect seats.has("cy: No segment") != replies[2].contains("in_studio")
+  })
+}
+
+// ## The page
+
+fn choose(tab: BrowserTab, item: Str) {
+  tab.click("More")
+  tab.click(item)
+}
+
+fn copying_tab(scene: Scene) -> BrowserTab {
+  tab = scene.pia.open_tab("/studies/{scene.id}")
+  choose(tab, "Copy with its panel")
+  tab
+}
+
+fn report(tab: BrowserTab) -> List<Text> { tab.texts(css(".copy-report p, .copy-report li")) }
+
+test "the page goes to the copy's Panel, and says how many testers were copied" with test_tabs {
+  play(() => {
+    (scene, _, _) = first_round()
+    scene.pia.send(Server.stages.close(scene.id))
+    wait(24h)
+    tab = copying_tab(scene)
+    expect tab.texts(css("h1")) == ["Launch (copy)"]
+      and tab.texts(css(".byline .badge")) == ["Draft"]
+    expect tab.address().ends_with("/panel") and report(tab) == ["5 testers were copied."]
+    expect tab.texts(css("tbody b")) == ["ann", "bo", "cy", "di", "flo"]
+    expect tab.texts(css("tbody td:nth-child(3)"))
+      == ["Payers", "Payers", "Free", "Free", "No segment"]
+    expect tab.texts(css("tbody .status")) == List.filled(5, Text("0 of 2"))
+    expect tab.texts(css("tbody time")) == List.filled(5, Text("now"))
+  })
+}
+
+test "who was left out stays in view until it's dismissed or the page is left" with test_tabs {
+  play(() => {
+    (scene, _, _) = first_round()
+    scene.pia.send(Server.people.set_disabled(id_of(scene.pia, "di"), true))
+    tab = copying_tab(scene)
+    wait(1m)
+    tab.click("Remove flo")
+    tab.click(css("dialog button", text: "Remove"))
+    expect tab.texts(css(".segments small")) == ["2 testers", "1 tester"]
+    expect report(tab)
+      == ["4 testers were copied.", "di was left out because their account is disabled."]
+
+    address = tab.address()
+    match each("Dismiss", "Results", "Studies") {
+      "Dismiss" => tab.click("Dismiss")
+      elsewhere => {
+        tab.click(elsewhere)
+        expect report(tab).is_empty()
+        tab.back()
+      }
+    }
+
+    expect tab.address() == address and tab.count(css("tbody b")) == 3 and report(tab).is_empty()
+  })
+}
+
+test "the page gives each reason, even if that leaves one tester or none" with test_tabs {
+  play(() => {
+    scene = opened()
+    _ = (seated(scene, "cy"), seated(scene, "ann"))
+    typo = seated_invitee(scene, "typo")
+    scene.pia.send(Server.stages.close(scene.id))
+    scene.pia.send(Server.people.withdraw(typo))
+    give_role("ann", :producer)
+    expect report(copying_tab(scene)) == [
+      "1 tester was copied.",
+      "Someone was left out because their invitation was withdrawn.",
+      "ann was left out because they're now in the studio, and so can't be put on a panel.",
+    ]
+
+    give_role("cy", :producer)
+    told = report(copying_tab(scene))
+    expect told[0] == "0 testers were copied." and told.size == 4
+  })
+}
+
+test "a study with no panel is still copied, and the page says so" with test_tabs {
+  play(() => {
+    (scene, _, _) = first_round()
+    tab = scene.pia.open_tab("/studies/{scene.id}")
+    for (item, title, told) in [
+      ("Copy to a new draft", "Launch (copy)", ""),
+      ("Copy with its panel", "Launch (copy) (copy)", "There were no testers to copy."),
+      ("Copy with its panel", "Launch (copy) (copy) (copy)", "There were no testers to copy."),
+    ] {
+      choose(tab, item)
+      if told == "" { tab.click("Panel") }
+      expect tab.texts(css("h1")) == [title] and report(tab).join(" ") == told
+      expect tab.texts(css(".segments b")) == ["Payers", "Free"]
+      expect tab.texts(css(".segments small")) == ["0 testers", "0 testers"]
+      expect tab.is_visible("Nobody is on the panel yet.")
+    }
+  })
+}
+
+test "a lost reply makes one copy, and its report still comes" with test_tabs {
+  play(() => {
+    (scene, _, _) = first_round()
+    tab = scene.pia.open_tab("/studies/{scene.id}")
+    tab.set_network(:lost_reply(1))
+    choose(tab, "Copy with its panel")
+    expect becomes_true(30s, () => report(tab) == ["5 testers were copied."])
+    expect titles(scene.pia) == ["Launch (copy)", "Launch"]
+  })
+}
+
+test "a copy that can't be saved leaves no draft behind" {
+  play(() => {
+    (scene, _, _) = first_round()
+    set_disk_fault(:full)
+    expect scene.pia.post_call(Server.copies.with_panel(scene.id)).status() >= 500
+    kill()
+    set_disk_fault(:ok)
+    start([])
+    expect titles(scene.pia) == ["Launch"] and seating(scene) == first_panel
   })
 }

@@ -12,6 +12,7 @@ import ../../share/segment_terms { Segment, label_of }
 import ../../src/panel { Tester }
 import ../../src/segments
 import ../../src/studies { StudySummary }
+import ./copy_report { CopyReport }
 import ./join_link { LinkCard }
 import ./paste_form { PasteForm }
 import ./segment_list { SegmentCard }
@@ -21,6 +22,7 @@ view PanelScreen(id: Text) at "/studies/{id}/panel" in StudyLayout {
   live study = await Server.studies.get(id)
   live roster = await Server.panel.get(id)
 
+  <CopyReport study_id={id}/>
   if @study.may_manage {
     <div class="columns">
       <TesterPicker study_id={id} seated={@roster.testers}/>

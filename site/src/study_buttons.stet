@@ -4,8 +4,10 @@ import icons { Icon }
 import router
 import widgets/dialog
 import widgets/menus
+import ../../src/copies
 import ../../src/stages { Questions }
 import ../../src/studies { StudySummary }
+import ./copy_report { go_to_copy }
 import ./figures { finished }
 import ./study_forms { EditStudyDialog }
 
@@ -29,6 +31,12 @@ view MoreMenu(study: StudySummary) {
     router.push("/studies/{id}")
   }
 
+  action copy_with_panel() {
+    skip if running
+
+    go_to_copy(await Server.copies.with_panel(study.id))
+  }
+
   action delete() {
     skip if running
 
@@ -44,6 +52,7 @@ view MoreMenu(study: StudySummary) {
       <menus.MenuItem on.click={@is_editing = true}>"Edit details"</menus.MenuItem>
     }
     <menus.MenuItem on.click={duplicate()}>"Copy to a new draft"</menus.MenuItem>
+    <menus.MenuItem on.click={copy_with_panel()}>"Copy with its panel"</menus.MenuItem>
     if study.may_manage {
       <menus.MenuItem class="danger" on.click={delete()}>"Delete"</menus.MenuItem>
     }
