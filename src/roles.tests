@@ -7,6 +7,7 @@ import ../share/prices { prices_of }
 import ../share/study_terms { AddOnDetails, Stage, StudyDetails }
 import ./account { signed_in }
 import ./answers { giving, own_prices }
+import ./copies
 import ./links { new_code }
 import ./main { play }
 import ./panel { seated, testers }
@@ -230,6 +231,7 @@ type Step =
   | remove(Which)
   | advance(Which)
   | duplicate
+  | copy_with_panel(Which)
   | restart
 
 type Steps = List<Step> where it.size <= 12
@@ -272,10 +274,10 @@ test "a tester can have a seat just if they've never had the studio's view of th
         if is_accepted(quin, Server.panel.get(history.scene.id)) { history.has_watched = true }
       }
 
-      at = if step is :add(:newest) | :join(:newest) | :remove(:newest) | :advance(:newest) {
-        histories.size - 1
-      } else {
-        0
+      at = match step {
+        :add(:newest) | :join(:newest) | :remove(:newest) | :advance(:newest) => histories.size - 1
+        :copy_with_panel(:newest) => histories.size - 1
+        else => 0
       }
 
       History { scene, code, stage, is_seated, was_removed, has_watched } = copy histories[at]
@@ -307,6 +309,11 @@ test "a tester can have a seat just if they've never had the studio's view of th
         :duplicate => {
           id = pia.send(Server.studies.duplicate(scene.id))
           histories.push(history_of(Scene { ..scene, id }))
+        }
+        :copy_with_panel(_) => {
+          id = pia.send(Server.copies.with_panel(scene.id)).study_id
+          fresh = history_of(Scene { ..scene, id })
+          histories.push(History { ..fresh, is_seated: is_seated and role == :tester })
         }
         :restart => {
           kill()
