@@ -153,6 +153,38 @@ def check_bar(admin, study):
     assert len(admin.call("panel/get", study_id=draft)["testers"]) == TESTERS
 
 
+def check_copy(admin, study, testers):
+    """Copies the study with all of its panel, and then with all of it left out."""
+    def seating(study_id):
+        return {tester["id"]: tester["segment"] for tester in admin.call("panel/get", study_id=study_id)["testers"]}
+
+    def timed_copy():
+        started = time.monotonic()
+        copied = admin.call("copies/with_panel", id=study)
+        took = time.monotonic() - started
+        print(f"The copy of {copied['count']} testers took {took:.2f} s.")
+        assert took < 1
+        return copied
+
+    original = seating(study)
+    assert len(original) == TESTERS and len(set(original.values())) == SEGMENTS + 1
+    copied = timed_copy()
+    assert copied["count"] == TESTERS and copied["left_out"] == []
+    assert seating(copied["study_id"]) == original == seating(study)
+    findings = admin.call("results/get", study_id=copied["study_id"], add_on_id="")["findings"]
+    assert [finding["answer_count"] for finding in findings] == [0] * ADD_ONS
+
+    longest_name = "\N{GAME DIE}" * 100
+    for number, tester in enumerate(testers):
+        tester.call("account/rename", change={"was": f"Tester {number}", "now": longest_name})
+    for tester_id in original:
+        admin.call("people/set_disabled", id=tester_id, is_disabled=True)
+    copied = timed_copy()
+    assert copied["count"] == 0 and seating(copied["study_id"]) == {}
+    assert sorted(person["id"] for person in copied["left_out"]) == sorted(original)
+    assert {(person["name"], person["reason"]) for person in copied["left_out"]} == {(longest_name, "disabled")}
+
+
 def run_study():
     admin = Person()
     admin.call("account/sign_in", email="admin@example.com", password=PASSWORD)
@@ -172,9 +204,10 @@ def run_study():
         for add_on, panel in zip(add_ons, panels):
             prices = {opinion: cents / 100 for opinion, cents in zip(OPINIONS, panel[number])}
             tester.call("answers/give", study_id=study, add_on_id=add_on, change={"was": None, "now": prices})
+        return tester
 
     with ThreadPoolExecutor(4) as pool:
-        list(pool.map(take_part, range(TESTERS)))
+        testers = list(pool.map(take_part, range(TESTERS)))
 
     started = time.monotonic()
     findings = admin.call("results/get", study_id=study, add_on_id="")["findings"]
@@ -184,6 +217,7 @@ def run_study():
 
     check_segments(admin, study, add_ons, panels)
     check_bar(admin, study)
+    check_copy(admin, study, testers)
 
 
 settings = {
