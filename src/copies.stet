@@ -1,7 +1,7 @@
 // Copying a study with its panel, to ask the same testers again.
 import server/backend { Tx, User }
 import ./access
-import ./panel
+import ./access { saved_segment }
 import ./roles { Role }
 import ./state { State }
 import ./studies
@@ -14,17 +14,120 @@ pub data LeftOut { key id: Text, name: Text?, reason: Reason }
 
 pub data Copied { study_id: Text, count: Int, left_out: List<LeftOut> }
 
+// The rule in NOTES.md. It doesn't use `reason_to_leave_out`, so it'd notice a mistake in that.
+spec fn comes_along(db: State, tx: Tx, study_id: Str, tester_id: Str) -> Bool {
+  db.seats.row((study_id, tester_id)) is not none
+    and tx.members.get(tester_id) is some(member)
+    and not member.disabled
+    and member.role < Role.producer.rank()
+}
+
+// This is true of any new id, but a proof starts from any rows at all.
+spec fn is_unused(db: State, study_id: Str) -> Bool {
+  every other: Text {
+    db.seats.row((study_id, other)) is none and db.placings.row((study_id, other)) is none
+  }
+}
+
 export mutation with_panel(user: User, edit db: State, edit tx: Tx, id: Text) -> Copied {
+  claim succeeds == (access.visit(old db, user, id, :oversee) returns _)
+
+  // It adds no prices, picks, removals or bars to any study, and takes none away.
+  claim identical(db, State {
+    ..old db,
+    studies: db.studies,
+    segments: db.segments,
+    seats: db.seats,
+    placings: db.placings,
+  })
+
+  // The copy is a new draft, which is theirs and has its link off.
+  claim if succeeds {
+    (old db).studies.row(result.study_id) is none
+      and db.studies.row(result.study_id) is some(draft)
+      and draft.stage == :draft
+      and draft.producer_id == user.id
+      and draft.join_code is none
+  }
+
+  // Every other study, including the original, stays as it was, and so do its segments.
+  claim if succeeds {
+    db.studies.differs_only_at(old db.studies, result.study_id) and every key: (Text, Text) {
+      db.segments.row(key) == (old db).segments.row(key)
+        or (key.0 == result.study_id and db.segments.row(key) is not none)
+    }
+  }
+
+  // Those who should come join the copy now. Nobody else's seat or segment changes, in any study.
+  claim if succeeds {
+    every key: (Text, Text) {
+      if key.0 == result.study_id and comes_along(old db, tx, id, key.1) {
+        db.seats.row(key) == tx.now
+          and db.bars.row(key) is none
+          and (db.placings.row(key) == (old db).placings.row(key)
+            or saved_segment(db, key.0, key.1) is not none)
+      } else {
+        db.seats.row(key) == (old db).seats.row(key)
+          and db.placings.row(key) == (old db).placings.row(key)
+      }
+    }
+  }
+
+  // Everyone on its panel is on the original's, and in the same segment or in none in both.
+  claim if succeeds and is_unused(old db, result.study_id) {
+    every tester_id: Text {
+      if db.seats.row((result.study_id, tester_id)) is not none {
+        db.seats.row((id, tester_id)) is not none
+          and saved_segment(db, result.study_id, tester_id) == saved_segment(db, id, tester_id)
+      }
+    }
+  }
+
+  // The reply names just those who were left out, and counts the rest.
+  claim if succeeds {
+    result.count + result.left_out.size == (old db).seats.count_under(id)
+      and every tester_id: Text {
+        result.left_out.any(person => person.id == tester_id)
+          == ((old db).seats.row((id, tester_id)) is not none
+            and not comes_along(old db, tx, id, tester_id))
+      }
+  }
+
   visit = access.visit(db, user, id, :oversee)
   new_id = studies.duplicate(user, edit db, edit tx, id)
   var count = 0, left_out = List<LeftOut>()
-  for (_, tester_id) in db.seats.all().under(id).keys() {
+  spec before = db
+  seats = db.seats.all().under(id).keys()
+  for done, (_, tester_id) in seats {
+    invariant count + left_out.size == done
+    invariant every other: Text {
+      left_out.any(person => person.id == other)
+        == (seats[..done].has((id, other)) and not comes_along(before, tx, id, other))
+    }
+
+    invariant every key: (Text, Text) {
+      if key.0 == new_id and seats[..done].has((id, key.1)) and comes_along(before, tx, id, key.1) {
+        db.seats.row(key) == tx.now
+          and db.bars.row(key) is none
+          and db.placings.row(key)
+            == if saved_segment(before, id, key.1) is some(own) {
+              some(own.id)
+            } else {
+              before.placings.row(key)
+            }
+      } else {
+        db.seats.row(key) == before.seats.row(key)
+          and db.placings.row(key) == before.placings.row(key)
+      }
+    }
+
     if reason_to_leave_out(tx, tester_id) is some(reason) {
       left_out.push(LeftOut { id: tester_id, name: db.names.get(tester_id), reason })
       continue
     }
 
-    panel.seat(edit db, new_id, tester_id, tx.now)
+    if db.bars.has((new_id, tester_id)) { panic("nobody is barred from a new study") }
+    db.seats.put((new_id, tester_id), tx.now)  // They all fit, as they did on the original's.
     count += 1
 
     // A copy's segments have the same ids as the original's.

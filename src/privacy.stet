@@ -9,6 +9,7 @@ import ../share/prices { Prices }
 import ../share/segment_terms { Segment, SegmentName }
 import ./access
 import ./answers
+import ./copies
 import ./links
 import ./panel
 import ./results
@@ -166,6 +167,25 @@ pub fn withdrawing_keeps_secrets(
     // allow(lost-edit): only the reply matters here.
     answers.withdraw(user, edit changed, id, add_on_id, seen)
   })
+}
+
+pub fn copying_keeps_secrets(
+  take one: State,
+  take other: State,
+  user: User,
+  edit tx: Tx,
+  id: Text,
+) -> ProofOnly<Bool> {
+  proved require differ_only_in_secrets(one, other, user)
+  proved require is_on_panel(one, user, id) or not is_in_studio(user)
+  claim result
+
+  // allow(lost-edit): only the refusal matters here.
+  first = outcome(() => copies.with_panel(user, edit one, edit tx, id))
+
+  // allow(lost-edit): only the refusal matters here.
+  second = outcome(() => copies.with_panel(user, edit other, edit tx, id))
+  proof_only(first is :refused(_) and identical(first, second))
 }
 
 // Each call that changes segments, with any arguments.

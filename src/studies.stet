@@ -1,6 +1,7 @@
 // Starting, reading and running studies.
 import calls { Edit, Seen }
 import server/backend { Staff, Tx, User }
+import ../share/segment_terms { Segment }
 import ../share/study_terms { Stage, StudyDetails, Title }
 import ./access { Part, Visit }
 import ./account
@@ -82,6 +83,31 @@ export mutation update(
 // Starts a draft with the same add-ons and segments. It has no panel, since the old one may have
 // seen the results.
 export mutation duplicate(user: User, edit db: State, edit tx: Tx, id: Text) -> Text {
+  claim succeeds == (access.visit(old db, user, id, :oversee) returns _)
+  claim identical(db, State { ..old db, studies: db.studies, segments: db.segments })
+
+  // The copy is a new draft, which is theirs and has its link off.
+  claim if succeeds {
+    (old db).studies.row(result) is none
+      and db.studies.differs_only_at(old db.studies, result)
+      and db.studies.row(result) is some(draft)
+      and draft.stage == :draft
+      and draft.producer_id == user.id
+      and draft.join_code is none
+  }
+
+  // It gets each of the original's segments, and no other study's segments change.
+  claim if succeeds {
+    every key: (Text, Text) {
+      db.segments.row(key)
+        == if key.0 == result and (old db).segments.row((id, key.1)) is some(name) {
+          some(name)
+        } else {
+          (old db).segments.row(key)
+        }
+    }
+  }
+
   visit = access.visit(db, user, id, :oversee)
   original = visit.study
   title = Title.of("{original.details.title} (copy)") else original.details.title
@@ -89,13 +115,20 @@ export mutation duplicate(user: User, edit db: State, edit tx: Tx, id: Text) -> 
   new_id = tx.new_id()
   db.studies.insert(new_id, Study { producer_id: user.id, details, add_ons: original.add_ons })
   spec segments_before = db.segments
-  for segment in visit.segments(db) {
+  segments = visit.segments(db)
+  for done, segment in segments {
     invariant every key: (Text, Text) {
-      db.segments.row(key) == segments_before.row(key)
-        or (key.0 == new_id and db.segments.row(key) is not none)
+      is_copied = key.0 == new_id and segments[..done].any(earlier => earlier.id == key.1)
+      db.segments.row(key) == segments_before.row(if is_copied { (id, key.1) } else { key })
     }
 
     db.segments.put((new_id, segment.id), segment.name)
+  }
+
+  prove every segment_id: Text {
+    if segments_before.row((id, segment_id)) is some(name) {
+      segments.has(Segment { id: segment_id, name })
+    }
   }
 
   new_id
