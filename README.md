@@ -11,6 +11,7 @@ That needs Node 22.15 or later. Open http://127.0.0.1:8081, and then:
 3. Under Panel, choose testers or share a link. Anyone can create a tester's account, with a code that's mailed to them. `stet run` prints the mail.
 4. Watch the results come in, and try prices on the chart. Close the study to show them to the panel.
 5. To compare parts of the panel, such as payers and the rest, add segments under Panel. Tick testers or paste their addresses to sort them, and then choose a segment under Results.
+6. To ask the same testers again, choose "Copy with its panel" in the study's menu. They keep their segments, and start with no prices.
 
 NOTES.md has the rules, and what was decided where SPEC.md is silent.
 
@@ -38,13 +39,20 @@ NOTES.md has the rules, and what was decided where SPEC.md is silent.
 - A move takes all of its testers and nobody else. It's refused, and moves nobody, just if the caller doesn't run the study, the segment has gone or one of them isn't on the panel. A paste that's refused moves nobody too.
 - Deleting a segment puts its testers in "No segment", and moves nobody else.
 
+**Copies**
+
+- Either kind of copy is made just if the caller has the studio's view of the study. It's a new draft that they run, with its link off.
+- Copying changes no other study, nor its panel or segments, and saves no prices or picks. "Copy to a new draft" seats nobody.
+- "Copy with its panel" seats everyone on the original's panel who has an account or an invitation, isn't disabled and isn't in the studio, and nobody else. They join at the time of the copy, each in the segment of the same name, or in "No segment" in both.
+- Its reply lists just those who were left out, and that list and its count add up to the original's panel. Their names and reasons are only tested.
+
 **What a tester is told**
 
 - Testers are never told who gave which prices. Deal the others' prices out among them in any way, and a tester is sent exactly the same results.
 - Until the close, asking for the results gets the same refusal whatever the others have said. At any stage, the others' prices make no difference to a tester's list of studies, a study's summary, its panel, a link's preview, or reading, giving or withdrawing their own prices. That includes refusals.
 - If a tester is promoted, that still holds for each study whose panel they're on, including its entry in their list and its place there.
 - The studio's picked prices and its segments make no difference to any of those, or to a tester's results, whichever segment they ask for.
-- A tester who tries to change their study's segments is refused, in the same way whatever segments there are, even if they've been promoted.
+- A tester who tries to change their study's segments, or to copy it with its panel, is refused, in the same way whatever segments there are, even if they've been promoted.
 
 **Who may do what**
 
@@ -62,7 +70,8 @@ NOTES.md has the rules, and what was decided where SPEC.md is silent.
 
 - They take it that sign-in found the right person, and that Stet's store works as it says. They don't cover a call that panics, or how long a reply takes.
 - They end at the server's reply and at the arithmetic. The page that puts those together is only tested.
-- The proofs of what a tester is told cover just the calls that are named above, so a new call needs its own in src/privacy.stet. In a promoted tester's list, they leave out the entries for the studio's other studies. A copy of their study is one of those, and has its segments' names.
+- The proofs of what a tester is told cover just the calls that are named above, so a new call needs its own in src/privacy.stet. In a promoted tester's list, they leave out the entries for the studio's other studies. A copy of their study is one of those, and has its segments' names. If it was copied with its panel, it also shows them who was in which.
+- They take it that no saved row already has a new study's id. That a copy starts with no prices, and only the testers who were copied, rests on this.
 - They go by each account's role and bars, and can't cover what someone is told or can guess.
 - The rules for saved data are about each change. They don't look at rows that another release saved.
 
@@ -74,16 +83,17 @@ That a tester's four prices rise strictly is part of their type, and is checked 
 
 - All that the page shows, including the drawing of the curves, searching the answers, the CSV, the counts in "Compare segments", and what it does when "Try a price" is given something that isn't a price.
 - That no other route gives away another tester's prices, who gave which, a picked price or a segment. Scenes are played twice, with only that secret changed, and the replies are compared. Two have a promoted tester.
-- That over a whole series of role changes, additions, removals and restarts, a tester can have a seat just if they've never had the studio's view of that study. The series are drawn at random.
+- That over a whole series of role changes, additions, removals, copies and restarts, a tester can have a seat just if they've never had the studio's view of that study. The series are drawn at random.
 - What a barred person's refusal says, and that "Choose testers" leaves them out.
 - That a study's link is sent only to those who run it, and that turning it on again gives a new one.
-- Which names a segment may have, that a study has at most eight, their order, and that a copy has them empty.
+- Which names a segment may have, that a study has at most eight, their order, and that a copy has them in that order.
+- That a copy has the original's details and add-ons, that nobody is mailed, that one which fails leaves no draft, and that later changes to one study leave the other alone.
 - Which testers a paste finds, what it reports, and its limit of 2,000.
 - That a picked price is saved as it was sent.
 - That a disabled tester's prices stay, and so still count.
 - That the calls for a draft, a picture or the panel ask for the right permission, and who may manage accounts.
 - That people can do the rest of what they should be able to, and what happens with a screen that's behind, a race with the close, a lost reply or a restart.
-- The built server at full size. One script checks a study of 500 testers, 20 add-ons and 8 segments against a plain count of every cent, and that each segment's results come within a second.
+- The built server at full size. One script checks a study of 500 testers, 20 add-ons and 8 segments against a plain count of every cent, and that each segment's results, and a copy with its panel, come within a second.
 
 Nothing stops one person from joining by a link with two email addresses. If that matters, choose the panel by hand. A bar is on an account too, so it doesn't stop a former producer who makes another.
 
@@ -97,7 +107,7 @@ Saved data can't tell who was demoted before the app had bars, so those people a
 - src/segment_claims.stet never runs either. It proves that the segments add up.
 - site/src/ is the page, starting at app.stet.
 
-The page uses Stet's look, data_table, sortable, uploads, icons, dialog, toasts, tabs, menus, tooltips and combobox. The chart is drawn by hand, since there's no part for charts. Addresses are pasted into a plain text box and not into combobox's chips, since there can be 2,000 and the server matches them all at once.
+The page uses Stet's look, data_table, sortable, uploads, icons, dialog, toasts, tabs, menus, tooltips and combobox. The chart is drawn by hand, since there's no part for charts. Addresses are pasted into a plain text box and not into combobox's chips, since there can be 2,000 and the server matches them all at once. A copy's report is an alert on its Panel and not a toast, since it can name 500 people and has to go when the page is left.
 
 ## Putting it online
 Stet's pages are experimental, and `stet doc KNOWN.pages` lists their known bugs.
