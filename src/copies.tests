@@ -5,6 +5,7 @@ import server/scenarios { TestClient, becomes_true, checkpoint, kill, set_disk_f
 import ../share/fairest { Fairest, PriceRange }
 import ../share/prices { prices_of }
 import ../share/segment_terms { Segment }
+import ../share/study_terms { StudyDetails }
 import ./account { joined, signed_in }
 import ./answers { giving, own_prices }
 import ./links { new_code }
@@ -82,6 +83,7 @@ test "a closed study's testers join its copy now, in their segments, and nothing
       .all(it => it.answered == 0 and since.at <= it.joined.ms() <= checkpoint().at)
 
     (study, roster, results) = everything_in(second)
+    expect study.details == StudyDetails { ..before.0.details, title: "Launch (copy)" }
     expect study.stage == :draft and study.add_ons == before.0.add_ons and roster.join_code is none
     expect results.findings.map(finding => (finding.answer_count, finding.pick))
       == [(0, none), (0, none)]
