@@ -17,18 +17,18 @@ NOTES.md has the rules, and what was decided where SPEC.md is silent.
 
 ## What's proved
 
-`stet prove` shows these for every input.
+`stet prove` shows these for every input. "The studio" means producers and admins. A tester who is promoted to either role is still only a tester in each study whose panel they're on.
 
 **The arithmetic**
 
 - At any trial price, each tester is in exactly one group, and the three groups add up to all who answered. Nobody is said to reject a price from their own "bargain" to their own "getting expensive".
 - No price is rejected by fewer testers than those that are called fairest, and none that ties is left out. The suggested price is one of them, and somebody accepts it. It ends in 99 if any of them does, and failing that in 49 or in 9.
-- Each of the four curves counts exactly the testers who hold that opinion of a price. The cheap curves never rise, the dear ones never fall, and neither inner curve dips below its outer one. The corners that are worked out for the chart are true counts, in order, and miss no step along its axis.
+- Each of the four curves counts exactly the testers who hold that opinion of a price. As the price rises, the two cheap curves never rise and the two expensive ones never fall. "A bargain" is never below "suspiciously cheap", nor "getting expensive" below "out of the question". The points that the chart is drawn from are true counts, and miss no step in a curve.
 
 **Which prices count**
 
-- Unless their screen is behind, a tester's prices for an open study are accepted, saved as they were sent, and can be withdrawn. They can read them back, even after the close. Giving or withdrawing prices touches no other answer.
-- Only one function can look inside saved prices, and it gives exactly what's saved. It gives a tester their own once the study opens, and the others' once it closes and no sooner. It gives the studio everyone's, and a stranger none.
+- While a study is open, a tester's prices are saved as they were sent, and can be withdrawn, unless they've just changed them on another screen. They can read them back, even after the close. Giving or withdrawing prices touches no other answer.
+- A tester can read their own prices once the study opens, and the others' once it closes and no sooner. The studio can read everyone's, and a stranger none. What they read is exactly what's saved, and the server's code has no other way to look at it.
 - An add-on's count, its fairest prices and its list of answers come from every answer that the panel has saved for it, each once, and from no others. That's so for the whole panel whatever its segments are. The studio's results have the pick that's saved for it.
 
 **Segments**
@@ -36,19 +36,19 @@ NOTES.md has the rules, and what was decided where SPEC.md is silent.
 - The studio gets the results of the segment that it asks for, or of "No segment", and they come from just those testers' answers. If there's no such segment, it gets the whole panel's.
 - Whichever is chosen, the comparison has a row for each segment, for "No segment" and for the whole panel, each with just its own testers' prices and their fairest prices. At any trial price, the other rows add up to the whole panel's in each of the three groups.
 - Adding, renaming or deleting a segment, moving testers or pasting addresses alters no study, panel, prices or pick.
-- A move takes all of its testers and nobody else. It's refused, and moves nobody, just if the caller doesn't run the study, the segment has gone or one of them isn't on the panel. A paste that's refused moves nobody too.
+- A move takes all of its testers and nobody else. It's refused if the caller doesn't run the study, the segment has gone or one of them isn't on the panel, and for no other reason. Then nobody moves. A paste that's refused moves nobody too.
 - Deleting a segment puts its testers in "No segment", and moves nobody else.
 
 **Copies**
 
-- Either kind of copy is made just if the caller has the studio's view of the study. It's a new draft that they run, with its link off.
+- Anyone in the studio can make either kind of copy, and no tester can. It's a new draft that they run, with its link off.
 - Copying changes no other study, nor its panel or segments, and saves no prices or picks. "Copy to a new draft" seats nobody.
 - "Copy with its panel" seats everyone on the original's panel who has an account or an invitation, isn't disabled and isn't in the studio, and nobody else. They join at the time of the copy, each in the segment of the same name, or in "No segment" in both.
-- Its reply lists just those who were left out, and that list and its count add up to the original's panel. Their names and reasons are only tested.
+- Its report lists exactly those who were left out. They and the number copied add up to the original's panel. Their names and reasons are only tested.
 
 **What a tester is told**
 
-- Testers are never told who gave which prices. Deal the others' prices out among them in any way, and a tester is sent exactly the same results.
+- The results never tell a tester who gave which prices. If the other testers swapped their prices around, that tester would be sent exactly the same results.
 - Until the close, asking for the results gets the same refusal whatever the others have said. At any stage, the others' prices make no difference to a tester's list of studies, a study's summary, its panel, a link's preview, or reading, giving or withdrawing their own prices. That includes refusals.
 - If a tester is promoted, that still holds for each study whose panel they're on, including its entry in their list and its place there.
 - The studio's picked prices and its segments make no difference to any of those, or to a tester's results, whichever segment they ask for.
@@ -56,24 +56,28 @@ NOTES.md has the rules, and what was decided where SPEC.md is silent.
 
 **Who may do what**
 
-- The test of who may read a study, see its results or its panel, change it, pick its prices, change its segments or answer it allows just what NOTES.md says, no more and no less. Nobody joins by a link without its code, or while it's turned off.
-- Nobody who is in the studio joins a panel or is put on one. Removing a tester bars them from its link, and touches nobody else's seat or prices.
-- When an admin makes a producer or an admin a tester, they're barred from each draft or open study whose panel they aren't on. That's every unfinished study that they could watch. Giving any other role, or correcting an invitee's, bars nobody. Either way, the call alters no panel and no prices.
+- One permission check decides who may read a study, see its results or its panel, change it, pick its prices, change its segments or answer it. It allows exactly what NOTES.md says. That the calls for a draft, a picture or the panel ask it the right question is only tested.
+- Nobody joins by a link without its code, or while it's turned off.
+- Nobody who is in the studio joins a panel or is put on one.
+- Removing a tester shuts them out of the study's link, and touches nobody else's seat or prices. That no later call lets them use the link again isn't proved.
+- When an admin makes a producer or an admin a tester, they're barred from each draft or open study whose panel they aren't on, and so can never join it. That's every unfinished study that they could watch. Giving any other role, or correcting an invitee's, bars nobody. Either way, the call alters no panel and no prices.
 - No call to the server can break these rules, which are also checked at every save:
   - Testers give only their own prices, for an add-on of an open study whose panel they're on. Taking someone off a panel takes their prices too.
   - Only its producer or an admin changes a study, its panel, its segments or its picked prices, except that a tester who hasn't been removed may join while its link is on.
   - Only someone on a panel is in one of its study's segments. Whoever leaves the panel leaves their segment, and nobody is left in one that's deleted.
   - Nobody gets a seat on a panel that they're barred from, and a bar lasts as long as its study.
-  - A study goes from draft to open to closed, and isn't deleted while it has prices. Once it's open, its add-ons and currency are fixed. Once it's closed, so are its panel and their prices.
+  - A study goes from draft to open to closed, and isn't deleted while it has prices. Once it's open, its add-ons and currency are fixed. Once it's closed, its panel and their prices are fixed too.
 
 ### Where the proofs stop
 
 - They take it that sign-in found the right person, and that Stet's store works as it says. They don't cover a call that panics, or how long a reply takes.
 - They end at the server's reply and at the arithmetic. The page that puts those together is only tested.
-- The proofs of what a tester is told cover just the calls that are named above, so a new call needs its own in src/privacy.stet. In a promoted tester's list, they leave out the entries for the studio's other studies. A copy of their study is one of those, and has its segments' names. If it was copied with its panel, it also shows them who was in which.
-- They take it that no saved row already has a new study's id. That a copy starts with no prices, and only the testers who were copied, rests on this.
-- They go by each account's role and bars, and can't cover what someone is told or can guess.
-- The rules for saved data are about each change. They don't look at rows that another release saved.
+- The proofs of what a tester is told cover only the calls that are named above, so a new call needs its own in src/privacy.stet. They don't cover pictures, which testers get with their file names and metadata.
+- They don't stop a tester from working things out. If only two people priced an add-on, each sees the other's prices after the close.
+- A promoted tester reads the studio's other studies as any producer does, including a copy of their study, if they aren't on its panel. That shows them its segments' names, and, if it was copied with its panel, the other testers and their segments. If they're taken off their own panel, they see all of that study too.
+- A copy starts with no prices, and only the testers who were copied, provided that its id has never been used. The proofs assume that.
+- The rules are about accounts, and not people. Someone with a second email address can join by a link twice, or get round a bar. If that matters, choose the panel by hand. A tester who is made an admin can give a second account a producer's role, and read sealed prices there.
+- The rules for saved data cover each new change, and not what an earlier version of the app saved.
 
 That a tester's four prices rise strictly is part of their type, and is checked on every call. Some rules are only checked at every save: that only the studio sets someone else's name, that a study doesn't wait for a tester whose account has gone, and that no other call demotes someone without barring them, or alters a panel or prices along with a role.
 
@@ -91,11 +95,9 @@ That a tester's four prices rise strictly is part of their type, and is checked 
 - Which testers a paste finds, what it reports, and its limit of 2,000.
 - That a picked price is saved as it was sent.
 - That a disabled tester's prices stay, and so still count.
-- That the calls for a draft, a picture or the panel ask for the right permission, and who may manage accounts.
+- Who may manage accounts.
 - That people can do the rest of what they should be able to, and what happens with a screen that's behind, a race with the close, a lost reply or a restart.
 - The built server at full size. One script checks a study of 500 testers, 20 add-ons and 8 segments against a plain count of every cent, and that each segment's results, and a copy with its panel, come within a second.
-
-Nothing stops one person from joining by a link with two email addresses. If that matters, choose the panel by hand. A bar is on an account too, so it doesn't stop a former producer who makes another.
 
 Saved data can't tell who was demoted before the app had bars, so those people aren't barred from anything, and keep any seats that they have. Check the panels of studies that were under way then.
 
