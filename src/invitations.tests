@@ -75,3 +75,112 @@ test "a demoted admin takes with her just the roles that she was the last to giv
     expect testers(scene) == panel and panel.map(tester => tester.name) == ["ivy"]
   })
 }
+
+// ## Any series of changes
+
+// The first admin is always one. Eve starts as another, and Jo and Kit with no account.
+type Giver = admin | eve | jo
+type Invitee = jo | kit
+type Leaver = eve | jo
+
+type Step =
+  | invite(Giver, Invitee, Role)
+  | correct(Giver, Invitee, Role)
+  | accept(Invitee)
+  | withdraw(Invitee)
+  | make(Leaver, Role)
+  | set_disabled(Leaver, Bool)
+  | restart
+
+type Steps = List<Step> where it.size <= 10
+
+// `given_by` is whoever last gave them a role, and `code` is from their link, while that works.
+data Account {
+  role: Role,
+  given_by: Text,
+  is_invited: Bool = true,
+  is_disabled: Bool = false,
+  code: Text? = none,
+}
+
+// The accounts as the ticket says they should be, by name.
+type Model { accounts: Map<Text, Account> }
+
+fn Model.is_admin(self, name: Str) -> Bool {
+  @accounts.get(name) is some(it) and it.role == :admin and not it.is_invited and not it.is_disabled
+}
+
+fn Model.give(edit self, giver: Str, name: Str, role: Role) {
+  if not @is_admin(giver) or giver == name { return }
+  if edit @accounts.get(name) is some(account) {
+    signed_in(giver).send(Server.people.set_role(id_of(signed_in("admin"), name), role))
+    (account.role, account.given_by) = (role, giver)
+  }
+}
+
+// A step that its caller couldn't take does nothing.
+fn Model.take_step(edit self, step: Step, admin: TestClient) {
+  match step {
+    :invite(giver, invitee, role) => {
+      known = @accounts.get(invitee.name)
+      if not @is_admin(giver.name) or known?.is_invited == false or known?.is_disabled == true {
+        return
+      }
+
+      code = invite(signed_in(giver.name), invitee.name, role)
+      @accounts[invitee.name] = Account { role, given_by: giver.name, code }
+    }
+    :correct(giver, invitee, role) => @give(giver.name, invitee.name, role)
+    :make(leaver, role) => @give("admin", leaver.name, role)
+    :accept(invitee) => if edit @accounts.get(invitee.name) is some(account) {
+      accept(account.code.take() else return)
+      account.is_invited = false
+    }
+    :withdraw(invitee) => if @accounts.get(invitee.name)?.is_invited == true {
+      admin.send(Server.people.withdraw(id_of(admin, invitee.name)))
+      _ = @accounts.swap_remove(invitee.name)
+    }
+    :set_disabled(leaver, is_disabled) => if edit @accounts.get(leaver.name) is some(account) {
+      admin.send(Server.people.set_disabled(id_of(admin, leaver.name), is_disabled))
+      account.is_disabled = is_disabled
+      if is_disabled { account.code = none }
+    }
+    :restart => {
+      kill()
+      start([])
+    }
+  }
+}
+
+test "an invitation has a studio role just while its giver has been an admin ever since" (
+  first_role: Role,
+  steps: Steps,
+  last: Step,
+) {
+  set_time_limit(3m)
+  play(() => {
+    (_, admin) = (invited("eve", :admin), signed_in("admin"))
+    var model = Model { accounts: Map() }
+    for name in ["admin", "eve"] {
+      model.accounts[name] = Account { role: :admin, given_by: "", is_invited: false }
+    }
+
+    // Whatever happens in between, Eve invites both at the start, and is disabled by the end.
+    beginning: List<Step> = [:invite(:eve, :jo, :admin), :invite(:eve, :kit, first_role)]
+    ending: List<Step> = [:set_disabled(:eve, true), last, :accept(:jo), :accept(:kit)]
+    for step in beginning + steps + ending {
+      model.take_step(step, admin)
+      admins = model.accounts.keys().filter(name => model.is_admin(name))
+      for _, edit account in model.accounts {
+        if account.is_invited and not admins.has(account.given_by) { account.role = :tester }
+      }
+
+      listed = admin.send(Server.people.list())
+      expect listed.size == model.accounts.size
+      for person in listed {
+        account = model.accounts.get(person.email.cut('@').0) else panic("not in the model")
+        expect (person.role, person.is_invited) == (account.role, account.is_invited)
+      }
+    }
+  })
+}
