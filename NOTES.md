@@ -31,6 +31,11 @@
 - A bar never ends. It only keeps them off that panel, so they can run the study if they're promoted
   again, and can be on the panel of a study or a copy that's started later.
 - A change of role never alters a panel or anyone's prices.
+- Accepting an invitation never gives a studio role on the word of an admin who has since been
+  disabled or lost that role, apart from older invitations whose sender isn't known.
+- So when an admin is disabled or loses that role, each unaccepted invitation whose role they were
+  the last to give becomes a tester's, in the same step. Its link still works. That bars nobody, and
+  restoring the admin doesn't undo it. Accepted accounts stay as they are.
 
 ### Prices
 
@@ -92,6 +97,7 @@
   link is an old one, the study is a draft or has closed, or they've been promoted again.
 - Withdrawing an invitation takes that person off their panels, so it's refused while they're on one
   that only someone else may change. A closed study keeps the seat, as "Invitation withdrawn".
+- An admin gives an invitation its role by sending it, by sending it again, or by changing the role.
 - A study's link works only while the study is open. Once it's turned off it never works again.
 - Joining by a link needs no approval, so one person can join twice with two addresses.
 - Closing a study and removing a tester go ahead even if answers change during the confirmation. So

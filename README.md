@@ -101,6 +101,11 @@ That a tester's four prices rise strictly is part of their type, and is checked 
 
 Saved data can't tell who was demoted before the app had bars, so those people aren't barred from anything, and keep any seats that they have. Check the panels of studies that were under way then.
 
+When an admin is disabled or demoted, the invitations whose role they were the last to give become a tester's. That has two limits, so look through People afterwards:
+
+- An account that has already been accepted keeps its role, even if it's that admin's second address.
+- So does an invitation from before the app saved who gave each role, since its sender isn't known. Sending it again, or changing its role, makes it yours.
+
 ## Reading the code
 
 - share/prices.stet and share/fairest.stet have the arithmetic, which the server and the page both use.

@@ -1,4 +1,5 @@
 // What becomes of an invitation when the admin who gave its role leaves.
+import tasks
 import test_tabs { css }
 import server/scenarios { TestClient, anonymous, checkpoint, kill, start }
 import ./account { mailed_code, signed_in }
@@ -73,6 +74,39 @@ test "a demoted admin takes with her just the roles that she was the last to giv
     give_role("eve", each(:producer, :tester))
     expect standings(["ivy", "kit"]) == ["invited tester", "invited admin"]
     expect testers(scene) == panel and panel.map(tester => tester.name) == ["ivy"]
+  })
+}
+
+test "an admin who is made an admin again, or whose disabling is refused, keeps her invitations" {
+  play(() => {
+    ((eve, eve_id), (pia, _)) = (invited("eve", :admin), invited("pia", :producer))
+    _ = invite(eve, "jo", :admin)
+    give_role("eve", :admin)
+    for caller in [eve, pia] {
+      expect caller.send(Server.people.set_disabled(eve_id, true)) fails e and e.kind is :forbidden
+    }
+
+    expect standings(["jo"]) == ["invited admin"]
+  })
+}
+
+test "no role that an admin gives while she's being disabled or demoted outlasts her" {
+  play(() => {
+    ((eve, eve_id), max) = (invited("eve", :admin), signed_in("admin"))
+    _ = invite(max, "kit", :tester)
+    calls = [
+      Server.people.invite("jo", "jo@example.com", :admin),
+      Server.people.set_role(id_of(max, "kit"), :admin),
+    ]
+    ousting =
+      each(Server.people.set_disabled(eve_id, true), Server.people.set_role(eve_id, :producer))
+    statuses = simulate(only: [], () => tasks.map_index(3, i => {
+      (if i == 1 { max.post_call(ousting) } else { eve.post_call(calls[i / 2]) }).status()
+    }))
+
+    expect statuses[1] == 200 and statuses.all(status => status is 200 | 401 | 403)
+    expect standings(["jo", "kit"])
+      == [if statuses[0] == 200 { "invited tester" } else { "nobody" }, "invited tester"]
   })
 }
 

@@ -68,7 +68,7 @@ Invitation is backend.Change {
   fn save(self, staff: Staff, edit db: State, edit tx: Tx) {
     if @role is not :tester { roles.check_at_least(staff.role, :admin) }
     member = password_reset.invite(edit tx, @email, members.as_staff(staff), database)
-    members.set_role(edit tx, member.id, @role.rank(), members.as_staff(staff), database)
+    assign_role(staff, edit db, edit tx, member.id, @role)
     db.names.put(member.id, @name)
   }
 }
@@ -78,6 +78,7 @@ export mutation withdraw(staff: Staff, edit db: State, edit tx: Tx, id: Text) {
   members.withdraw_invitation(edit tx, id, members.as_staff(staff), database)
   panel.unseat_invitee(edit db, tx, User.of_staff(staff), id)
   db.names.remove(id)
+  db.role_givers.remove(id)
 }
 
 export mutation set_role(staff: Staff, edit db: State, edit tx: Tx, id: Text, role: Role) {
@@ -111,7 +112,7 @@ export mutation set_role(staff: Staff, edit db: State, edit tx: Tx, id: Text, ro
   }
 
   // No panel and no prices change.
-  claim identical(db, State { ..old db, bars: db.bars })
+  claim identical(db, State { ..old db, bars: db.bars, role_givers: db.role_givers })
 
   roles.check_at_least(staff.role, :admin)
 
@@ -122,20 +123,43 @@ export mutation set_role(staff: Staff, edit db: State, edit tx: Tx, id: Text, ro
     panel.bar_from_unfinished(edit db, id, tx.now)
   }
 
-  members.set_role(edit tx, id, role.rank(), members.as_staff(staff), database)
+  assign_role(staff, edit db, edit tx, id, role)
+  if role != :admin { take_back_roles(staff, edit db, edit tx, id) }
 }
 
 // For someone who has left. They're signed out and can't sign in, and their rows stay.
 export mutation set_disabled(
   staff: Staff,
-  edit _db: State,
+  edit db: State,
   edit tx: Tx,
   id: Text,
   is_disabled: Bool,
 ) {
   if is_disabled {
     members.disable(edit tx, id, members.as_staff(staff), database)
+    take_back_roles(staff, edit db, edit tx, id)
   } else {
     members.enable(edit tx, id, members.as_staff(staff), database)
   }
 }
+
+fn assign_role(staff: Staff, edit db: State, edit tx: Tx, id: Str, role: Role) {
+  members.set_role(edit tx, id, role.rank(), members.as_staff(staff), database)
+  if role != :tester and is_invited(tx, id) {
+    db.role_givers.put(id, staff.id)
+  } else {
+    db.role_givers.remove(id)
+  }
+}
+
+// For someone who can't act as an admin any more. Each invitation whose role they were the last to
+// give becomes a tester's, or they could get back in by one.
+fn take_back_roles(staff: Staff, edit db: State, edit tx: Tx, giver_id: Str) {
+  for id in db.role_givers.all().keys() {
+    if db.role_givers.get(id) == giver_id and is_invited(tx, id) {
+      assign_role(staff, edit db, edit tx, id, :tester)
+    }
+  }
+}
+
+fn is_invited(tx: Tx, id: Str) -> Bool { tx.members.get(id)?.invited == true }

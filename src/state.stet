@@ -42,6 +42,10 @@ pub type AnswerKey = (Text, Text, Text)
 pub type State {
   // By user id. Show these to others, and not email addresses.
   pub names: store.Table<Text, UserName> = store.Table(),
+
+  // By user id too. Each row is the id of the admin who last gave them a studio role, if that was
+  // before they had accepted their invitation. Older versions of the app didn't save these.
+  pub role_givers: store.Table<Text, Text> = store.Table(),
   pub studies: store.Table<Text, Study> = store.Table(),  // by id
 
   // By study and tester. Each row is when they joined its panel.
@@ -92,6 +96,7 @@ pub State is saved_state.Stored {
     // A new table won't compile until it's listed here. That's a reminder to give it a rule.
     State {
       names,
+      role_givers: _,
       studies: _,
       seats: _,
       removals: _,
