@@ -79,7 +79,7 @@ NOTES.md has the rules, and what was decided where SPEC.md is silent.
 - The rules are about accounts, and not people. Someone with a second email address can join by a link twice, or get round a bar. If that matters, choose the panel by hand. A tester who is made an admin can give a second account a producer's role, and read sealed prices there.
 - The rules for saved data cover each new change, and not what an earlier version of the app saved.
 
-That a tester's four prices rise strictly is part of their type, and is checked on every call. Some rules are only checked at every save: that only the studio sets someone else's name, that a study doesn't wait for a tester whose account has gone, and that no other call demotes someone without barring them, or alters a panel or prices along with a role.
+That a tester's four prices rise strictly is part of their type, and is checked on every call. Some rules are only checked at every save: that only the studio sets someone else's name, that a study doesn't wait for a tester whose account has gone, that no other call demotes someone without barring them, or alters a panel or prices along with a role, and that whoever gives an invitation a studio role is saved with it. Every save by an admin also checks that each such invitation's giver is still an admin, and isn't disabled.
 
 ## What's only tested
 
@@ -88,6 +88,7 @@ That a tester's four prices rise strictly is part of their type, and is checked 
 - All that the page shows, including the drawing of the curves, searching the answers, the CSV, the counts in "Compare segments", and what it does when "Try a price" is given something that isn't a price.
 - That no other route gives away another tester's prices, who gave which, a picked price or a segment. Scenes are played twice, with only that secret changed, and the replies are compared. Two have a promoted tester.
 - That over a whole series of role changes, additions, removals, copies and restarts, a tester can have a seat just if they've never had the studio's view of that study. The series are drawn at random.
+- That a disabled or demoted admin's invitations become a tester's, that their links still work, and that no others change. Series of invitations, changes of role and restarts are drawn at random for this too.
 - What a barred person's refusal says, and that "Choose testers" leaves them out.
 - That a study's link is sent only to those who run it, and that turning it on again gives a new one.
 - Which names a segment may have, that a study has at most eight, their order, and that a copy has them in that order.

@@ -128,6 +128,16 @@ pub State is saved_state.Stored {
       study_rules.roles_leave_panels_alone(before, after, tx),
     )
 
+    tx.guard_rule(
+      "an invitation has a studio role only while its giver is an admin",
+      study_rules.givers_are_admins(after, tx),
+    )
+
+    tx.guard_rule(
+      "whoever gives an invitation a studio role is saved as its giver",
+      study_rules.givers_are_saved(after, tx),
+    )
+
     kept_bars =
       tx.keeps_rule("a bar lasts as long as its study", study_rules.bars_never_end(before, after))
     proved require kept_bars

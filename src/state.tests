@@ -126,6 +126,39 @@ test "a change of role alters no panel and no prices" {
   expect not may_give_role(:producer, :open, (db, _) => seat(edit db, "cy"))
 }
 
+fn add_member(edit tx: saved_state.Tx, name: Str, role: Role, is_invited: Bool) -> Text {
+  password = if is_invited { members.no_password() } else { some_password() }
+  id = members.add_account(edit tx, "{name}@example.com", password, database).id
+  members.set_role(edit tx, id, role.rank(), members.allowed_by_app(), database)
+  id
+}
+
+test "an invitation has a studio role only while its giver is an admin" {
+  var tx = saved_state.fake_tx("admin", Moment.epoch(), Role.admin.rank()), after = State {}
+  (eves_role, is_disabled) = (each(Role.admin, Role.producer), each(false, true))
+  (jos_role, is_invited) = (each(Role.tester, Role.producer, Role.admin), each(false, true))
+  eve = add_member(edit tx, "eve", eves_role, false)
+  if is_disabled {
+    members.disable(edit tx, eve, members.allowed_by_app(), database)
+  }
+
+  after.role_givers.put(add_member(edit tx, "jo", jos_role, is_invited), eve)
+  saved_state.run_rules(State {}, after, edit tx)
+
+  // The next rule is broken too, since it isn't Eve who makes this change.
+  expect (tx.broken_rule is some(broken) and "{broken}".contains("while its giver is an admin"))
+    == (is_invited and jos_role != :tester and (is_disabled or eves_role != :admin))
+}
+
+test "whoever gives an invitation a studio role is saved as its giver" {
+  var tx = saved_state.fake_tx("pia", Moment.epoch(), Role.producer.rank()), after = State {}
+  (role, giver) = (each(Role.tester, Role.producer), each("pia", "quin", ""))
+  jo = add_member(edit tx, "jo", role, true)
+  if giver != "" { after.role_givers.put(jo, giver) }
+  saved_state.run_rules(State {}, after, edit tx)
+  expect (tx.broken_rule is none) == (role == :tester or giver == "pia")
+}
+
 test "a study goes from draft to open to closed" {
   (from, to) = (Stage.all[each(0..3)], Stage.all[each(0..3)])
   expect is_allowed("pia", from, db => db.studies.put("s", study_at(to)))

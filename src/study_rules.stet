@@ -92,6 +92,26 @@ pub fn roles_leave_panels_alone(before: State, after: State, tx: Tx) -> Bool {
       and after.answers.all_changes(before.answers, (_, _, _) => false))
 }
 
+// A rule can't see who has just been disabled, so this looks at every giver. Only an admin can
+// disable or demote one, so other people's saves don't wait for that.
+pub fn givers_are_admins(after: State, tx: Tx) -> Bool {
+  if tx.role < Role.admin.rank() { return true }
+  after.role_givers.all().to_list().all(((id, giver_id)) => {
+    if not is_invited_to_studio(tx, id) { return true }
+    tx.members.get(giver_id) is some(giver) and giver.role >= Role.admin.rank() and not giver.disabled
+  })
+}
+
+pub fn givers_are_saved(after: State, tx: Tx) -> Bool {
+  tx.members.new_roles().all(given => {
+    not is_invited_to_studio(tx, given.id) or after.role_givers.get(given.id) == tx.user_id
+  })
+}
+
+fn is_invited_to_studio(tx: Tx, id: Str) -> Bool {
+  tx.members.get(id) is some(member) and member.invited and member.role >= Role.producer.rank()
+}
+
 pub fn bars_never_end(before: State, after: State) -> Bool {
   after.bars.all_changes(
     before.bars,
