@@ -1,5 +1,9 @@
-import test_tabs { css }
-import server/scenarios { TestClient }
+import calls { Edit }
+import test_tabs { BrowserTab, css }
+import server/scenarios { TestClient, wait }
+import ../share/prices { prices_of }
+import ./account { signed_in }
+import ./answers { giving }
 import ./main { play }
 import ./people { id_of, invited }
 import ./stages { opened }
@@ -94,5 +98,41 @@ test "withdrawing an invitation changes neither another producer's panel nor a c
     quin.send(Server.people.withdraw(id))
     expect quin.send(Server.panel.get(quins)).testers.is_empty()
     expect testers(scene).map(tester => tester.name) == ["Invitation withdrawn"]
+  })
+}
+
+// ## Telling testers apart
+
+// Their address begins with `login`, and they've priced Caves.
+fn seat_named(scene: Scene, login: Str, name: account.UserName) {
+  tester = seated(scene, login)
+  _ = tester.send(Server.account.rename(Edit.of(Text(login), name)))
+  _ = tester.send(giving(scene, scene.caves, prices_of(1, 2, 3, 4)))
+}
+
+fn found_by(tab: BrowserTab, typed: Str) -> List<Text> {
+  tab.type(css("input[type=search]"), typed)
+  wait(1s)
+  tab.texts(css("tbody .person small")).sorted()
+}
+
+test "two testers with one name are told apart, found and removed by their addresses"
+    with test_tabs {
+  play(() => {
+    (scene, (quin, _)) = (opened(), invited("quin", :producer))
+    for login in ["alex1", "alex2"] { seat_named(scene, login, "Alex") }
+    address = "/studies/{scene.id}/panel"
+    tab = scene.pia.open_tab(address)
+    for reader in [quin.open_tab(address), copy tab] {
+      expect reader.texts(css("tbody b")) == ["Alex", "Alex"]
+      expect found_by(reader, "Alex") == ["alex1@example.com", "alex2@example.com"]
+      expect found_by(reader, "alex2") == ["alex2@example.com"]
+    }
+
+    tab.click("Remove Alex")
+    expect tab.has_text(css("dialog"), "Remove Alex (alex2@example.com) from the panel?")
+    tab.click(css("dialog button", text: "Remove"))
+    expect testers(scene).map(tester => (tester.id, tester.answered))
+      == [(id_of(scene.pia, "alex1"), 1)]
   })
 }
