@@ -6,6 +6,7 @@ import ./account { signed_in }
 import ./answers { giving }
 import ./main { play }
 import ./people { id_of, invited }
+import ./roles { give_role }
 import ./stages { opened }
 import ./studies { Scene, drafted }
 
@@ -134,5 +135,53 @@ test "two testers with one name are told apart, found and removed by their addre
     tab.click(css("dialog button", text: "Remove"))
     expect testers(scene).map(tester => (tester.id, tester.answered))
       == [(id_of(scene.pia, "alex1"), 1)]
+  })
+}
+
+table Alias | text: account.UserName {
+  alex      | "Alex"
+  withdrawn | "Invitation withdrawn"
+  impostor  | "t0@example.com"
+}
+
+type Standing = active | invited | disabled | promoted
+type Crowd = List<(Alias, Standing)> where 2 <= it.size <= 4
+
+test "whatever testers are called, each row has its own address, and removes just that tester" (
+  crowd: Crowd,
+  choice: u8,
+) with test_tabs {
+  set_time_limit(3m)
+  play(() => {
+    scene = opened()
+    for i, (alias, standing) in crowd {
+      login = "t{i}"
+      if standing == :invited {
+        scene.pia.send(Server.people.invite(alias.text, "{login}@example.com", :tester))
+        scene.pia.send(Server.panel.add(scene.id, [id_of(scene.pia, login)]))
+        continue
+      }
+
+      seat_named(scene, login, alias.text)
+      if standing == :promoted { give_role(login, :producer) }
+      if standing == :disabled {
+        scene.pia.send(Server.people.set_disabled(id_of(scene.pia, login), true))
+      }
+    }
+
+    tab = scene.pia.open_tab("/studies/{scene.id}/panel")
+    addresses = List.filled_by(crowd.size, i => "t{i}@example.com")
+    expect tab.texts(css("tbody .person small")).sorted() == addresses
+
+    // The removal is made from among all the rows, by the one that shows this address.
+    at = Int(choice) % crowd.size
+    (name, before) = (crowd[at].0.text, testers(scene))
+    row = tab.texts(css("tbody .person small")).find(addresses[at]) else panic("it's listed")
+    expect tab.texts(css("tbody b"))[row] == name
+    tab.click(css("tbody tr:nth-child({row + 1}) button"))
+    expect tab.has_text(css("dialog"), "{name} ({addresses[at]})")
+    tab.click(css("dialog button", text: "Remove"))
+    removed = id_of(scene.pia, "t{at}")
+    expect testers(scene) == before.filter(tester => tester.id != removed)
   })
 }
