@@ -21,6 +21,7 @@
 - An **admin** is a producer who also gives out roles, and can run any producer's study.
 - The studio sees prices while a study is open, so nobody in it joins a panel or is put on one.
 - Someone who is on a panel is only a tester in that study, even if they're promoted later.
+- No tester is sent another tester's address in a study whose panel they're on.
 
 ### Changes of role
 
@@ -89,6 +90,8 @@
 - After the close, everyone on the panel sees the results, whether or not they answered, and however
   few did. So one who knows who else answered may work out whose prices are whose.
 - Screens follow other people's changes, except a tester's screens of a closed study.
+- The Panel shows each tester's address under their name, and its search finds either. The question
+  before a removal gives both. "Invitation withdrawn" has no address.
 - Removing a tester deletes their prices in that study, and only its producer can add them again.
   Disabling their account leaves their prices in place.
 - "Choose testers" leaves out anyone who is barred. A request to add several people, with one who is

@@ -52,6 +52,7 @@ NOTES.md has the rules, and what was decided where SPEC.md is silent.
 - Until the close, asking for the results gets the same refusal whatever the others have said. At any stage, the others' prices make no difference to a tester's list of studies, a study's summary, its panel, a link's preview, or reading, giving or withdrawing their own prices. That includes refusals.
 - If a tester is promoted, that still holds for each study whose panel they're on, including its entry in their list and its place there.
 - The studio's picked prices and its segments make no difference to any of those, or to a tester's results, whichever segment they ask for.
+- The list of a panel, which has its testers' addresses, goes only to someone in the studio who isn't on that panel. Each address in it is that tester's own. That a tester's other replies about their study have no address is only tested.
 - A tester who tries to change their study's segments, or to copy it with its panel, is refused, in the same way whatever segments there are, even if they've been promoted.
 
 **Who may do what**
@@ -74,7 +75,7 @@ NOTES.md has the rules, and what was decided where SPEC.md is silent.
 - They end at the server's reply and at the arithmetic. The page that puts those together is only tested.
 - The proofs of what a tester is told cover only the calls that are named above, so a new call needs its own in src/privacy.stet. They don't cover pictures, which testers get with their file names and metadata.
 - They don't stop a tester from working things out. If only two people priced an add-on, each sees the other's prices after the close.
-- A promoted tester reads the studio's other studies as any producer does, including a copy of their study, if they aren't on its panel. That shows them its segments' names, and, if it was copied with its panel, the other testers and their segments. If they're taken off their own panel, they see all of that study too.
+- A promoted tester reads the studio's other studies as any producer does, including a copy of their study, if they aren't on its panel. That shows them its segments' names, and, if it was copied with its panel, the other testers, their addresses and their segments. Like any producer, they see everyone's address under People too. If they're taken off their own panel, they see all of that study too.
 - A copy starts with no prices, and only the testers who were copied, provided that its id has never been used. The proofs assume that.
 - The rules are about accounts, and not people. Someone with a second email address can join by a link twice, or get round a bar. If that matters, choose the panel by hand. A tester who is made an admin can give a second account a producer's role, and read sealed prices there.
 - The rules for saved data cover each new change, and not what an earlier version of the app saved.

@@ -2,6 +2,7 @@
 import calls
 import fields
 import server/backend { Staff, Tx, User }
+import server/members { Members }
 import ../share/segment_terms { Segment, label_of }
 import ./access
 import ./account
@@ -10,18 +11,42 @@ import ./state { AnswerKey, database, State }
 
 pub const max_panel_size = 500
 
-pub data Tester { key id: Text, name: Text, joined: Moment, answered: Int, segment: Text }
+// Names needn't be unique, so each has an address, unless their invitation has been withdrawn.
+pub data Tester {
+  key id: Text,
+  name: Text,
+  email: Text?,
+  joined: Moment,
+  answered: Int,
+  segment: Text,
+}
+
 pub Tester is fields.Fields
 
 pub data Panel { testers: List<Tester>, segments: List<Segment>, join_code: Text? }
 
-export query get(user: User, db: State, study_id: Text) -> Panel {
+export query get(user: User, study_id: Text) -> Panel {
+  shown_to(user, database.state(), database.members(), study_id)
+}
+
+pub fn shown_to(user: User, db: State, accounts: Members, study_id: Str) -> Panel {
+  // Nobody who is on the panel gets its addresses, whatever their role, and no other tester does.
+  claim if succeeds {
+    db.seats.row((study_id, user.id)) is none and user.role >= Role.producer.rank()
+  }
+
+  // Each address is that of the account that its row stands for.
+  claim if succeeds {
+    every tester in result.testers { tester.email == accounts.get(tester.id)?.name }
+  }
+
   visit = access.visit(db, user, study_id, :oversee)
   testers = db.seats.all().under(visit.id).map(seat => {
     id = seat.key().1
     Tester {
       id,
       name: db.names.get(id) else "Invitation withdrawn",
+      email: accounts.get(id)?.name,
       joined: seat.value(),
       answered: db.answers.count_under(seat.key()),
       segment: label_of(visit.segment_of(db, id)),

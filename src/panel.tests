@@ -6,7 +6,9 @@ import ./account { signed_in }
 import ./answers { giving }
 import ./main { play }
 import ./people { id_of, invited }
+import ./results { told_about }
 import ./roles { give_role }
+import ./segments { add_segment, segmented }
 import ./stages { opened }
 import ./studies { Scene, drafted }
 
@@ -98,7 +100,8 @@ test "withdrawing an invitation changes neither another producer's panel nor a c
     scene.pia.send(Server.stages.close(scene.id))
     quin.send(Server.people.withdraw(id))
     expect quin.send(Server.panel.get(quins)).testers.is_empty()
-    expect testers(scene).map(tester => tester.name) == ["Invitation withdrawn"]
+    expect testers(scene).map(tester => (tester.name[..], tester.email))
+      == [("Invitation withdrawn", none)]
   })
 }
 
@@ -135,6 +138,60 @@ test "two testers with one name are told apart, found and removed by their addre
     tab.click(css("dialog button", text: "Remove"))
     expect testers(scene).map(tester => (tester.id, tester.answered))
       == [(id_of(scene.pia, "alex1"), 1)]
+  })
+}
+
+test "a withdrawn invitation shows no address, even once that address is someone's again"
+    with test_tabs {
+  play(() => {
+    scene = opened()
+    (id, _) = (seated_invitee(scene, "typo"), seated(scene, "ann"))
+    scene.pia.send(Server.stages.close(scene.id))
+    scene.pia.send(Server.people.withdraw(id))
+    _ = invited("typo")
+    tab = scene.pia.open_tab("/studies/{scene.id}/panel")
+    expect tab.texts(css("tbody b")) == ["ann", "Invitation withdrawn"]
+    expect tab.texts(css("tbody small")) == ["ann@example.com"]
+    expect found_by(tab, "typo").is_empty() and not tab.is_visible("Invitation withdrawn")
+  })
+}
+
+test "on a phone, the Panel and its question fit the screen, with all of a long address"
+    with test_tabs {
+  set_time_limit(2m)
+  play(() => {
+    scene = opened()
+    login = "w".repeat(each(5, 64))
+    seat_named(scene, login, "Alex")
+    _ = add_segment(scene, "Payers")
+    tab = scene.pia.open_tab("/studies/{scene.id}/panel")
+    tab.resize(390, 800)
+    address = tab.bounding_box(css("tbody small"))
+    expect address.x + address.width <= 390.0
+    for part in ["html", "div:has(> table)", "tbody .identity"] {
+      expect not tab.overflows_horizontally(css(part))
+    }
+
+    tab.click("Remove Alex")
+    expect not tab.overflows_horizontally(css("dialog[open]"))
+  })
+}
+
+test "nothing that a tester is sent about their study has another's address, even if promoted"
+    with test_tabs {
+  play(() => {
+    (scene, payers, _) = segmented()
+    give_role("ann", each(:tester, :producer, :admin))
+    if each(false, true) { scene.pia.send(Server.stages.close(scene.id)) }
+    ann = signed_in("ann")
+    var sent = told_about(scene, payers, ann).map(reply => reply.1)
+    sent.push(ann.post_call(Server.panel.candidates(scene.id)).body)
+    for screen in ["", "/panel", "/results"] {
+      sent.push(ann.open_tab("/studies/{scene.id}{screen}").received_text())
+    }
+
+    expect sent.any(text => text.contains("Launch"))
+    expect not sent.any(text => text.contains("@example.com"))
   })
 }
 

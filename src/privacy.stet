@@ -5,6 +5,7 @@
 // `segments` or `placings`.
 import calls { Edit, Seen }
 import server/backend { Tx, User }
+import server/members { Members }
 import ../share/prices { Prices }
 import ../share/segment_terms { Segment, SegmentName }
 import ./access
@@ -103,12 +104,18 @@ pub fn list_entry_keeps_secrets(one: State, other: State, user: User, at: Size) 
   agree(one, other, db => studies.list(user, db).get(at).map(found => copy found))
 }
 
-pub fn panel_keeps_secrets(one: State, other: State, user: User, id: Text) -> ProofOnly<Bool> {
+pub fn panel_keeps_secrets(
+  one: State,
+  other: State,
+  accounts: Members,
+  user: User,
+  id: Text,
+) -> ProofOnly<Bool> {
   proved require differ_only_in_secrets(one, other, user)
   proved require is_on_panel(one, user, id) or not is_in_studio(user)
   claim result
 
-  agree(one, other, db => panel.get(user, db, id))
+  agree(one, other, db => panel.shown_to(user, db, accounts, id))
 }
 
 pub fn link_keeps_secrets(

@@ -656,7 +656,7 @@ test "on a phone, the comparison fits the screen, with a row's three groups side
 }
 
 // The replies to all that a tester might ask about the study, and about this segment.
-fn told_about(scene: Scene, segment: Segment, tester: TestClient) -> List<(Int, Text)> {
+pub fn told_about(scene: Scene, segment: Segment, tester: TestClient) -> List<(Int, Text)> {
   replies = [
     tester.post_call(Server.studies.list()),
     tester.post_call(Server.studies.get(scene.id)),

@@ -98,7 +98,9 @@ pub fn givers_are_admins(after: State, tx: Tx) -> Bool {
   if tx.role < Role.admin.rank() { return true }
   after.role_givers.all().to_list().all(((id, giver_id)) => {
     if not is_invited_to_studio(tx, id) { return true }
-    tx.members.get(giver_id) is some(giver) and giver.role >= Role.admin.rank() and not giver.disabled
+    tx.members.get(giver_id) is some(giver)
+      and giver.role >= Role.admin.rank()
+      and not giver.disabled
   })
 }
 

@@ -82,6 +82,14 @@ def in_cents(listed_prices):
     return sorted([round(float(prices[opinion]) * 100) for opinion in OPINIONS] for prices in listed_prices)
 
 
+def check_addresses(admin, study):
+    started = time.monotonic()
+    listed = admin.call("panel/get", study_id=study)["testers"]
+    print(f"The panel took {time.monotonic() - started:.2f} s.")
+    addresses = {tester["name"]: tester["email"] for tester in listed}
+    assert addresses == {f"Tester {n}": f"t{n}@example.com" for n in range(TESTERS)}
+
+
 def check_pastes(admin, study, segment):
     def labels():
         return {tester["segment"] for tester in admin.call("panel/get", study_id=study)["testers"]}
@@ -215,6 +223,7 @@ def run_study():
     for finding, panel in zip(findings, panels, strict=True):
         check_finding(finding, panel)
 
+    check_addresses(admin, study)
     check_segments(admin, study, add_ons, panels)
     check_bar(admin, study)
     check_copy(admin, study, testers)

@@ -86,7 +86,7 @@ view TesterTable(study: StudySummary, testers: List<Tester>, segments: List<Segm
   live may_move = study.part == :producer and not segments.is_empty()
   live places = segments.map(segment => some(copy segment)) + [none]
   live columns = [
-    data_table.column("name", "Tester"),
+    data_table.column("name", "Tester", cell_class: "wrap", also_shows: ["email"]),
     data_table.column("segment", "Segment", options: @places.map(place => FilterOption {
       value: label_of(place),
       label: label_of(place),
@@ -136,7 +136,7 @@ view TesterTable(study: StudySummary, testers: List<Tester>, segments: List<Segm
   <DataTable table={@table} label="The panel">
     view cell(tester, field) {
       match field {
-        "name" => <span class="person"><Avatar name={tester.name}/><b>{tester.name}</b></span>
+        "name" => <TesterName tester={tester}/>
         "answered" => <span
           class="status"
           class.success={tester.answered > 0 and tester.answered == study.add_ons.size}
@@ -161,14 +161,26 @@ view TesterTable(study: StudySummary, testers: List<Tester>, segments: List<Segm
   </DataTable>
 }
 
+view TesterName(tester: Tester) {
+  <span class="person">
+    <Avatar name={tester.name}/>
+    <span class="identity">
+      <b>{tester.name}</b>
+      if tester.email is some(email) { <small class="muted">{email}</small> }
+    </span>
+  </span>
+}
+
 view RemoveButton(study_id: Text, tester: Tester) {
+  live who = if tester.email is some(email) { "{tester.name} ({email})" } else { tester.name }
+
   <button
     class="ghost icon small"
     aria-label="Remove {tester.name}"
     data-tip="Remove from the panel"
     on.click={
       if await dialog.confirm(
-        "Remove {tester.name} from the panel?",
+        "Remove {@who} from the panel?",
         detail: "Any prices that they've given in this study are deleted.",
         accept: "Remove",
         is_destructive: true,
