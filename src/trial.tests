@@ -1,0 +1,66 @@
+// What changes the trial price on Results, and what leaves it alone.
+import test_tabs { BrowserTab, css }
+import server/scenarios { TestClient, wait }
+import ./account { signed_in }
+import ./main { play }
+import ./segments { segmented }
+import ./stages
+import ./studies { Scene }
+
+with scenarios, test_tabs
+
+// Pia while the study is open, or else Ann once it has closed.
+fn reader(scene: Scene, is_tester: Bool) -> TestClient {
+  if is_tester { scene.pia.send(Server.stages.close(scene.id)) }
+  signed_in(if is_tester { "ann" } else { "pia" })
+}
+
+// ## Touch
+
+const plot = ".plot"
+
+// Caves' results, whose axis ends at $20, with the chart in the middle of the screen.
+fn on_phone(person: TestClient, scene: Scene) -> BrowserTab {
+  tab = person.open_tab("/studies/{scene.id}/results")
+  tab.resize(390, 800)
+  tab
+}
+
+// How many pixels along the chart a price is.
+fn x_of(tab: BrowserTab, dollars: F64) -> F64 { tab.bounding_box(css(plot)).width * dollars / 20.0 }
+
+fn shown(tab: BrowserTab) -> (Text, List<Text>) {
+  (tab.value("Try a price"), tab.texts(css(".groups small")).map(it => Text(it.cut(' ').0)))
+}
+
+fn swipe_up(tab: BrowserTab) {
+  x = x_of(tab, 16.0)
+  tab.finger_down(css(plot), x, 100.0)
+  top = tab.bounding_box(css(plot)).y
+  tab.finger_move(css(plot), x, -20.0)
+  tab.finger_up()
+  wait(1s)
+  expect tab.bounding_box(css(plot)).y < top
+}
+
+test "a swipe up the chart only scrolls, and a tap or a sideways drag chooses a price" {
+  set_time_limit(2m)
+  play(() => {
+    (scene, _, _) = segmented()
+    tab = on_phone(reader(scene, each(false, true)), scene)
+    swipe_up(tab)
+    expect shown(tab) == ("2.99", ["2", "4", "0"])
+    tab.type("Try a price", "2.50")
+    swipe_up(tab)
+    expect tab.value("Try a price") == "2.50" and tab.texts(css(".marker")) == ["$2.50"]
+
+    tab.finger_down(css(plot), x_of(tab, 10.0), 100.0)
+    tab.finger_up()
+    expect shown(tab) == ("10.00", ["0", "2", "4"])
+    tab.finger_down(css(plot), x_of(tab, 10.0), 100.0)
+    tab.finger_move(css(plot), x_of(tab, 5.0), 100.0)
+    expect shown(tab) == ("5.00", ["1", "2", "3"])
+    tab.finger_up()
+    expect shown(tab) == ("5.00", ["1", "2", "3"])
+  })
+}
