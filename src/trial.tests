@@ -64,3 +64,45 @@ test "a swipe up the chart only scrolls, and a tap or a sideways drag chooses a 
     expect shown(tab) == ("5.00", ["1", "2", "3"])
   })
 }
+
+type Dollars = Int where 1 <= it <= 19
+type Wobble = Int where -6 <= it <= 6
+
+// A finger lands on a price, and wobbles sideways by some pixels. Then it does one of these.
+type Stroke = lift | drag_to(Dollars) | scroll(is_up: Bool, drift: Wobble) | be_interrupted
+type Touches = List<(Dollars, Wobble, Stroke)> where 1 <= it.size <= 4
+
+test "a touch either scrolls the page or chooses the price where it ends, and never both" (
+  touches: Touches,
+) {
+  set_time_limit(5m)
+  play(() => {
+    (scene, _, _) = segmented()
+    tab = on_phone(scene.pia, scene)
+    for (dollars, wobble, stroke) in touches {
+      (before, x) = (shown(tab), x_of(tab, F64(dollars)))
+      tab.finger_down(css(plot), x - F64(wobble), 100.0)
+      top = tab.bounding_box(css(plot)).y
+      tab.finger_move(css(plot), x, 100.0)
+      expect shown(tab) == before  // Nobody can tell yet what this touch is for.
+
+      match stroke {
+        :lift => {}
+        :drag_to(end) => tab.finger_move(css(plot), x_of(tab, F64(end)), 100.0)
+        :scroll(is_up, drift) =>
+          tab.finger_move(css(plot), x + F64(10 * drift), if is_up { 0.0 } else { 200.0 })
+        :be_interrupted => tab.cancel_touch()
+      }
+
+      if stroke is not :be_interrupted { tab.finger_up() }
+      wait(1s)
+      if stroke is :scroll(_, _) | :be_interrupted {
+        expect shown(tab) == before
+      } else {
+        expect tab.value("Try a price")
+          == "{if stroke is :drag_to(end) { end } else { dollars }}.00"
+        expect tab.bounding_box(css(plot)).y == top
+      }
+    }
+  })
+}
