@@ -123,6 +123,8 @@
 - The suggested price ends in 99 if one of the fairest prices does, and failing that in 49 or in 9.
 - Text in "Try a price" that isn't a price is marked, and the page goes on showing the price from
   before that edit. Leaving the field puts that price back, with a notice unless the field was blank.
+- On the chart, a tap or a sideways drag chooses the trial price. A touch that scrolls the page, or
+  that's interrupted, leaves it as it was. A pen is like a finger.
 - The search in "Every answer" finds a price as the table shows it ($1,234.50) or as a plain number.
 - A producer can pick any price for an add-on, and change that pick after the study has closed.
 - The chart's axis leaves out prices over four times the median "out of the question" price, unless

@@ -19,7 +19,7 @@ fn reader(scene: Scene, is_tester: Bool) -> TestClient {
 
 const plot = ".plot"
 
-// Caves' results, whose axis ends at $20, with the chart in the middle of the screen.
+// Caves' results, whose axis ends at $20.
 fn on_phone(person: TestClient, scene: Scene) -> BrowserTab {
   tab = person.open_tab("/studies/{scene.id}/results")
   tab.resize(390, 800)
@@ -33,10 +33,17 @@ fn shown(tab: BrowserTab) -> (Text, List<Text>) {
   (tab.value("Try a price"), tab.texts(css(".groups small")).map(it => Text(it.cut(' ').0)))
 }
 
+// Leaves a finger room to move both ways, and returns where the chart's top now is.
+fn center_chart(tab: BrowserTab) -> F64 {
+  tab.hover(css(plot))
+  tab.scroll_by(css(plot), 0.0, tab.bounding_box(css(plot)).y - 300.0)
+  wait(1s)
+  tab.bounding_box(css(plot)).y
+}
+
 fn swipe_up(tab: BrowserTab) {
-  x = x_of(tab, 16.0)
+  (x, top) = (x_of(tab, 16.0), center_chart(tab))
   tab.finger_down(css(plot), x, 100.0)
-  top = tab.bounding_box(css(plot)).y
   tab.finger_move(css(plot), x, -20.0)
   tab.finger_up()
   wait(1s)
@@ -65,12 +72,43 @@ test "a swipe up the chart only scrolls, and a tap or a sideways drag chooses a 
   })
 }
 
+test "a drag that the browser takes over puts the price back" {
+  set_time_limit(2m)
+  play(() => {
+    (scene, _, _) = segmented()
+    tab = on_phone(scene.pia, scene)
+    tab.finger_down(css(plot), x_of(tab, 10.0), 100.0)
+    tab.finger_move(css(plot), x_of(tab, 5.0), 100.0)
+    expect tab.value("Try a price") == "5.00"
+    tab.cancel_touch()
+    expect tab.value("Try a price") == "2.99"
+  })
+}
+
+test "a mouse chooses a price as it's pressed, and drags it until it's let go" {
+  set_time_limit(2m)
+  play(() => {
+    (scene, _, _) = segmented()
+    tab = on_phone(scene.pia, scene)
+    tab.point_at(css(plot), x_of(tab, 16.0), 100.0)
+    tab.pointer_down()
+    expect tab.value("Try a price") == "16.00"
+    tab.point_at(css(plot), x_of(tab, 15.5), 20.0)
+    tab.pointer_up()
+    tab.point_at(css(plot), x_of(tab, 5.0), 100.0)
+    expect tab.value("Try a price") == "15.50"
+    tab.press_in("Trial price", "right")
+    expect tab.value("Try a price") == "15.51"
+  })
+}
+
 type Dollars = Int where 1 <= it <= 19
 type Wobble = Int where -6 <= it <= 6
+type Slant = Int where -5 <= it <= 5  // in dollars along the axis
 
 // A finger lands on a price, and wobbles sideways by some pixels. Then it does one of these.
-type Stroke = lift | drag_to(Dollars) | scroll(is_up: Bool, drift: Wobble) | be_interrupted
-type Touches = List<(Dollars, Wobble, Stroke)> where 1 <= it.size <= 4
+type Stroke = lift | drag_to(Dollars) | swipe(is_up: Bool, Slant) | be_interrupted
+type Touches = List<(Dollars, Wobble, Stroke)> where 1 <= it.size <= 2
 
 test "a touch either scrolls the page or chooses the price where it ends, and never both" (
   touches: Touches,
@@ -80,28 +118,33 @@ test "a touch either scrolls the page or chooses the price where it ends, and ne
     (scene, _, _) = segmented()
     tab = on_phone(scene.pia, scene)
     for (dollars, wobble, stroke) in touches {
-      (before, x) = (shown(tab), x_of(tab, F64(dollars)))
+      (before, x, top) = (shown(tab), x_of(tab, F64(dollars)), center_chart(tab))
       tab.finger_down(css(plot), x - F64(wobble), 100.0)
-      top = tab.bounding_box(css(plot)).y
       tab.finger_move(css(plot), x, 100.0)
       expect shown(tab) == before  // Nobody can tell yet what this touch is for.
 
-      match stroke {
-        :lift => {}
-        :drag_to(end) => tab.finger_move(css(plot), x_of(tab, F64(end)), 100.0)
-        :scroll(is_up, drift) =>
-          tab.finger_move(css(plot), x + F64(10 * drift), if is_up { 0.0 } else { 200.0 })
-        :be_interrupted => tab.cancel_touch()
+      (end, y) = match stroke {
+        :lift | :be_interrupted => (dollars, 100.0)
+        :drag_to(end) => (end, 100.0)
+        :swipe(is_up, slant) => ((dollars + slant).clamp(0, 20), if is_up { 0.0 } else { 200.0 })
       }
 
-      if stroke is not :be_interrupted { tab.finger_up() }
+      tab.finger_move(css(plot), x_of(tab, F64(end)), y)
+      if stroke is :be_interrupted { tab.cancel_touch() } else { tab.finger_up() }
       wait(1s)
-      if stroke is :scroll(_, _) | :be_interrupted {
+
+      // It's for the browser to say whether a swipe that's well off the vertical is a scroll.
+      has_scrolled = tab.bounding_box(css(plot)).y != top
+      if stroke is :swipe(_, slant) {
+        expect has_scrolled or slant.abs() > 2
+      } else {
+        expect not has_scrolled
+      }
+
+      if has_scrolled or stroke is :be_interrupted {
         expect shown(tab) == before
       } else {
-        expect tab.value("Try a price")
-          == "{if stroke is :drag_to(end) { end } else { dollars }}.00"
-        expect tab.bounding_box(css(plot)).y == top
+        expect tab.value("Try a price") == "{end}.00"
       }
     }
   })

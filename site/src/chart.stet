@@ -7,6 +7,16 @@ import ../../share/study_terms { Currency }
 import ./chart_geometry { Axis, curve }
 import ./figures { money }
 
+// A finger or a pen that's on the chart, and where it landed in the window.
+data Touch { id: Int, x: F64, y: F64, trial_before: Price }
+
+// In pixels. A finger may move this far without being meant to.
+const wobble = 10.0
+
+fn Touch.has_gone_sideways(self, event: PointerEvent) -> Bool {
+  event.id == @id and (event.client_x - @x).abs() > max(wobble, (event.client_y - @y).abs())
+}
+
 pub view Chart(
   panel: List<Prices>,
   fairest: List<PriceRange>,
@@ -15,23 +25,49 @@ pub view Chart(
   edit trial: Price,
 ) {
   var is_dragging = false
+  var touch: Touch? = none
 
   // The axis can end a little past the highest price that there is.
   fn move_trial(cents: Int) { @trial = Price.of(Amount.units(cents)) else return }
 
   fn follow(event: PointerEvent) { move_trial(axis.cents_at(event.x / event.width)) }
 
+  // A touch may be the start of a scroll, so it chooses nothing until it goes sideways or is
+  // lifted.
+  fn press(event: PointerEvent) {
+    @is_dragging = not event.touch and not event.pen
+    if @is_dragging {
+      @touch = none
+      follow(event)
+    } else {
+      @touch = Touch { id: event.id, x: event.client_x, y: event.client_y, trial_before: @trial }
+    }
+  }
+
+  fn slide(event: PointerEvent) {
+    if @touch is some(touch) and touch.has_gone_sideways(event) { @is_dragging = true }
+    if @is_dragging { follow(event) }
+  }
+
+  fn lift(event: PointerEvent) {
+    if @touch?.id == event.id { follow(event) }
+    (@is_dragging, @touch) = (false, none)
+  }
+
+  // The browser has taken the touch over, as it does to scroll, even if that looked like a drag.
+  fn cancel() {
+    if @touch is some(touch) { @trial = touch.trial_before }
+    (@is_dragging, @touch) = (false, none)
+  }
+
   <figure class="chart">
     <Legend/>
     <div
       class="plot"
-      on.pointerdown={
-        @is_dragging = true
-        follow(event)
-      }
-      on.pointermove={if @is_dragging { follow(event) }}
-      on.pointerup={@is_dragging = false}
-      on.pointercancel={@is_dragging = false}
+      on.pointerdown={press(event)}
+      on.pointermove={slide(event)}
+      on.pointerup={lift(event)}
+      on.pointercancel={cancel()}
     >
       <Scales axis={axis} currency={currency}/>
       <Bands fairest={fairest} axis={axis}/>
