@@ -1,9 +1,16 @@
-import test_tabs { css }
-import server/scenarios
+import test_tabs { BrowserTab, css }
+import server/scenarios { wait }
+import ../share/prices { prices_of }
+import ../share/study_terms { AddOnDetails }
+import ./account { signed_in }
+import ./add_ons
+import ./answers
 import ./main { play }
 import ./people { invited }
 import ./results { answered, open_results }
-import ./stages
+import ./segments { with_segments }
+import ./stages { opening }
+import ./studies { Scene, drafted }
 
 with scenarios
 
@@ -31,5 +38,78 @@ test "only the study's producer picks, and not over a pick that they haven't see
 
     scene.pia.send(Server.picks.set(scene.id, scene.caves, Seen.of(none), 5.99))
     expect scene.pia.send(picking) fails e and e.code == "changed_elsewhere"
+  })
+}
+
+// ## With few prices, or none
+
+// This is `segmented`'s study with a third add-on, Maps, which nobody has priced.
+pub fn with_maps() -> Scene {
+  scene = drafted()
+  _ = scene.pia.send(Server.add_ons.add(scene.id, AddOnDetails { name: "Maps" }))
+  scene.pia.send(opening(scene))
+  with_segments(scene).0
+}
+
+pub fn choose_add_on(tab: BrowserTab, name: Str) { tab.click(css(".finding b", text: name)) }
+
+// What the chosen add-on's card says under its name.
+fn card(tab: BrowserTab) -> List<Text> {
+  tab.texts(css(".finding[aria-pressed=true] :is(strong, small, .badge)"))
+}
+
+test "a pick can be changed and cleared once its add-on's last prices have gone" with test_tabs {
+  play(() => {
+    (scene, (quin, _)) = (with_maps(), invited("quin", :producer))
+    tab = open_results(scene.pia, scene)
+    choose_add_on(tab, "Cloaks")
+    tab.click("Pick $1.99")
+    signed_in("cy")
+      .send(Server.answers.withdraw(scene.id, scene.cloaks, Seen.of(prices_of(0.50, 1, 2, 3))))
+    scene.pia.send(Server.stages.close(scene.id))
+    wait(5s)
+    expect tab.is_visible("Nobody priced this add-on.")
+    expect tab.value("Try a price") == "1.99" and tab.is_visible("Clear the pick")
+
+    tab.type("Try a price", "2.49")
+    tab.click("Pick $2.49")
+    tab.reload()
+    expect card(tab) == ["No prices", "Picked $2.49"] and tab.value("Try a price") == "2.49"
+    for (other, is_told) in [(quin, true), (signed_in("ann"), false)] {
+      theirs = other.open_tab(tab.address())
+      expect card(theirs)[0] == "No prices" and card(theirs).has("Picked $2.49") == is_told
+      expect theirs.received_text().contains("2.49") == is_told
+      expect not theirs.is_visible("Try a price") and not theirs.is_visible("Clear the pick")
+    }
+
+    tab.click("Clear the pick")
+    expect card(tab) == ["No prices"]
+  })
+}
+
+test "an add-on that nobody priced can be picked for, and so can one that a segment didn't"
+    with test_tabs {
+  play(() => {
+    scene = with_maps()
+    tab = open_results(scene.pia, scene)
+    choose_add_on(tab, "Maps")
+    expect tab.value("Try a price") == "" and tab.is_disabled("Pick")
+    for typed in ["abc", "", "100000", "1.001"] {
+      tab.type("Try a price", "5")
+      tab.type("Try a price", typed)
+      expect tab.is_disabled("Pick")
+    }
+
+    tab.type("Try a price", "0.99")
+    expect not tab.has_text(css("main"), "%") and not tab.has_text(css("main"), "We suggest")
+    tab.click("Pick $0.99")
+    expect card(tab) == ["No prices", "Picked $0.99"]
+
+    tab.type("Results for", "Payers")
+    choose_add_on(tab, "Cloaks")
+    expect tab.value("Try a price") == "1.99"
+    tab.click("Pick $1.99")
+    expect scene.pia.send(Server.results.get(scene.id, "")).findings.map(finding => finding.pick)
+      == [none, some(1.99), some(0.99)]
   })
 }

@@ -143,8 +143,9 @@ pub fn moving(scene: Scene, to: Segment?, names: [Str]) -> ExportCall<()> {
 
 // Ann, Bo and Gus are in Payers, Cy, Di and Ed are in Free, and Flo is in no segment. All but Gus
 // have priced Caves, and only Cy has priced Cloaks. Payers and Free are returned too.
-pub fn segmented() -> (Scene, Segment, Segment) {
-  scene = opened()
+pub fn segmented() -> (Scene, Segment, Segment) { with_segments(opened()) }
+
+pub fn with_segments(take scene: Scene) -> (Scene, Segment, Segment) {
   for (name, prices) in [
     ("ann", prices_of(4, 6, 9, 12)), ("bo", prices_of(5, 8, 10, 15)),
     ("cy", prices_of(0.50, 1, 2, 3)), ("di", prices_of(0, 1, 2, 4)),
