@@ -1,14 +1,15 @@
 import test_tabs { BrowserTab, css }
 import server/scenarios { wait }
 import ../share/prices { prices_of }
-import ../share/study_terms { AddOnDetails }
+import ../share/study_terms { AddOnDetails, Stage }
 import ./account { signed_in }
 import ./add_ons
-import ./answers
+import ./answers { giving }
 import ./main { play }
+import ./panel { seated }
 import ./people { invited }
 import ./results { answered, open_results }
-import ./segments { with_segments }
+import ./segments { add_segment, moving, with_segments }
 import ./stages { opening }
 import ./studies { Scene, drafted }
 
@@ -111,5 +112,45 @@ test "an add-on that nobody priced can be picked for, and so can one that a segm
     tab.click("Pick $1.99")
     expect scene.pia.send(Server.results.get(scene.id, "")).findings.map(finding => finding.pick)
       == [none, some(1.99), some(0.99)]
+  })
+}
+
+test "whoever may pick can set, change and clear a pick on Results, whoever has priced it"
+    with test_tabs {
+  set_time_limit(2m)
+  play(() => {
+    // Ann is the only tester, and is in Payers if there are segments.
+    (scene, stage) = (drafted(), Stage.all[each(0..3)])
+    (ann, scope) =
+      (seated(scene, "ann"), each("no segments", "Whole panel", "Payers", "No segment"))
+    if scope != "no segments" {
+      scene.pia.send(moving(scene, add_segment(scene, "Payers"), ["ann"]))
+    }
+
+    if stage != :draft { scene.pia.send(opening(scene)) }
+    if stage != :draft and each(false, true) {
+      _ = ann.send(giving(scene, scene.cloaks, prices_of(1, 2, 3, 4)))
+    }
+
+    if stage == :closed { scene.pia.send(Server.stages.close(scene.id)) }
+    _ = invited("quin", :producer)
+    for (name, may_pick) in [("pia", true), ("admin", true), ("quin", false)] {
+      tab = open_results(signed_in(name), scene)
+      if scope != "no segments" { tab.type("Results for", scope) }
+      choose_add_on(tab, "Cloaks")
+      expect (tab.count(css("button[data-tip^='Only the studio']")) == 1) == may_pick
+      if not may_pick { continue }
+      for (typed, button, pick) in [
+        ("0", "Pick $0.00", some(Price(0))),
+        ("7.50", "Pick $7.50", some(Price(7.50))),
+        ("7.5", "Clear the pick", none),
+      ] {
+        tab.type("Try a price", typed)
+        tab.click(button)
+        wait(1s)
+        expect scene.pia.send(Server.results.get(scene.id, "")).findings.map(it => it.pick)
+          == [none, pick]
+      }
+    }
   })
 }
