@@ -50,6 +50,8 @@
   the question" is too expensive.
 - Fairest means the fewest rejections in total, too cheap plus too expensive, which isn't always
   where two curves cross. Every price that ties is shown, even if that makes several ranges.
+- No suggestion or share is made up from no answers.
+- Whoever may pick can set, change and clear any add-on's pick on Results, however few have priced it.
 - Nobody gives prices in someone else's name, and nobody counts twice for one add-on.
 - Only the prices of people who are on the panel count.
 
@@ -126,7 +128,11 @@
 - On the chart, a tap or a sideways drag chooses the trial price. A touch that scrolls the page, or
   that's interrupted, leaves it as it was. A pen is like a finger.
 - The search in "Every answer" finds a price as the table shows it ($1,234.50) or as a plain number.
-- A producer can pick any price for an add-on, and change that pick after the study has closed.
+- A producer can pick any price for an add-on, even in a draft, and change that pick after the study
+  has closed. The button says "Clear the pick" while the field holds the picked price.
+- If nobody on the panel priced an add-on, only those who may pick have the field. It starts at the
+  pick, or else blank, and "Pick" is disabled while it holds no price. It starts afresh when the
+  add-on's first prices come, or its last ones go.
 - The chart's axis leaves out prices over four times the median "out of the question" price, unless
   the suggestion is out there. They still count.
 - An add-on can have one picture, of up to 5 MB. It's shown as it was sent, with any metadata in it.

@@ -7,10 +7,10 @@ import ./add_ons
 import ./answers { giving }
 import ./main { play }
 import ./panel { seated }
-import ./people { invited }
+import ./people { id_of, invited }
 import ./results { answered, open_results }
 import ./segments { add_segment, moving, with_segments }
-import ./stages { opening }
+import ./stages { opened, opening }
 import ./studies { Scene, drafted }
 
 with scenarios
@@ -112,6 +112,30 @@ test "an add-on that nobody priced can be picked for, and so can one that a segm
     tab.click("Pick $1.99")
     expect scene.pia.send(Server.results.get(scene.id, "")).findings.map(finding => finding.pick)
       == [none, some(1.99), some(0.99)]
+  })
+}
+
+test "the field follows an add-on's first prices, and starts at its pick when its last ones go"
+    with test_tabs {
+  play(() => {
+    scene = opened()
+    (ann, tab) = (seated(scene, "ann"), open_results(scene.pia, scene))
+    tab.type("Try a price", "7")
+    tab.click("Pick $7.00")
+    _ = ann.send(giving(scene, scene.caves, prices_of(1, 2, 3, 4)))
+    wait(5s)
+    expect tab.value("Try a price") == "2.99" and tab.is_visible("Pick $2.99")
+
+    scene.pia.send(Server.panel.remove(scene.id, id_of(scene.pia, "ann")))
+    wait(5s)
+    expect tab.value("Try a price") == "7.00" and tab.is_visible("Clear the pick")
+
+    // Blanking the field clears nothing, and the next add-on doesn't get this one's price.
+    tab.type("Try a price", "")
+    expect tab.is_disabled("Pick") and not tab.is_visible("Clear the pick")
+    tab.type("Try a price", "7")
+    choose_add_on(tab, "Cloaks")
+    expect tab.value("Try a price") == ""
   })
 }
 

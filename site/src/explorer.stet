@@ -29,7 +29,12 @@ pub view Explorer(study: StudySummary, results: Results, finding: Finding, first
     />
   } else {
     <NoPrices scope={results.scope} stage={study.stage}/>
-    <div class="row"><TrialField trial={edit @trial} currency={@currency}/></div>
+    <div class="stack lone-trial">
+      <TrialField currency={@currency} value={edit @trial}/>
+      if study.part == :producer {
+        <PickButton study={study} finding={finding} trial={@trial}/>
+      }
+    </div>
   }
   if has_segments(results) {
     <Comparison tallies={results.comparison} cents={@trial.units} currency={@currency}/>
@@ -45,6 +50,16 @@ pub view Explorer(study: StudySummary, results: Results, finding: Finding, first
       />
     </div>
   }
+}
+
+// For an add-on that nobody on the panel has priced, so there's no suggestion to start from.
+pub view UnpricedPick(study: StudySummary, finding: Finding) {
+  var trial = finding.pick
+
+  <div class="stack lone-trial">
+    <TrialField currency={study.details.currency} value={edit @trial}/>
+    <PickButton study={study} finding={finding} trial={@trial}/>
+  </div>
 }
 
 view Workbench(
@@ -82,7 +97,7 @@ view Workbench(
         />
       </div>
       <div class="stack">
-        <TrialField trial={edit @trial} currency={@currency}/>
+        <TrialField currency={@currency} value={edit @trial}/>
         <Groups answers={results.answers} cents={@trial.units}/>
         if study.part == :producer {
           <PickButton study={study} finding={finding} trial={@trial}/>
@@ -112,18 +127,21 @@ view Headline(finding: Finding, fairest: Fairest, currency: Currency, whose: Tex
   </hgroup>
 }
 
-view PickButton(study: StudySummary, finding: Finding, trial: Price) {
+view PickButton(study: StudySummary, finding: Finding, trial: Price?) {
   live decision = calls.deciding_on(finding.pick)
-  live new_pick = if finding.pick == trial { none } else { some(trial) }
+  live new_pick = if finding.pick == trial { none } else { trial }
 
   <button
     data-tip="Only the studio sees which price you pick."
+    disabled={trial is none}
     on.click={await Server.picks.set(study.id, finding.add_on.id, @decision.seen, @new_pick)}
   >
-    if @new_pick is none {
-      "Clear the pick"
+    if @new_pick is some(price) {
+      "Pick {money(price.units, study.details.currency)}"
+    } else if trial is none {
+      "Pick"
     } else {
-      "Pick {money(trial.units, study.details.currency)}"
+      "Clear the pick"
     }
   </button>
 }

@@ -4,7 +4,7 @@ import ../../src/results { Finding, Results }
 import ../../src/studies
 import ./add_on_views { KindTile }
 import ./comparison { Comparison }
-import ./explorer { Explorer }
+import ./explorer { Explorer, UnpricedPick }
 import ./figures { money }
 import ./scope_views { NoPrices, ScopePicker, has_segments }
 import ./study_layout { StudyLayout }
@@ -45,6 +45,9 @@ view ResultsScreen(
     />
   } else {
     <NoPrices scope={@found.scope} stage={@study.stage}/>
+    if @study.part == :producer and @found.chosen is some(chosen) {
+      <UnpricedPick key={chosen.add_on.id} study={@study} finding={chosen}/>
+    }
     if has_segments(@found) and @found.chosen is not none {
       <Comparison tallies={@found.comparison} cents={none} currency={@study.details.currency}/>
     }

@@ -4,12 +4,12 @@ import ../../share/study_terms { Currency }
 import ../../src/results { Answer }
 import ./figures { money, share_of, tester_label }
 
-pub view TrialField(edit trial: Price, currency: Currency) {
+pub view TrialField(currency: Currency, ...input) {
   <div>
     <label class="trial-field">
       "Try a price"
       <span class="input">
-        <input aria-label="Try a price" inputmode="decimal" autocomplete="off" value={edit @trial}/>
+        <input aria-label="Try a price" inputmode="decimal" autocomplete="off" .../>
         <span class="muted">{currency.code}</span>
       </span>
     </label>
