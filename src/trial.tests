@@ -3,6 +3,7 @@ import test_tabs { BrowserTab, css }
 import server/scenarios { TestClient, wait }
 import ./account { signed_in }
 import ./main { play }
+import ./picks { choose_add_on, with_maps }
 import ./segments { segmented }
 import ./stages
 import ./studies { Scene }
@@ -147,5 +148,30 @@ test "a touch either scrolls the page or chooses the price where it ends, and ne
         expect tab.value("Try a price") == "{end}.00"
       }
     }
+  })
+}
+
+// ## Typing that isn't meant to be saved
+
+fn is_warned(tab: BrowserTab) -> Bool { tab.has_text(css("body"), "You had typed") }
+
+test "after trying a price, another add-on shows at its own price, with no warning" {
+  set_time_limit(2m)
+  play(() => {
+    scene = with_maps()
+    (is_tester, first, next, price) = each(
+      (false, "Caves", "Cloaks", "1.99"),
+      (true, "Caves", "Cloaks", "1.99"),
+      (false, "Maps", "Caves", "2.99"),
+    )
+
+    tab = on_phone(reader(scene, is_tester), scene)
+    _ = tab.bounding_box(css(plot))  // This moves the test to a real browser.
+    choose_add_on(tab, first)
+    tab.type("Try a price", "2.50")
+    choose_add_on(tab, next)
+    expect tab.value("Try a price") == price and not is_warned(tab)
+    wait(20s)
+    expect tab.value("Try a price") == price and not is_warned(tab)
   })
 }
