@@ -182,6 +182,20 @@ test "a tester whose prices arrive just after the close is told so" with test_ta
   })
 }
 
+test "a tester's unsaved prices come back after a reload, and are quoted if the study closes"
+    with test_tabs {
+  play(() => {
+    scene = opened()
+    tab = seated(scene, "ann").open_tab("/studies/{scene.id}")
+    type_prices(tab, ["1.25", "2", "5", "8"])
+    tab.reload()
+    expect tab.value(css("[aria-label=Caves] .opinion-suspicious input")) == "1.25"
+    scene.pia.send(Server.stages.close(scene.id))
+    wait(5s)
+    expect tab.has_text(css("body"), "You had typed") and tab.has_text(css("body"), "1.25")
+  })
+}
+
 test "the studio sees how far each tester has got" with test_tabs {
   play(() => {
     scene = opened()

@@ -1,9 +1,14 @@
 // What changes the trial price on Results, and what leaves it alone.
 import test_tabs { BrowserTab, css }
 import server/scenarios { TestClient, wait }
+import ../share/prices { prices_of }
 import ./account { signed_in }
+import ./answers { giving }
 import ./main { play }
+import ./panel
+import ./people { id_of }
 import ./picks { choose_add_on, with_maps }
+import ./results { open_results }
 import ./segments { segmented }
 import ./stages
 import ./studies { Scene }
@@ -173,5 +178,48 @@ test "after trying a price, another add-on shows at its own price, with no warni
     expect tab.value("Try a price") == price and not is_warned(tab)
     wait(20s)
     expect tab.value("Try a price") == price and not is_warned(tab)
+  })
+}
+
+// Each field on Results that takes typing. Only Cy has priced Cloaks, and he isn't in Payers.
+table Spot       | add_on: Str | scope: Str {
+  beside_chart   | "Cloaks"    | "Whole panel"
+  empty_segment  | "Cloaks"    | "Payers"
+  unpriced       | "Maps"      | "Whole panel"
+  answers_search | "Cloaks"    | "Whole panel"
+}
+
+// Each thing that can take such a field away.
+type Exit = other_add_on | other_segment | other_tab | reload | prices_go | prices_come
+
+test "nothing that's typed on Results is said to be unsaved, however its field goes" {
+  set_time_limit(2m)
+  (spot, exit) = (Spot.all[each(0..Spot.all.size)], Exit.all[each(0..Exit.all.size)])
+  play(() => {
+    scene = with_maps()
+    tab = open_results(scene.pia, scene)
+    choose_add_on(tab, spot.add_on)
+    tab.type("Results for", spot.scope)
+    tab.type(
+      if spot == :answers_search { css("input[type=search]") } else { "Try a price" },
+      "2.50",
+    )
+    match exit {
+      :other_add_on => choose_add_on(tab, "Caves")
+      :other_segment =>
+        tab.type("Results for", if spot.scope == "Payers" { "Free" } else { "Payers" })
+      :other_tab => {
+        tab.click("Panel")
+        tab.back()
+      }
+      :reload => tab.reload()
+      :prices_go => scene.pia.send(Server.panel.remove(scene.id, id_of(scene.pia, "cy")))
+      :prices_come => for add_on in scene.summary().add_ons[1..] {
+        _ = signed_in("ann").send(giving(scene, add_on.id, prices_of(1, 2, 3, 4)))
+      }
+    }
+
+    wait(3s)
+    expect not is_warned(tab)
   })
 }
