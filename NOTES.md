@@ -125,6 +125,7 @@
 - The suggested price ends in 99 if one of the fairest prices does, and failing that in 49 or in 9.
 - Text in "Try a price" that isn't a price is marked, and the page goes on showing the price from
   before that edit. Leaving the field puts that price back, with a notice unless the field was blank.
+- A trial price is never saved, so the page doesn't warn when one goes, as it does for unsaved prices.
 - On the chart, a tap or a sideways drag chooses the trial price. A touch that scrolls the page, or
   that's interrupted, leaves it as it was. A pen is like a finger.
 - The search in "Every answer" finds a price as the table shows it ($1,234.50) or as a plain number.

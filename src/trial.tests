@@ -223,3 +223,18 @@ test "nothing that's typed on Results is said to be unsaved, however its field g
     expect not is_warned(tab)
   })
 }
+
+test "what was typed for one add-on doesn't come back for another" {
+  play(() => {
+    scene = with_maps()
+    tab = open_results(scene.pia, scene)
+    tab.type(css("input[type=search]"), "ann")
+    tab.type("Try a price", "2.50")
+    choose_add_on(tab, "Cloaks")
+    expect tab.value(css("input[type=search]")) == ""
+    if each(false, true) { tab.reload() }
+    expect tab.value("Try a price") == "1.99" and tab.texts(css(".marker")) == ["$1.99"]
+    choose_add_on(tab, "Caves")
+    expect tab.value("Try a price") == "2.99" and not is_warned(tab)
+  })
+}

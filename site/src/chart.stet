@@ -22,13 +22,14 @@ pub view Chart(
   fairest: List<PriceRange>,
   axis: Axis,
   currency: Currency,
-  edit trial: Price,
+  trial: Price,
+  on.choose: Price,
 ) {
   var is_dragging = false
   var touch: Touch? = none
 
   // The axis can end a little past the highest price that there is.
-  fn move_trial(cents: Int) { @trial = Price.of(Amount.units(cents)) else return }
+  fn move_trial(cents: Int) { on.choose(Price.of(Amount.units(cents)) else return) }
 
   fn follow(event: PointerEvent) { move_trial(axis.cents_at(event.x / event.width)) }
 
@@ -40,7 +41,7 @@ pub view Chart(
       @touch = none
       follow(event)
     } else {
-      @touch = Touch { id: event.id, x: event.client_x, y: event.client_y, trial_before: @trial }
+      @touch = Touch { id: event.id, x: event.client_x, y: event.client_y, trial_before: trial }
     }
   }
 
@@ -56,7 +57,7 @@ pub view Chart(
 
   // The browser has taken the touch over, as it does to scroll, even if that looked like a drag.
   fn cancel() {
-    if @touch is some(touch) { @trial = touch.trial_before }
+    if @touch is some(touch) { on.choose(touch.trial_before) }
     (@is_dragging, @touch) = (false, none)
   }
 
@@ -72,9 +73,9 @@ pub view Chart(
       <Scales axis={axis} currency={currency}/>
       <Bands fairest={fairest} axis={axis}/>
       <Curves panel={panel} axis={axis}/>
-      if @trial.units <= axis.end {
-        <div class="marker" style.left="{axis.percent_along(@trial.units)}%">
-          <b>{money(@trial.units, currency)}</b>
+      if trial.units <= axis.end {
+        <div class="marker" style.left="{axis.percent_along(trial.units)}%">
+          <b>{money(trial.units, currency)}</b>
         </div>
       }
 
@@ -83,10 +84,10 @@ pub view Chart(
         class="sr-only"
         type="range"
         aria-label="Trial price"
-        aria-valuetext={money(@trial.units, currency)}
+        aria-valuetext={money(trial.units, currency)}
         min="0"
         max={axis.end}
-        value={@trial.units}
+        value={trial.units}
         on.input={move_trial(value)}
       />
     </div>

@@ -15,51 +15,78 @@ import ./figures { money, money_range }
 import ./scope_views { NoPrices, has_segments }
 import ./trial { Groups, StorePrices, TrialField }
 
-pub view Explorer(study: StudySummary, results: Results, finding: Finding, first_trial: Int) {
+// When a view goes, the page warns of any typing that it held in a var or an `edit` parameter. A
+// trial price is never saved, so this view stays as the add-on changes, and it alone holds that.
+pub view Explorer(study: StudySummary, results: Results, finding: Finding) {
   live currency = study.details.currency
-  var trial: Price = Amount.units(first_trial)
+  live is_priced = suggestion(results) is not none
+  live first_trial = suggestion(results) else finding.pick
+  var trial = @first_trial
 
-  if finding.fairest is some(fairest) {
-    <Workbench
-      study={study}
-      results={results}
-      finding={finding}
-      fairest={fairest}
-      trial={edit @trial}
-    />
+  task start_afresh {
+    restart on finding.add_on.id, @is_priced
+
+    @trial = @first_trial
+  }
+
+  if @is_priced and @trial is some(price) {
+    // A field that's tied to `price` can't make it none, so the figures outlast a slip in typing.
+    if finding.fairest is some(fairest) {
+      <Workbench
+        key={finding.add_on.id}
+        study={study}
+        results={results}
+        finding={finding}
+        fairest={fairest}
+        trial={price}
+        on.choose={@trial = value}
+      >
+        <TrialField currency={@currency} value={edit price}/>
+      </Workbench>
+    } else {
+      <NoPrices scope={results.scope} stage={study.stage}/>
+      <div class="stack lone-trial" key={finding.add_on.id}>
+        <TrialField currency={@currency} value={edit price}/>
+        if study.part == :producer {
+          <PickButton study={study} finding={finding} trial={price}/>
+        }
+      </div>
+    }
   } else {
     <NoPrices scope={results.scope} stage={study.stage}/>
-    <div class="stack lone-trial">
-      <TrialField currency={@currency} value={edit @trial}/>
-      if study.part == :producer {
+    if study.part == :producer {
+      <div class="stack lone-trial" key={finding.add_on.id}>
+        <TrialField currency={@currency} value={edit @trial}/>
         <PickButton study={study} finding={finding} trial={@trial}/>
-      }
-    </div>
+      </div>
+    }
   }
   if has_segments(results) {
-    <Comparison tallies={results.comparison} cents={@trial.units} currency={@currency}/>
+    <Comparison
+      tallies={results.comparison}
+      cents={if @is_priced { @trial?.units } else { none }}
+      currency={@currency}
+    />
   }
-  if not results.answers.is_empty() {
-    <div>
+  if not results.answers.is_empty() and @trial is some(price) {
+    <div key={finding.add_on.id}>
       <AnswerTable
         name={finding.add_on.details.name}
         answers={results.answers}
         has_segments={has_segments(results)}
-        cents={@trial.units}
+        cents={price.units}
         currency={@currency}
       />
     </div>
   }
 }
 
-// For an add-on that nobody on the panel has priced, so there's no suggestion to start from.
-pub view UnpricedPick(study: StudySummary, finding: Finding) {
-  var trial = finding.pick
-
-  <div class="stack lone-trial">
-    <TrialField currency={study.details.currency} value={edit @trial}/>
-    <PickButton study={study} finding={finding} trial={@trial}/>
-  </div>
+// It's none only if nobody at all has priced the add-on, so the trial price outlasts a segment that
+// has no answers.
+fn suggestion(results: Results) -> Price? {
+  if results.chosen?.fairest is some(fairest) { return Amount.units(fairest.suggestion()) }
+  whole_panel = try results.comparison.first_where(row => row.scope == :whole_panel)
+  Amount.units(try whole_panel.fairest?.suggestion())
 }
 
 view Workbench(
@@ -67,7 +94,9 @@ view Workbench(
   results: Results,
   finding: Finding,
   fairest: Fairest,
-  edit trial: Price,
+  trial: Price,
+  on.choose: Price,
+  children: view(),
 ) {
   live currency = study.details.currency
   live panel = results.answers.map(answer => answer.prices)
@@ -87,20 +116,22 @@ view Workbench(
           fairest={fairest.ranges}
           axis={@axis}
           currency={@currency}
-          trial={edit @trial}
+          trial={trial}
+          on.choose={on.choose(value)}
         />
         <StorePrices
-          trial={edit @trial}
+          trial={trial}
           panel={@panel}
           around={fairest.suggestion()}
           currency={@currency}
+          on.choose={on.choose(value)}
         />
       </div>
       <div class="stack">
-        <TrialField currency={@currency} value={edit @trial}/>
-        <Groups answers={results.answers} cents={@trial.units}/>
+        children()
+        <Groups answers={results.answers} cents={trial.units}/>
         if study.part == :producer {
-          <PickButton study={study} finding={finding} trial={@trial}/>
+          <PickButton study={study} finding={finding} trial={trial}/>
         }
       </div>
     </div>

@@ -1,10 +1,9 @@
 // A study's results: the fairest prices for every add-on, and a closer look at one of them.
 import ../../share/study_terms { Currency }
-import ../../src/results { Finding, Results }
+import ../../src/results { Finding }
 import ../../src/studies
 import ./add_on_views { KindTile }
-import ./comparison { Comparison }
-import ./explorer { Explorer, UnpricedPick }
+import ./explorer { Explorer }
 import ./figures { money }
 import ./scope_views { NoPrices, ScopePicker, has_segments }
 import ./study_layout { StudyLayout }
@@ -35,31 +34,11 @@ view ResultsScreen(
       />
     }
   </div>
-  if @found.chosen is some(chosen) and first_trial(@found) is some(cents) {
-    <Explorer
-      key={chosen.add_on.id}
-      study={@study}
-      results={@found}
-      finding={chosen}
-      first_trial={cents}
-    />
+  if @found.chosen is some(chosen) {
+    <Explorer study={@study} results={@found} finding={chosen}/>
   } else {
     <NoPrices scope={@found.scope} stage={@study.stage}/>
-    if @study.part == :producer and @found.chosen is some(chosen) {
-      <UnpricedPick key={chosen.add_on.id} study={@study} finding={chosen}/>
-    }
-    if has_segments(@found) and @found.chosen is not none {
-      <Comparison tallies={@found.comparison} cents={none} currency={@study.details.currency}/>
-    }
   }
-}
-
-// It's none only if nobody at all has priced the add-on, so the trial price outlasts a segment that
-// has no answers.
-fn first_trial(results: Results) -> Int? {
-  if results.chosen?.fairest is some(fairest) { return fairest.suggestion() }
-  whole_panel = try results.comparison.first_where(row => row.scope == :whole_panel)
-  whole_panel.fairest?.suggestion()
 }
 
 view FindingCard(finding: Finding, currency: Currency, ...button) {

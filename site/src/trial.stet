@@ -48,15 +48,21 @@ const store_prices: List<Int> = [
   3_999, 4_999, 6_999, 9_999, 14_900, 19_900, 29_900, 49_900, 99_900,
 ]
 
-pub view StorePrices(edit trial: Price, panel: List<Prices>, around: Int, currency: Currency) {
+pub view StorePrices(
+  trial: Price,
+  panel: List<Prices>,
+  around: Int,
+  currency: Currency,
+  on.choose: Price,
+) {
   live nearest = store_prices.sorted_by(cents => (cents - around).abs())[..6].sorted()
 
   <div class="store-prices" role="group" aria-label="Usual store prices">
     for cents in @nearest {
       <button
         aria-label="Try {money(cents, currency)}"
-        aria-pressed={cents == @trial.units}
-        on.click={@trial = Amount.units(cents)}
+        aria-pressed={cents == trial.units}
+        on.click={on.choose(Amount.units(cents))}
       >
         <b>{money(cents, currency)}</b>
         <small>"{share_of(group_size(panel, cents, :acceptable), panel.size)} accept"</small>
