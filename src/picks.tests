@@ -94,6 +94,7 @@ test "an add-on that nobody priced can be picked for, and so can one that a segm
     scene = with_maps()
     tab = open_results(scene.pia, scene)
     choose_add_on(tab, "Maps")
+    expect tab.is_visible("A price for Maps")
     expect tab.value("Try a price") == "" and tab.is_disabled("Pick")
     for typed in ["abc", "", "100000", "1.001"] {
       tab.type("Try a price", "5")

@@ -45,20 +45,16 @@ pub view Explorer(study: StudySummary, results: Results, finding: Finding) {
       </Workbench>
     } else {
       <NoPrices scope={results.scope} stage={study.stage}/>
-      <div class="stack lone-trial" key={finding.add_on.id}>
+      <LoneTrial key={finding.add_on.id} study={study} finding={finding} trial={price}>
         <TrialField currency={@currency} value={edit price}/>
-        if study.part == :producer {
-          <PickButton study={study} finding={finding} trial={price}/>
-        }
-      </div>
+      </LoneTrial>
     }
   } else {
     <NoPrices scope={results.scope} stage={study.stage}/>
     if study.part == :producer {
-      <div class="stack lone-trial" key={finding.add_on.id}>
+      <LoneTrial key={finding.add_on.id} study={study} finding={finding} trial={@trial}>
         <TrialField currency={@currency} value={edit @trial}/>
-        <PickButton study={study} finding={finding} trial={@trial}/>
-      </div>
+      </LoneTrial>
     }
   }
   if has_segments(results) {
@@ -89,6 +85,18 @@ fn suggestion(results: Results) -> Price? {
   Amount.units(try whole_panel.fairest?.suggestion())
 }
 
+// The field with no chart. It names the add-on, since on a phone its card may be out of sight.
+view LoneTrial(study: StudySummary, finding: Finding, trial: Price?, children: view()) {
+  <div class="stack lone-trial">
+    <h2>"A price for {finding.add_on.details.name}"</h2>
+    children()
+    if study.part == :producer {
+      <PickButton study={study} finding={finding} trial={trial}/>
+    }
+  </div>
+}
+
+// `children` is the field for the trial price.
 view Workbench(
   study: StudySummary,
   results: Results,
