@@ -2,12 +2,7 @@
 
 ## Open questions
 
-- Should "Copy with its panel" bring a tester who has since been made a producer or an admin? The
-  ticket leaves out only disabled accounts, but nobody in the studio is put on a panel. That rule is
-  kept, so they're left out and named.
-- A copy is read like any other study. So that promoted tester can read the copy's Panel, and learn
-  who was on their own panel and in which segment, themselves included. When that was settled, a
-  copy showed only the segments' names. Is it still wanted?
+None.
 
 ## Rules that must always hold
 
@@ -51,7 +46,8 @@
 - Fairest means the fewest rejections in total, too cheap plus too expensive, which isn't always
   where two curves cross. Every price that ties is shown, even if that makes several ranges.
 - No suggestion or share is made up from no answers.
-- Whoever may pick can set, change and clear any add-on's pick on Results, however few have priced it.
+- Whoever may pick can set, change and clear any add-on's pick on Results, however few have priced
+  it.
 - Nobody gives prices in someone else's name, and nobody counts twice for one add-on.
 - Only the prices of people who are on the panel count.
 
@@ -79,6 +75,8 @@
 
 - Whoever has the studio's view of a study can copy it, at any stage, with or without its panel. The
   copy is a draft that they run. It's another study, which is read like any other.
+- A promoted tester is left out of a copy's panel and named, and can then read the copy like the
+  rest of the studio.
 - Copying changes nothing in the original. Afterwards, changing one study's panel, segments or
   prices doesn't change the other's.
 - A new copy has no prices. Everyone on its panel is on the original's, and is in the segment of the
@@ -125,15 +123,15 @@
 - The suggested price ends in 99 if one of the fairest prices does, and failing that in 49 or in 9.
 - Text in "Try a price" that isn't a price is marked, and the page goes on showing the price from
   before that edit. Leaving the field puts that price back, with a notice unless the field was blank.
-- A trial price is never saved, so the page doesn't warn when one goes, as it does for unsaved prices.
+- A trial price is never saved, so the page gives no warning when one goes.
 - On the chart, a tap or a sideways drag chooses the trial price. A touch that scrolls the page, or
   that's interrupted, leaves it as it was. A pen is like a finger.
 - The search in "Every answer" finds a price as the table shows it ($1,234.50) or as a plain number.
 - A producer can pick any price for an add-on, even in a draft, and change that pick after the study
   has closed. The button says "Clear the pick" while the field holds the picked price.
 - If nobody on the panel priced an add-on, only those who may pick have the field. It starts at the
-  pick, or else blank, and "Pick" is disabled while it holds no price. It starts afresh when the
-  add-on's first prices come, or its last ones go.
+  pick, or else blank. While it holds no price "Pick" is disabled, and leaving it then makes it
+  blank. The trial price starts afresh when an add-on's first prices come, or its last ones go.
 - The chart's axis leaves out prices over four times the median "out of the question" price, unless
   the suggestion is out there. They still count.
 - An add-on can have one picture, of up to 5 MB. It's shown as it was sent, with any metadata in it.

@@ -95,8 +95,10 @@ That a tester's four prices rise strictly is part of their type, and is checked 
 - Which names a segment may have, that a study has at most eight, their order, and that a copy has them in that order.
 - That a copy has the original's details and add-ons, that nobody is mailed, that one which fails leaves no draft, and that later changes to one study leave the other alone.
 - Which testers a paste finds, what it reports, and its limit of 2,000.
-- That a picked price is saved as it was sent.
+- That a picked price is saved as it was sent, and that Results lets it be set, changed and cleared at every stage, whoever has priced the add-on.
+- That a touch on the chart either scrolls or chooses a price, in Chromium with touch emulated. That nothing typed on Results is called unsaved, while a tester's unsaved prices are.
 - That a disabled tester's prices stay, and so still count.
+- That testers with one name can be told apart, found and removed on the Panel.
 - Who may manage accounts.
 - That people can do the rest of what they should be able to, and what happens with a screen that's behind, a race with the close, a lost reply or a restart.
 - The built server at full size. One script checks a study of 500 testers, 20 add-ons and 8 segments against a plain count of every cent, and that each segment's results, and a copy with its panel, come within a second.
