@@ -72,6 +72,7 @@ NOTES.md has the rules, and what was decided where SPEC.md is silent.
 ### Where the proofs stop
 
 - They take it that sign-in found the right person, and that Stet's store works as it says. They don't cover a call that panics, or how long a reply takes.
+- The proofs about a panel's list are of `panel.shown_to`. That `panel.get` gives it the saved data and accounts is only tested.
 - They end at the server's reply and at the arithmetic. The page that puts those together is only tested.
 - The proofs of what a tester is told cover only the calls that are named above, so a new call needs its own in src/privacy.stet. They don't cover pictures, which testers get with their file names and metadata.
 - They don't stop a tester from working things out. If only two people priced an add-on, each sees the other's prices after the close.
