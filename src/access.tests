@@ -4,20 +4,21 @@ import server/scenarios { TestClient, anonymous }
 import server/two_worlds
 import ../share/prices { prices_of }
 import ../share/study_terms { AddOnDetails, StudyDetails }
-import ./account { joined, signed_in }
 import ./add_ons
-import ./answers { giving }
-import ./links { new_code }
+import ./answers
+import ./links
 import ./main { play }
-import ./panel { seated }
-import ./people { id_of, invited }
+import ./panel
+import ./people
 import ./picks
-import ./pictures { one_pixel }
-import ./roles { give_role, launched }
-import ./segments { add_segment, moving }
-import ./stages { opened, opening }
-import ./studies { Scene }
+import ./pictures
+import ./segments
+import ./stages
+import ./studies
 import ./results
+import ./testing/accounts { give_role, id_of, invited, joined, signed_in }
+import ./testing/scenes { launched, opened }
+import ./testing/steps { Scene, add_segment, giving, moving, new_code, one_pixel, opening, seated }
 
 // This fails if a user can see or change what's another's, or use what's only for staff. It finds
 // each export by itself, and the list has those that are meant to be shared.

@@ -1,7 +1,7 @@
 import test_tabs { BrowserTab, css }
 import server/scenarios { wait }
 import ./main { play }
-import ./studies { drafted }
+import ./testing/scenes { drafted }
 
 with scenarios
 

@@ -3,21 +3,14 @@ import tasks
 import test_tabs { BrowserTab, css }
 import server/scenarios { TestClient, kill, start, wait }
 import ../share/prices { Opinion, prices_of }
-import ./account { joined }
 import ./main { play }
-import ./panel { seated, testers }
-import ./stages { opened }
-import ./studies { Scene, drafted }
+import ./panel
+import ./stages
+import ./testing/accounts { joined }
+import ./testing/scenes { drafted, opened }
+import ./testing/steps { Scene, giving, opening, own_prices, seated, testers }
 
 with scenarios
-
-pub fn giving(scene: Scene, add_on_id: Str, prices: Prices) -> ExportCall<Prices?> {
-  Server.answers.give(scene.id, add_on_id, Edit.of(none, some(prices)))
-}
-
-pub fn own_prices(scene: Scene, tester: TestClient) -> List<Prices?> {
-  tester.send(Server.answers.mine(scene.id)).map(question => question.answer)
-}
 
 const usual = prices_of(1, 2, 5, 8)
 
@@ -68,7 +61,7 @@ test "prices can't be given before a study opens, or changed after it closes" {
     scene = drafted()
     ann = seated(scene, "ann")
     expect ann.send(giving(scene, scene.caves, usual)) fails e and e.kind is :not_found
-    scene.pia.send(stages.opening(scene))
+    scene.pia.send(opening(scene))
     _ = ann.send(giving(scene, scene.caves, usual))
     scene.pia.send(Server.stages.close(scene.id))
     expect ann.send(giving(scene, scene.cloaks, usual)) fails e and e.message.contains("has closed")

@@ -4,41 +4,23 @@ import test_tabs { BrowserTab, css }
 import server/scenarios { TestClient, becomes_true, checkpoint, kill, set_disk_fault, start, wait }
 import ../share/fairest { Fairest, PriceRange }
 import ../share/prices { prices_of }
-import ../share/segment_terms { Segment }
 import ../share/study_terms { StudyDetails }
-import ./account { joined, signed_in }
-import ./answers { giving, own_prices }
-import ./links { new_code }
+import ./links
 import ./main { play }
-import ./panel { Panel, seated, seated_invitee, testers }
-import ./people { id_of, invited }
-import ./picks
+import ./panel { Panel }
+import ./people
 import ./results { Results }
-import ./roles { give_role }
-import ./segments { add_segment, moving }
-import ./stages { opened, opening }
-import ./studies { Scene, StudySummary }
+import ./segments
+import ./stages
+import ./studies { StudySummary }
+import ./testing/accounts { give_role, id_of, invited, joined, signed_in }
+import ./testing/scenes { first_round, opened }
+import ./testing/steps {
+  Scene, add_segment, giving, moving, new_code, opening, own_prices, seated, seated_invitee,
+  testers,
+}
 
 with scenarios
-
-// Pia's study is open, its link is on, and she has picked $2.99 for Caves, which everyone has
-// priced. They're sorted as in `first_panel`. Payers and Free are returned too.
-fn first_round() -> (Scene, Segment, Segment) {
-  scene = opened()
-  for (name, prices) in [
-    ("ann", prices_of(4, 6, 9, 12)), ("bo", prices_of(5, 8, 10, 15)),
-    ("cy", prices_of(0.50, 1, 2, 3)), ("di", prices_of(0, 1, 2, 4)), ("flo", prices_of(2, 3, 5, 8)),
-  ] {
-    _ = seated(scene, name).send(giving(scene, scene.caves, prices))
-  }
-
-  (payers, free) = (add_segment(scene, "Payers"), add_segment(scene, "Free"))
-  scene.pia.send(moving(scene, payers, ["ann", "bo"]))
-  scene.pia.send(moving(scene, free, ["cy", "di"]))
-  scene.pia.send(Server.picks.set(scene.id, scene.caves, Seen.of(none), 2.99))
-  _ = new_code(scene)
-  (scene, payers, free)
-}
 
 const first_panel: List<Text> = [
   "ann: Payers", "bo: Payers", "cy: Free", "di: Free", "flo: No segment",

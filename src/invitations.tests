@@ -2,14 +2,15 @@
 import tasks
 import test_tabs { css }
 import server/scenarios { TestClient, anonymous, checkpoint, kill, start }
-import ./account { mailed_code, signed_in }
 import ./main { play }
-import ./panel { seated_invitee, testers }
-import ./people { id_of, invited }
+import ./panel
+import ./people
 import ./results
-import ./roles { Role, give_role }
-import ./stages { opened }
+import ./roles { Role }
 import ./reset
+import ./testing/accounts { give_role, id_of, invited, mailed_code, signed_in }
+import ./testing/scenes { opened }
+import ./testing/steps { seated_invitee, testers }
 
 with scenarios
 

@@ -1,18 +1,13 @@
 import test_tabs
 import server/scenarios { anonymous }
-import ./account { joined, signed_in }
 import ./main { play }
-import ./panel { seated, testers }
-import ./people { invited }
-import ./stages { opened, opening }
-import ./studies { Scene, drafted }
+import ./panel
+import ./stages
+import ./testing/accounts { invited, join_by_form, joined, signed_in }
+import ./testing/scenes { drafted, opened }
+import ./testing/steps { new_code, opening, seated, testers }
 
 with scenarios
-
-pub fn new_code(scene: Scene) -> Text {
-  scene.pia.send(Server.links.switch(scene.id, true))
-  scene.pia.send(Server.panel.get(scene.id)).join_code else never
-}
 
 test "a newcomer follows the producer's link, makes an account and is on the panel" with test_tabs {
   play(() => {
@@ -23,7 +18,7 @@ test "a newcomer follows the producer's link, makes an account and is on the pan
     expect pia.value("The link").ends_with(path)
 
     tab = test_tabs.open_tab(path, browser: "phone")
-    account.join_by_form(tab, "ann")
+    join_by_form(tab, "ann")
     tab.click("Take part")
     expect tab.is_visible("You've priced 0 of 2.") and testers(scene)[0].name == "ann"
   })

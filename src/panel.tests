@@ -2,26 +2,16 @@ import calls { Edit }
 import test_tabs { BrowserTab, css }
 import server/scenarios { TestClient, wait }
 import ../share/prices { prices_of }
-import ./account { signed_in }
-import ./answers { giving }
+import ./account
 import ./main { play }
-import ./people { id_of, invited }
-import ./results { told_about }
-import ./roles { give_role }
-import ./segments { add_segment, segmented }
-import ./stages { opened }
-import ./studies { Scene, drafted }
+import ./people
+import ./stages
+import ./studies
+import ./testing/accounts { give_role, id_of, invited, signed_in }
+import ./testing/scenes { drafted, opened, segmented }
+import ./testing/steps { Scene, add_segment, giving, seated, seated_invitee, testers, told_about }
 
 with scenarios
-
-// Returns a new tester whom Pia has put on her panel.
-pub fn seated(scene: Scene, name: Str) -> TestClient {
-  (tester, id) = invited(name)
-  scene.pia.send(Server.panel.add(scene.id, [id]))
-  tester
-}
-
-pub fn testers(scene: Scene) -> List<Tester> { scene.pia.send(Server.panel.get(scene.id)).testers }
 
 test "a producer picks testers for the panel, and removes one" with test_tabs {
   play(() => {
@@ -67,14 +57,6 @@ test "a panel has at most 500 testers" {
   for number in 1..=500 { seat(edit db, "s", "{number}", Moment.epoch()) }
   expect seat(edit db, "s", "late", Moment.epoch()) fails e and e.message.contains("more than 500")
   seat(edit db, "other", "late", Moment.epoch())
-}
-
-// Returns the id of someone who is on Pia's panel, and hasn't accepted their invitation.
-pub fn seated_invitee(scene: Scene, name: Str) -> Text {
-  scene.pia.send(Server.people.invite(name, "{name}@example.com", :tester))
-  id = id_of(scene.pia, name)
-  scene.pia.send(Server.panel.add(scene.id, [id]))
-  id
 }
 
 test "a study doesn't wait for someone whose invitation has been withdrawn" {

@@ -2,16 +2,15 @@ import test_tabs { BrowserTab, css }
 import server/scenarios { wait }
 import ../share/prices { prices_of }
 import ../share/study_terms { AddOnDetails, Stage }
-import ./account { signed_in }
-import ./add_ons
-import ./answers { giving }
+import ./answers
 import ./main { play }
-import ./panel { seated }
-import ./people { id_of, invited }
-import ./results { answered, open_results }
-import ./segments { add_segment, moving, with_segments }
-import ./stages { opened, opening }
-import ./studies { Scene, drafted }
+import ./panel
+import ./results
+import ./stages
+import ./testing/accounts { id_of, invited, signed_in }
+import ./testing/scenes { answered, drafted, opened, with_maps }
+import ./testing/steps { add_segment, giving, moving, opening, seated }
+import ./testing/tabs { choose_add_on, open_results }
 
 with scenarios
 
@@ -43,16 +42,6 @@ test "only the study's producer picks, and not over a pick that they haven't see
 }
 
 // ## With few prices, or none
-
-// This is `segmented`'s study with a third add-on, Maps, which nobody has priced.
-pub fn with_maps() -> Scene {
-  scene = drafted()
-  _ = scene.pia.send(Server.add_ons.add(scene.id, AddOnDetails { name: "Maps" }))
-  scene.pia.send(opening(scene))
-  with_segments(scene).0
-}
-
-pub fn choose_add_on(tab: BrowserTab, name: Str) { tab.click(css(".finding b", text: name)) }
 
 // What the chosen add-on's card says under its name.
 fn card(tab: BrowserTab) -> List<Text> {

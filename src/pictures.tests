@@ -1,22 +1,11 @@
-import codec
 import test_tabs { css }
 import server/scenarios { anonymous, becomes_true }
-import ./account { joined }
 import ./main { play }
-import ./panel { seated }
-import ./stages { opening }
-import ./studies { drafted }
+import ./testing/accounts { joined }
+import ./testing/scenes { drafted }
+import ./testing/steps { one_pixel, opening, seated }
 
 with scenarios
-
-pub fn one_pixel() -> Upload<max_picture_bytes> {
-  png = "iVBORw0KGgoAAAANSUhEUgAAAAEAAAABCAYAAAAfFcSJAAAADUlEQVR42mNk+M9QDwADhgGAWjR9awAAAABJRU5ErkJggg=="
-  Upload {
-    client_file_name: "a.png",
-    client_content_type: "image/png",
-    bytes: codec.from_base64(png) else never,
-  }
-}
 
 test "a producer drops a picture on an add-on, and removes it" with test_tabs {
   play(() => {

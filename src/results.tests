@@ -4,33 +4,21 @@ import server/scenarios { TestClient, becomes_true, kill, start, wait }
 import ../share/fairest { PriceRange }
 import ../share/prices { Opinion, prices_of }
 import ../share/study_terms { Currency, StudyDetails }
-import ./account { joined, signed_in }
-import ./answers { giving }
-import ./copies
+import ./account
+import ./answers
 import ./main { play }
-import ./panel { seated }
-import ./people { id_of, invited }
+import ./panel
+import ./people
 import ./picks
-import ./roles { give_role }
-import ./segments { add_segment, moving, segmented }
-import ./stages { opened }
-import ./studies { Scene }
+import ./segments
+import ./stages
+import ./studies
+import ./testing/accounts { give_role, id_of, invited, joined, signed_in }
+import ./testing/scenes { answered, opened, opened_in, segmented }
+import ./testing/steps { add_segment, giving, moving, seated, told_about, untidy_list }
+import ./testing/tabs { downloaded, group_sizes, open_results }
 
 with scenarios
-
-// Four testers have priced Caves, only Ann has priced Cloaks, and Ed hasn't answered. Ann is
-// returned too.
-pub fn answered() -> (Scene, TestClient) {
-  scene = opened()
-  ann = seated(scene, "ann")
-  _ = ann.send(giving(scene, scene.caves, prices_of(2, 4, 6, 10)))
-  _ = ann.send(giving(scene, scene.cloaks, prices_of(0.50, 1, 1.50, 1.80)))
-  _ = seated(scene, "bo").send(giving(scene, scene.caves, prices_of(1, 2, 5, 8)))
-  _ = seated(scene, "cy").send(giving(scene, scene.caves, prices_of(4, 6, 9, 12)))
-  _ = seated(scene, "di").send(giving(scene, scene.caves, prices_of(0, 1, 2, 2.01)))
-  _ = seated(scene, "ed")
-  (scene, ann)
-}
 
 test "the studio sees the results as they come in, with names" {
   play(() => {
@@ -104,10 +92,6 @@ test "changed prices count once, and withdrawn ones and a removed tester's don't
 }
 
 // ## Through the page
-
-pub fn open_results(person: TestClient, scene: Scene) -> BrowserTab {
-  person.open_tab("/studies/{scene.id}/results")
-}
 
 test "each add-on has its fairest prices and a suggestion" with test_tabs {
   play(() => {
@@ -214,8 +198,6 @@ test "every screen follows changes, except a tester's of a closed study" with te
   })
 }
 
-fn group_sizes(tab: BrowserTab) -> List<Text> { tab.texts(css(".groups small")) }
-
 test "a trial price divides the panel in three, to the cent" with test_tabs {
   play(() => {
     (scene, _) = answered()
@@ -312,18 +294,6 @@ fn open_answers(currency: Currency, panel: [Prices]) -> BrowserTab {
   }
 
   open_results(scene.pia, scene)
-}
-
-fn opened_in(currency: Currency) -> Scene {
-  scene = studies.drafted()
-  details = scene.summary().details
-  _ = scene.pia.send(Server.studies.update(scene.id, Edit.of(details, StudyDetails {
-    ..details,
-    currency,
-  })))
-
-  scene.pia.send(stages.opening(scene))
-  scene
 }
 
 fn found_by(tab: BrowserTab, typed: Str) -> List<Text> {
@@ -464,13 +434,6 @@ fn headline(tab: BrowserTab) -> List<Text> { tab.texts(css(".headline .eyebrow, 
 
 fn answer_cells(tab: BrowserTab, which: Str) -> List<Text> {
   tab.texts(css("table[aria-label='Every answer'] {which}"))
-}
-
-// Without the byte order mark or any quotes.
-fn downloaded(tab: BrowserTab) -> List<Text> {
-  tab.click("Download CSV")
-  file = tab.downloads().last() else panic("nothing was downloaded")
-  file.text().replace("\u{feff}", "").replace("\"", "").lines().map(line => Text(line))
 }
 
 const csv_headings = "Tester,Suspiciously cheap (USD),A bargain (USD),Getting expensive (USD),Out of the question (USD)"
@@ -627,7 +590,7 @@ test "the comparison follows moves and pastes, even after the close" with test_t
     expect compared(tab)[..2]
       == ["Payers|3|$4.01–$4.99 or $5.01–$11.99|$8.99|2|1|0", "Free|2|$0.51–$2.99|$1.99|0|2|0"]
 
-    _ = scene.pia.send(Server.segments.paste(scene.id, payers.id, segments.untidy_list))
+    _ = scene.pia.send(Server.segments.paste(scene.id, payers.id, untidy_list))
     wait(5s)
     expect compared(tab)[2..]
       == ["No segment|0|No prices||||", "Whole panel|6|$2.01–$2.99|$2.99|2|4|0"]
@@ -653,29 +616,6 @@ test "on a phone, the comparison fits the screen, with a row's three groups side
       expect not tab.overflows_horizontally(css(".comparison tr:first-child td:nth-child({i + 1})"))
     }
   })
-}
-
-// The replies to all that a tester might ask about the study, and about this segment.
-pub fn told_about(scene: Scene, segment: Segment, tester: TestClient) -> List<(Int, Text)> {
-  replies = [
-    tester.post_call(Server.studies.list()),
-    tester.post_call(Server.studies.get(scene.id)),
-    tester.post_call(Server.studies.duplicate(scene.id)),
-    tester.post_call(Server.copies.with_panel(scene.id)),
-    tester.post_call(Server.panel.get(scene.id)),
-    tester.post_call(Server.answers.mine(scene.id)),
-    tester.post_call(Server.results.get(scene.id, scene.caves)),
-    tester.post_call(Server.results.get(scene.id, scene.caves, segment.id)),
-    tester.post_call(Server.results.get(scene.id, scene.caves, "none")),
-    tester.post_call(Server.results.get(scene.id, scene.cloaks, "made-up")),
-    tester.post_call(Server.segments.add(scene.id, segment.name)),
-    tester.post_call(Server.segments.rename(scene.id, segment.id, Edit.of(segment.name, "Free"))),
-    tester.post_call(Server.segments.delete(scene.id, Seen.of(segment))),
-    tester.post_call(moving(scene, segment, ["cy"])),
-    tester.post_call(Server.segments.paste(scene.id, segment.id, "cy@example.com")),
-  ]
-
-  replies.map(reply => (reply.status(), copy reply.body))
 }
 
 test "a tester is sent and shown what they would be with no segments, even if they're promoted"

@@ -5,34 +5,21 @@ import test_tabs { css }
 import server/scenarios { TestClient, kill, start }
 import ../share/prices { prices_of }
 import ../share/study_terms { AddOnDetails, Stage, StudyDetails }
-import ./account { signed_in }
-import ./answers { giving, own_prices }
+import ./answers
 import ./copies
-import ./links { new_code }
+import ./links
 import ./main { play }
-import ./panel { seated, testers }
-import ./people { id_of, invited }
-import ./stages { opened, opening }
-import ./studies { Scene }
+import ./panel
+import ./people
+import ./stages
+import ./studies
 import ./results
 import ./add_ons
+import ./testing/accounts { give_role, id_of, invited, signed_in }
+import ./testing/scenes { anns_prices, launched, opened }
+import ./testing/steps { Scene, giving, new_code, opening, own_prices, testers }
 
 with scenarios
-
-const anns_prices = prices_of(2, 4, 6, 10)
-
-// Pia's study is open. Ann and Bo are on its panel, and Ann has priced Caves.
-pub fn launched() -> Scene {
-  scene = opened()
-  _ = seated(scene, "ann").send(giving(scene, scene.caves, anns_prices))
-  _ = seated(scene, "bo")
-  scene
-}
-
-pub fn give_role(name: Str, role: Role) {
-  admin = signed_in("admin")
-  admin.send(Server.people.set_role(id_of(admin, name), role))
-}
 
 fn adding(scene: Scene, names: [Str]) -> ExportCall<()> {
   admin = signed_in("admin")

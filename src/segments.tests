@@ -2,28 +2,23 @@ import calls { ExportCall }
 import tasks
 import test_tabs { BrowserTab, css }
 import server/scenarios { TestClient, becomes_true, kill, start, wait }
-import ../share/prices { prices_of }
-import ./account { joined, signed_in }
-import ./answers { giving }
-import ./links { new_code }
+import ./links
 import ./main { play }
-import ./panel { seated, testers }
-import ./people { id_of, invited }
-import ./stages { opened }
-import ./studies { Scene, drafted }
+import ./panel
+import ./people
+import ./stages
+import ./studies
+import ./testing/accounts { id_of, invited, joined, signed_in }
+import ./testing/scenes { drafted, opened, segmented }
+import ./testing/steps {
+  Scene, add_segment, moving, new_code, seated, seated_invitee, testers, untidy_list,
+}
+import ./testing/tabs { open_panel }
 
 with scenarios
 
-pub fn add_segment(scene: Scene, name: SegmentName) -> Segment {
-  Segment { id: scene.pia.send(Server.segments.add(scene.id, name)), name }
-}
-
 fn names_in(reader: TestClient, study_id: Str) -> List<Text> {
   reader.send(Server.panel.get(study_id)).segments.map(segment => segment.name)
-}
-
-fn open_panel(person: TestClient, scene: Scene) -> BrowserTab {
-  person.open_tab("/studies/{scene.id}/panel")
 }
 
 fn listed(tab: BrowserTab) -> List<Text> { tab.texts(css(".segments b")) }
@@ -137,31 +132,6 @@ test "a screen that's behind can't rename or delete a segment that has changed" 
 
 // ## Sorting testers
 
-pub fn moving(scene: Scene, to: Segment?, names: [Str]) -> ExportCall<()> {
-  Server.segments.move(scene.id, to?.id, names.map(name => id_of(scene.pia, name)))
-}
-
-// Ann, Bo and Gus are in Payers, Cy, Di and Ed are in Free, and Flo is in no segment. All but Gus
-// have priced Caves, and only Cy has priced Cloaks. Payers and Free are returned too.
-pub fn segmented() -> (Scene, Segment, Segment) { with_segments(opened()) }
-
-pub fn with_segments(take scene: Scene) -> (Scene, Segment, Segment) {
-  for (name, prices) in [
-    ("ann", prices_of(4, 6, 9, 12)), ("bo", prices_of(5, 8, 10, 15)),
-    ("cy", prices_of(0.50, 1, 2, 3)), ("di", prices_of(0, 1, 2, 4)),
-    ("ed", prices_of(1, 2, 3, 5)), ("flo", prices_of(2, 3, 5, 8)),
-  ] {
-    _ = seated(scene, name).send(giving(scene, scene.caves, prices))
-  }
-
-  _ = seated(scene, "gus")
-  _ = signed_in("cy").send(giving(scene, scene.cloaks, prices_of(0.50, 1, 2, 3)))
-  (payers, free) = (add_segment(scene, "Payers"), add_segment(scene, "Free"))
-  scene.pia.send(moving(scene, payers, ["ann", "bo", "gus"]))
-  scene.pia.send(moving(scene, free, ["cy", "di", "ed"]))
-  (scene, payers, free)
-}
-
 fn members_of(scene: Scene, label: Str) -> List<Text> {
   testers(scene).filter(tester => tester.segment == label).map(tester => tester.name).sorted()
 }
@@ -271,7 +241,7 @@ test "an invitee in a segment can be withdrawn, and a study with segments can be
   play(() => {
     scene = opened()
     _ = seated(scene, "ann")
-    typo = panel.seated_invitee(scene, "typo")
+    typo = seated_invitee(scene, "typo")
     scene.pia.send(moving(scene, add_segment(scene, "Payers"), ["ann", "typo"]))
     scene.pia.send(Server.people.withdraw(typo))
     expect members_of(scene, "Payers") == ["ann"]
@@ -308,9 +278,6 @@ fn paste_into(tab: BrowserTab, label: Str, addresses: Str) {
   tab.type("Email addresses", addresses)
   tab.click("Move them")
 }
-
-pub const untidy_list =
-  "FLO@example.com, cy@example.com;ann@example.com\nflo@example.com hal@example.com oops"
 
 test "a paste moves those on the panel, and lists the other entries" with test_tabs {
   play(() => {
@@ -370,8 +337,8 @@ test "a paste can have 2,000 different addresses, and a longer one moves nobody"
 test "a paste finds an invitee and a disabled tester, and not a withdrawn invitation" {
   play(() => {
     (scene, (quin, _)) = (opened(), invited("quin", :producer))
-    _ = (seated(scene, "ann"), panel.seated_invitee(scene, "Bo"))
-    typo = panel.seated_invitee(scene, "typo")
+    _ = (seated(scene, "ann"), seated_invitee(scene, "Bo"))
+    typo = seated_invitee(scene, "typo")
     scene.pia.send(Server.people.set_disabled(id_of(scene.pia, "ann"), true))
     scene.pia.send(Server.stages.close(scene.id))
     scene.pia.send(Server.people.withdraw(typo))

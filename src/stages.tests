@@ -3,25 +3,13 @@ import test_tabs { css }
 import server/scenarios { becomes_true, wait }
 import ../share/study_terms { AddOnDetails, StudyDetails }
 import ./main { play }
-import ./panel { seated, testers }
-import ./people { invited }
-import ./studies { Scene, drafted }
+import ./panel
+import ./studies
+import ./testing/accounts { invited }
+import ./testing/scenes { drafted, opened }
+import ./testing/steps { Scene, opening, seated, testers }
 
 with scenarios
-
-pub fn opening(scene: Scene) -> ExportCall<()> {
-  study = scene.summary()
-  Server.stages.open(scene.id, Seen.of(Questions {
-    add_ons: study.add_ons,
-    currency: study.details.currency,
-  }))
-}
-
-pub fn opened() -> Scene {
-  scene = drafted()
-  scene.pia.send(opening(scene))
-  scene
-}
 
 test "a study reaches its panel when the producer opens it, and is then closed" with test_tabs {
   play(() => {

@@ -2,29 +2,14 @@ import test_tabs { css }
 import server/scenarios { TestClient, anonymous }
 import ../share/prices { prices_of }
 import ../share/study_terms { AddOnDetails }
-import ./account { joined }
-import ./answers { giving }
 import ./main { play }
-import ./people { invited }
 import ./picks
-import ./results { answered }
-import ./roles { give_role, launched }
 import ./stages
+import ./testing/accounts { give_role, invited, joined, signed_in }
+import ./testing/scenes { answered, drafted, launched }
+import ./testing/steps { giving }
 
 with scenarios
-
-// Pia is a producer, `id` is her study's, and `caves` and `cloaks` are its two add-ons'.
-pub data Scene { pia: TestClient, id: Text, caves: Text, cloaks: Text }
-
-pub fn drafted() -> Scene {
-  (pia, _) = invited("pia", :producer)
-  id = pia.send(Server.studies.create(StudyDetails { game: "Lantern Vale", title: "Launch" }))
-  caves = pia.send(Server.add_ons.add(id, AddOnDetails { name: "Caves" }))
-  cloaks = pia.send(Server.add_ons.add(id, AddOnDetails { name: "Cloaks", kind: :costumes }))
-  Scene { pia, id, caves, cloaks }
-}
-
-pub fn Scene.summary(self) -> StudySummary { @pia.send(Server.studies.get(@id)) }
 
 test "a producer starts a study, which is a draft, and renames it" with test_tabs {
   play(() => {
@@ -58,7 +43,7 @@ test "a colleague can read a study, an admin can change it, and a stranger can't
     adding = Server.add_ons.add(scene.id, AddOnDetails { name: "Fox" })
     expect quin.send(Server.studies.get(scene.id)).part == :colleague
     expect quin.send(adding) fails e and e.message == "Only this study's producer can do that."
-    _ = account.signed_in("admin").send(adding)
+    _ = signed_in("admin").send(adding)
     expect joined("mal").send(Server.studies.get(scene.id)) fails e and e.kind is :not_found
   })
 }
@@ -101,7 +86,7 @@ test "the first screen tells each person where a study stands" with test_tabs {
     (scene, ann) = answered()
     _ = scene.pia.send(Server.studies.duplicate(scene.id))
     expect status_lines(scene.pia) == ["2 add-ons and 0 testers so far", "1 of 5 testers finished"]
-    expect status_lines(account.signed_in("bo")) == ["You've priced 1 of 2"]
+    expect status_lines(signed_in("bo")) == ["You've priced 1 of 2"]
     expect status_lines(joined("mal")).is_empty()
 
     scene.pia.send(Server.stages.close(scene.id))
@@ -115,12 +100,12 @@ test "the first screen tells each person where a study stands" with test_tabs {
 test "a promoted tester's list doesn't move with the others' prices or the studio's picks"
     with test_tabs {
   play(() => {
-    (scene, bo) = (launched(), account.signed_in("bo"))
+    (scene, bo) = (launched(), signed_in("bo"))
     give_role("bo", each(:producer, :admin))
     before = bo.send(Server.studies.list())
     expect before.map(study => study.progress) == [Progress { done: 0, total: 2 }]
 
-    _ = account.signed_in("ann").send(giving(scene, scene.cloaks, prices_of(1, 2, 3, 4)))
+    _ = signed_in("ann").send(giving(scene, scene.cloaks, prices_of(1, 2, 3, 4)))
     scene.pia.send(Server.picks.set(scene.id, scene.caves, Seen.of(none), 4.99))
     expect scene.summary().progress == Progress { done: 1, total: 2 }
     expect bo.send(Server.studies.list()) == before

@@ -2,16 +2,13 @@
 import test_tabs { BrowserTab, css }
 import server/scenarios { TestClient, wait }
 import ../share/prices { prices_of }
-import ./account { signed_in }
-import ./answers { giving }
 import ./main { play }
 import ./panel
-import ./people { id_of }
-import ./picks { choose_add_on, with_maps }
-import ./results { open_results }
-import ./segments { segmented }
 import ./stages
-import ./studies { Scene }
+import ./testing/accounts { id_of, signed_in }
+import ./testing/scenes { segmented, with_maps }
+import ./testing/steps { Scene, giving }
+import ./testing/tabs { choose_add_on, open_results }
 
 with scenarios, test_tabs
 

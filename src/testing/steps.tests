@@ -1,0 +1,104 @@
+// What people do to a scene's study, and read from it, by calling the server. A name that ends in
+// "ing" only makes the call, so a test can choose who sends it and when.
+import calls { Edit, ExportCall, Seen, Upload }
+import codec
+import server/scenarios { TestClient }
+import ../../share/prices { Prices }
+import ../../share/segment_terms { Segment, SegmentName }
+import ../../share/study_terms { max_picture_bytes }
+import ../answers
+import ../copies
+import ../links
+import ../panel { Tester }
+import ../people
+import ../results
+import ../segments
+import ../stages { Questions }
+import ../studies { StudySummary }
+import ./accounts { id_of, invited }
+
+// Pia is a producer, `id` is her study's, and `caves` and `cloaks` are its two add-ons'.
+pub data Scene { pia: TestClient, id: Text, caves: Text, cloaks: Text }
+
+pub fn Scene.summary(self) -> StudySummary { @pia.send(Server.studies.get(@id)) }
+
+pub fn opening(scene: Scene) -> ExportCall<()> {
+  study = scene.summary()
+  Server.stages.open(scene.id, Seen.of(Questions {
+    add_ons: study.add_ons,
+    currency: study.details.currency,
+  }))
+}
+
+pub fn one_pixel() -> Upload<max_picture_bytes> {
+  png = "iVBORw0KGgoAAAANSUhEUgAAAAEAAAABCAYAAAAfFcSJAAAADUlEQVR42mNk+M9QDwADhgGAWjR9awAAAABJRU5ErkJggg=="
+  Upload {
+    client_file_name: "a.png",
+    client_content_type: "image/png",
+    bytes: codec.from_base64(png) else never,
+  }
+}
+
+// Returns a new tester whom Pia has put on her panel.
+pub fn seated(scene: Scene, name: Str) -> TestClient {
+  (tester, id) = invited(name)
+  scene.pia.send(Server.panel.add(scene.id, [id]))
+  tester
+}
+
+// Returns the id of someone who is on Pia's panel, and hasn't accepted their invitation.
+pub fn seated_invitee(scene: Scene, name: Str) -> Text {
+  scene.pia.send(Server.people.invite(name, "{name}@example.com", :tester))
+  id = id_of(scene.pia, name)
+  scene.pia.send(Server.panel.add(scene.id, [id]))
+  id
+}
+
+pub fn testers(scene: Scene) -> List<Tester> { scene.pia.send(Server.panel.get(scene.id)).testers }
+
+pub fn new_code(scene: Scene) -> Text {
+  scene.pia.send(Server.links.switch(scene.id, true))
+  scene.pia.send(Server.panel.get(scene.id)).join_code else never
+}
+
+pub fn giving(scene: Scene, add_on_id: Str, prices: Prices) -> ExportCall<Prices?> {
+  Server.answers.give(scene.id, add_on_id, Edit.of(none, some(prices)))
+}
+
+pub fn own_prices(scene: Scene, tester: TestClient) -> List<Prices?> {
+  tester.send(Server.answers.mine(scene.id)).map(question => question.answer)
+}
+
+pub fn add_segment(scene: Scene, name: SegmentName) -> Segment {
+  Segment { id: scene.pia.send(Server.segments.add(scene.id, name)), name }
+}
+
+pub fn moving(scene: Scene, to: Segment?, names: [Str]) -> ExportCall<()> {
+  Server.segments.move(scene.id, to?.id, names.map(name => id_of(scene.pia, name)))
+}
+
+pub const untidy_list =
+  "FLO@example.com, cy@example.com;ann@example.com\nflo@example.com hal@example.com oops"
+
+// The replies to all that a tester might ask about the study, and about this segment.
+pub fn told_about(scene: Scene, segment: Segment, tester: TestClient) -> List<(Int, Text)> {
+  replies = [
+    tester.post_call(Server.studies.list()),
+    tester.post_call(Server.studies.get(scene.id)),
+    tester.post_call(Server.studies.duplicate(scene.id)),
+    tester.post_call(Server.copies.with_panel(scene.id)),
+    tester.post_call(Server.panel.get(scene.id)),
+    tester.post_call(Server.answers.mine(scene.id)),
+    tester.post_call(Server.results.get(scene.id, scene.caves)),
+    tester.post_call(Server.results.get(scene.id, scene.caves, segment.id)),
+    tester.post_call(Server.results.get(scene.id, scene.caves, "none")),
+    tester.post_call(Server.results.get(scene.id, scene.cloaks, "made-up")),
+    tester.post_call(Server.segments.add(scene.id, segment.name)),
+    tester.post_call(Server.segments.rename(scene.id, segment.id, Edit.of(segment.name, "Free"))),
+    tester.post_call(Server.segments.delete(scene.id, Seen.of(segment))),
+    tester.post_call(moving(scene, segment, ["cy"])),
+    tester.post_call(Server.segments.paste(scene.id, segment.id, "cy@example.com")),
+  ]
+
+  replies.map(reply => (reply.status(), copy reply.body))
+}

@@ -1,0 +1,23 @@
+// Opening a study's screens, using them, and reading them back.
+import test_tabs { BrowserTab, css }
+import server/scenarios { TestClient }
+import ./steps { Scene }
+
+pub fn open_panel(person: TestClient, scene: Scene) -> BrowserTab {
+  person.open_tab("/studies/{scene.id}/panel")
+}
+
+pub fn open_results(person: TestClient, scene: Scene) -> BrowserTab {
+  person.open_tab("/studies/{scene.id}/results")
+}
+
+pub fn choose_add_on(tab: BrowserTab, name: Str) { tab.click(css(".finding b", text: name)) }
+
+pub fn group_sizes(tab: BrowserTab) -> List<Text> { tab.texts(css(".groups small")) }
+
+// Without the byte order mark or any quotes.
+pub fn downloaded(tab: BrowserTab) -> List<Text> {
+  tab.click("Download CSV")
+  file = tab.downloads().last() else panic("nothing was downloaded")
+  file.text().replace("\u{feff}", "").replace("\"", "").lines().map(line => Text(line))
+}
