@@ -71,7 +71,7 @@ test "nothing that a promoted tester is sent depends on prices or picks" with sc
     (scene, ann, bo) = (launched(), signed_in("ann"), signed_in("bo"))
     give_role("bo", :producer)
     _ = worlds.secretly(owner: ann, outsiders: [bo], () => {
-      scene.pia.send(Server.picks.set(scene.id, scene.caves, Seen.of(none), 4.99))
+      scene.producer.send(Server.picks.set(scene.id, scene.caves, Seen.of(none), 4.99))
       ann.post_call(giving(scene, scene.cloaks, prices_of(1, 2, 5, 8)))
     })
   })
@@ -84,13 +84,13 @@ test "a tester can't tell who gave which prices, even after the close" with scen
     (ann, bo, cy) = (seated(scene, "ann"), seated(scene, "bo"), seated(scene, "cy"))
     call = giving(scene, scene.caves, prices_of(1, 2, 5, 8))
     _ = worlds.secretly_either(
-      owner: scene.pia,
+      owner: scene.producer,
       outsiders: [bo],
       () => ann.post_call(call),
       () => cy.post_call(call),
     )
     _ = bo.send(giving(scene, scene.caves, prices_of(2, 4, 6, 10)))
-    scene.pia.send(Server.stages.close(scene.id))
+    scene.producer.send(Server.stages.close(scene.id))
     _ = bo.send(Server.results.get(scene.id, scene.caves))
   })
 }
@@ -101,14 +101,14 @@ test "a tester can't tell that the studio has picked a price" with scenarios {
     scene = opened()
     ann = seated(scene, "ann")
     _ = worlds.secretly(
-      owner: scene.pia,
+      owner: scene.producer,
       outsiders: [ann],
-      () => scene.pia.post_call(Server.picks.set(scene.id, scene.caves, Seen.of(none), 4.99)),
+      () => scene.producer.post_call(Server.picks.set(scene.id, scene.caves, Seen.of(none), 4.99)),
     )
     usual = prices_of(1, 2, 5, 8)
     for add_on_id in [scene.caves, scene.cloaks] { _ = ann.send(giving(scene, add_on_id, usual)) }
     ann.send(Server.answers.withdraw(scene.id, scene.cloaks, Seen.of(usual)))
-    scene.pia.send(Server.stages.close(scene.id))
+    scene.producer.send(Server.stages.close(scene.id))
     _ = ann.send(Server.results.get(scene.id, scene.caves))
   })
 }
@@ -119,11 +119,11 @@ test "a tester can't tell that there are segments, even if they're promoted" wit
   two_worlds.run(play, worlds => {
     (scene, ann, bo) = (launched(), signed_in("ann"), signed_in("bo"))
     give_role("ann", :producer)
-    _ = worlds.secretly(owner: scene.pia, outsiders: [ann, bo], () => {
-      scene.pia.post_call(moving(scene, add_segment(scene, "Payers"), ["ann"]))
+    _ = worlds.secretly(owner: scene.producer, outsiders: [ann, bo], () => {
+      scene.producer.post_call(moving(scene, add_segment(scene, "Payers"), ["ann"]))
     })
 
-    if is_closed { scene.pia.send(Server.stages.close(scene.id)) }
+    if is_closed { scene.producer.send(Server.stages.close(scene.id)) }
     for tester in [ann, bo] {
       _ = tester.post_call(Server.results.get(scene.id, "", "none"))
     }
@@ -168,7 +168,7 @@ fn add_study(producer: TestClient, tester: TestClient, name: Str, stage: Stage) 
 
   caves = producer.send(Server.add_ons.add(id, AddOnDetails { name: "{name} caves" }))
   cloaks = producer.send(Server.add_ons.add(id, AddOnDetails { name: "{name} cloaks" }))
-  scene = Scene { pia: producer, id, caves, cloaks }
+  scene = Scene { producer, id, caves, cloaks }
   producer.send(Server.panel.add(id, [id_of(producer, name)]))
   producer.send(Server.picks.set(id, caves, Seen.of(none), 4.99))
   payers = add_segment(scene, "{name} payers")

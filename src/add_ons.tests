@@ -8,7 +8,7 @@ with scenarios
 test "a producer describes, edits, reorders and removes add-ons" with test_tabs {
   play(() => {
     scene = drafted()
-    tab = scene.pia.open_tab("/studies/{scene.id}")
+    tab = scene.producer.open_tab("/studies/{scene.id}")
     tab.click("Describe an add-on")
     tab.type("Name", " ")
     tab.click("Add to the study")
@@ -39,7 +39,7 @@ test "a producer describes, edits, reorders and removes add-ons" with test_tabs 
 test "a stray click beside the dialog doesn't lose a description" with test_tabs {
   play(() => {
     scene = drafted()
-    tab = scene.pia.open_tab("/studies/{scene.id}")
+    tab = scene.producer.open_tab("/studies/{scene.id}")
     tab.click("Describe an add-on")
     tab.type("What players get", "A fox who finds secrets.")
     click_beside_dialog(tab)
@@ -68,12 +68,12 @@ test "however a dialog is dismissed, it asks first just if something has been ty
   play(() => {
     scene = drafted()
     (form, is_by_key) = (FormInDialog.all[each(0..4)], each(true, false))
-    untouched = scene.pia.open_tab("/studies/{scene.id}")
+    untouched = scene.producer.open_tab("/studies/{scene.id}")
     _ = form.open(untouched)
     dismiss(untouched, is_by_key)
     expect untouched.count(css("dialog")) == 0
 
-    tab = scene.pia.open_tab("/studies/{scene.id}")
+    tab = scene.producer.open_tab("/studies/{scene.id}")
     field = form.open(tab)
     tab.type(field, "Some careful words.")
     dismiss(tab, is_by_key)
@@ -105,9 +105,9 @@ test "a screen that's behind can't overwrite or remove an edited add-on" {
 
     late =
       Server.add_ons.update(scene.id, seen.id, Edit.of(seen.details, AddOnDetails { name: "Pits" }))
-    _ = scene.pia.send(renaming)
-    expect scene.pia.send(late) fails e and e.code == "changed_elsewhere"
-    expect scene.pia.send(Server.add_ons.remove(scene.id, Seen.of(seen))) fails e
+    _ = scene.producer.send(renaming)
+    expect scene.producer.send(late) fails e and e.code == "changed_elsewhere"
+    expect scene.producer.send(Server.add_ons.remove(scene.id, Seen.of(seen))) fails e
       and e.code == "changed_elsewhere"
     expect scene.summary().add_ons[0].details.name == "Mines"
   })
@@ -117,7 +117,7 @@ test "a study has at most twenty add-ons" {
   play(() => {
     scene = drafted()
     adding = Server.add_ons.add(scene.id, AddOnDetails { name: "More" })
-    for _ in 2..20 { _ = scene.pia.send(adding) }
-    expect scene.pia.send(adding) fails e and e.message.contains("up to 20 add-ons")
+    for _ in 2..20 { _ = scene.producer.send(adding) }
+    expect scene.producer.send(adding) fails e and e.message.contains("up to 20 add-ons")
   })
 }

@@ -50,7 +50,7 @@ test "prices come only from the panel, for the study's own add-ons" {
   play(() => {
     scene = opened()
     expect joined("mal").send(giving(scene, scene.caves, usual)) fails e and e.kind is :not_found
-    expect scene.pia.send(giving(scene, scene.caves, usual)) fails e and e.kind is :forbidden
+    expect scene.producer.send(giving(scene, scene.caves, usual)) fails e and e.kind is :forbidden
     expect seated(scene, "ann").send(giving(scene, "made-up", usual)) fails e
       and e.message == "That add-on isn't in this study."
   })
@@ -61,9 +61,9 @@ test "prices can't be given before a study opens, or changed after it closes" {
     scene = drafted()
     ann = seated(scene, "ann")
     expect ann.send(giving(scene, scene.caves, usual)) fails e and e.kind is :not_found
-    scene.pia.send(opening(scene))
+    scene.producer.send(opening(scene))
     _ = ann.send(giving(scene, scene.caves, usual))
-    scene.pia.send(Server.stages.close(scene.id))
+    scene.producer.send(Server.stages.close(scene.id))
     expect ann.send(giving(scene, scene.cloaks, usual)) fails e and e.message.contains("has closed")
     expect ann.send(Server.answers.withdraw(scene.id, scene.caves, Seen.of(usual))) fails e
       and e.message.contains("has closed")
@@ -87,9 +87,9 @@ test "a tester who is removed takes their prices with them, and nobody else's" {
     (ann, bo) = (seated(scene, "ann"), seated(scene, "bo"))
     for tester in [copy ann, copy bo] { _ = tester.send(giving(scene, scene.caves, usual)) }
     ann_id = (testers(scene).first_where(it => it.name == "ann") else never).id
-    scene.pia.send(Server.panel.remove(scene.id, ann_id))
+    scene.producer.send(Server.panel.remove(scene.id, ann_id))
     expect ann.send(Server.answers.mine(scene.id)) fails e and e.kind is :not_found
-    scene.pia.send(Server.panel.add(scene.id, [ann_id]))
+    scene.producer.send(Server.panel.add(scene.id, [ann_id]))
     expect own_prices(scene, ann) == [none, none] and own_prices(scene, bo) == [some(usual), none]
   })
 }
@@ -99,7 +99,10 @@ test "of the testers who race the close, just those who were told yes are counte
     scene = opened()
     racers = ["ann", "bo", "cy"].map(name => seated(scene, name))
     replies = simulate(only: [], () => tasks.map_index(4, i => {
-      if i == 3 { return scene.pia.post_call(Server.stages.close(scene.id)) }
+      if i == 3 {
+        return scene.producer.post_call(Server.stages.close(scene.id))
+      }
+
       racers[i].post_call(giving(scene, scene.caves, usual))
     }))
 
@@ -169,7 +172,7 @@ test "a tester whose prices arrive just after the close is told so" with test_ta
     type_prices(tab, ["1", "2", "5", "8"])
     tab.set_network(:late_request(2s))
     tab.click("Save prices for Caves")
-    scene.pia.send(Server.stages.close(scene.id))
+    scene.producer.send(Server.stages.close(scene.id))
     wait(5s)
     expect tab.has_text(css("body"), "This study has closed") and not tab.is_visible("Saved")
   })
@@ -183,7 +186,7 @@ test "a tester's unsaved prices come back after a reload, and are quoted if the 
     type_prices(tab, ["1.25", "2", "5", "8"])
     tab.reload()
     expect tab.value(css("[aria-label=Caves] .opinion-suspicious input")) == "1.25"
-    scene.pia.send(Server.stages.close(scene.id))
+    scene.producer.send(Server.stages.close(scene.id))
     wait(5s)
     expect tab.has_text(css("body"), "You had typed") and tab.has_text(css("body"), "1.25")
   })
@@ -195,7 +198,7 @@ test "the studio sees how far each tester has got" with test_tabs {
     (ann, bo, _) = (seated(scene, "ann"), seated(scene, "bo"), seated(scene, "cy"))
     for tester in [ann, copy bo] { _ = tester.send(giving(scene, scene.caves, usual)) }
     _ = bo.send(giving(scene, scene.cloaks, usual))
-    tab = scene.pia.open_tab("/studies/{scene.id}/panel")
+    tab = scene.producer.open_tab("/studies/{scene.id}/panel")
     expect tab.texts(css("tbody .status")) == ["1 of 2", "2 of 2", "0 of 2"]
     tab.click("Close the study")
     expect tab.has_text(css("dialog"), "1 of 3 testers finished")

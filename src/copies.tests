@@ -30,10 +30,9 @@ fn seating(scene: Scene) -> List<Text> {
   testers(scene).map(tester => "{tester.name}: {tester.segment}").sorted()
 }
 
-// In the scene that's returned, `pia` is whoever made the copy.
 fn copied_by(producer: TestClient, scene: Scene) -> (Scene, Copied) {
   copied = producer.send(Server.copies.with_panel(scene.id))
-  (Scene { ..scene, pia: producer, id: copied.study_id }, copied)
+  (Scene { ..scene, producer, id: copied.study_id }, copied)
 }
 
 fn reasons(copied: Copied) -> List<Text> {
@@ -41,12 +40,12 @@ fn reasons(copied: Copied) -> List<Text> {
 }
 
 fn caves_in(scene: Scene, scope_id: Str = "") -> Results {
-  scene.pia.send(Server.results.get(scene.id, scene.caves, scope_id))
+  scene.producer.send(Server.results.get(scene.id, scene.caves, scope_id))
 }
 
 // All that the studio can read about a study.
 fn everything_in(scene: Scene) -> (StudySummary, Panel, Results) {
-  (scene.summary(), scene.pia.send(Server.panel.get(scene.id)), caves_in(scene))
+  (scene.summary(), scene.producer.send(Server.panel.get(scene.id)), caves_in(scene))
 }
 
 fn titles(person: TestClient) -> List<Text> {
@@ -56,10 +55,10 @@ fn titles(person: TestClient) -> List<Text> {
 test "a closed study's testers join its copy now, in their segments, and nothing else comes" {
   play(() => {
     (scene, _, _) = first_round()
-    scene.pia.send(Server.stages.close(scene.id))
+    scene.producer.send(Server.stages.close(scene.id))
     wait(24h)
     (before, since) = (everything_in(scene), checkpoint())
-    (second, copied) = copied_by(scene.pia, scene)
+    (second, copied) = copied_by(scene.producer, scene)
     expect copied.count == 5 and copied.left_out.is_empty() and seating(second) == first_panel
     expect testers(second)
       .all(it => it.answered == 0 and since.at <= it.joined.ms() <= checkpoint().at)
@@ -72,7 +71,7 @@ test "a closed study's testers join its copy now, in their segments, and nothing
     expect everything_in(scene) == before
 
     ann = signed_in("ann")
-    expect titles(scene.pia) == ["Launch (copy)", "Launch"] and titles(ann) == ["Launch"]
+    expect titles(scene.producer) == ["Launch (copy)", "Launch"] and titles(ann) == ["Launch"]
     expect ann.send(Server.studies.get(second.id)) fails e and e.kind is :not_found
     wait(1m)
     expect since.outgoing_calls("MAIL").is_empty()
@@ -82,9 +81,9 @@ test "a closed study's testers join its copy now, in their segments, and nothing
 test "a second round starts blank, and its prices count only there" {
   play(() => {
     ((scene, payers, _), ann, bo) = (first_round(), signed_in("ann"), signed_in("bo"))
-    scene.pia.send(Server.stages.close(scene.id))
-    (second, _) = copied_by(scene.pia, scene)
-    scene.pia.send(opening(second))
+    scene.producer.send(Server.stages.close(scene.id))
+    (second, _) = copied_by(scene.producer, scene)
+    scene.producer.send(opening(second))
     expect own_prices(second, ann) == [none, none]
     _ = ann.send(giving(second, second.caves, prices_of(1, 2, 3, 4)))
     for scope_id in [payers.id[..], ""] {
@@ -109,8 +108,8 @@ test "a colleague runs his copy, and changing either study leaves the other alon
     before = everything_in(scene)
     (quins, _) = copied_by(quin, scene)
     expect quins.summary().part == :producer and quins.summary().producer == "quin"
-    expect scene.pia.send(Server.studies.get(quins.id)).part == :colleague
-    expect scene.pia.send(moving(quins, payers, ["di"])) fails e and e.kind is :forbidden
+    expect scene.producer.send(Server.studies.get(quins.id)).part == :colleague
+    expect scene.producer.send(moving(quins, payers, ["di"])) fails e and e.kind is :forbidden
 
     quin.send(moving(quins, payers, ["cy"]))
     quin.send(Server.panel.remove(quins.id, id_of(quin, "flo")))
@@ -121,8 +120,8 @@ test "a colleague runs his copy, and changing either study leaves the other alon
     expect seating(scene) == first_panel and everything_in(scene) == before
 
     his = everything_in(quins)
-    scene.pia.send(Server.panel.remove(scene.id, id_of(quin, "ann")))
-    scene.pia.send(Server.segments.delete(scene.id, Seen.of(payers)))
+    scene.producer.send(Server.panel.remove(scene.id, id_of(quin, "ann")))
+    scene.producer.send(Server.segments.delete(scene.id, Seen.of(payers)))
     expect everything_in(quins) == his
   })
 }
@@ -133,22 +132,22 @@ test "a tester can't copy their study, even if they're promoted" {
     give_role("bo", each(:tester, :admin))
     expect copied_by(signed_in("bo"), scene) fails e and e.kind is :forbidden
     expect copied_by(joined("mal"), scene) fails e and e.kind is :not_found
-    expect titles(scene.pia) == ["Launch"]
+    expect titles(scene.producer) == ["Launch"]
   })
 }
 
 test "a disabled tester is left out, and starts in no segment if she's added later" {
   play(() => {
     (scene, _, _) = first_round()
-    di = id_of(scene.pia, "di")
-    scene.pia.send(Server.people.set_disabled(di, true))
-    (second, copied) = copied_by(scene.pia, scene)
+    di = id_of(scene.producer, "di")
+    scene.producer.send(Server.people.set_disabled(di, true))
+    (second, copied) = copied_by(scene.producer, scene)
     expect copied.count == 4 and reasons(copied) == ["di: disabled"]
     expect caves_in(scene).answers.any(answer => answer.name == "di")
 
-    scene.pia.send(Server.people.set_disabled(di, false))
+    scene.producer.send(Server.people.set_disabled(di, false))
     expect seating(second) == ["ann: Payers", "bo: Payers", "cy: Free", "flo: No segment"]
-    scene.pia.send(Server.panel.add(second.id, [di]))
+    scene.producer.send(Server.panel.add(second.id, [di]))
     expect seating(second).has("di: No segment")
   })
 }
@@ -157,9 +156,9 @@ test "an invitee comes too, and not someone who was removed or who joins afterwa
   play(() => {
     (scene, _, free) = first_round()
     _ = seated_invitee(scene, "ivy")
-    scene.pia.send(moving(scene, free, ["ivy"]))
-    scene.pia.send(Server.panel.remove(scene.id, id_of(scene.pia, "bo")))
-    (second, copied) = copied_by(scene.pia, scene)
+    scene.producer.send(moving(scene, free, ["ivy"]))
+    scene.producer.send(Server.panel.remove(scene.id, id_of(scene.producer, "bo")))
+    (second, copied) = copied_by(scene.producer, scene)
     joined("hal").send(Server.links.join(scene.id, new_code(scene)))
     expect copied.count == 5 and copied.left_out.is_empty()
     expect seating(second)
@@ -167,7 +166,7 @@ test "an invitee comes too, and not someone who was removed or who joins afterwa
     expect seating(scene).has("hal: No segment")
 
     // Bo was only removed from the original.
-    scene.pia.send(opening(second))
+    scene.producer.send(opening(second))
     signed_in("bo").send(Server.links.join(second.id, new_code(second)))
   })
 }
@@ -176,21 +175,21 @@ test "nobody in the studio is put on a copy's panel, and nor is a withdrawn invi
   play(() => {
     ((scene, _, free), admin) = (first_round(), signed_in("admin"))
     typo = seated_invitee(scene, "typo")
-    scene.pia.send(moving(scene, free, ["typo"]))
-    scene.pia.send(Server.stages.close(scene.id))
-    scene.pia.send(Server.people.withdraw(typo))
+    scene.producer.send(moving(scene, free, ["typo"]))
+    scene.producer.send(Server.stages.close(scene.id))
+    scene.producer.send(Server.people.withdraw(typo))
     for name in ["ann", "bo", "cy"] { give_role(name, :producer) }
     give_role("bo", :tester)
     give_role("flo", :admin)
     admin.send(Server.people.set_disabled(id_of(admin, "cy"), true))
 
-    (second, copied) = copied_by(scene.pia, scene)
+    (second, copied) = copied_by(scene.producer, scene)
     expect copied.count == 2 and seating(second) == ["bo: Payers", "di: Free"]
     expect reasons(copied) == ["?: withdrawn", "ann: in_studio", "cy: disabled", "flo: in_studio"]
 
     // The copy is another study, so Ann reads it as the rest of the studio does.
     ann = signed_in("ann")
-    expect seating(Scene { ..second, pia: ann }) == ["bo: Payers", "di: Free"]
+    expect ann.send(Server.panel.get(second.id)).testers == testers(second)
     expect ann.send(Server.panel.get(scene.id)) fails e and e.kind is :forbidden
   })
 }
@@ -204,7 +203,7 @@ test "a copy that races a move and a promotion has the panel as it was at one mo
       Server.people.set_role(id_of(admin, "cy"), :producer),
     ]
     replies = simulate(only: [], () => tasks.map_index(3, i => match i {
-      2 => scene.pia.post_call(Server.copies.with_panel(scene.id))
+      2 => scene.producer.post_call(Server.copies.with_panel(scene.id))
       else => admin.post_call(racing[i])
     }))
 
@@ -225,7 +224,7 @@ fn choose(tab: BrowserTab, item: Str) {
 }
 
 fn copying_tab(scene: Scene) -> BrowserTab {
-  tab = scene.pia.open_tab("/studies/{scene.id}")
+  tab = scene.producer.open_tab("/studies/{scene.id}")
   choose(tab, "Copy with its panel")
   tab
 }
@@ -235,7 +234,7 @@ fn report(tab: BrowserTab) -> List<Text> { tab.texts(css(".copy-report p, .copy-
 test "the page goes to the copy's Panel, and says how many testers were copied" with test_tabs {
   play(() => {
     (scene, _, _) = first_round()
-    scene.pia.send(Server.stages.close(scene.id))
+    scene.producer.send(Server.stages.close(scene.id))
     wait(24h)
     tab = copying_tab(scene)
     expect tab.texts(css("h1")) == ["Launch (copy)"]
@@ -252,7 +251,7 @@ test "the page goes to the copy's Panel, and says how many testers were copied" 
 test "who was left out stays in view until it's dismissed or the page is left" with test_tabs {
   play(() => {
     (scene, _, _) = first_round()
-    scene.pia.send(Server.people.set_disabled(id_of(scene.pia, "di"), true))
+    scene.producer.send(Server.people.set_disabled(id_of(scene.producer, "di"), true))
     tab = copying_tab(scene)
     wait(1m)
     tab.click("Remove flo")
@@ -280,8 +279,8 @@ test "the page gives each reason, even if that leaves one tester or none" with t
     scene = opened()
     _ = (seated(scene, "cy"), seated(scene, "ann"))
     typo = seated_invitee(scene, "typo")
-    scene.pia.send(Server.stages.close(scene.id))
-    scene.pia.send(Server.people.withdraw(typo))
+    scene.producer.send(Server.stages.close(scene.id))
+    scene.producer.send(Server.people.withdraw(typo))
     give_role("ann", :producer)
     expect report(copying_tab(scene)) == [
       "1 tester was copied.",
@@ -298,7 +297,7 @@ test "the page gives each reason, even if that leaves one tester or none" with t
 test "a study with no panel is still copied, and the page says so" with test_tabs {
   play(() => {
     (scene, _, _) = first_round()
-    tab = scene.pia.open_tab("/studies/{scene.id}")
+    tab = scene.producer.open_tab("/studies/{scene.id}")
     for (item, title, told) in [
       ("Copy to a new draft", "Launch (copy)", ""),
       ("Copy with its panel", "Launch (copy) (copy)", "There were no testers to copy."),
@@ -317,11 +316,11 @@ test "a study with no panel is still copied, and the page says so" with test_tab
 test "a lost reply makes one copy, and its report still comes" with test_tabs {
   play(() => {
     (scene, _, _) = first_round()
-    tab = scene.pia.open_tab("/studies/{scene.id}")
+    tab = scene.producer.open_tab("/studies/{scene.id}")
     tab.set_network(:lost_reply(1))
     choose(tab, "Copy with its panel")
     expect becomes_true(30s, () => report(tab) == ["5 testers were copied."])
-    expect titles(scene.pia) == ["Launch (copy)", "Launch"]
+    expect titles(scene.producer) == ["Launch (copy)", "Launch"]
   })
 }
 
@@ -329,10 +328,10 @@ test "a copy that can't be saved leaves no draft behind" {
   play(() => {
     (scene, _, _) = first_round()
     set_disk_fault(:full)
-    expect scene.pia.post_call(Server.copies.with_panel(scene.id)).status() >= 500
+    expect scene.producer.post_call(Server.copies.with_panel(scene.id)).status() >= 500
     kill()
     set_disk_fault(:ok)
     start([])
-    expect titles(scene.pia) == ["Launch"] and seating(scene) == first_panel
+    expect titles(scene.producer) == ["Launch"] and seating(scene) == first_panel
   })
 }

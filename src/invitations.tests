@@ -59,7 +59,7 @@ test "a disabled admin's invitations become a tester's, even if she's enabled ag
     expect standings(["eve", "jo"]) == ["admin", "tester"]
     expect jo.send(Server.people.list()) fails e and e.kind is :forbidden
     expect jo.send(Server.results.get(scene.id, "")) fails e and e.kind is :not_found
-    scene.pia.send(Server.panel.add(scene.id, [id_of(max, "jo")]))
+    scene.producer.send(Server.panel.add(scene.id, [id_of(max, "jo")]))
     expect testers(scene).map(tester => tester.name) == ["jo"]
   })
 }

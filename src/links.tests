@@ -12,7 +12,7 @@ with scenarios
 test "a newcomer follows the producer's link, makes an account and is on the panel" with test_tabs {
   play(() => {
     scene = opened()
-    pia = scene.pia.open_tab("/studies/{scene.id}/panel")
+    pia = scene.producer.open_tab("/studies/{scene.id}/panel")
     pia.click("Make a link")
     path: Text = "/join/{scene.id}/{new_code(scene)}"
     expect pia.value("The link").ends_with(path)
@@ -30,8 +30,8 @@ test "a link works only while it's on and the study is open, and not for the stu
     expect ann.send(Server.links.join(scene.id, "")) fails e and e.kind is :not_found
     first = Server.links.join(scene.id, new_code(scene))
     expect ann.send(first) fails e and e.message.contains("hasn't opened yet")
-    scene.pia.send(opening(scene))
-    scene.pia.send(Server.links.switch(scene.id, false))
+    scene.producer.send(opening(scene))
+    scene.producer.send(Server.links.switch(scene.id, false))
     second = Server.links.join(scene.id, new_code(scene))
     expect ann.send(first) fails e and e.kind is :not_found
     expect anonymous().send(second) fails e and e.kind is :signed_out
@@ -39,7 +39,7 @@ test "a link works only while it's on and the study is open, and not for the stu
     ann.send(second)
     expect ann.send(Server.links.switch(scene.id, false)) fails e and e.kind is :forbidden
 
-    scene.pia.send(Server.stages.close(scene.id))
+    scene.producer.send(Server.stages.close(scene.id))
     expect bo.send(second) fails e and e.message.contains("has closed")
     ann.send(second)
     expect testers(scene).size == 1
@@ -51,7 +51,7 @@ test "someone who was removed can't come back by the link" {
     (scene, ann) = (opened(), joined("ann"))
     joining = Server.links.join(scene.id, new_code(scene))
     ann.send(joining)
-    scene.pia.send(Server.panel.remove(scene.id, testers(scene)[0].id))
+    scene.producer.send(Server.panel.remove(scene.id, testers(scene)[0].id))
     expect ann.send(joining) fails e and e.message.contains("You've been removed")
   })
 }
@@ -60,7 +60,7 @@ test "only those who run a study are sent its link" with test_tabs {
   play(() => {
     scene = opened()
     (code, ann, (quin, _)) = (new_code(scene), seated(scene, "ann"), invited("quin", :producer))
-    were_sent = [copy scene.pia, quin, ann].map(person => {
+    were_sent = [copy scene.producer, quin, ann].map(person => {
       tab = person.open_tab("/")
       for screen in ["", "/results", "/panel"] { tab.visit("/studies/{scene.id}{screen}") }
       tab.received_text().contains(code)

@@ -17,7 +17,7 @@ test "a producer picks testers for the panel, and removes one" with test_tabs {
   play(() => {
     scene = drafted()
     _ = (seated(scene, "cy"), invited("ann"), invited("bo"))
-    tab = scene.pia.open_tab("/studies/{scene.id}")
+    tab = scene.producer.open_tab("/studies/{scene.id}")
     tab.click("Panel")
     tab.type("Testers to add", "example")
     expect tab.texts(css("[role=option]")).sorted()
@@ -34,11 +34,12 @@ test "a producer picks testers for the panel, and removes one" with test_tabs {
 test "nobody from the studio is put on a panel, and nobody is on it twice" {
   play(() => {
     (scene, (_, ann), (_, quin)) = (drafted(), invited("ann"), invited("quin", :producer))
-    expect scene.pia.send(Server.panel.add(scene.id, [ann, quin])) fails e
+    expect scene.producer.send(Server.panel.add(scene.id, [ann, quin])) fails e
       and e.message.contains("can't be on a panel")
-    expect scene.pia.send(Server.panel.add(scene.id, ["nobody"])) fails e and e.kind is :not_found
+    expect scene.producer.send(Server.panel.add(scene.id, ["nobody"])) fails e
+      and e.kind is :not_found
     expect testers(scene).is_empty()
-    scene.pia.send(Server.panel.add(scene.id, [ann, ann]))
+    scene.producer.send(Server.panel.add(scene.id, [ann, ann]))
     expect testers(scene).size == 1
   })
 }
@@ -63,7 +64,7 @@ test "a study doesn't wait for someone whose invitation has been withdrawn" {
   play(() => {
     scene = opened()
     _ = seated(scene, "ann")
-    scene.pia.send(Server.people.withdraw(seated_invitee(scene, "typo")))
+    scene.producer.send(Server.people.withdraw(seated_invitee(scene, "typo")))
     expect testers(scene).map(tester => tester.name) == ["ann"]
     expect scene.summary().progress.total == 1
   })
@@ -79,7 +80,7 @@ test "withdrawing an invitation changes neither another producer's panel nor a c
       and e.message.contains("a study that you don't run")
     expect testers(scene).size == 1 and quin.send(Server.panel.get(quins)).testers.size == 1
 
-    scene.pia.send(Server.stages.close(scene.id))
+    scene.producer.send(Server.stages.close(scene.id))
     quin.send(Server.people.withdraw(id))
     expect quin.send(Server.panel.get(quins)).testers.is_empty()
     expect testers(scene).map(tester => (tester.name[..], tester.email))
@@ -108,7 +109,7 @@ test "two testers with one name are told apart, found and removed by their addre
     (scene, (quin, _)) = (opened(), invited("quin", :producer))
     for login in ["alex1", "alex2"] { seat_named(scene, login, "Alex") }
     address = "/studies/{scene.id}/panel"
-    tab = scene.pia.open_tab(address)
+    tab = scene.producer.open_tab(address)
     for reader in [quin.open_tab(address), copy tab] {
       expect reader.texts(css("tbody b")) == ["Alex", "Alex"]
       expect found_by(reader, "Alex") == ["alex1@example.com", "alex2@example.com"]
@@ -119,7 +120,7 @@ test "two testers with one name are told apart, found and removed by their addre
     expect tab.has_text(css("dialog"), "Remove Alex (alex2@example.com) from the panel?")
     tab.click(css("dialog button", text: "Remove"))
     expect testers(scene).map(tester => (tester.id, tester.answered))
-      == [(id_of(scene.pia, "alex1"), 1)]
+      == [(id_of(scene.producer, "alex1"), 1)]
   })
 }
 
@@ -128,10 +129,10 @@ test "a withdrawn invitation shows no address, even once that address is someone
   play(() => {
     scene = opened()
     (id, _) = (seated_invitee(scene, "typo"), seated(scene, "ann"))
-    scene.pia.send(Server.stages.close(scene.id))
-    scene.pia.send(Server.people.withdraw(id))
+    scene.producer.send(Server.stages.close(scene.id))
+    scene.producer.send(Server.people.withdraw(id))
     _ = invited("typo")
-    tab = scene.pia.open_tab("/studies/{scene.id}/panel")
+    tab = scene.producer.open_tab("/studies/{scene.id}/panel")
     expect tab.texts(css("tbody b")) == ["ann", "Invitation withdrawn"]
     expect tab.texts(css("tbody small")) == ["ann@example.com"]
     expect found_by(tab, "typo").is_empty() and not tab.is_visible("Invitation withdrawn")
@@ -146,7 +147,7 @@ test "on a phone, the Panel and its question fit the screen, with all of a long 
     login = "w".repeat(each(5, 64))
     seat_named(scene, login, "Alex")
     _ = add_segment(scene, "Payers")
-    tab = scene.pia.open_tab("/studies/{scene.id}/panel")
+    tab = scene.producer.open_tab("/studies/{scene.id}/panel")
     tab.resize(390, 800)
     address = tab.bounding_box(css("tbody small"))
     expect address.x + address.width <= 390.0
@@ -164,7 +165,7 @@ test "nothing that a tester is sent about their study has another's address, eve
   play(() => {
     (scene, payers, _) = segmented()
     give_role("ann", each(:tester, :producer, :admin))
-    if each(false, true) { scene.pia.send(Server.stages.close(scene.id)) }
+    if each(false, true) { scene.producer.send(Server.stages.close(scene.id)) }
     ann = signed_in("ann")
     var sent = told_about(scene, payers, ann).map(reply => reply.1)
     sent.push(ann.post_call(Server.panel.candidates(scene.id)).body)
@@ -196,19 +197,19 @@ test "whatever testers are called, each row has its own address, and removes jus
     for i, (alias, standing) in crowd {
       login = "t{i}"
       if standing == :invited {
-        scene.pia.send(Server.people.invite(alias.text, "{login}@example.com", :tester))
-        scene.pia.send(Server.panel.add(scene.id, [id_of(scene.pia, login)]))
+        scene.producer.send(Server.people.invite(alias.text, "{login}@example.com", :tester))
+        scene.producer.send(Server.panel.add(scene.id, [id_of(scene.producer, login)]))
         continue
       }
 
       seat_named(scene, login, alias.text)
       if standing == :promoted { give_role(login, :producer) }
       if standing == :disabled {
-        scene.pia.send(Server.people.set_disabled(id_of(scene.pia, login), true))
+        scene.producer.send(Server.people.set_disabled(id_of(scene.producer, login), true))
       }
     }
 
-    tab = scene.pia.open_tab("/studies/{scene.id}/panel")
+    tab = scene.producer.open_tab("/studies/{scene.id}/panel")
     addresses = List.filled_by(crowd.size, i => "t{i}@example.com")
     expect tab.texts(css("tbody .person small")).sorted() == addresses
 
@@ -220,7 +221,7 @@ test "whatever testers are called, each row has its own address, and removes jus
     tab.click(css("tbody tr:nth-child({row + 1}) button"))
     expect tab.has_text(css("dialog"), "{name} ({addresses[at]})")
     tab.click(css("dialog button", text: "Remove"))
-    removed = id_of(scene.pia, "t{at}")
+    removed = id_of(scene.producer, "t{at}")
     expect testers(scene) == before.filter(tester => tester.id != removed)
   })
 }

@@ -17,8 +17,8 @@ with scenarios
 test "a producer picks a price after the close, and clears it" with test_tabs {
   play(() => {
     (scene, ann) = answered()
-    scene.pia.send(Server.stages.close(scene.id))
-    tab = open_results(scene.pia, scene)
+    scene.producer.send(Server.stages.close(scene.id))
+    tab = open_results(scene.producer, scene)
     tab.type("Try a price", "6.99")
     tab.click("Pick $6.99")
     expect tab.texts(css(".finding .badge")) == ["Picked $6.99"]
@@ -36,8 +36,8 @@ test "only the study's producer picks, and not over a pick that they haven't see
       expect other.send(picking) fails e and e.kind is :forbidden
     }
 
-    scene.pia.send(Server.picks.set(scene.id, scene.caves, Seen.of(none), 5.99))
-    expect scene.pia.send(picking) fails e and e.code == "changed_elsewhere"
+    scene.producer.send(Server.picks.set(scene.id, scene.caves, Seen.of(none), 5.99))
+    expect scene.producer.send(picking) fails e and e.code == "changed_elsewhere"
   })
 }
 
@@ -51,12 +51,12 @@ fn card(tab: BrowserTab) -> List<Text> {
 test "a pick can be changed and cleared once its add-on's last prices have gone" with test_tabs {
   play(() => {
     (scene, (quin, _)) = (with_maps(), invited("quin", :producer))
-    tab = open_results(scene.pia, scene)
+    tab = open_results(scene.producer, scene)
     choose_add_on(tab, "Cloaks")
     tab.click("Pick $1.99")
     signed_in("cy")
       .send(Server.answers.withdraw(scene.id, scene.cloaks, Seen.of(prices_of(0.50, 1, 2, 3))))
-    scene.pia.send(Server.stages.close(scene.id))
+    scene.producer.send(Server.stages.close(scene.id))
     wait(5s)
     expect tab.is_visible("Nobody priced this add-on.")
     expect tab.value("Try a price") == "1.99" and tab.is_visible("Clear the pick")
@@ -81,7 +81,7 @@ test "an add-on that nobody priced can be picked for, and so can one that a segm
     with test_tabs {
   play(() => {
     scene = with_maps()
-    tab = open_results(scene.pia, scene)
+    tab = open_results(scene.producer, scene)
     choose_add_on(tab, "Maps")
     expect tab.is_visible("A price for Maps")
     expect tab.value("Try a price") == "" and tab.is_disabled("Pick")
@@ -100,7 +100,8 @@ test "an add-on that nobody priced can be picked for, and so can one that a segm
     choose_add_on(tab, "Cloaks")
     expect tab.value("Try a price") == "1.99"
     tab.click("Pick $1.99")
-    expect scene.pia.send(Server.results.get(scene.id, "")).findings.map(finding => finding.pick)
+    expect scene.producer.send(Server.results.get(scene.id, "")).findings
+        .map(finding => finding.pick)
       == [none, some(1.99), some(0.99)]
   })
 }
@@ -109,14 +110,14 @@ test "the field follows an add-on's first prices, and starts at its pick when it
     with test_tabs {
   play(() => {
     scene = opened()
-    (ann, tab) = (seated(scene, "ann"), open_results(scene.pia, scene))
+    (ann, tab) = (seated(scene, "ann"), open_results(scene.producer, scene))
     tab.type("Try a price", "7")
     tab.click("Pick $7.00")
     _ = ann.send(giving(scene, scene.caves, prices_of(1, 2, 3, 4)))
     wait(5s)
     expect tab.value("Try a price") == "2.99" and tab.is_visible("Pick $2.99")
 
-    scene.pia.send(Server.panel.remove(scene.id, id_of(scene.pia, "ann")))
+    scene.producer.send(Server.panel.remove(scene.id, id_of(scene.producer, "ann")))
     wait(5s)
     expect tab.value("Try a price") == "7.00" and tab.is_visible("Clear the pick")
 
@@ -138,15 +139,15 @@ test "whoever may pick can set, change and clear a pick on Results, whoever has 
     (ann, scope) =
       (seated(scene, "ann"), each("no segments", "Whole panel", "Payers", "No segment"))
     if scope != "no segments" {
-      scene.pia.send(moving(scene, add_segment(scene, "Payers"), ["ann"]))
+      scene.producer.send(moving(scene, add_segment(scene, "Payers"), ["ann"]))
     }
 
-    if stage != :draft { scene.pia.send(opening(scene)) }
+    if stage != :draft { scene.producer.send(opening(scene)) }
     if stage != :draft and each(false, true) {
       _ = ann.send(giving(scene, scene.cloaks, prices_of(1, 2, 3, 4)))
     }
 
-    if stage == :closed { scene.pia.send(Server.stages.close(scene.id)) }
+    if stage == :closed { scene.producer.send(Server.stages.close(scene.id)) }
     _ = invited("quin", :producer)
     for (name, may_pick) in [("pia", true), ("admin", true), ("quin", false)] {
       tab = open_results(signed_in(name), scene)
@@ -162,7 +163,7 @@ test "whoever may pick can set, change and clear a pick on Results, whoever has 
         tab.type("Try a price", typed)
         tab.click(button)
         wait(1s)
-        expect scene.pia.send(Server.results.get(scene.id, "")).findings.map(it => it.pick)
+        expect scene.producer.send(Server.results.get(scene.id, "")).findings.map(it => it.pick)
           == [none, pick]
       }
     }

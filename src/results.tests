@@ -37,7 +37,7 @@ test "a tester sees the results only once the study has closed, and without name
     asking = Server.results.get(scene.id, scene.caves)
     expect ann.send(asking) fails e
       and e.message == "The results are sealed until the producer closes this study."
-    scene.pia.send(Server.stages.close(scene.id))
+    scene.producer.send(Server.stages.close(scene.id))
     shown = ann.send(asking).answers
     expect shown.map(answer => answer.is_mine) == [false, false, true, false]
     expect shown.all(answer => answer.name is none)
@@ -48,7 +48,7 @@ test "a tester sees the results only once the study has closed, and without name
 test "a tester who is made an admin still can't look early, or leave the panel to do so" {
   play(() => {
     (scene, (ann, ann_id)) = (opened(), invited("ann"))
-    scene.pia.send(Server.panel.add(scene.id, [ann_id]))
+    scene.producer.send(Server.panel.add(scene.id, [ann_id]))
     signed_in("admin").send(Server.people.set_role(ann_id, :admin))
     expect ann.send(Server.results.get(scene.id, "")) fails e and e.kind is :forbidden
     expect ann.send(Server.panel.remove(scene.id, ann_id)) fails e and e.kind is :forbidden
@@ -60,15 +60,15 @@ test "a disabled tester's prices still count, before and after the close" {
   play(() => {
     (scene, ann) = answered()
     asking = Server.results.get(scene.id, scene.caves)
-    before = scene.pia.send(asking)
-    scene.pia.send(Server.people.set_disabled(id_of(scene.pia, "ann"), true))
+    before = scene.producer.send(asking)
+    scene.producer.send(Server.people.set_disabled(id_of(scene.producer, "ann"), true))
     withdrawing = Server.answers.withdraw(scene.id, scene.caves, Seen.of(prices_of(2, 4, 6, 10)))
     expect ann.send(withdrawing) fails e and e.kind is :signed_out
-    expect scene.pia.send(asking) == before
+    expect scene.producer.send(asking) == before
     expect scene.summary().progress == studies.Progress { done: 1, total: 5 }
 
     // Ed never answered, and is shown the results all the same.
-    scene.pia.send(Server.stages.close(scene.id))
+    scene.producer.send(Server.stages.close(scene.id))
     shown = signed_in("ed").send(Server.results.get(scene.id, scene.cloaks))
     expect shown.findings.map(finding => finding.answer_count) == [4, 1]
     expect shown.answers
@@ -83,8 +83,8 @@ test "changed prices count once, and withdrawn ones and a removed tester's don't
     _ = ann.send(Server.answers.give(scene.id, scene.caves, change))
     signed_in("bo")
       .send(Server.answers.withdraw(scene.id, scene.caves, Seen.of(prices_of(1, 2, 5, 8))))
-    scene.pia.send(Server.panel.remove(scene.id, id_of(scene.pia, "di")))
-    results = scene.pia.send(Server.results.get(scene.id, scene.caves))
+    scene.producer.send(Server.panel.remove(scene.id, id_of(scene.producer, "di")))
+    results = scene.producer.send(Server.results.get(scene.id, scene.caves))
     expect results.answers.filter_map(answer => answer.name) == ["cy", "ann"]
     expect results.chosen?.fairest
       == Fairest { ranges: [PriceRange { low: 501, high: 899 }], rejections: 0 }
@@ -96,7 +96,7 @@ test "changed prices count once, and withdrawn ones and a removed tester's don't
 test "each add-on has its fairest prices and a suggestion" with test_tabs {
   play(() => {
     (scene, _) = answered()
-    tab = open_results(scene.pia, scene)
+    tab = open_results(scene.producer, scene)
     expect tab.texts(css(".finding strong")) == ["$5.99", "$0.99"]
     expect tab.texts(css(".finding small")) == ["Acceptable to 3 of 4", "Acceptable to 1 of 1"]
     expect tab.texts(css(".headline h2")) == ["Caves: fairest at $4.01–$7.99"]
@@ -112,7 +112,7 @@ test "each add-on has its fairest prices and a suggestion" with test_tabs {
 test "the chart draws each opinion's count at each price, and shades the fairest" with test_tabs {
   play(() => {
     (scene, _) = answered()
-    tab = open_results(scene.pia, scene)
+    tab = open_results(scene.producer, scene)
     expect tab.texts(css(".tick")) == ["$0", "$5", "$10", "$15"]
     curves =
       Opinion.all.map(it => tab.attribute(css(".opinion-{it.name} polyline"), "points") else "")
@@ -133,7 +133,7 @@ test "the results start empty, follow new answers, and show a split panel's two 
     with test_tabs {
   play(() => {
     scene = opened()
-    tab = open_results(scene.pia, scene)
+    tab = open_results(scene.producer, scene)
     expect tab.texts(css(".finding small")) == ["No prices", "No prices"]
     _ = seated(scene, "ann").send(giving(scene, scene.caves, prices_of(1, 2, 3, 4)))
     _ = seated(scene, "bo").send(giving(scene, scene.caves, prices_of(5, 6, 7, 8)))
@@ -147,7 +147,7 @@ test "a tester's page offers the results when the study closes" with test_tabs {
     tab = ann.open_tab("/studies/{scene.id}")
     expect not tab.is_visible("Results")
     expect open_results(ann, scene).has_text(css("body"), "The results are sealed")
-    scene.pia.send(Server.stages.close(scene.id))
+    scene.producer.send(Server.stages.close(scene.id))
     wait(3s)
     tab.click("Results")
     expect tab.texts(css(".headline em")) == ["$4.01–$7.99"] and not tab.is_visible("Panel")
@@ -159,7 +159,7 @@ test "a tester's page offers the results when the study closes" with test_tabs {
 test "other people's saves don't have a tester's final results worked out again" with test_tabs {
   play(() => {
     (scene, ann) = answered()
-    scene.pia.send(Server.stages.close(scene.id))
+    scene.producer.send(Server.stages.close(scene.id))
     tab = open_results(ann, scene)
     wait(5s)
     before = tab.received_text()
@@ -181,11 +181,11 @@ test "every screen follows changes, except a tester's of a closed study" with te
   play(() => {
     (scene, ann) = answered()
     is_tester = each(true, false)
-    tab = (if is_tester { ann } else { scene.pia }).open_tab(
+    tab = (if is_tester { ann } else { scene.producer }).open_tab(
       "/studies/{scene.id}{each("", "/results")}"
     )
     expect is_following(tab)
-    scene.pia.send(Server.stages.close(scene.id))
+    scene.producer.send(Server.stages.close(scene.id))
     expect is_following(tab) != is_tester
     tab.click("Results")
     expect tab.texts(css(".headline em")) == ["$4.01–$7.99"]
@@ -201,7 +201,7 @@ test "every screen follows changes, except a tester's of a closed study" with te
 test "a trial price divides the panel in three, to the cent" with test_tabs {
   play(() => {
     (scene, _) = answered()
-    tab = open_results(scene.pia, scene)
+    tab = open_results(scene.producer, scene)
     expect tab.value("Try a price") == "5.99" and group_sizes(tab) == ["0 of 4", "3 of 4", "1 of 4"]
     tab.type("Try a price", "4")
     expect group_sizes(tab) == ["1 of 4", "2 of 4", "1 of 4"]
@@ -221,7 +221,7 @@ test "a trial price divides the panel in three, to the cent" with test_tabs {
 test "what isn't a price is turned down, and the last price stands" with test_tabs {
   play(() => {
     (scene, _) = answered()
-    tab = open_results(scene.pia, scene)
+    tab = open_results(scene.producer, scene)
     tab.type("Try a price", "4")
     tab.press("tab")
     for typed in ["abc", "", "-1", "100000", "1.001", "4,50", "$4", "NaN", "1e999"] {
@@ -246,7 +246,7 @@ test "the usual store prices say who accepts them, and a press on the chart trie
     with test_tabs {
   play(() => {
     (scene, _) = answered()
-    tab = open_results(scene.pia, scene)
+    tab = open_results(scene.producer, scene)
     expect tab.texts(css(".store-prices b"))
       == ["$2.99", "$3.99", "$4.99", "$5.99", "$6.99", "$7.99"]
     expect tab.texts(css(".store-prices small"))[1..3] == ["50% accept", "75% accept"]
@@ -260,7 +260,7 @@ test "the usual store prices say who accepts them, and a press on the chart trie
 test "a new answer moves the groups, and leaves the trial price alone" with test_tabs {
   play(() => {
     (scene, _) = answered()
-    tab = open_results(scene.pia, scene)
+    tab = open_results(scene.producer, scene)
     tab.type("Try a price", "4")
     _ = seated(scene, "flo").send(giving(scene, scene.caves, prices_of(5, 6, 7, 8)))
     expect becomes_true(5s, () => group_sizes(tab) == ["2 of 5", "2 of 5", "1 of 5"])
@@ -270,7 +270,7 @@ test "a new answer moves the groups, and leaves the trial price alone" with test
 test "the table has each tester's prices and verdict, and can be downloaded" with test_tabs {
   play(() => {
     (scene, ann) = answered()
-    tab = open_results(scene.pia, scene)
+    tab = open_results(scene.producer, scene)
     tab.type("Try a price", "4")
     expect tab.texts(css("tbody td"))[..6]
       == ["di", "$0.00", "$1.00", "$2.00", "$2.01", "Too expensive"]
@@ -280,7 +280,7 @@ test "the table has each tester's prices and verdict, and can be downloaded" wit
     lines = tab.downloads()[0].text().replace("\"", "").lines().map(line => Text(line))
     expect lines.size == 5 and lines[3] == "ann,2.00,4.00,6.00,10.00"
 
-    scene.pia.send(Server.stages.close(scene.id))
+    scene.producer.send(Server.stages.close(scene.id))
     expect open_results(ann, scene).texts(css("tbody td:first-child"))
       == ["Tester 1", "Tester 2", "You", "Tester 4"]
   })
@@ -293,7 +293,7 @@ fn open_answers(currency: Currency, panel: [Prices]) -> BrowserTab {
     _ = seated(scene, name).send(giving(scene, scene.caves, panel[i]))
   }
 
-  open_results(scene.pia, scene)
+  open_results(scene.producer, scene)
 }
 
 fn found_by(tab: BrowserTab, typed: Str) -> List<Text> {
@@ -347,7 +347,7 @@ test "prices are shown in the study's own currency" with test_tabs {
   play(() => {
     scene = opened_in(:eur)
     _ = seated(scene, "ann").send(giving(scene, scene.caves, prices_of(0.20, 0.50, 1, 1.40)))
-    tab = open_results(scene.pia, scene)
+    tab = open_results(scene.producer, scene)
     expect tab.texts(css(".headline em")) == ["€0.21–€1.39"]
     expect tab.texts(css(".tick")) == ["€0.00", "€0.50", "€1.00", "€1.50"]
   })
@@ -361,7 +361,7 @@ test "on a phone, the prices along the chart don't run into each other" with tes
     // These give the widest labels that there are, on an axis with each number of them.
     prices = prices_of(0.10, 0.20, 0.30, each(2.99, 14_999, 19_999, 59_999, 99_999.99))
     _ = seated(scene, "ann").send(giving(scene, scene.caves, prices))
-    tab = open_results(scene.pia, scene)
+    tab = open_results(scene.producer, scene)
     tab.resize(360, 800)
     labels = tab.bounding_boxes(css(".tick"))
     expect labels.size >= 3
@@ -378,7 +378,7 @@ fn fairest_at(low: Int, high: Int, rejections: Int) -> Fairest {
 test "a segment's results count only its testers, for every add-on" {
   play(() => {
     (scene, payers, free) = segmented()
-    results = scene.pia.send(Server.results.get(scene.id, scene.caves, payers.id))
+    results = scene.producer.send(Server.results.get(scene.id, scene.caves, payers.id))
     expect results.scope == :segment(payers)
     expect results.findings.map(finding => finding.fairest)
       == [some(fairest_at(501, 1_199, 0)), none]
@@ -392,7 +392,7 @@ test "a segment's results count only its testers, for every add-on" {
       ("", [6, 1]),
       ("gone", [6, 1]),
     ] {
-      other = scene.pia.send(Server.results.get(scene.id, scene.caves, scope_id))
+      other = scene.producer.send(Server.results.get(scene.id, scene.caves, scope_id))
       expect other.findings.map(finding => finding.answer_count) == counts
       expect other.comparison == results.comparison
     }
@@ -402,11 +402,11 @@ test "a segment's results count only its testers, for every add-on" {
 test "a move after the close changes the segments' figures alone, and lasts" {
   play(() => {
     ((scene, payers, free), (quin, _)) = (segmented(), invited("quin", :producer))
-    scene.pia.send(Server.picks.set(scene.id, scene.caves, Seen.of(none), 4.99))
+    scene.producer.send(Server.picks.set(scene.id, scene.caves, Seen.of(none), 4.99))
     asking = Server.results.get(scene.id, scene.caves)
-    before = scene.pia.send(asking)
-    scene.pia.send(Server.stages.close(scene.id))
-    scene.pia.send(moving(scene, payers, ["ed"]))
+    before = scene.producer.send(asking)
+    scene.producer.send(Server.stages.close(scene.id))
+    scene.producer.send(moving(scene, payers, ["ed"]))
     expect quin.send(moving(scene, free, ["ed"])) fails e and e.kind is :forbidden
     kill()
     start([])
@@ -424,7 +424,7 @@ test "a move after the close changes the segments' figures alone, and lasts" {
 test "a study with no segments has only the whole panel's results" {
   play(() => {
     (scene, _) = answered()
-    results = scene.pia.send(Server.results.get(scene.id, "", each("", "none", "gone")))
+    results = scene.producer.send(Server.results.get(scene.id, "", each("", "none", "gone")))
     expect results.scope == :whole_panel and results.comparison.is_empty()
     expect results.answers.size == 4
   })
@@ -442,7 +442,7 @@ test "choosing a segment shows everything as if it were the panel, at the same t
     with test_tabs {
   play(() => {
     (scene, _, _) = segmented()
-    tab = open_results(scene.pia, scene)
+    tab = open_results(scene.producer, scene)
     expect tab.texts(css("select option"))[..4] == ["Whole panel", "Payers", "Free", "No segment"]
     expect tab.is_visible("These are the results of the whole panel.")
     expect answer_cells(tab, "td:last-child")
@@ -482,7 +482,7 @@ test "the choice lasts, and so does the trial price through a segment with no an
     with test_tabs {
   play(() => {
     (scene, payers, _) = segmented()
-    tab = open_results(scene.pia, scene)
+    tab = open_results(scene.producer, scene)
     tab.type("Results for", "Payers")
     tab.click(css(".finding b", text: "Cloaks"))
     tab.reload()
@@ -503,12 +503,12 @@ test "the results follow a segment's changes, and are the whole panel's once it'
     (scene, payers, free) = segmented()
     tab = open_results(invited("quin", :producer).0, scene)
     tab.type("Results for", "Free")
-    scene.pia.send(Server.panel.remove(scene.id, id_of(scene.pia, "ed")))
-    _ = scene.pia.send(Server.segments.rename(scene.id, free.id, Edit.of("Free", "3-4")))
+    scene.producer.send(Server.panel.remove(scene.id, id_of(scene.producer, "ed")))
+    _ = scene.producer.send(Server.segments.rename(scene.id, free.id, Edit.of("Free", "3-4")))
     expect becomes_true(5s, () => headline(tab) == ["3-4", "Caves: fairest at $0.51–$2.99"])
     expect downloaded(tab)[1] == "di,0.00,1.00,2.00,4.00,'3-4"
 
-    scene.pia.send(Server.segments.delete(scene.id, Seen.of(Segment { ..free, name: "3-4" })))
+    scene.producer.send(Server.segments.delete(scene.id, Seen.of(Segment { ..free, name: "3-4" })))
     expect becomes_true(5s, () => tab.is_visible("These are the results of the whole panel."))
     expect tab.value("Results for") == "" and answer_cells(tab, "td:first-child").size == 5
     tab.type("Results for", "No segment")
@@ -517,7 +517,7 @@ test "the results follow a segment's changes, and are the whole panel's once it'
     expect tab.has_text(css(".headline"), "Rejected by 0 of 3 testers")
 
     // With the last segment goes every sign of them.
-    scene.pia.send(Server.segments.delete(scene.id, Seen.of(payers)))
+    scene.producer.send(Server.segments.delete(scene.id, Seen.of(payers)))
     expect becomes_true(5s, () => answer_cells(tab, "td:first-child").size == 5)
     expect not tab.has_text(css("main"), "egment") and not tab.is_visible("Results for")
     expect downloaded(tab)[..2] == [csv_headings, "di,0.00,1.00,2.00,4.00"]
@@ -533,7 +533,7 @@ test "the comparison has every segment's figures at the trial price, whichever i
     with test_tabs {
   play(() => {
     (scene, _, _) = segmented()
-    tab = open_results(scene.pia, scene)
+    tab = open_results(scene.producer, scene)
     expect tab.value("Try a price") == "2.99"
     expect tab.texts(css(".comparison th"))
       == ["Segment", "Answered", "Fairest", "Suggested", "Too cheap", "Acceptable", "Too expensive"]
@@ -561,7 +561,7 @@ test "the comparison has every segment's figures at the trial price, whichever i
 test "the comparison is there when the chosen segment, or everyone, has no prices" with test_tabs {
   play(() => {
     (scene, _, _) = segmented()
-    tab = open_results(scene.pia, scene)
+    tab = open_results(scene.producer, scene)
     tab.type("Results for", "Payers")
     tab.click(css(".finding b", text: "Cloaks"))
     tab.reload()
@@ -574,7 +574,7 @@ test "the comparison is there when the chosen segment, or everyone, has no price
     tab.type("Try a price", "3")
     expect compared(tab)[1] == "Free|1|$0.51–$2.99|$1.99|0|0|1"
 
-    scene.pia.send(Server.panel.remove(scene.id, id_of(scene.pia, "cy")))
+    scene.producer.send(Server.panel.remove(scene.id, id_of(scene.producer, "cy")))
     wait(5s)
     expect compared(tab).count(row => row.ends_with("|0|No prices||||")) == 4
   })
@@ -583,14 +583,14 @@ test "the comparison is there when the chosen segment, or everyone, has no price
 test "the comparison follows moves and pastes, even after the close" with test_tabs {
   play(() => {
     (scene, payers, _) = segmented()
-    scene.pia.send(Server.stages.close(scene.id))
+    scene.producer.send(Server.stages.close(scene.id))
     tab = open_results(invited("quin", :producer).0, scene)
-    scene.pia.send(moving(scene, payers, ["ed"]))
+    scene.producer.send(moving(scene, payers, ["ed"]))
     wait(5s)
     expect compared(tab)[..2]
       == ["Payers|3|$4.01–$4.99 or $5.01–$11.99|$8.99|2|1|0", "Free|2|$0.51–$2.99|$1.99|0|2|0"]
 
-    _ = scene.pia.send(Server.segments.paste(scene.id, payers.id, untidy_list))
+    _ = scene.producer.send(Server.segments.paste(scene.id, payers.id, untidy_list))
     wait(5s)
     expect compared(tab)[2..]
       == ["No segment|0|No prices||||", "Whole panel|6|$2.01–$2.99|$2.99|2|4|0"]
@@ -604,8 +604,8 @@ test "on a phone, the comparison fits the screen, with a row's three groups side
     scene = opened_in(:cad)
     prices = prices_of(10_000, 20_000, 30_000, 99_999.99)
     _ = seated(scene, "ann").send(giving(scene, scene.caves, prices))
-    scene.pia.send(moving(scene, add_segment(scene, "W".repeat(40)), ["ann"]))
-    tab = open_results(scene.pia, scene)
+    scene.producer.send(moving(scene, add_segment(scene, "W".repeat(40)), ["ann"]))
+    tab = open_results(scene.producer, scene)
     tab.resize(360, 800)
     expect not tab.overflows_horizontally(css("html"))
 
@@ -625,7 +625,7 @@ test "a tester is sent and shown what they would be with no segments, even if th
     give_role("ann", :producer)
     tester = signed_in(each("ann", "bo"))
     is_closed = each(false, true)
-    if is_closed { scene.pia.send(Server.stages.close(scene.id)) }
+    if is_closed { scene.producer.send(Server.stages.close(scene.id)) }
     address = "/studies/{scene.id}/results?segment={payers.id}"
     (told, tab) = (told_about(scene, payers, tester), tester.open_tab(address))
     shown = tab.texts(css("main"))
@@ -635,7 +635,7 @@ test "a tester is sent and shown what they would be with no segments, even if th
     }
 
     for segment in [copy payers, free] {
-      scene.pia.send(Server.segments.delete(scene.id, Seen.of(segment)))
+      scene.producer.send(Server.segments.delete(scene.id, Seen.of(segment)))
     }
 
     expect told_about(scene, payers, tester) == told

@@ -35,7 +35,7 @@ fn expect_barred(caller: TestClient, call: ExportCall<()>) {
 fn panel_names(scene: Scene) -> List<Text> { testers(scene).map(tester => tester.name).sorted() }
 
 fn offered(scene: Scene) -> List<Text> {
-  tab = scene.pia.open_tab("/studies/{scene.id}/panel")
+  tab = scene.producer.open_tab("/studies/{scene.id}/panel")
   tab.type("Testers to add", "example")
   tab.texts(css("[role=option]")).sorted()
 }
@@ -50,17 +50,17 @@ test "a demoted producer can't join or be added to a study that was open" with t
     expect tab.has_text(css("body"), "You were {why_barred}") and not tab.is_visible("Take part")
     expect offered(scene) == ["cy (cy@example.com)"]
 
-    expect_barred(scene.pia, adding(scene, ["cy", "quin"]))
+    expect_barred(scene.producer, adding(scene, ["cy", "quin"]))
     expect_barred(signed_in("admin"), adding(scene, ["quin", "cy"]))
     expect panel_names(scene) == ["ann", "bo"]
-    scene.pia.send(adding(scene, ["cy"]))
+    scene.producer.send(adding(scene, ["cy"]))
 
     kill()
     start([])
-    scene.pia.send(Server.links.switch(scene.id, false))
+    scene.producer.send(Server.links.switch(scene.id, false))
     expect_barred(quin, Server.links.join(scene.id, new_code(scene)))
     expect_barred(quin, Server.links.join(scene.id, code))
-    expect_barred(scene.pia, adding(scene, ["quin"]))
+    expect_barred(scene.producer, adding(scene, ["quin"]))
     expect panel_names(scene) == ["ann", "bo", "cy"]
   })
 }
@@ -70,13 +70,13 @@ test "a demoted producer can't use her own link, and runs her study again once s
     scene = launched()
     joining = Server.links.join(scene.id, new_code(scene))
     give_role("pia", :tester)
-    expect_barred(scene.pia, joining)
+    expect_barred(scene.producer, joining)
 
     give_role("pia", :producer)
-    expect_barred(scene.pia, joining)
-    results = scene.pia.send(Server.results.get(scene.id, scene.caves))
+    expect_barred(scene.producer, joining)
+    results = scene.producer.send(Server.results.get(scene.id, scene.caves))
     expect results.answers.map(answer => answer.prices) == [anns_prices]
-    scene.pia.send(Server.stages.close(scene.id))
+    scene.producer.send(Server.stages.close(scene.id))
     expect scene.summary().stage == :closed
   })
 }
@@ -84,20 +84,20 @@ test "a demoted producer can't use her own link, and runs her study again once s
 test "a demotion bars someone from a draft, but not from a copy that's made later" with test_tabs {
   play(() => {
     (scene, (quin, _)) = (launched(), invited("quin", :producer))
-    id = scene.pia.send(Server.studies.create(StudyDetails { game: "Vale", title: "Winter" }))
+    id = scene.producer.send(Server.studies.create(StudyDetails { game: "Vale", title: "Winter" }))
     winter = Scene { ..scene, id }
-    _ = scene.pia.send(Server.add_ons.add(winter.id, AddOnDetails { name: "Sleds" }))
+    _ = scene.producer.send(Server.add_ons.add(winter.id, AddOnDetails { name: "Sleds" }))
     give_role("quin", :tester)
-    copied = Scene { ..scene, id: scene.pia.send(Server.studies.duplicate(scene.id)) }
+    copied = Scene { ..scene, id: scene.producer.send(Server.studies.duplicate(scene.id)) }
 
-    expect_barred(scene.pia, adding(winter, ["quin"]))
+    expect_barred(scene.producer, adding(winter, ["quin"]))
     expect_barred(quin, Server.links.join(winter.id, new_code(winter)))
-    scene.pia.send(opening(winter))
-    expect_barred(scene.pia, adding(winter, ["quin"]))
+    scene.producer.send(opening(winter))
+    expect_barred(scene.producer, adding(winter, ["quin"]))
 
     expect offered(copied).has("quin (quin@example.com)")
-    scene.pia.send(adding(copied, ["quin"]))
-    scene.pia.send(opening(copied))
+    scene.producer.send(adding(copied, ["quin"]))
+    scene.producer.send(opening(copied))
     _ = quin.send(giving(copied, copied.caves, prices_of(1, 2, 5, 8)))
     expect own_prices(copied, quin) == [some(prices_of(1, 2, 5, 8)), none]
   })
@@ -115,8 +115,8 @@ test "a tester who is promoted and demoted keeps her seat and prices, and isn't 
     )
     expect own_prices(scene, ann) == [some(changed), none]
 
-    scene.pia.send(Server.panel.remove(scene.id, id_of(scene.pia, "ann")))
-    scene.pia.send(adding(scene, ["ann"]))
+    scene.producer.send(Server.panel.remove(scene.id, id_of(scene.producer, "ann")))
+    scene.producer.send(adding(scene, ["ann"]))
     expect panel_names(scene) == ["ann", "bo"]
   })
 }
@@ -125,10 +125,10 @@ test "a tester who is taken off a panel while promoted can't come back to it" {
   play(() => {
     (scene, bo) = (launched(), signed_in("bo"))
     give_role("bo", :producer)
-    scene.pia.send(Server.panel.remove(scene.id, id_of(scene.pia, "bo")))
+    scene.producer.send(Server.panel.remove(scene.id, id_of(scene.producer, "bo")))
     expect bo.send(Server.results.get(scene.id, scene.caves)).answers[0].prices == anns_prices
     give_role("bo", :tester)
-    expect_barred(scene.pia, adding(scene, ["bo"]))
+    expect_barred(scene.producer, adding(scene, ["bo"]))
     expect_barred(bo, Server.links.join(scene.id, new_code(scene)))
   })
 }
@@ -142,7 +142,7 @@ test "correcting an invitation's role bars nobody" {
 
     give_role("di", :tester)
     admin.send(Server.people.invite("ed", "ed@example.com", :tester))
-    scene.pia.send(adding(scene, ["di", "ed"]))
+    scene.producer.send(adding(scene, ["di", "ed"]))
     expect panel_names(scene) == ["ann", "bo", "di", "ed"]
   })
 }
@@ -154,7 +154,7 @@ test "an admin is barred too, even if they're demoted in two steps and while dis
     if each(true, false) { give_role("quin", :producer) }
     give_role("quin", :tester)
     admin.send(Server.people.set_disabled(quin_id, false))
-    expect scene.pia.send(adding(scene, ["quin"])) fails e
+    expect scene.producer.send(adding(scene, ["quin"])) fails e
       and e.message == "quin was {why_barred}, and so can't be on its panel."
   })
 }
@@ -163,10 +163,10 @@ test "making a tester a tester again, or a demotion that's refused, bars nobody"
   play(() => {
     (scene, _, admin) = (launched(), invited("cy"), signed_in("admin"))
     give_role("cy", :tester)
-    scene.pia.send(adding(scene, ["cy"]))
+    scene.producer.send(adding(scene, ["cy"]))
 
     demoting = Server.people.set_role(id_of(admin, "admin"), :tester)
-    for caller in [admin, scene.pia] {
+    for caller in [admin, scene.producer] {
       expect caller.send(demoting) fails e and e.kind is :forbidden
     }
 
@@ -180,7 +180,7 @@ test "a study that someone is barred from can still be deleted" {
     (scene, (quin, _)) = (opened(), invited("quin", :producer))
     joining = Server.links.join(scene.id, new_code(scene))
     give_role("quin", :tester)
-    scene.pia.send(Server.studies.delete(Seen.of(scene.summary())))
+    scene.producer.send(Server.studies.delete(Seen.of(scene.summary())))
     expect quin.send(joining) fails e and e.kind is :not_found
   })
 }
@@ -200,7 +200,7 @@ test "joining or being added during a demotion gets no seat" {
     statuses = simulate(only: [], () => tasks.map_index(3, i => match i {
       0 => admin.post_call(Server.people.set_role(quin_id, :tester)).status()
       1 => quin.post_call(Server.links.join(scene.id, code)).status()
-      else => scene.pia.post_call(Server.panel.add(scene.id, [quin_id])).status()
+      else => scene.producer.post_call(Server.panel.add(scene.id, [quin_id])).status()
     }))
 
     expect statuses == [200, 403, 403] and testers(scene).is_empty()
@@ -250,7 +250,7 @@ test "a tester can have a seat just if they've never had the studio's view of th
   set_time_limit(3m)
   play(() => {
     (launch, (quin, quin_id), admin) = (launched(), invited("quin", first_role), signed_in("admin"))
-    (pia, ann) = (launch.pia, signed_in("ann"))
+    (pia, ann) = (launch.producer, signed_in("ann"))
     var role = first_role
     var histories: List<History> = [history_of(launch)]
 

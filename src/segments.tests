@@ -26,13 +26,15 @@ fn listed(tab: BrowserTab) -> List<Text> { tab.texts(css(".segments b")) }
 test "a producer adds, renames and deletes segments, and a colleague watches" with test_tabs {
   play(() => {
     scene = drafted()
-    (tab, quins) = (open_panel(scene.pia, scene), open_panel(invited("quin", :producer).0, scene))
+    (tab, quins) =
+      (open_panel(scene.producer, scene), open_panel(invited("quin", :producer).0, scene))
     for name in ["  Payers ", "Free"] {
       tab.type("New segment", name)
       tab.click("Add the segment")
     }
 
-    expect names_in(scene.pia, scene.id) == ["Payers", "Free"] and tab.value("New segment") == ""
+    expect names_in(scene.producer, scene.id) == ["Payers", "Free"]
+      and tab.value("New segment") == ""
     tab.click("Rename Payers")
     tab.type("Name", "free")
     tab.click("Save")
@@ -55,7 +57,7 @@ test "a name that's taken, blank or too long is refused, with the reason" with t
   play(() => {
     scene = opened()
     _ = (add_segment(scene, "Payers"), add_segment(scene, "Élite"))
-    tab = open_panel(scene.pia, scene)
+    tab = open_panel(scene.producer, scene)
     for (typed, reason) in [
       (" payers ", "The name \"Payers\" is already in use."),
       ("no segment", "The name \"No segment\" is already in use."),
@@ -71,9 +73,9 @@ test "a name that's taken, blank or too long is refused, with the reason" with t
     }
 
     too_long = "\{\"study_id\":\"{scene.id}\",\"name\":\"{"x".repeat(41)}\"}"
-    expect scene.pia.post("/_calls/segments/add", too_long).status() == 400
+    expect scene.producer.post("/_calls/segments/add", too_long).status() == 400
     _ = add_segment(scene, " {"é".repeat(40)} ")
-    expect names_in(scene.pia, scene.id) == ["Payers", "Élite", "é".repeat(40)]
+    expect names_in(scene.producer, scene.id) == ["Payers", "Élite", "é".repeat(40)]
   })
 }
 
@@ -81,7 +83,9 @@ test "a study has up to eight segments, and a copy has them in the same order" {
   play(() => {
     (scene, (quin, _)) = (opened(), invited("quin", :producer))
     payers = add_segment(scene, "Payers")
-    _ = scene.pia.send(Server.segments.rename(scene.id, payers.id, Edit.of("Payers", "PAYERS")))
+    _ = scene.producer.send(
+      Server.segments.rename(scene.id, payers.id, Edit.of("Payers", "PAYERS"))
+    )
     for name in ["Free", "6", "5", "4", "3", "2", "1"] { _ = add_segment(scene, name) }
     expect add_segment(scene, "Ninth") fails e and e.message == "A study can have up to 8 segments."
 
@@ -100,7 +104,7 @@ test "only its producer or an admin changes a study's segments, even after the c
   play(() => {
     (scene, (quin, _)) = (opened(), invited("quin", :producer))
     payers = add_segment(scene, "Payers")
-    if each(false, true) { scene.pia.send(Server.stages.close(scene.id)) }
+    if each(false, true) { scene.producer.send(Server.stages.close(scene.id)) }
     adding = Server.segments.add(scene.id, "Free")
     renaming = Server.segments.rename(scene.id, payers.id, Edit.of("Payers", "Whales"))
     deleting = Server.segments.delete(scene.id, Seen.of(Segment { ..payers, name: "Whales" }))
@@ -119,14 +123,20 @@ test "a screen that's behind can't rename or delete a segment that has changed" 
   play(() => {
     scene = opened()
     payers = add_segment(scene, "Payers")
-    _ = scene.pia.send(Server.segments.rename(scene.id, payers.id, Edit.of("Payers", "Whales")))
+    _ = scene.producer.send(
+      Server.segments.rename(scene.id, payers.id, Edit.of("Payers", "Whales"))
+    )
     renaming = Server.segments.rename(scene.id, payers.id, Edit.of("Payers", "Fans"))
-    expect scene.pia.send(renaming) fails e and e.code == "changed_elsewhere"
-    expect scene.pia.send(Server.segments.delete(scene.id, Seen.of(payers))) fails e
+    expect scene.producer.send(renaming) fails e and e.code == "changed_elsewhere"
+    expect scene.producer.send(Server.segments.delete(scene.id, Seen.of(payers))) fails e
       and e.code == "changed_elsewhere"
 
-    scene.pia.send(Server.segments.delete(scene.id, Seen.of(Segment { ..payers, name: "Whales" })))
-    expect scene.pia.send(renaming) fails e and e.message == "That segment has been deleted."
+    scene.producer.send(Server.segments.delete(scene.id, Seen.of(Segment {
+      ..payers,
+      name: "Whales",
+    })))
+
+    expect scene.producer.send(renaming) fails e and e.message == "That segment has been deleted."
   })
 }
 
@@ -157,7 +167,7 @@ test "the panel's table shows each tester's segment, and is filtered by it" with
     tab.click("Filter by Segment")
     tab.click("Payers")
     expect tab.texts(css("tbody b")) == ["ann", "bo", "gus"]
-    scene.pia.send(moving(scene, payers, ["flo"]))
+    scene.producer.send(moving(scene, payers, ["flo"]))
     expect becomes_true(5s, () => tab.texts(css("tbody b")) == ["ann", "bo", "flo", "gus"])
   })
 }
@@ -165,8 +175,8 @@ test "the panel's table shows each tester's segment, and is filtered by it" with
 test "ticked testers move in one step, even after the close" with test_tabs {
   play(() => {
     (scene, _, _) = segmented()
-    if each(false, true) { scene.pia.send(Server.stages.close(scene.id)) }
-    tab = open_panel(scene.pia, scene)
+    if each(false, true) { scene.producer.send(Server.stages.close(scene.id)) }
+    tab = open_panel(scene.producer, scene)
     expect tab.is_disabled("Move to…")
     tick(tab, ["ed", "flo"])
     move_to(tab, "Payers")
@@ -183,7 +193,7 @@ test "ticked testers move in one step, even after the close" with test_tabs {
 test "nobody moves if one of them has left, whether or not the page has heard" with test_tabs {
   play(() => {
     (scene, _, _) = segmented()
-    (tab, ed) = (open_panel(scene.pia, scene), id_of(scene.pia, "ed"))
+    (tab, ed) = (open_panel(scene.producer, scene), id_of(scene.producer, "ed"))
     tick(tab, ["ann", "ed"])
     has_heard = each(false, true)
     if not has_heard {
@@ -202,7 +212,7 @@ test "nobody moves if one of them has left, whether or not the page has heard" w
     move_to(tab, "Free")
     expect members_of(scene, "Free") == ["ann", "cy", "di"]
 
-    scene.pia.send(Server.panel.add(scene.id, [ed]))
+    scene.producer.send(Server.panel.add(scene.id, [ed]))
     expect testers(scene).any(it => it.id == ed and it.segment == "No segment" and it.answered == 0)
   })
 }
@@ -210,7 +220,7 @@ test "nobody moves if one of them has left, whether or not the page has heard" w
 test "nobody moves to a segment that has gone, whose testers are in no segment" with test_tabs {
   play(() => {
     (scene, _, free) = segmented()
-    tab = open_panel(scene.pia, scene)
+    tab = open_panel(scene.producer, scene)
     tick(tab, ["ann"])
     tab.set_network(:late_request(2s))
     move_to(tab, "Free")
@@ -227,9 +237,9 @@ test "nobody moves to a segment that has gone, whose testers are in no segment" 
 test "a copy's segments are empty, and everyone starts in no segment" {
   play(() => {
     (scene, _, _) = segmented()
-    second = Scene { ..scene, id: scene.pia.send(Server.studies.duplicate(scene.id)) }
+    second = Scene { ..scene, id: scene.producer.send(Server.studies.duplicate(scene.id)) }
     expect testers(second).is_empty()
-    scene.pia.send(Server.panel.add(second.id, [id_of(scene.pia, "ann")]))
+    scene.producer.send(Server.panel.add(second.id, [id_of(scene.producer, "ann")]))
     expect members_of(second, "No segment") == ["ann"]
 
     joined("hal").send(Server.links.join(scene.id, new_code(scene)))
@@ -242,10 +252,10 @@ test "an invitee in a segment can be withdrawn, and a study with segments can be
     scene = opened()
     _ = seated(scene, "ann")
     typo = seated_invitee(scene, "typo")
-    scene.pia.send(moving(scene, add_segment(scene, "Payers"), ["ann", "typo"]))
-    scene.pia.send(Server.people.withdraw(typo))
+    scene.producer.send(moving(scene, add_segment(scene, "Payers"), ["ann", "typo"]))
+    scene.producer.send(Server.people.withdraw(typo))
     expect members_of(scene, "Payers") == ["ann"]
-    scene.pia.send(Server.studies.delete(Seen.of(scene.summary())))
+    scene.producer.send(Server.studies.delete(Seen.of(scene.summary())))
   })
 }
 
@@ -254,14 +264,14 @@ test "a move that races a removal and a deletion happens whole or not at all" {
     (scene, admin) = (opened(), signed_in("admin"))
     _ = (seated(scene, "ann"), seated(scene, "ed"))
     (payers, free) = (add_segment(scene, "Payers"), add_segment(scene, "Free"))
-    scene.pia.send(moving(scene, payers, ["ann"]))
+    scene.producer.send(moving(scene, payers, ["ann"]))
     racing = [
       moving(scene, free, ["ann", "ed"]),
       Server.panel.remove(scene.id, id_of(admin, "ed")),
       Server.segments.delete(scene.id, Seen.of(free)),
     ]
     replies = simulate(only: [], () => tasks.map_index(3, i => {
-      (if i == 0 { scene.pia } else { admin }).post_call(racing[i])
+      (if i == 0 { scene.producer } else { admin }).post_call(racing[i])
     }))
 
     is_refused = replies[0].contains("nobody was moved")
@@ -282,14 +292,14 @@ fn paste_into(tab: BrowserTab, label: Str, addresses: Str) {
 test "a paste moves those on the panel, and lists the other entries" with test_tabs {
   play(() => {
     ((scene, _, _), _) = (segmented(), joined("hal"))
-    tab = open_panel(scene.pia, scene)
+    tab = open_panel(scene.producer, scene)
     paste_into(tab, "Payers", untidy_list)
     expect tab.texts(css(".matched")) == ["3 matched. 2 didn't match anyone on the panel:"]
     expect tab.texts(css(".unmatched li")) == ["hal@example.com", "oops"]
     expect members_of(scene, "Payers") == ["ann", "bo", "cy", "flo", "gus"]
     expect members_of(scene, "Free") == ["di", "ed"] and testers(scene).size == 7
 
-    scene.pia.send(Server.stages.close(scene.id))
+    scene.producer.send(Server.stages.close(scene.id))
     paste_into(tab, "No segment", "bo@example.com")
     expect tab.texts(css(".matched")) == ["1 matched."] and tab.count(css(".unmatched")) == 0
     expect members_of(scene, "No segment") == ["bo"]
@@ -299,7 +309,7 @@ test "a paste moves those on the panel, and lists the other entries" with test_t
 test "a paste into a segment that has gone moves nobody, and keeps the list" with test_tabs {
   play(() => {
     (scene, _, free) = segmented()
-    tab = open_panel(scene.pia, scene)
+    tab = open_panel(scene.producer, scene)
     tab.type("Segment to move them to", "Free")
     tab.type("Email addresses", "ann@example.com")
     signed_in("admin").send(Server.segments.delete(scene.id, Seen.of(free)))
@@ -324,11 +334,12 @@ test "a paste can have 2,000 different addresses, and a longer one moves nobody"
     _ = seated(scene, "ann")
     payers = add_segment(scene, "Payers")
     full = "ann@example.com {List.filled_by(1_999, n => "t{n}@example.com").join(" ")}"
-    expect scene.pia.send(Server.segments.paste(scene.id, payers.id, "{full} one-more")) fails e
-      and e.message == "That's more than 2,000 addresses, so nobody was moved."
+    expect scene.producer.send(
+      Server.segments.paste(scene.id, payers.id, "{full} one-more")
+    ) fails e and e.message == "That's more than 2,000 addresses, so nobody was moved."
     expect members_of(scene, "Payers").is_empty()
 
-    matches = scene.pia.send(Server.segments.paste(scene.id, payers.id, "{full},{full}"))
+    matches = scene.producer.send(Server.segments.paste(scene.id, payers.id, "{full},{full}"))
     expect matches.count == 1 and matches.unmatched.size == 1_999
     expect members_of(scene, "Payers") == ["ann"]
   })
@@ -339,14 +350,14 @@ test "a paste finds an invitee and a disabled tester, and not a withdrawn invita
     (scene, (quin, _)) = (opened(), invited("quin", :producer))
     _ = (seated(scene, "ann"), seated_invitee(scene, "Bo"))
     typo = seated_invitee(scene, "typo")
-    scene.pia.send(Server.people.set_disabled(id_of(scene.pia, "ann"), true))
-    scene.pia.send(Server.stages.close(scene.id))
-    scene.pia.send(Server.people.withdraw(typo))
+    scene.producer.send(Server.people.set_disabled(id_of(scene.producer, "ann"), true))
+    scene.producer.send(Server.stages.close(scene.id))
+    scene.producer.send(Server.people.withdraw(typo))
 
     listed_addresses = "ann@example.com bo@example.com typo@example.com"
     pasting = Server.segments.paste(scene.id, add_segment(scene, "Payers").id, listed_addresses)
     expect quin.send(pasting) fails e and e.kind is :forbidden
-    expect scene.pia.send(pasting) == Matches { count: 2, unmatched: ["typo@example.com"] }
+    expect scene.producer.send(pasting) == Matches { count: 2, unmatched: ["typo@example.com"] }
     expect members_of(scene, "Payers") == ["Bo", "ann"]
   })
 }

@@ -14,7 +14,8 @@ with scenarios
 test "a study reaches its panel when the producer opens it, and is then closed" with test_tabs {
   play(() => {
     scene = drafted()
-    (ann, pia) = (seated(scene, "ann").open_tab("/"), scene.pia.open_tab("/studies/{scene.id}"))
+    (ann, pia) =
+      (seated(scene, "ann").open_tab("/"), scene.producer.open_tab("/studies/{scene.id}"))
     expect not ann.is_visible("Launch")
     pia.click("Open to the panel")
     pia.click("Open it")
@@ -30,7 +31,7 @@ test "a tester who went to a study's address too early sees it when it opens" wi
   play(() => {
     scene = drafted()
     tab = seated(scene, "ann").open_tab("/studies/{scene.id}")
-    scene.pia.send(opening(scene))
+    scene.producer.send(opening(scene))
     expect becomes_true(5s, () => tab.is_visible("You've priced 0 of 2."))
   })
 }
@@ -38,16 +39,22 @@ test "a tester who went to a study's address too early sees it when it opens" wi
 test "a study isn't opened empty, twice, or with add-ons that its producer hasn't seen" {
   play(() => {
     scene = drafted()
-    empty = Scene { ..scene, id: scene.pia.send(Server.studies.create(scene.summary().details)) }
-    expect scene.pia.send(opening(empty)) fails e and e.message.contains("Describe an add-on first")
-    expect scene.pia.send(Server.stages.close(scene.id)) fails e
+    empty = Scene {
+      ..scene,
+      id: scene.producer.send(Server.studies.create(scene.summary().details)),
+    }
+
+    expect scene.producer.send(opening(empty)) fails e
+      and e.message.contains("Describe an add-on first")
+    expect scene.producer.send(Server.stages.close(scene.id)) fails e
       and e.message.contains("hasn't been opened")
 
     behind = opening(scene)
-    _ = scene.pia.send(Server.add_ons.add(scene.id, AddOnDetails { name: "Fox" }))
-    expect scene.pia.send(behind) fails e and e.code == "changed_elsewhere"
-    scene.pia.send(opening(scene))
-    expect scene.pia.send(opening(scene)) fails e and e.message == "This study is already open."
+    _ = scene.producer.send(Server.add_ons.add(scene.id, AddOnDetails { name: "Fox" }))
+    expect scene.producer.send(behind) fails e and e.code == "changed_elsewhere"
+    scene.producer.send(opening(scene))
+    expect scene.producer.send(opening(scene)) fails e
+      and e.message == "This study is already open."
   })
 }
 
@@ -57,17 +64,19 @@ test "an open study's add-ons and currency are fixed, though it can be renamed" 
     (caves, details, fox) =
       (scene.summary().add_ons[0], scene.summary().details, AddOnDetails { name: "Fox" })
     replies = [
-      scene.pia.post_call(Server.add_ons.add(scene.id, fox)),
-      scene.pia.post_call(Server.add_ons.update(scene.id, caves.id, Edit.of(caves.details, fox))),
-      scene.pia.post_call(Server.add_ons.remove(scene.id, Seen.of(caves))),
-      scene.pia.post_call(Server.add_ons.move(scene.id, caves.id, none)),
-      scene.pia.post_call(Server.studies.update(scene.id, Edit.of(details, StudyDetails {
+      scene.producer.post_call(Server.add_ons.add(scene.id, fox)),
+      scene.producer.post_call(
+        Server.add_ons.update(scene.id, caves.id, Edit.of(caves.details, fox))
+      ),
+      scene.producer.post_call(Server.add_ons.remove(scene.id, Seen.of(caves))),
+      scene.producer.post_call(Server.add_ons.move(scene.id, caves.id, none)),
+      scene.producer.post_call(Server.studies.update(scene.id, Edit.of(details, StudyDetails {
         ..details,
         currency: :eur,
       }))),
     ]
     for reply in replies { expect reply.contains("This study has been opened") }
-    _ = scene.pia.send(Server.studies.update(scene.id, Edit.of(details, StudyDetails {
+    _ = scene.producer.send(Server.studies.update(scene.id, Edit.of(details, StudyDetails {
       ..details,
       title: "Spring",
     })))
@@ -77,12 +86,12 @@ test "an open study's add-ons and currency are fixed, though it can be renamed" 
 test "details that were being edited as the study opened can still be saved" with test_tabs {
   play(() => {
     scene = drafted()
-    tab = scene.pia.open_tab("/studies/{scene.id}")
+    tab = scene.producer.open_tab("/studies/{scene.id}")
     tab.click("More")
     tab.click("Edit details")
     tab.type("Name of the study", "Spring")
     tab.type("Currency", "eur")
-    scene.pia.send(opening(scene))
+    scene.producer.send(opening(scene))
     wait(3s)
     tab.click("Save")
     expect tab.is_visible("This study has been opened, so its currency can't change.")
@@ -101,13 +110,13 @@ test "only its producer closes a study, and then it can't be reopened or its pan
       expect other.send(Server.stages.close(scene.id)) fails e and e.kind is :forbidden
     }
 
-    scene.pia.send(Server.stages.close(scene.id))
+    scene.producer.send(Server.stages.close(scene.id))
     for call in [
       opening(scene),
       Server.panel.add(scene.id, [bo_id]),
       Server.panel.remove(scene.id, testers(scene)[0].id),
     ] {
-      expect scene.pia.send(call) fails e and e.message.contains("This study has closed")
+      expect scene.producer.send(call) fails e and e.message.contains("This study has closed")
     }
   })
 }

@@ -52,7 +52,7 @@ test "a closed study is copied without its panel or prices, and the copy is dele
     with test_tabs {
   play(() => {
     (scene, _) = answered()
-    scene.pia.send(Server.stages.close(scene.id))
+    scene.producer.send(Server.stages.close(scene.id))
     tab = invited("quin", :producer).0.open_tab("/studies/{scene.id}")
     tab.click("More")
     tab.click("Copy to a new draft")
@@ -71,7 +71,7 @@ test "a study can't be deleted once it has prices, or copied by a tester" {
   play(() => {
     (scene, ann) = answered()
     deleting = Server.studies.delete(Seen.of(scene.summary()))
-    expect scene.pia.send(deleting) fails e and e.message.contains("close it instead")
+    expect scene.producer.send(deleting) fails e and e.message.contains("close it instead")
     expect ann.send(deleting) fails e and e.kind is :forbidden
     expect ann.send(Server.studies.duplicate(scene.id)) fails e and e.kind is :forbidden
   })
@@ -84,12 +84,13 @@ fn status_lines(person: TestClient) -> List<Text> {
 test "the first screen tells each person where a study stands" with test_tabs {
   play(() => {
     (scene, ann) = answered()
-    _ = scene.pia.send(Server.studies.duplicate(scene.id))
-    expect status_lines(scene.pia) == ["2 add-ons and 0 testers so far", "1 of 5 testers finished"]
+    _ = scene.producer.send(Server.studies.duplicate(scene.id))
+    expect status_lines(scene.producer)
+      == ["2 add-ons and 0 testers so far", "1 of 5 testers finished"]
     expect status_lines(signed_in("bo")) == ["You've priced 1 of 2"]
     expect status_lines(joined("mal")).is_empty()
 
-    scene.pia.send(Server.stages.close(scene.id))
+    scene.producer.send(Server.stages.close(scene.id))
     expect status_lines(ann) == ["The results are in"]
     tab = ann.open_tab("/")
     tab.click("Launch")
@@ -106,7 +107,7 @@ test "a promoted tester's list doesn't move with the others' prices or the studi
     expect before.map(study => study.progress) == [Progress { done: 0, total: 2 }]
 
     _ = signed_in("ann").send(giving(scene, scene.cloaks, prices_of(1, 2, 3, 4)))
-    scene.pia.send(Server.picks.set(scene.id, scene.caves, Seen.of(none), 4.99))
+    scene.producer.send(Server.picks.set(scene.id, scene.caves, Seen.of(none), 4.99))
     expect scene.summary().progress == Progress { done: 1, total: 2 }
     expect bo.send(Server.studies.list()) == before
     expect status_lines(bo) == ["You've priced 0 of 2"]

@@ -14,7 +14,7 @@ with scenarios, test_tabs
 
 // Pia while the study is open, or else Ann once it has closed.
 fn reader(scene: Scene, is_tester: Bool) -> TestClient {
-  if is_tester { scene.pia.send(Server.stages.close(scene.id)) }
+  if is_tester { scene.producer.send(Server.stages.close(scene.id)) }
   signed_in(if is_tester { "ann" } else { "pia" })
 }
 
@@ -79,7 +79,7 @@ test "a drag that the browser takes over puts the price back" {
   set_time_limit(2m)
   play(() => {
     (scene, _, _) = segmented()
-    tab = on_phone(scene.pia, scene)
+    tab = on_phone(scene.producer, scene)
     tab.finger_down(css(plot), x_of(tab, 10.0), 100.0)
     tab.finger_move(css(plot), x_of(tab, 5.0), 100.0)
     expect tab.value("Try a price") == "5.00"
@@ -92,7 +92,7 @@ test "a mouse chooses a price as it's pressed, and drags it until it's let go" {
   set_time_limit(2m)
   play(() => {
     (scene, _, _) = segmented()
-    tab = on_phone(scene.pia, scene)
+    tab = on_phone(scene.producer, scene)
     tab.point_at(css(plot), x_of(tab, 16.0), 100.0)
     tab.pointer_down()
     expect tab.value("Try a price") == "16.00"
@@ -119,7 +119,7 @@ test "a touch either scrolls the page or chooses the price where it ends, and ne
   set_time_limit(5m)
   play(() => {
     (scene, _, _) = segmented()
-    tab = on_phone(scene.pia, scene)
+    tab = on_phone(scene.producer, scene)
     for (dollars, wobble, stroke) in touches {
       (before, x, top) = (shown(tab), x_of(tab, F64(dollars)), center_chart(tab))
       tab.finger_down(css(plot), x - F64(wobble), 100.0)
@@ -194,7 +194,7 @@ test "nothing that's typed on Results is said to be unsaved, however its field g
   (spot, exit) = (Spot.all[each(0..Spot.all.size)], Exit.all[each(0..Exit.all.size)])
   play(() => {
     scene = with_maps()
-    tab = open_results(scene.pia, scene)
+    tab = open_results(scene.producer, scene)
     choose_add_on(tab, spot.add_on)
     tab.type("Results for", spot.scope)
     tab.type(
@@ -210,7 +210,7 @@ test "nothing that's typed on Results is said to be unsaved, however its field g
         tab.back()
       }
       :reload => tab.reload()
-      :prices_go => scene.pia.send(Server.panel.remove(scene.id, id_of(scene.pia, "cy")))
+      :prices_go => scene.producer.send(Server.panel.remove(scene.id, id_of(scene.producer, "cy")))
       :prices_come => for add_on in scene.summary().add_ons[1..] {
         _ = signed_in("ann").send(giving(scene, add_on.id, prices_of(1, 2, 3, 4)))
       }
@@ -224,7 +224,7 @@ test "nothing that's typed on Results is said to be unsaved, however its field g
 test "what was typed for one add-on doesn't come back for another" {
   play(() => {
     scene = with_maps()
-    tab = open_results(scene.pia, scene)
+    tab = open_results(scene.producer, scene)
     tab.type(css("input[type=search]"), "ann")
     tab.type("Try a price", "2.50")
     choose_add_on(tab, "Cloaks")

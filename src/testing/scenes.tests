@@ -15,24 +15,24 @@ pub fn drafted() -> Scene {
   id = pia.send(Server.studies.create(StudyDetails { game: "Lantern Vale", title: "Launch" }))
   caves = pia.send(Server.add_ons.add(id, AddOnDetails { name: "Caves" }))
   cloaks = pia.send(Server.add_ons.add(id, AddOnDetails { name: "Cloaks", kind: :costumes }))
-  Scene { pia, id, caves, cloaks }
+  Scene { producer: pia, id, caves, cloaks }
 }
 
 pub fn opened() -> Scene {
   scene = drafted()
-  scene.pia.send(opening(scene))
+  scene.producer.send(opening(scene))
   scene
 }
 
 pub fn opened_in(currency: Currency) -> Scene {
   scene = drafted()
   details = scene.summary().details
-  _ = scene.pia.send(Server.studies.update(scene.id, Edit.of(details, StudyDetails {
+  _ = scene.producer.send(Server.studies.update(scene.id, Edit.of(details, StudyDetails {
     ..details,
     currency,
   })))
 
-  scene.pia.send(opening(scene))
+  scene.producer.send(opening(scene))
   scene
 }
 
@@ -76,16 +76,16 @@ pub fn with_segments(take scene: Scene) -> (Scene, Segment, Segment) {
   _ = seated(scene, "gus")
   _ = signed_in("cy").send(giving(scene, scene.cloaks, prices_of(0.50, 1, 2, 3)))
   (payers, free) = (add_segment(scene, "Payers"), add_segment(scene, "Free"))
-  scene.pia.send(moving(scene, payers, ["ann", "bo", "gus"]))
-  scene.pia.send(moving(scene, free, ["cy", "di", "ed"]))
+  scene.producer.send(moving(scene, payers, ["ann", "bo", "gus"]))
+  scene.producer.send(moving(scene, free, ["cy", "di", "ed"]))
   (scene, payers, free)
 }
 
 // This is `segmented`'s study with a third add-on, Maps, which nobody has priced.
 pub fn with_maps() -> Scene {
   scene = drafted()
-  _ = scene.pia.send(Server.add_ons.add(scene.id, AddOnDetails { name: "Maps" }))
-  scene.pia.send(opening(scene))
+  _ = scene.producer.send(Server.add_ons.add(scene.id, AddOnDetails { name: "Maps" }))
+  scene.producer.send(opening(scene))
   with_segments(scene).0
 }
 
@@ -101,9 +101,9 @@ pub fn first_round() -> (Scene, Segment, Segment) {
   }
 
   (payers, free) = (add_segment(scene, "Payers"), add_segment(scene, "Free"))
-  scene.pia.send(moving(scene, payers, ["ann", "bo"]))
-  scene.pia.send(moving(scene, free, ["cy", "di"]))
-  scene.pia.send(Server.picks.set(scene.id, scene.caves, Seen.of(none), 2.99))
+  scene.producer.send(moving(scene, payers, ["ann", "bo"]))
+  scene.producer.send(moving(scene, free, ["cy", "di"]))
+  scene.producer.send(Server.picks.set(scene.id, scene.caves, Seen.of(none), 2.99))
   _ = new_code(scene)
   (scene, payers, free)
 }

@@ -17,10 +17,10 @@ import ../stages { Questions }
 import ../studies { StudySummary }
 import ./accounts { id_of, invited }
 
-// Pia is a producer, `id` is her study's, and `caves` and `cloaks` are its two add-ons'.
-pub data Scene { pia: TestClient, id: Text, caves: Text, cloaks: Text }
+// A study, with the `producer` who started it. `caves` and `cloaks` are its first two add-ons' ids.
+pub data Scene { producer: TestClient, id: Text, caves: Text, cloaks: Text }
 
-pub fn Scene.summary(self) -> StudySummary { @pia.send(Server.studies.get(@id)) }
+pub fn Scene.summary(self) -> StudySummary { @producer.send(Server.studies.get(@id)) }
 
 pub fn opening(scene: Scene) -> ExportCall<()> {
   study = scene.summary()
@@ -39,26 +39,28 @@ pub fn one_pixel() -> Upload<max_picture_bytes> {
   }
 }
 
-// Returns a new tester whom Pia has put on her panel.
+// Returns a new tester whom the producer has put on the panel.
 pub fn seated(scene: Scene, name: Str) -> TestClient {
   (tester, id) = invited(name)
-  scene.pia.send(Server.panel.add(scene.id, [id]))
+  scene.producer.send(Server.panel.add(scene.id, [id]))
   tester
 }
 
-// Returns the id of someone who is on Pia's panel, and hasn't accepted their invitation.
+// Returns the id of someone who is on the panel, and hasn't accepted their invitation.
 pub fn seated_invitee(scene: Scene, name: Str) -> Text {
-  scene.pia.send(Server.people.invite(name, "{name}@example.com", :tester))
-  id = id_of(scene.pia, name)
-  scene.pia.send(Server.panel.add(scene.id, [id]))
+  scene.producer.send(Server.people.invite(name, "{name}@example.com", :tester))
+  id = id_of(scene.producer, name)
+  scene.producer.send(Server.panel.add(scene.id, [id]))
   id
 }
 
-pub fn testers(scene: Scene) -> List<Tester> { scene.pia.send(Server.panel.get(scene.id)).testers }
+pub fn testers(scene: Scene) -> List<Tester> {
+  scene.producer.send(Server.panel.get(scene.id)).testers
+}
 
 pub fn new_code(scene: Scene) -> Text {
-  scene.pia.send(Server.links.switch(scene.id, true))
-  scene.pia.send(Server.panel.get(scene.id)).join_code else never
+  scene.producer.send(Server.links.switch(scene.id, true))
+  scene.producer.send(Server.panel.get(scene.id)).join_code else never
 }
 
 pub fn giving(scene: Scene, add_on_id: Str, prices: Prices) -> ExportCall<Prices?> {
@@ -70,11 +72,11 @@ pub fn own_prices(scene: Scene, tester: TestClient) -> List<Prices?> {
 }
 
 pub fn add_segment(scene: Scene, name: SegmentName) -> Segment {
-  Segment { id: scene.pia.send(Server.segments.add(scene.id, name)), name }
+  Segment { id: scene.producer.send(Server.segments.add(scene.id, name)), name }
 }
 
 pub fn moving(scene: Scene, to: Segment?, names: [Str]) -> ExportCall<()> {
-  Server.segments.move(scene.id, to?.id, names.map(name => id_of(scene.pia, name)))
+  Server.segments.move(scene.id, to?.id, names.map(name => id_of(scene.producer, name)))
 }
 
 pub const untidy_list =
