@@ -1,5 +1,9 @@
 import ./prices { Amount, prices_of }
 
+pub fn fairest_at(low: Int, high: Int, rejections: Int) -> Fairest {
+  Fairest { ranges: [PriceRange { low, high }], rejections }
+}
+
 fn spans(panel: [Prices]) -> List<(Int, Int)> {
   found = fairest_prices(panel) else return []
   found.ranges.map(range => (range.low, range.high))

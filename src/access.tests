@@ -13,12 +13,11 @@ import ./people
 import ./picks
 import ./pictures
 import ./segments
-import ./stages
 import ./studies
 import ./results
 import ./testing/accounts { give_role, id_of, invited, joined, signed_in }
 import ./testing/scenes { launched, opened }
-import ./testing/steps { Scene, add_segment, giving, moving, new_code, one_pixel, opening, seated }
+import ./testing/steps { Scene, add_segment, giving, moving, new_code, one_pixel, seated }
 
 // This fails if a user can see or change what's another's, or use what's only for staff. It finds
 // each export by itself, and the list has those that are meant to be shared.
@@ -90,7 +89,7 @@ test "a tester can't tell who gave which prices, even after the close" with scen
       () => cy.post_call(call),
     )
     _ = bo.send(giving(scene, scene.caves, prices_of(2, 4, 6, 10)))
-    scene.producer.send(Server.stages.close(scene.id))
+    scene.close()
     _ = bo.send(Server.results.get(scene.id, scene.caves))
   })
 }
@@ -108,7 +107,7 @@ test "a tester can't tell that the studio has picked a price" with scenarios {
     usual = prices_of(1, 2, 5, 8)
     for add_on_id in [scene.caves, scene.cloaks] { _ = ann.send(giving(scene, add_on_id, usual)) }
     ann.send(Server.answers.withdraw(scene.id, scene.cloaks, Seen.of(usual)))
-    scene.producer.send(Server.stages.close(scene.id))
+    scene.close()
     _ = ann.send(Server.results.get(scene.id, scene.caves))
   })
 }
@@ -123,7 +122,7 @@ test "a tester can't tell that there are segments, even if they're promoted" wit
       scene.producer.post_call(moving(scene, add_segment(scene, "Payers"), ["ann"]))
     })
 
-    if is_closed { scene.producer.send(Server.stages.close(scene.id)) }
+    if is_closed { scene.close() }
     for tester in [ann, bo] {
       _ = tester.post_call(Server.results.get(scene.id, "", "none"))
     }
@@ -183,10 +182,10 @@ fn add_study(producer: TestClient, tester: TestClient, name: Str, stage: Stage) 
     return
   }
 
-  producer.send(opening(scene))
+  scene.open()
   code = new_code(scene)
   _ = tester.send(Server.links.preview(id, code))
   tester.send(Server.links.join(id, code))
   _ = tester.send(giving(scene, caves, prices_of(1, 2, 5, 8)))
-  if stage == :closed { producer.send(Server.stages.close(id)) }
+  if stage == :closed { scene.close() }
 }

@@ -8,7 +8,7 @@ import ./panel
 import ./stages
 import ./testing/accounts { joined }
 import ./testing/scenes { drafted, opened }
-import ./testing/steps { Scene, giving, opening, own_prices, seated, testers }
+import ./testing/steps { Scene, giving, own_prices, seated, testers }
 
 with scenarios
 
@@ -61,9 +61,9 @@ test "prices can't be given before a study opens, or changed after it closes" {
     scene = drafted()
     ann = seated(scene, "ann")
     expect ann.send(giving(scene, scene.caves, usual)) fails e and e.kind is :not_found
-    scene.producer.send(opening(scene))
+    scene.open()
     _ = ann.send(giving(scene, scene.caves, usual))
-    scene.producer.send(Server.stages.close(scene.id))
+    scene.close()
     expect ann.send(giving(scene, scene.cloaks, usual)) fails e and e.message.contains("has closed")
     expect ann.send(Server.answers.withdraw(scene.id, scene.caves, Seen.of(usual))) fails e
       and e.message.contains("has closed")
@@ -172,7 +172,7 @@ test "a tester whose prices arrive just after the close is told so" with test_ta
     type_prices(tab, ["1", "2", "5", "8"])
     tab.set_network(:late_request(2s))
     tab.click("Save prices for Caves")
-    scene.producer.send(Server.stages.close(scene.id))
+    scene.close()
     wait(5s)
     expect tab.has_text(css("body"), "This study has closed") and not tab.is_visible("Saved")
   })
@@ -186,7 +186,7 @@ test "a tester's unsaved prices come back after a reload, and are quoted if the 
     type_prices(tab, ["1.25", "2", "5", "8"])
     tab.reload()
     expect tab.value(css("[aria-label=Caves] .opinion-suspicious input")) == "1.25"
-    scene.producer.send(Server.stages.close(scene.id))
+    scene.close()
     wait(5s)
     expect tab.has_text(css("body"), "You had typed") and tab.has_text(css("body"), "1.25")
   })

@@ -2,7 +2,7 @@ import calls { Seen }
 import tasks
 import test_tabs { BrowserTab, css }
 import server/scenarios { TestClient, becomes_true, checkpoint, kill, set_disk_fault, start, wait }
-import ../share/fairest { Fairest, PriceRange }
+import ../share/fairest { Fairest, PriceRange, fairest_at }
 import ../share/prices { prices_of }
 import ../share/study_terms { StudyDetails }
 import ./links
@@ -11,13 +11,11 @@ import ./panel { Panel }
 import ./people
 import ./results { Results }
 import ./segments
-import ./stages
 import ./studies { StudySummary }
 import ./testing/accounts { give_role, id_of, invited, joined, signed_in }
 import ./testing/scenes { first_round, opened }
 import ./testing/steps {
-  Scene, add_segment, giving, moving, new_code, opening, own_prices, seated, seated_invitee,
-  testers,
+  Scene, add_segment, giving, moving, new_code, own_prices, seated, seated_invitee, testers,
 }
 
 with scenarios
@@ -55,7 +53,7 @@ fn titles(person: TestClient) -> List<Text> {
 test "a closed study's testers join its copy now, in their segments, and nothing else comes" {
   play(() => {
     (scene, _, _) = first_round()
-    scene.producer.send(Server.stages.close(scene.id))
+    scene.close()
     wait(24h)
     (before, since) = (everything_in(scene), checkpoint())
     (second, copied) = copied_by(scene.producer, scene)
@@ -81,16 +79,15 @@ test "a closed study's testers join its copy now, in their segments, and nothing
 test "a second round starts blank, and its prices count only there" {
   play(() => {
     ((scene, payers, _), ann, bo) = (first_round(), signed_in("ann"), signed_in("bo"))
-    scene.producer.send(Server.stages.close(scene.id))
+    scene.close()
     (second, _) = copied_by(scene.producer, scene)
-    scene.producer.send(opening(second))
+    second.open()
     expect own_prices(second, ann) == [none, none]
     _ = ann.send(giving(second, second.caves, prices_of(1, 2, 3, 4)))
     for scope_id in [payers.id[..], ""] {
       results = caves_in(second, scope_id)
       expect results.scope.id() == scope_id and results.answers.size == 1
-      expect results.chosen?.fairest
-        == Fairest { ranges: [PriceRange { low: 101, high: 399 }], rejections: 0 }
+      expect results.chosen?.fairest == fairest_at(101, 399, 0)
     }
 
     original = caves_in(scene)
@@ -166,7 +163,7 @@ test "an invitee comes too, and not someone who was removed or who joins afterwa
     expect seating(scene).has("hal: No segment")
 
     // Bo was only removed from the original.
-    scene.producer.send(opening(second))
+    second.open()
     signed_in("bo").send(Server.links.join(second.id, new_code(second)))
   })
 }
@@ -176,7 +173,7 @@ test "nobody in the studio is put on a copy's panel, and nor is a withdrawn invi
     ((scene, _, free), admin) = (first_round(), signed_in("admin"))
     typo = seated_invitee(scene, "typo")
     scene.producer.send(moving(scene, free, ["typo"]))
-    scene.producer.send(Server.stages.close(scene.id))
+    scene.close()
     scene.producer.send(Server.people.withdraw(typo))
     for name in ["ann", "bo", "cy"] { give_role(name, :producer) }
     give_role("bo", :tester)
@@ -234,7 +231,7 @@ fn report(tab: BrowserTab) -> List<Text> { tab.texts(css(".copy-report p, .copy-
 test "the page goes to the copy's Panel, and says how many testers were copied" with test_tabs {
   play(() => {
     (scene, _, _) = first_round()
-    scene.producer.send(Server.stages.close(scene.id))
+    scene.close()
     wait(24h)
     tab = copying_tab(scene)
     expect tab.texts(css("h1")) == ["Launch (copy)"]
@@ -279,7 +276,7 @@ test "the page gives each reason, even if that leaves one tester or none" with t
     scene = opened()
     _ = (seated(scene, "cy"), seated(scene, "ann"))
     typo = seated_invitee(scene, "typo")
-    scene.producer.send(Server.stages.close(scene.id))
+    scene.close()
     scene.producer.send(Server.people.withdraw(typo))
     give_role("ann", :producer)
     expect report(copying_tab(scene)) == [

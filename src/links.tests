@@ -2,10 +2,9 @@ import test_tabs
 import server/scenarios { anonymous }
 import ./main { play }
 import ./panel
-import ./stages
 import ./testing/accounts { invited, join_by_form, joined, signed_in }
 import ./testing/scenes { drafted, opened }
-import ./testing/steps { new_code, opening, seated, testers }
+import ./testing/steps { new_code, seated, testers }
 
 with scenarios
 
@@ -30,7 +29,7 @@ test "a link works only while it's on and the study is open, and not for the stu
     expect ann.send(Server.links.join(scene.id, "")) fails e and e.kind is :not_found
     first = Server.links.join(scene.id, new_code(scene))
     expect ann.send(first) fails e and e.message.contains("hasn't opened yet")
-    scene.producer.send(opening(scene))
+    scene.open()
     scene.producer.send(Server.links.switch(scene.id, false))
     second = Server.links.join(scene.id, new_code(scene))
     expect ann.send(first) fails e and e.kind is :not_found
@@ -39,7 +38,7 @@ test "a link works only while it's on and the study is open, and not for the stu
     ann.send(second)
     expect ann.send(Server.links.switch(scene.id, false)) fails e and e.kind is :forbidden
 
-    scene.producer.send(Server.stages.close(scene.id))
+    scene.close()
     expect bo.send(second) fails e and e.message.contains("has closed")
     ann.send(second)
     expect testers(scene).size == 1

@@ -5,7 +5,6 @@ import ../share/prices { prices_of }
 import ./account
 import ./main { play }
 import ./people
-import ./stages
 import ./studies
 import ./testing/accounts { give_role, id_of, invited, signed_in }
 import ./testing/scenes { drafted, opened, segmented }
@@ -80,7 +79,7 @@ test "withdrawing an invitation changes neither another producer's panel nor a c
       and e.message.contains("a study that you don't run")
     expect testers(scene).size == 1 and quin.send(Server.panel.get(quins)).testers.size == 1
 
-    scene.producer.send(Server.stages.close(scene.id))
+    scene.close()
     quin.send(Server.people.withdraw(id))
     expect quin.send(Server.panel.get(quins)).testers.is_empty()
     expect testers(scene).map(tester => (tester.name[..], tester.email))
@@ -129,7 +128,7 @@ test "a withdrawn invitation shows no address, even once that address is someone
   play(() => {
     scene = opened()
     (id, _) = (seated_invitee(scene, "typo"), seated(scene, "ann"))
-    scene.producer.send(Server.stages.close(scene.id))
+    scene.close()
     scene.producer.send(Server.people.withdraw(id))
     _ = invited("typo")
     tab = scene.producer.open_tab("/studies/{scene.id}/panel")
@@ -165,7 +164,7 @@ test "nothing that a tester is sent about their study has another's address, eve
   play(() => {
     (scene, payers, _) = segmented()
     give_role("ann", each(:tester, :producer, :admin))
-    if each(false, true) { scene.producer.send(Server.stages.close(scene.id)) }
+    if each(false, true) { scene.close() }
     ann = signed_in("ann")
     var sent = told_about(scene, payers, ann).map(reply => reply.1)
     sent.push(ann.post_call(Server.panel.candidates(scene.id)).body)

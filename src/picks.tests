@@ -6,10 +6,9 @@ import ./answers
 import ./main { play }
 import ./panel
 import ./results
-import ./stages
 import ./testing/accounts { id_of, invited, signed_in }
 import ./testing/scenes { answered, drafted, opened, with_maps }
-import ./testing/steps { add_segment, giving, moving, opening, seated }
+import ./testing/steps { add_segment, giving, moving, seated }
 import ./testing/tabs { choose_add_on, open_results }
 
 with scenarios
@@ -17,7 +16,7 @@ with scenarios
 test "a producer picks a price after the close, and clears it" with test_tabs {
   play(() => {
     (scene, ann) = answered()
-    scene.producer.send(Server.stages.close(scene.id))
+    scene.close()
     tab = open_results(scene.producer, scene)
     tab.type("Try a price", "6.99")
     tab.click("Pick $6.99")
@@ -56,7 +55,7 @@ test "a pick can be changed and cleared once its add-on's last prices have gone"
     tab.click("Pick $1.99")
     signed_in("cy")
       .send(Server.answers.withdraw(scene.id, scene.cloaks, Seen.of(prices_of(0.50, 1, 2, 3))))
-    scene.producer.send(Server.stages.close(scene.id))
+    scene.close()
     wait(5s)
     expect tab.is_visible("Nobody priced this add-on.")
     expect tab.value("Try a price") == "1.99" and tab.is_visible("Clear the pick")
@@ -142,12 +141,12 @@ test "whoever may pick can set, change and clear a pick on Results, whoever has 
       scene.producer.send(moving(scene, add_segment(scene, "Payers"), ["ann"]))
     }
 
-    if stage != :draft { scene.producer.send(opening(scene)) }
+    if stage != :draft { scene.open() }
     if stage != :draft and each(false, true) {
       _ = ann.send(giving(scene, scene.cloaks, prices_of(1, 2, 3, 4)))
     }
 
-    if stage == :closed { scene.producer.send(Server.stages.close(scene.id)) }
+    if stage == :closed { scene.close() }
     _ = invited("quin", :producer)
     for (name, may_pick) in [("pia", true), ("admin", true), ("quin", false)] {
       tab = open_results(signed_in(name), scene)

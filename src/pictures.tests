@@ -3,7 +3,7 @@ import server/scenarios { anonymous, becomes_true }
 import ./main { play }
 import ./testing/accounts { joined }
 import ./testing/scenes { drafted }
-import ./testing/steps { one_pixel, opening, seated }
+import ./testing/steps { one_pixel, seated }
 
 with scenarios
 
@@ -32,7 +32,7 @@ test "a picture is only for those who may see its study, and is fixed once that 
     path: Text = "/pictures/{scene.id}/{caves.picture_id else never}"
     expect ann.get(path).status() == 404
 
-    scene.producer.send(opening(scene))
+    scene.open()
     expect [ann, joined("mal"), anonymous()].map(person => person.get(path).status())
       == [200, 404, 401]
     for call in [

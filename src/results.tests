@@ -1,7 +1,7 @@
 import calls { Edit, Seen }
 import test_tabs { BrowserTab, css }
 import server/scenarios { TestClient, becomes_true, kill, start, wait }
-import ../share/fairest { PriceRange }
+import ../share/fairest { PriceRange, fairest_at }
 import ../share/prices { Opinion, prices_of }
 import ../share/study_terms { Currency, StudyDetails }
 import ./account
@@ -25,8 +25,7 @@ test "the studio sees the results as they come in, with names" {
     (scene, _) = answered()
     results = invited("quin", :producer).0.send(Server.results.get(scene.id, ""))
     expect results.findings.map(finding => finding.answer_count) == [4, 1]
-    expect results.chosen?.fairest
-      == Fairest { ranges: [PriceRange { low: 401, high: 799 }], rejections: 1 }
+    expect results.chosen?.fairest == fairest_at(401, 799, 1)
     expect results.answers.filter_map(answer => answer.name) == ["di", "bo", "ann", "cy"]
   })
 }
@@ -37,7 +36,7 @@ test "a tester sees the results only once the study has closed, and without name
     asking = Server.results.get(scene.id, scene.caves)
     expect ann.send(asking) fails e
       and e.message == "The results are sealed until the producer closes this study."
-    scene.producer.send(Server.stages.close(scene.id))
+    scene.close()
     shown = ann.send(asking).answers
     expect shown.map(answer => answer.is_mine) == [false, false, true, false]
     expect shown.all(answer => answer.name is none)
@@ -68,7 +67,7 @@ test "a disabled tester's prices still count, before and after the close" {
     expect scene.summary().progress == studies.Progress { done: 1, total: 5 }
 
     // Ed never answered, and is shown the results all the same.
-    scene.producer.send(Server.stages.close(scene.id))
+    scene.close()
     shown = signed_in("ed").send(Server.results.get(scene.id, scene.cloaks))
     expect shown.findings.map(finding => finding.answer_count) == [4, 1]
     expect shown.answers
@@ -86,8 +85,7 @@ test "changed prices count once, and withdrawn ones and a removed tester's don't
     scene.producer.send(Server.panel.remove(scene.id, id_of(scene.producer, "di")))
     results = scene.producer.send(Server.results.get(scene.id, scene.caves))
     expect results.answers.filter_map(answer => answer.name) == ["cy", "ann"]
-    expect results.chosen?.fairest
-      == Fairest { ranges: [PriceRange { low: 501, high: 899 }], rejections: 0 }
+    expect results.chosen?.fairest == fairest_at(501, 899, 0)
   })
 }
 
@@ -147,7 +145,7 @@ test "a tester's page offers the results when the study closes" with test_tabs {
     tab = ann.open_tab("/studies/{scene.id}")
     expect not tab.is_visible("Results")
     expect open_results(ann, scene).has_text(css("body"), "The results are sealed")
-    scene.producer.send(Server.stages.close(scene.id))
+    scene.close()
     wait(3s)
     tab.click("Results")
     expect tab.texts(css(".headline em")) == ["$4.01–$7.99"] and not tab.is_visible("Panel")
@@ -159,7 +157,7 @@ test "a tester's page offers the results when the study closes" with test_tabs {
 test "other people's saves don't have a tester's final results worked out again" with test_tabs {
   play(() => {
     (scene, ann) = answered()
-    scene.producer.send(Server.stages.close(scene.id))
+    scene.close()
     tab = open_results(ann, scene)
     wait(5s)
     before = tab.received_text()
@@ -185,7 +183,7 @@ test "every screen follows changes, except a tester's of a closed study" with te
       "/studies/{scene.id}{each("", "/results")}"
     )
     expect is_following(tab)
-    scene.producer.send(Server.stages.close(scene.id))
+    scene.close()
     expect is_following(tab) != is_tester
     tab.click("Results")
     expect tab.texts(css(".headline em")) == ["$4.01–$7.99"]
@@ -280,7 +278,7 @@ test "the table has each tester's prices and verdict, and can be downloaded" wit
     lines = tab.downloads()[0].text().replace("\"", "").lines().map(line => Text(line))
     expect lines.size == 5 and lines[3] == "ann,2.00,4.00,6.00,10.00"
 
-    scene.producer.send(Server.stages.close(scene.id))
+    scene.close()
     expect open_results(ann, scene).texts(css("tbody td:first-child"))
       == ["Tester 1", "Tester 2", "You", "Tester 4"]
   })
@@ -371,10 +369,6 @@ test "on a phone, the prices along the chart don't run into each other" with tes
 
 // ## Segments
 
-fn fairest_at(low: Int, high: Int, rejections: Int) -> Fairest {
-  Fairest { ranges: [PriceRange { low, high }], rejections }
-}
-
 test "a segment's results count only its testers, for every add-on" {
   play(() => {
     (scene, payers, free) = segmented()
@@ -405,7 +399,7 @@ test "a move after the close changes the segments' figures alone, and lasts" {
     scene.producer.send(Server.picks.set(scene.id, scene.caves, Seen.of(none), 4.99))
     asking = Server.results.get(scene.id, scene.caves)
     before = scene.producer.send(asking)
-    scene.producer.send(Server.stages.close(scene.id))
+    scene.close()
     scene.producer.send(moving(scene, payers, ["ed"]))
     expect quin.send(moving(scene, free, ["ed"])) fails e and e.kind is :forbidden
     kill()
@@ -583,7 +577,7 @@ test "the comparison is there when the chosen segment, or everyone, has no price
 test "the comparison follows moves and pastes, even after the close" with test_tabs {
   play(() => {
     (scene, payers, _) = segmented()
-    scene.producer.send(Server.stages.close(scene.id))
+    scene.close()
     tab = open_results(invited("quin", :producer).0, scene)
     scene.producer.send(moving(scene, payers, ["ed"]))
     wait(5s)
@@ -625,7 +619,7 @@ test "a tester is sent and shown what they would be with no segments, even if th
     give_role("ann", :producer)
     tester = signed_in(each("ann", "bo"))
     is_closed = each(false, true)
-    if is_closed { scene.producer.send(Server.stages.close(scene.id)) }
+    if is_closed { scene.close() }
     address = "/studies/{scene.id}/results?segment={payers.id}"
     (told, tab) = (told_about(scene, payers, tester), tester.open_tab(address))
     shown = tab.texts(css("main"))

@@ -17,7 +17,7 @@ import ./results
 import ./add_ons
 import ./testing/accounts { give_role, id_of, invited, signed_in }
 import ./testing/scenes { anns_prices, launched, opened }
-import ./testing/steps { Scene, giving, new_code, opening, own_prices, testers }
+import ./testing/steps { Scene, duplicated, giving, new_code, opening, own_prices, testers }
 
 with scenarios
 
@@ -76,7 +76,7 @@ test "a demoted producer can't use her own link, and runs her study again once s
     expect_barred(scene.producer, joining)
     results = scene.producer.send(Server.results.get(scene.id, scene.caves))
     expect results.answers.map(answer => answer.prices) == [anns_prices]
-    scene.producer.send(Server.stages.close(scene.id))
+    scene.close()
     expect scene.summary().stage == :closed
   })
 }
@@ -88,16 +88,16 @@ test "a demotion bars someone from a draft, but not from a copy that's made late
     winter = Scene { ..scene, id }
     _ = scene.producer.send(Server.add_ons.add(winter.id, AddOnDetails { name: "Sleds" }))
     give_role("quin", :tester)
-    copied = Scene { ..scene, id: scene.producer.send(Server.studies.duplicate(scene.id)) }
+    copied = duplicated(scene)
 
     expect_barred(scene.producer, adding(winter, ["quin"]))
     expect_barred(quin, Server.links.join(winter.id, new_code(winter)))
-    scene.producer.send(opening(winter))
+    winter.open()
     expect_barred(scene.producer, adding(winter, ["quin"]))
 
     expect offered(copied).has("quin (quin@example.com)")
     scene.producer.send(adding(copied, ["quin"]))
-    scene.producer.send(opening(copied))
+    copied.open()
     _ = quin.send(giving(copied, copied.caves, prices_of(1, 2, 5, 8)))
     expect own_prices(copied, quin) == [some(prices_of(1, 2, 5, 8)), none]
   })
@@ -293,10 +293,7 @@ test "a tester can have a seat just if they've never had the studio's view of th
           pia.send(if stage == :draft { opening(scene) } else { Server.stages.close(scene.id) })
           histories[at].stage = if stage == :draft { :open } else { :closed }
         }
-        :duplicate => {
-          id = pia.send(Server.studies.duplicate(scene.id))
-          histories.push(history_of(Scene { ..scene, id }))
-        }
+        :duplicate => histories.push(history_of(duplicated(scene)))
         :copy_with_panel(_) => {
           id = pia.send(Server.copies.with_panel(scene.id)).study_id
           fresh = history_of(Scene { ..scene, id })

@@ -6,12 +6,11 @@ import ./links
 import ./main { play }
 import ./panel
 import ./people
-import ./stages
 import ./studies
 import ./testing/accounts { id_of, invited, joined, signed_in }
 import ./testing/scenes { drafted, opened, segmented }
 import ./testing/steps {
-  Scene, add_segment, moving, new_code, seated, seated_invitee, testers, untidy_list,
+  Scene, add_segment, duplicated, moving, new_code, seated, seated_invitee, testers, untidy_list,
 }
 import ./testing/tabs { open_panel }
 
@@ -104,7 +103,7 @@ test "only its producer or an admin changes a study's segments, even after the c
   play(() => {
     (scene, (quin, _)) = (opened(), invited("quin", :producer))
     payers = add_segment(scene, "Payers")
-    if each(false, true) { scene.producer.send(Server.stages.close(scene.id)) }
+    if each(false, true) { scene.close() }
     adding = Server.segments.add(scene.id, "Free")
     renaming = Server.segments.rename(scene.id, payers.id, Edit.of("Payers", "Whales"))
     deleting = Server.segments.delete(scene.id, Seen.of(Segment { ..payers, name: "Whales" }))
@@ -175,7 +174,7 @@ test "the panel's table shows each tester's segment, and is filtered by it" with
 test "ticked testers move in one step, even after the close" with test_tabs {
   play(() => {
     (scene, _, _) = segmented()
-    if each(false, true) { scene.producer.send(Server.stages.close(scene.id)) }
+    if each(false, true) { scene.close() }
     tab = open_panel(scene.producer, scene)
     expect tab.is_disabled("Move to…")
     tick(tab, ["ed", "flo"])
@@ -237,7 +236,7 @@ test "nobody moves to a segment that has gone, whose testers are in no segment" 
 test "a copy's segments are empty, and everyone starts in no segment" {
   play(() => {
     (scene, _, _) = segmented()
-    second = Scene { ..scene, id: scene.producer.send(Server.studies.duplicate(scene.id)) }
+    second = duplicated(scene)
     expect testers(second).is_empty()
     scene.producer.send(Server.panel.add(second.id, [id_of(scene.producer, "ann")]))
     expect members_of(second, "No segment") == ["ann"]
@@ -299,7 +298,7 @@ test "a paste moves those on the panel, and lists the other entries" with test_t
     expect members_of(scene, "Payers") == ["ann", "bo", "cy", "flo", "gus"]
     expect members_of(scene, "Free") == ["di", "ed"] and testers(scene).size == 7
 
-    scene.producer.send(Server.stages.close(scene.id))
+    scene.close()
     paste_into(tab, "No segment", "bo@example.com")
     expect tab.texts(css(".matched")) == ["1 matched."] and tab.count(css(".unmatched")) == 0
     expect members_of(scene, "No segment") == ["bo"]
@@ -351,7 +350,7 @@ test "a paste finds an invitee and a disabled tester, and not a withdrawn invita
     _ = (seated(scene, "ann"), seated_invitee(scene, "Bo"))
     typo = seated_invitee(scene, "typo")
     scene.producer.send(Server.people.set_disabled(id_of(scene.producer, "ann"), true))
-    scene.producer.send(Server.stages.close(scene.id))
+    scene.close()
     scene.producer.send(Server.people.withdraw(typo))
 
     listed_addresses = "ann@example.com bo@example.com typo@example.com"

@@ -31,7 +31,7 @@ test "a tester who went to a study's address too early sees it when it opens" wi
   play(() => {
     scene = drafted()
     tab = seated(scene, "ann").open_tab("/studies/{scene.id}")
-    scene.producer.send(opening(scene))
+    scene.open()
     expect becomes_true(5s, () => tab.is_visible("You've priced 0 of 2."))
   })
 }
@@ -52,7 +52,7 @@ test "a study isn't opened empty, twice, or with add-ons that its producer hasn'
     behind = opening(scene)
     _ = scene.producer.send(Server.add_ons.add(scene.id, AddOnDetails { name: "Fox" }))
     expect scene.producer.send(behind) fails e and e.code == "changed_elsewhere"
-    scene.producer.send(opening(scene))
+    scene.open()
     expect scene.producer.send(opening(scene)) fails e
       and e.message == "This study is already open."
   })
@@ -91,7 +91,7 @@ test "details that were being edited as the study opened can still be saved" wit
     tab.click("Edit details")
     tab.type("Name of the study", "Spring")
     tab.type("Currency", "eur")
-    scene.producer.send(opening(scene))
+    scene.open()
     wait(3s)
     tab.click("Save")
     expect tab.is_visible("This study has been opened, so its currency can't change.")
@@ -110,7 +110,7 @@ test "only its producer closes a study, and then it can't be reopened or its pan
       expect other.send(Server.stages.close(scene.id)) fails e and e.kind is :forbidden
     }
 
-    scene.producer.send(Server.stages.close(scene.id))
+    scene.close()
     for call in [
       opening(scene),
       Server.panel.add(scene.id, [bo_id]),

@@ -4,10 +4,9 @@ import ../share/prices { prices_of }
 import ../share/study_terms { AddOnDetails }
 import ./main { play }
 import ./picks
-import ./stages
 import ./testing/accounts { give_role, invited, joined, signed_in }
 import ./testing/scenes { answered, drafted, launched }
-import ./testing/steps { giving }
+import ./testing/steps { duplicated, giving }
 
 with scenarios
 
@@ -52,7 +51,7 @@ test "a closed study is copied without its panel or prices, and the copy is dele
     with test_tabs {
   play(() => {
     (scene, _) = answered()
-    scene.producer.send(Server.stages.close(scene.id))
+    scene.close()
     tab = invited("quin", :producer).0.open_tab("/studies/{scene.id}")
     tab.click("More")
     tab.click("Copy to a new draft")
@@ -84,13 +83,13 @@ fn status_lines(person: TestClient) -> List<Text> {
 test "the first screen tells each person where a study stands" with test_tabs {
   play(() => {
     (scene, ann) = answered()
-    _ = scene.producer.send(Server.studies.duplicate(scene.id))
+    _ = duplicated(scene)
     expect status_lines(scene.producer)
       == ["2 add-ons and 0 testers so far", "1 of 5 testers finished"]
     expect status_lines(signed_in("bo")) == ["You've priced 1 of 2"]
     expect status_lines(joined("mal")).is_empty()
 
-    scene.producer.send(Server.stages.close(scene.id))
+    scene.close()
     expect status_lines(ann) == ["The results are in"]
     tab = ann.open_tab("/")
     tab.click("Launch")

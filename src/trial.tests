@@ -4,7 +4,6 @@ import server/scenarios { TestClient, wait }
 import ../share/prices { prices_of }
 import ./main { play }
 import ./panel
-import ./stages
 import ./testing/accounts { id_of, signed_in }
 import ./testing/scenes { segmented, with_maps }
 import ./testing/steps { Scene, giving }
@@ -14,7 +13,7 @@ with scenarios, test_tabs
 
 // Pia while the study is open, or else Ann once it has closed.
 fn reader(scene: Scene, is_tester: Bool) -> TestClient {
-  if is_tester { scene.producer.send(Server.stages.close(scene.id)) }
+  if is_tester { scene.close() }
   signed_in(if is_tester { "ann" } else { "pia" })
 }
 

@@ -30,6 +30,14 @@ pub fn opening(scene: Scene) -> ExportCall<()> {
   }))
 }
 
+pub fn Scene.open(self) { @producer.send(opening(self)) }
+pub fn Scene.close(self) { @producer.send(Server.stages.close(@id)) }
+
+// The study that its producer gets from "Copy to a new draft".
+pub fn duplicated(scene: Scene) -> Scene {
+  Scene { ..scene, id: scene.producer.send(Server.studies.duplicate(scene.id)) }
+}
+
 pub fn one_pixel() -> Upload<max_picture_bytes> {
   png = "iVBORw0KGgoAAAANSUhEUgAAAAEAAAABCAYAAAAfFcSJAAAADUlEQVR42mNk+M9QDwADhgGAWjR9awAAAABJRU5ErkJggg=="
   Upload {
