@@ -2,13 +2,14 @@ import test_tabs { BrowserTab, css }
 import server/scenarios { wait }
 import ./main { play }
 import ./testing/scenes { drafted }
+import ./testing/tabs { open_study }
 
 with scenarios
 
 test "a producer describes, edits, reorders and removes add-ons" with test_tabs {
   play(() => {
     scene = drafted()
-    tab = scene.producer.open_tab("/studies/{scene.id}")
+    tab = open_study(scene.producer, scene)
     tab.click("Describe an add-on")
     tab.type("Name", " ")
     tab.click("Add to the study")
@@ -39,7 +40,7 @@ test "a producer describes, edits, reorders and removes add-ons" with test_tabs 
 test "a stray click beside the dialog doesn't lose a description" with test_tabs {
   play(() => {
     scene = drafted()
-    tab = scene.producer.open_tab("/studies/{scene.id}")
+    tab = open_study(scene.producer, scene)
     tab.click("Describe an add-on")
     tab.type("What players get", "A fox who finds secrets.")
     click_beside_dialog(tab)
@@ -68,12 +69,12 @@ test "however a dialog is dismissed, it asks first just if something has been ty
   play(() => {
     scene = drafted()
     (form, is_by_key) = (FormInDialog.all[each(0..4)], each(true, false))
-    untouched = scene.producer.open_tab("/studies/{scene.id}")
+    untouched = open_study(scene.producer, scene)
     _ = form.open(untouched)
     dismiss(untouched, is_by_key)
     expect untouched.count(css("dialog")) == 0
 
-    tab = scene.producer.open_tab("/studies/{scene.id}")
+    tab = open_study(scene.producer, scene)
     field = form.open(tab)
     tab.type(field, "Some careful words.")
     dismiss(tab, is_by_key)

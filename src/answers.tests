@@ -9,6 +9,7 @@ import ./stages
 import ./testing/accounts { joined }
 import ./testing/scenes { drafted, opened }
 import ./testing/steps { Scene, giving, own_prices, seated, testers }
+import ./testing/tabs { open_panel, open_study }
 
 with scenarios
 
@@ -127,7 +128,7 @@ test "a tester gives, changes and withdraws their prices, and is told of mistake
   play(() => {
     scene = opened()
     ann = seated(scene, "ann")
-    tab = ann.open_tab("/studies/{scene.id}")
+    tab = open_study(ann, scene)
     type_prices(tab, ["0.99", "3", "3", "10"])
     expect tab.is_visible("Needs to be more than $3.00.")
     tab.click("Save prices for Caves")
@@ -156,7 +157,7 @@ test "a tester gives, changes and withdraws their prices, and is told of mistake
 test "prices are saved once, whatever the network does" with test_tabs {
   play(() => {
     scene = opened()
-    tab = seated(scene, "ann").open_tab("/studies/{scene.id}")
+    tab = open_study(seated(scene, "ann"), scene)
     type_prices(tab, ["1", "2", "5", "8"])
     tab.set_network(each(:lost_request(1), :lost_reply(1), :repeat(5s)))
     tab.click("Save prices for Caves")
@@ -168,7 +169,7 @@ test "prices are saved once, whatever the network does" with test_tabs {
 test "a tester whose prices arrive just after the close is told so" with test_tabs {
   play(() => {
     scene = opened()
-    tab = seated(scene, "ann").open_tab("/studies/{scene.id}")
+    tab = open_study(seated(scene, "ann"), scene)
     type_prices(tab, ["1", "2", "5", "8"])
     tab.set_network(:late_request(2s))
     tab.click("Save prices for Caves")
@@ -182,7 +183,7 @@ test "a tester's unsaved prices come back after a reload, and are quoted if the 
     with test_tabs {
   play(() => {
     scene = opened()
-    tab = seated(scene, "ann").open_tab("/studies/{scene.id}")
+    tab = open_study(seated(scene, "ann"), scene)
     type_prices(tab, ["1.25", "2", "5", "8"])
     tab.reload()
     expect tab.value(css("[aria-label=Caves] .opinion-suspicious input")) == "1.25"
@@ -198,7 +199,7 @@ test "the studio sees how far each tester has got" with test_tabs {
     (ann, bo, _) = (seated(scene, "ann"), seated(scene, "bo"), seated(scene, "cy"))
     for tester in [ann, copy bo] { _ = tester.send(giving(scene, scene.caves, usual)) }
     _ = bo.send(giving(scene, scene.cloaks, usual))
-    tab = scene.producer.open_tab("/studies/{scene.id}/panel")
+    tab = open_panel(scene.producer, scene)
     expect tab.texts(css("tbody .status")) == ["1 of 2", "2 of 2", "0 of 2"]
     tab.click("Close the study")
     expect tab.has_text(css("dialog"), "1 of 3 testers finished")

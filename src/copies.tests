@@ -17,6 +17,7 @@ import ./testing/scenes { first_round, opened }
 import ./testing/steps {
   Scene, add_segment, giving, moving, new_code, own_prices, seated, seated_invitee, testers,
 }
+import ./testing/tabs { choose_from_more, open_study }
 
 with scenarios
 
@@ -215,14 +216,9 @@ test "a copy that races a move and a promotion has the panel as it was at one mo
 
 // ## The page
 
-fn choose(tab: BrowserTab, item: Str) {
-  tab.click("More")
-  tab.click(item)
-}
-
 fn copying_tab(scene: Scene) -> BrowserTab {
-  tab = scene.producer.open_tab("/studies/{scene.id}")
-  choose(tab, "Copy with its panel")
+  tab = open_study(scene.producer, scene)
+  choose_from_more(tab, "Copy with its panel")
   tab
 }
 
@@ -294,13 +290,13 @@ test "the page gives each reason, even if that leaves one tester or none" with t
 test "a study with no panel is still copied, and the page says so" with test_tabs {
   play(() => {
     (scene, _, _) = first_round()
-    tab = scene.producer.open_tab("/studies/{scene.id}")
+    tab = open_study(scene.producer, scene)
     for (item, title, told) in [
       ("Copy to a new draft", "Launch (copy)", ""),
       ("Copy with its panel", "Launch (copy) (copy)", "There were no testers to copy."),
       ("Copy with its panel", "Launch (copy) (copy) (copy)", "There were no testers to copy."),
     ] {
-      choose(tab, item)
+      choose_from_more(tab, item)
       if told == "" { tab.click("Panel") }
       expect tab.texts(css("h1")) == [title] and report(tab).join(" ") == told
       expect tab.texts(css(".segments b")) == ["Payers", "Free"]
@@ -313,9 +309,9 @@ test "a study with no panel is still copied, and the page says so" with test_tab
 test "a lost reply makes one copy, and its report still comes" with test_tabs {
   play(() => {
     (scene, _, _) = first_round()
-    tab = scene.producer.open_tab("/studies/{scene.id}")
+    tab = open_study(scene.producer, scene)
     tab.set_network(:lost_reply(1))
-    choose(tab, "Copy with its panel")
+    choose_from_more(tab, "Copy with its panel")
     expect becomes_true(30s, () => report(tab) == ["5 testers were copied."])
     expect titles(scene.producer) == ["Launch (copy)", "Launch"]
   })

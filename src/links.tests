@@ -5,13 +5,14 @@ import ./panel
 import ./testing/accounts { invited, join_by_form, joined, signed_in }
 import ./testing/scenes { drafted, opened }
 import ./testing/steps { new_code, seated, testers }
+import ./testing/tabs { open_panel }
 
 with scenarios
 
 test "a newcomer follows the producer's link, makes an account and is on the panel" with test_tabs {
   play(() => {
     scene = opened()
-    pia = scene.producer.open_tab("/studies/{scene.id}/panel")
+    pia = open_panel(scene.producer, scene)
     pia.click("Make a link")
     path: Text = "/join/{scene.id}/{new_code(scene)}"
     expect pia.value("The link").ends_with(path)

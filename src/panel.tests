@@ -9,6 +9,7 @@ import ./studies
 import ./testing/accounts { give_role, id_of, invited, signed_in }
 import ./testing/scenes { drafted, opened, segmented }
 import ./testing/steps { Scene, add_segment, giving, seated, seated_invitee, testers, told_about }
+import ./testing/tabs { found_by, open_panel, open_study }
 
 with scenarios
 
@@ -16,7 +17,7 @@ test "a producer picks testers for the panel, and removes one" with test_tabs {
   play(() => {
     scene = drafted()
     _ = (seated(scene, "cy"), invited("ann"), invited("bo"))
-    tab = scene.producer.open_tab("/studies/{scene.id}")
+    tab = open_study(scene.producer, scene)
     tab.click("Panel")
     tab.type("Testers to add", "example")
     expect tab.texts(css("[role=option]")).sorted()
@@ -89,6 +90,8 @@ test "withdrawing an invitation changes neither another producer's panel nor a c
 
 // ## Telling testers apart
 
+const address_cells = "tbody .person small"
+
 // Their address begins with `login`, and they've priced Caves.
 fn seat_named(scene: Scene, login: Str, name: account.UserName) {
   tester = seated(scene, login)
@@ -96,23 +99,16 @@ fn seat_named(scene: Scene, login: Str, name: account.UserName) {
   _ = tester.send(giving(scene, scene.caves, prices_of(1, 2, 3, 4)))
 }
 
-fn found_by(tab: BrowserTab, typed: Str) -> List<Text> {
-  tab.type(css("input[type=search]"), typed)
-  wait(1s)
-  tab.texts(css("tbody .person small")).sorted()
-}
-
 test "two testers with one name are told apart, found and removed by their addresses"
     with test_tabs {
   play(() => {
     (scene, (quin, _)) = (opened(), invited("quin", :producer))
     for login in ["alex1", "alex2"] { seat_named(scene, login, "Alex") }
-    address = "/studies/{scene.id}/panel"
-    tab = scene.producer.open_tab(address)
-    for reader in [quin.open_tab(address), copy tab] {
+    tab = open_panel(scene.producer, scene)
+    for reader in [open_panel(quin, scene), copy tab] {
       expect reader.texts(css("tbody b")) == ["Alex", "Alex"]
-      expect found_by(reader, "Alex") == ["alex1@example.com", "alex2@example.com"]
-      expect found_by(reader, "alex2") == ["alex2@example.com"]
+      expect found_by(reader, "Alex", address_cells) == ["alex1@example.com", "alex2@example.com"]
+      expect found_by(reader, "alex2", address_cells) == ["alex2@example.com"]
     }
 
     tab.click("Remove Alex")
@@ -131,10 +127,11 @@ test "a withdrawn invitation shows no address, even once that address is someone
     scene.close()
     scene.producer.send(Server.people.withdraw(id))
     _ = invited("typo")
-    tab = scene.producer.open_tab("/studies/{scene.id}/panel")
+    tab = open_panel(scene.producer, scene)
     expect tab.texts(css("tbody b")) == ["ann", "Invitation withdrawn"]
     expect tab.texts(css("tbody small")) == ["ann@example.com"]
-    expect found_by(tab, "typo").is_empty() and not tab.is_visible("Invitation withdrawn")
+    expect found_by(tab, "typo", address_cells).is_empty()
+      and not tab.is_visible("Invitation withdrawn")
   })
 }
 
@@ -146,7 +143,7 @@ test "on a phone, the Panel and its question fit the screen, with all of a long 
     login = "w".repeat(each(5, 64))
     seat_named(scene, login, "Alex")
     _ = add_segment(scene, "Payers")
-    tab = scene.producer.open_tab("/studies/{scene.id}/panel")
+    tab = open_panel(scene.producer, scene)
     tab.resize(390, 800)
     address = tab.bounding_box(css("tbody small"))
     expect address.x + address.width <= 390.0
@@ -208,14 +205,14 @@ test "whatever testers are called, each row has its own address, and removes jus
       }
     }
 
-    tab = scene.producer.open_tab("/studies/{scene.id}/panel")
+    tab = open_panel(scene.producer, scene)
     addresses = List.filled_by(crowd.size, i => "t{i}@example.com")
-    expect tab.texts(css("tbody .person small")).sorted() == addresses
+    expect tab.texts(css(address_cells)).sorted() == addresses
 
     // The removal is made from among all the rows, by the one that shows this address.
     at = Int(choice) % crowd.size
     (name, before) = (crowd[at].0.text, testers(scene))
-    row = tab.texts(css("tbody .person small")).find(addresses[at]) else panic("it's listed")
+    row = tab.texts(css(address_cells)).find(addresses[at]) else panic("it's listed")
     expect tab.texts(css("tbody b"))[row] == name
     tab.click(css("tbody tr:nth-child({row + 1}) button"))
     expect tab.has_text(css("dialog"), "{name} ({addresses[at]})")

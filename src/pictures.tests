@@ -4,13 +4,14 @@ import ./main { play }
 import ./testing/accounts { joined }
 import ./testing/scenes { drafted }
 import ./testing/steps { one_pixel, seated }
+import ./testing/tabs { open_study }
 
 with scenarios
 
 test "a producer drops a picture on an add-on, and removes it" with test_tabs {
   play(() => {
     scene = drafted()
-    tab = scene.producer.open_tab("/studies/{scene.id}")
+    tab = open_study(scene.producer, scene)
     tab.add_file("a.png", "image/png", one_pixel().bytes)
     tab.drop_files(css("h3", text: "Caves"), ["a.png"])
     expect becomes_true(5s, () => tab.count(css(".pitch img")) == 1)

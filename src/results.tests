@@ -16,7 +16,7 @@ import ./studies
 import ./testing/accounts { give_role, id_of, invited, joined, signed_in }
 import ./testing/scenes { answered, opened, opened_in, segmented }
 import ./testing/steps { add_segment, giving, moving, seated, told_about, untidy_list }
-import ./testing/tabs { downloaded, group_sizes, open_results }
+import ./testing/tabs { choose_add_on, downloaded, found_by, group_sizes, open_results, open_study }
 
 with scenarios
 
@@ -102,7 +102,7 @@ test "each add-on has its fairest prices and a suggestion" with test_tabs {
       css(".headline p"),
       "Rejected by 1 of 4 testers, and no price does better. We suggest $5.99.",
     )
-    tab.click(css(".finding b", text: "Cloaks"))
+    choose_add_on(tab, "Cloaks")
     expect tab.texts(css(".headline h2")) == ["Cloaks: fairest at $0.51–$1.79"]
   })
 }
@@ -142,7 +142,7 @@ test "the results start empty, follow new answers, and show a split panel's two 
 test "a tester's page offers the results when the study closes" with test_tabs {
   play(() => {
     (scene, ann) = answered()
-    tab = ann.open_tab("/studies/{scene.id}")
+    tab = open_study(ann, scene)
     expect not tab.is_visible("Results")
     expect open_results(ann, scene).has_text(css("body"), "The results are sealed")
     scene.close()
@@ -187,7 +187,7 @@ test "every screen follows changes, except a tester's of a closed study" with te
     expect is_following(tab) != is_tester
     tab.click("Results")
     expect tab.texts(css(".headline em")) == ["$4.01–$7.99"]
-    tab.click(css(".finding b", text: "Cloaks"))
+    choose_add_on(tab, "Cloaks")
     expect tab.texts(css(".headline em")) == ["$0.51–$1.79"] and is_following(tab) != is_tester
     tab.click("What Feels Like Fair")
     expect is_following(tab)
@@ -274,8 +274,7 @@ test "the table has each tester's prices and verdict, and can be downloaded" wit
       == ["di", "$0.00", "$1.00", "$2.00", "$2.01", "Too expensive"]
     expect tab.texts(css("tbody .badge"))
       == ["Too expensive", "Acceptable", "Acceptable", "Too cheap"]
-    tab.click("Download CSV")
-    lines = tab.downloads()[0].text().replace("\"", "").lines().map(line => Text(line))
+    lines = downloaded(tab)
     expect lines.size == 5 and lines[3] == "ann,2.00,4.00,6.00,10.00"
 
     scene.close()
@@ -294,11 +293,8 @@ fn open_answers(currency: Currency, panel: [Prices]) -> BrowserTab {
   open_results(scene.producer, scene)
 }
 
-fn found_by(tab: BrowserTab, typed: Str) -> List<Text> {
-  tab.type(css("input[type=search]"), typed)
-  wait(1s)
-  tab.texts(css("tbody tr:has(.badge) td:first-child")).sorted()
-}
+// With a badge, so that the row which says that nothing was found isn't one of them.
+const name_cells = "tbody tr:has(.badge) td:first-child"
 
 test "the table finds a price with its currency's sign, or without" with test_tabs {
   play(() => {
@@ -306,10 +302,10 @@ test "the table finds a price with its currency's sign, or without" with test_ta
     tab = open_answers(currency, [
       prices_of(2, 4, 6, 10), prices_of(1, 2, 5, 8), prices_of(4, 6, 9, 12),
     ])
-    expect found_by(tab, "4.00") == ["ann", "cy"]
-    expect found_by(tab, "{sign}4.00") == ["ann", "cy"]
-    expect found_by(tab, "{sign}8.00") == ["bo"]
-    expect found_by(tab, "{sign}7.00").is_empty()
+    expect found_by(tab, "4.00", name_cells) == ["ann", "cy"]
+    expect found_by(tab, "{sign}4.00", name_cells) == ["ann", "cy"]
+    expect found_by(tab, "{sign}8.00", name_cells) == ["bo"]
+    expect found_by(tab, "{sign}7.00", name_cells).is_empty()
   })
 }
 
@@ -325,7 +321,8 @@ test "in each currency, what a cell shows finds the rows that show it" with test
     rows = tab.texts(css("tbody td")).chunks(6).map(cells => cells.list())
     expect rows.size == 3
     for cell in rows.flatten() {
-      expect found_by(tab, cell) == rows.filter(row => row.has(cell)).map(row => row[0]).sorted()
+      expect found_by(tab, cell, name_cells)
+        == rows.filter(row => row.has(cell)).map(row => row[0]).sorted()
     }
   })
 }
@@ -337,7 +334,7 @@ test "the table finds and sorts prices as plain numbers too" with test_tabs {
     ])
     tab.click("Out of the question")
     expect tab.texts(css("tbody td:first-child")) == ["cy", "bo", "ann"]
-    expect found_by(tab, each("1234.50", "1,234.50", "1234.5", "ann 3.00")) == ["ann"]
+    expect found_by(tab, each("1234.50", "1,234.50", "1234.5", "ann 3.00"), name_cells) == ["ann"]
   })
 }
 
@@ -478,7 +475,7 @@ test "the choice lasts, and so does the trial price through a segment with no an
     (scene, payers, _) = segmented()
     tab = open_results(scene.producer, scene)
     tab.type("Results for", "Payers")
-    tab.click(css(".finding b", text: "Cloaks"))
+    choose_add_on(tab, "Cloaks")
     tab.reload()
     expect tab.value("Results for") == payers.id and headline(tab).is_empty()
     expect tab.is_visible("None of the testers in \"Payers\" priced this add-on.")
@@ -557,7 +554,7 @@ test "the comparison is there when the chosen segment, or everyone, has no price
     (scene, _, _) = segmented()
     tab = open_results(scene.producer, scene)
     tab.type("Results for", "Payers")
-    tab.click(css(".finding b", text: "Cloaks"))
+    choose_add_on(tab, "Cloaks")
     tab.reload()
     expect compared(tab) == [
       "Payers|0|No prices||||",

@@ -18,6 +18,7 @@ import ./add_ons
 import ./testing/accounts { give_role, id_of, invited, signed_in }
 import ./testing/scenes { anns_prices, launched, opened }
 import ./testing/steps { Scene, duplicated, giving, new_code, opening, own_prices, testers }
+import ./testing/tabs { open_panel }
 
 with scenarios
 
@@ -35,7 +36,7 @@ fn expect_barred(caller: TestClient, call: ExportCall<()>) {
 fn panel_names(scene: Scene) -> List<Text> { testers(scene).map(tester => tester.name).sorted() }
 
 fn offered(scene: Scene) -> List<Text> {
-  tab = scene.producer.open_tab("/studies/{scene.id}/panel")
+  tab = open_panel(scene.producer, scene)
   tab.type("Testers to add", "example")
   tab.texts(css("[role=option]")).sorted()
 }

@@ -8,14 +8,14 @@ import ./studies
 import ./testing/accounts { invited }
 import ./testing/scenes { drafted, opened }
 import ./testing/steps { Scene, opening, seated, testers }
+import ./testing/tabs { choose_from_more, open_study }
 
 with scenarios
 
 test "a study reaches its panel when the producer opens it, and is then closed" with test_tabs {
   play(() => {
     scene = drafted()
-    (ann, pia) =
-      (seated(scene, "ann").open_tab("/"), scene.producer.open_tab("/studies/{scene.id}"))
+    (ann, pia) = (seated(scene, "ann").open_tab("/"), open_study(scene.producer, scene))
     expect not ann.is_visible("Launch")
     pia.click("Open to the panel")
     pia.click("Open it")
@@ -30,7 +30,7 @@ test "a study reaches its panel when the producer opens it, and is then closed" 
 test "a tester who went to a study's address too early sees it when it opens" with test_tabs {
   play(() => {
     scene = drafted()
-    tab = seated(scene, "ann").open_tab("/studies/{scene.id}")
+    tab = open_study(seated(scene, "ann"), scene)
     scene.open()
     expect becomes_true(5s, () => tab.is_visible("You've priced 0 of 2."))
   })
@@ -86,9 +86,8 @@ test "an open study's add-ons and currency are fixed, though it can be renamed" 
 test "details that were being edited as the study opened can still be saved" with test_tabs {
   play(() => {
     scene = drafted()
-    tab = scene.producer.open_tab("/studies/{scene.id}")
-    tab.click("More")
-    tab.click("Edit details")
+    tab = open_study(scene.producer, scene)
+    choose_from_more(tab, "Edit details")
     tab.type("Name of the study", "Spring")
     tab.type("Currency", "eur")
     scene.open()

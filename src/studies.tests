@@ -7,6 +7,7 @@ import ./picks
 import ./testing/accounts { give_role, invited, joined, signed_in }
 import ./testing/scenes { answered, drafted, launched }
 import ./testing/steps { duplicated, giving }
+import ./testing/tabs { choose_from_more, open_study }
 
 with scenarios
 
@@ -18,8 +19,7 @@ test "a producer starts a study, which is a draft, and renames it" with test_tab
     tab.type("Name of the study", "Launch add-ons")
     tab.click("Start the study")
     expect tab.texts(css("h1")) == ["Launch add-ons"]
-    tab.click("More")
-    tab.click("Edit details")
+    choose_from_more(tab, "Edit details")
     tab.type("Name of the study", "Spring add-ons")
     tab.click("Save")
     tab.click("Studies")
@@ -52,15 +52,13 @@ test "a closed study is copied without its panel or prices, and the copy is dele
   play(() => {
     (scene, _) = answered()
     scene.close()
-    tab = invited("quin", :producer).0.open_tab("/studies/{scene.id}")
-    tab.click("More")
-    tab.click("Copy to a new draft")
+    tab = open_study(invited("quin", :producer).0, scene)
+    choose_from_more(tab, "Copy to a new draft")
     expect tab.texts(css("h1")) == ["Launch (copy)"]
       and tab.texts(css(".pitch h3")) == ["Caves", "Cloaks"]
     tab.click("Panel")
     expect tab.is_visible("Nobody is on the panel yet.")
-    tab.click("More")
-    tab.click("Delete")
+    choose_from_more(tab, "Delete")
     tab.click("Delete it")
     expect tab.address() == "/" and tab.texts(css(".study-card h3")) == ["Launch"]
   })

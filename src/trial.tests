@@ -7,7 +7,7 @@ import ./panel
 import ./testing/accounts { id_of, signed_in }
 import ./testing/scenes { segmented, with_maps }
 import ./testing/steps { Scene, giving }
-import ./testing/tabs { choose_add_on, open_results }
+import ./testing/tabs { choose_add_on, group_sizes, open_results }
 
 with scenarios, test_tabs
 
@@ -23,7 +23,7 @@ const plot = ".plot"
 
 // Caves' results, whose axis ends at $20.
 fn on_phone(person: TestClient, scene: Scene) -> BrowserTab {
-  tab = person.open_tab("/studies/{scene.id}/results")
+  tab = open_results(person, scene)
   tab.resize(390, 800)
   tab
 }
@@ -31,8 +31,8 @@ fn on_phone(person: TestClient, scene: Scene) -> BrowserTab {
 // How many pixels along the chart a price is.
 fn x_of(tab: BrowserTab, dollars: F64) -> F64 { tab.bounding_box(css(plot)).width * dollars / 20.0 }
 
-fn shown(tab: BrowserTab) -> (Text, List<Text>) {
-  (tab.value("Try a price"), tab.texts(css(".groups small")).map(it => Text(it.cut(' ').0)))
+fn price_and_groups(tab: BrowserTab) -> (Text, List<Text>) {
+  (tab.value("Try a price"), group_sizes(tab))
 }
 
 // Leaves a finger room to move both ways, and returns where the chart's top now is.
@@ -58,19 +58,19 @@ test "a swipe up the chart only scrolls, and a tap or a sideways drag chooses a 
     (scene, _, _) = segmented()
     tab = on_phone(reader(scene, each(false, true)), scene)
     swipe_up(tab)
-    expect shown(tab) == ("2.99", ["2", "4", "0"])
+    expect price_and_groups(tab) == ("2.99", ["2 of 6", "4 of 6", "0 of 6"])
     tab.type("Try a price", "2.50")
     swipe_up(tab)
     expect tab.value("Try a price") == "2.50" and tab.texts(css(".marker")) == ["$2.50"]
 
     tab.finger_down(css(plot), x_of(tab, 10.0), 100.0)
     tab.finger_up()
-    expect shown(tab) == ("10.00", ["0", "2", "4"])
+    expect price_and_groups(tab) == ("10.00", ["0 of 6", "2 of 6", "4 of 6"])
     tab.finger_down(css(plot), x_of(tab, 10.0), 100.0)
     tab.finger_move(css(plot), x_of(tab, 5.0), 100.0)
-    expect shown(tab) == ("5.00", ["1", "2", "3"])
+    expect price_and_groups(tab) == ("5.00", ["1 of 6", "2 of 6", "3 of 6"])
     tab.finger_up()
-    expect shown(tab) == ("5.00", ["1", "2", "3"])
+    expect price_and_groups(tab) == ("5.00", ["1 of 6", "2 of 6", "3 of 6"])
   })
 }
 
@@ -120,10 +120,10 @@ test "a touch either scrolls the page or chooses the price where it ends, and ne
     (scene, _, _) = segmented()
     tab = on_phone(scene.producer, scene)
     for (dollars, wobble, stroke) in touches {
-      (before, x, top) = (shown(tab), x_of(tab, F64(dollars)), center_chart(tab))
+      (before, x, top) = (price_and_groups(tab), x_of(tab, F64(dollars)), center_chart(tab))
       tab.finger_down(css(plot), x - F64(wobble), 100.0)
       tab.finger_move(css(plot), x, 100.0)
-      expect shown(tab) == before  // Nobody can tell yet what this touch is for.
+      expect price_and_groups(tab) == before  // Nobody can tell yet what this touch is for.
 
       (end, y) = match stroke {
         :lift | :be_interrupted => (dollars, 100.0)
@@ -144,7 +144,7 @@ test "a touch either scrolls the page or chooses the price where it ends, and ne
       }
 
       if has_scrolled or stroke is :be_interrupted {
-        expect shown(tab) == before
+        expect price_and_groups(tab) == before
       } else {
         expect tab.value("Try a price") == "{end}.00"
       }

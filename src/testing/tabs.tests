@@ -1,7 +1,11 @@
 // Opening a study's screens, using them, and reading them back.
 import test_tabs { BrowserTab, css }
-import server/scenarios { TestClient }
+import server/scenarios { TestClient, wait }
 import ./steps { Scene }
+
+pub fn open_study(person: TestClient, scene: Scene) -> BrowserTab {
+  person.open_tab("/studies/{scene.id}")
+}
 
 pub fn open_panel(person: TestClient, scene: Scene) -> BrowserTab {
   person.open_tab("/studies/{scene.id}/panel")
@@ -10,6 +14,21 @@ pub fn open_panel(person: TestClient, scene: Scene) -> BrowserTab {
 pub fn open_results(person: TestClient, scene: Scene) -> BrowserTab {
   person.open_tab("/studies/{scene.id}/results")
 }
+
+// From the menu at the top of a study's screens.
+pub fn choose_from_more(tab: BrowserTab, item: Str) {
+  tab.click("More")
+  tab.click(item)
+}
+
+// Searches the screen's table, and returns the texts of the `cells` that are left, sorted.
+pub fn found_by(tab: BrowserTab, typed: Str, cells: Str) -> List<Text> {
+  tab.type(css("input[type=search]"), typed)
+  wait(1s)
+  tab.texts(css(cells)).sorted()
+}
+
+// ## On Results
 
 pub fn choose_add_on(tab: BrowserTab, name: Str) { tab.click(css(".finding b", text: name)) }
 
