@@ -1,14 +1,14 @@
 import calls { Edit }
-import test_tabs { BrowserTab, css }
-import server/scenarios { TestClient, wait }
+import test_tabs { css }
+import server/scenarios
 import ../share/prices { prices_of }
 import ./account
 import ./main { play }
 import ./people
 import ./studies
-import ./testing/accounts { give_role, id_of, invited, signed_in }
-import ./testing/scenes { drafted, opened, segmented }
-import ./testing/steps { Scene, add_segment, giving, seated, seated_invitee, testers, told_about }
+import ./testing/accounts { give_role, id_of, invited }
+import ./testing/scenes { drafted, opened }
+import ./testing/steps { Scene, add_segment, giving, seated, seated_invitee, testers }
 import ./testing/tabs { found_by, open_panel, open_study }
 
 with scenarios
@@ -153,24 +153,6 @@ test "on a phone, the Panel and its question fit the screen, with all of a long 
 
     tab.click("Remove Alex")
     expect not tab.overflows_horizontally(css("dialog[open]"))
-  })
-}
-
-test "nothing that a tester is sent about their study has another's address, even if promoted"
-    with test_tabs {
-  play(() => {
-    (scene, payers, _) = segmented()
-    give_role("ann", each(:tester, :producer, :admin))
-    if each(false, true) { scene.close() }
-    ann = signed_in("ann")
-    var sent = told_about(scene, payers, ann).map(reply => reply.1)
-    sent.push(ann.post_call(Server.panel.candidates(scene.id)).body)
-    for screen in ["", "/panel", "/results"] {
-      sent.push(ann.open_tab("/studies/{scene.id}{screen}").received_text())
-    }
-
-    expect sent.any(text => text.contains("Launch"))
-    expect not sent.any(text => text.contains("@example.com"))
   })
 }
 

@@ -1,7 +1,7 @@
 import test_tabs { BrowserTab, css }
 import server/scenarios { wait }
 import ../share/prices { prices_of }
-import ../share/study_terms { AddOnDetails, Stage }
+import ../share/study_terms { Stage }
 import ./answers
 import ./main { play }
 import ./panel

@@ -1,12 +1,12 @@
 // What changes the trial price on Results, and what leaves it alone.
 import test_tabs { BrowserTab, css }
-import server/scenarios { TestClient, wait }
+import server/scenarios { TestClient, becomes_true, wait }
 import ../share/prices { prices_of }
 import ./main { play }
 import ./panel
 import ./testing/accounts { id_of, signed_in }
-import ./testing/scenes { segmented, with_maps }
-import ./testing/steps { Scene, giving }
+import ./testing/scenes { answered, segmented, with_maps }
+import ./testing/steps { Scene, giving, seated }
 import ./testing/tabs { choose_add_on, group_sizes, open_results }
 
 with scenarios, test_tabs
@@ -15,6 +15,74 @@ with scenarios, test_tabs
 fn reader(scene: Scene, is_tester: Bool) -> TestClient {
   if is_tester { scene.close() }
   signed_in(if is_tester { "ann" } else { "pia" })
+}
+
+test "a trial price divides the panel in three, to the cent" {
+  play(() => {
+    (scene, _) = answered()
+    tab = open_results(scene.producer, scene)
+    expect tab.value("Try a price") == "5.99" and group_sizes(tab) == ["0 of 4", "3 of 4", "1 of 4"]
+    tab.type("Try a price", "4")
+    expect group_sizes(tab) == ["1 of 4", "2 of 4", "1 of 4"]
+    expect tab.texts(css(".groups strong")) == ["25%", "50%", "25%"]
+    expect tab.attribute(css(".verdict-too_cheap i"), "data-tip") == "cy"
+    expect tab.count(css(".verdict-acceptable i")) == 2 and tab.count(css(".dots i")) == 4
+    tab.type("Trial price", "800")
+    expect group_sizes(tab) == ["0 of 4", "2 of 4", "2 of 4"]
+      and tab.texts(css(".marker")) == ["$8.00"]
+    tab.type("Try a price", "500")
+    expect group_sizes(tab) == ["0 of 4", "0 of 4", "4 of 4"] and tab.count(css(".marker")) == 0
+    tab.type("Try a price", "0")
+    expect group_sizes(tab) == ["4 of 4", "0 of 4", "0 of 4"]
+  })
+}
+
+test "what isn't a price is turned down, and the last price stands" {
+  play(() => {
+    (scene, _) = answered()
+    tab = open_results(scene.producer, scene)
+    tab.type("Try a price", "4")
+    tab.press("tab")
+    for typed in ["abc", "", "-1", "100000", "1.001", "4,50", "$4", "NaN", "1e999"] {
+      tab.type("Try a price", typed)
+      expect tab.count(css(".trial-field input:invalid")) == 1
+      expect group_sizes(tab) == ["1 of 4", "2 of 4", "1 of 4"]
+      expect tab.texts(css(".marker")) == ["$4.00"] and tab.is_visible("Pick $4.00")
+
+      tab.press("tab")
+      expect tab.value("Try a price") == "4.00"
+      expect tab.screen().contains("Try a price: This isn't valid.") == (typed != "")
+      if typed != "" { tab.click("Dismiss") }
+    }
+
+    tab.type("Try a price", "99999.99")
+    expect tab.count(css(".trial-field input:invalid")) == 0
+    expect group_sizes(tab) == ["0 of 4", "0 of 4", "4 of 4"]
+  })
+}
+
+test "the usual store prices say who accepts them, and a press on the chart tries that price" {
+  play(() => {
+    (scene, _) = answered()
+    tab = open_results(scene.producer, scene)
+    expect tab.texts(css(".store-prices b"))
+      == ["$2.99", "$3.99", "$4.99", "$5.99", "$6.99", "$7.99"]
+    expect tab.texts(css(".store-prices small"))[1..3] == ["50% accept", "75% accept"]
+    tab.click("Try $2.99")
+    expect tab.value("Try a price") == "2.99"
+    tab.click(css(".plot"))
+    expect tab.value("Try a price") == "7.50"
+  })
+}
+
+test "a new answer moves the groups, and leaves the trial price alone" {
+  play(() => {
+    (scene, _) = answered()
+    tab = open_results(scene.producer, scene)
+    tab.type("Try a price", "4")
+    _ = seated(scene, "flo").send(giving(scene, scene.caves, prices_of(5, 6, 7, 8)))
+    expect becomes_true(5s, () => group_sizes(tab) == ["2 of 5", "2 of 5", "1 of 5"])
+  })
 }
 
 // ## Touch

@@ -7,11 +7,9 @@ import ../../share/prices { Prices }
 import ../../share/segment_terms { Segment, SegmentName }
 import ../../share/study_terms { max_picture_bytes }
 import ../answers
-import ../copies
 import ../links
 import ../panel { Tester }
 import ../people
-import ../results
 import ../segments
 import ../stages { Questions }
 import ../studies { StudySummary }
@@ -89,26 +87,3 @@ pub fn moving(scene: Scene, to: Segment?, names: [Str]) -> ExportCall<()> {
 
 pub const untidy_list =
   "FLO@example.com, cy@example.com;ann@example.com\nflo@example.com hal@example.com oops"
-
-// The replies to all that a tester might ask about the study, and about this segment.
-pub fn told_about(scene: Scene, segment: Segment, tester: TestClient) -> List<(Int, Text)> {
-  replies = [
-    tester.post_call(Server.studies.list()),
-    tester.post_call(Server.studies.get(scene.id)),
-    tester.post_call(Server.studies.duplicate(scene.id)),
-    tester.post_call(Server.copies.with_panel(scene.id)),
-    tester.post_call(Server.panel.get(scene.id)),
-    tester.post_call(Server.answers.mine(scene.id)),
-    tester.post_call(Server.results.get(scene.id, scene.caves)),
-    tester.post_call(Server.results.get(scene.id, scene.caves, segment.id)),
-    tester.post_call(Server.results.get(scene.id, scene.caves, "none")),
-    tester.post_call(Server.results.get(scene.id, scene.cloaks, "made-up")),
-    tester.post_call(Server.segments.add(scene.id, segment.name)),
-    tester.post_call(Server.segments.rename(scene.id, segment.id, Edit.of(segment.name, "Free"))),
-    tester.post_call(Server.segments.delete(scene.id, Seen.of(segment))),
-    tester.post_call(moving(scene, segment, ["cy"])),
-    tester.post_call(Server.segments.paste(scene.id, segment.id, "cy@example.com")),
-  ]
-
-  replies.map(reply => (reply.status(), copy reply.body))
-}

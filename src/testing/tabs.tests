@@ -34,7 +34,9 @@ pub fn choose_add_on(tab: BrowserTab, name: Str) { tab.click(css(".finding b", t
 
 pub fn group_sizes(tab: BrowserTab) -> List<Text> { tab.texts(css(".groups small")) }
 
-// Without the byte order mark or any quotes.
+pub const csv_headings = "Tester,Suspiciously cheap (USD),A bargain (USD),Getting expensive (USD),Out of the question (USD)"
+
+// The lines of the CSV, without the byte order mark or any quotes.
 pub fn downloaded(tab: BrowserTab) -> List<Text> {
   tab.click("Download CSV")
   file = tab.downloads().last() else panic("nothing was downloaded")
