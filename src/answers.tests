@@ -179,6 +179,20 @@ test "a tester whose prices arrive just after the close is told so" with test_ta
   })
 }
 
+test "after the close, a tester sees what they priced and what they didn't, and can change neither"
+    with test_tabs {
+  play(() => {
+    scene = opened()
+    ann = seated(scene, "ann")
+    _ = ann.send(giving(scene, scene.caves, prices_of(1, 2, 3, 4)))
+    scene.close()
+    tab = open_study(ann, scene)
+    expect tab.texts(css("[aria-label=Caves] dd")) == ["$1.00", "$2.00", "$3.00", "$4.00"]
+    expect tab.texts(css("[aria-label=Cloaks] > p")) == ["The study closed before you priced this."]
+    expect tab.count(css(".question")) == 2 and tab.count(css(".question button")) == 0
+  })
+}
+
 test "a tester's unsaved prices come back after a reload, and are quoted if the study closes"
     with test_tabs {
   play(() => {

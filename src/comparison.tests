@@ -1,6 +1,6 @@
 // "Compare segments" on Results.
 import calls
-import test_tabs { BrowserTab, css }
+import test_tabs { css }
 import server/scenarios { wait }
 import ../share/prices { prices_of }
 import ./main { play }
@@ -9,14 +9,9 @@ import ./segments
 import ./testing/accounts { id_of, invited }
 import ./testing/scenes { opened_in, segmented }
 import ./testing/steps { add_segment, giving, moving, seated, untidy_list }
-import ./testing/tabs { choose_add_on, open_results }
+import ./testing/tabs { choose_add_on, compared, open_results }
 
 with scenarios, test_tabs
-
-// Each row's cells, with a bar between them.
-fn compared(tab: BrowserTab) -> List<Text> {
-  tab.texts(css(".comparison td")).chunks(7).map(cells => cells.join("|"))
-}
 
 test "the comparison has every segment's figures at the trial price, whichever is chosen" {
   play(() => {

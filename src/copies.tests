@@ -13,9 +13,10 @@ import ./results { Results }
 import ./segments
 import ./studies { StudySummary }
 import ./testing/accounts { give_role, id_of, invited, joined, signed_in }
-import ./testing/scenes { first_round, opened }
+import ./testing/scenes { drafted, first_round, opened }
 import ./testing/steps {
-  Scene, add_segment, giving, moving, new_code, own_prices, seated, seated_invitee, testers,
+  Scene, add_segment, duplicated, giving, moving, new_code, own_prices, seated, seated_invitee,
+  testers,
 }
 import ./testing/tabs { choose_from_more, open_study }
 
@@ -131,6 +132,17 @@ test "a tester can't copy their study, even if they're promoted" {
     expect copied_by(signed_in("bo"), scene) fails e and e.kind is :forbidden
     expect copied_by(joined("mal"), scene) fails e and e.kind is :not_found
     expect titles(scene.producer) == ["Launch"]
+  })
+}
+
+test "either kind of copy keeps the original's name if there's no room to add to it" {
+  play(() => {
+    (scene, (length, ending)) = (drafted(), each((73, " (copy)"), (74, "")))
+    title = "é".repeat(length)
+    scene.set_details(StudyDetails { ..scene.summary().details, title })
+    for second in [duplicated(scene), copied_by(scene.producer, scene).0] {
+      expect second.summary().details.title == "{title}{ending}"
+    }
   })
 }
 

@@ -1,9 +1,11 @@
-import test_tabs
+import test_tabs { css }
 import server/scenarios { anonymous, checkpoint }
 import ./main { play }
 import ./people
 import ./reset
 import ./testing/accounts { id_of, invited, mailed_code, signed_in }
+import ./testing/scenes { opened }
+import ./testing/steps { seated, seated_invitee, testers }
 
 test "an admin invites someone as a producer, demotes them, and disables them"
     with scenarios, test_tabs {
@@ -24,6 +26,29 @@ test "an admin invites someone as a producer, demotes them, and disables them"
     office.click("Change ann@example.com")
     office.click("Disable")
     expect ann.send(Server.people.list()) fails e and e.kind is :signed_out
+  })
+}
+
+test "a producer withdraws an invitation, and disables and enables a tester"
+    with scenarios, test_tabs {
+  play(() => {
+    scene = opened()
+    _ = (seated(scene, "ann"), seated_invitee(scene, "ivy"))
+    tab = scene.producer.open_tab("/people")
+    tab.click("Change ivy@example.com")
+    expect tab.texts(css("[role=menuitem]")) == ["Disable", "Withdraw the invitation"]
+    tab.click("Withdraw the invitation")
+    expect tab.texts(css("tbody b")) == ["Admin", "ann", "pia"]
+    expect testers(scene).map(tester => tester.name) == ["ann"]
+
+    tab.click("Change ann@example.com")
+    expect tab.texts(css("[role=menuitem]")) == ["Disable"]
+    tab.click("Disable")
+    expect tab.texts(css("tbody :is(b, .badge)")) == ["Admin", "ann", "Disabled", "pia"]
+    tab.click("Change ann@example.com")
+    tab.click("Enable")
+    expect tab.texts(css("tbody :is(b, .badge)")) == ["Admin", "ann", "pia"]
+    expect testers(scene).map(tester => tester.name) == ["ann"]
   })
 }
 

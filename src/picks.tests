@@ -9,7 +9,7 @@ import ./results
 import ./testing/accounts { id_of, invited, signed_in }
 import ./testing/scenes { answered, drafted, opened, with_maps }
 import ./testing/steps { add_segment, giving, moving, seated }
-import ./testing/tabs { choose_add_on, open_results }
+import ./testing/tabs { choose_add_on, choose_from_more, compared, open_results }
 
 with scenarios
 
@@ -102,6 +102,43 @@ test "an add-on that nobody priced can be picked for, and so can one that a segm
     expect scene.producer.send(Server.results.get(scene.id, "")).findings
         .map(finding => finding.pick)
       == [none, some(1.99), some(0.99)]
+  })
+}
+
+test "a draft's pick keeps its number in a new currency, and its copy has none" with test_tabs {
+  play(() => {
+    scene = drafted()
+    tab = open_results(scene.producer, scene)
+    tab.type("Try a price", "1.99")
+    tab.click("Pick $1.99")
+    choose_from_more(tab, "Edit details")
+    tab.type("Currency", "eur")
+    tab.click("Save")
+    expect card(tab) == ["No prices", "Picked €1.99"]
+    expect tab.value("Try a price") == "1.99" and tab.is_visible("Clear the pick")
+
+    choose_from_more(tab, "Copy to a new draft")
+    tab.click("Results")
+    expect tab.texts(css("h1")) == ["Launch (copy)"] and tab.is_visible("A price for Caves")
+    expect card(tab) == ["No prices"] and tab.value("Try a price") == ""
+    expect tab.texts(css(".trial-field .muted")) == ["EUR"]
+  })
+}
+
+test "a colleague can try a price that a segment didn't give, but not one that nobody did"
+    with test_tabs {
+  play(() => {
+    (scene, (quin, _)) = (with_maps(), invited("quin", :producer))
+    tab = open_results(quin, scene)
+    tab.type("Results for", "Payers")
+    choose_add_on(tab, "Cloaks")
+    expect tab.is_visible("A price for Cloaks") and tab.value("Try a price") == "1.99"
+    expect tab.count(css(".lone-trial button")) == 0
+    tab.type("Try a price", "3")
+    expect compared(tab)[1] == "Free|1|$0.51–$2.99|$1.99|0|0|1"
+
+    choose_add_on(tab, "Maps")
+    expect not tab.is_visible("Try a price") and not tab.is_visible("A price for Maps")
   })
 }
 

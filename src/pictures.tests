@@ -1,9 +1,11 @@
 import test_tabs { css }
-import server/scenarios { anonymous, becomes_true }
+import server/scenarios { anonymous, becomes_true, wait }
+import ./copies
 import ./main { play }
+import ./studies
 import ./testing/accounts { joined }
 import ./testing/scenes { drafted }
-import ./testing/steps { one_pixel, seated }
+import ./testing/steps { Scene, one_pixel, seated }
 import ./testing/tabs { open_study }
 
 with scenarios
@@ -42,5 +44,22 @@ test "a picture is only for those who may see its study, and is fixed once that 
     ] {
       expect scene.producer.send(call) fails e and e.message.contains("has been opened")
     }
+  })
+}
+
+test "a copy's picture outlasts the original study, and is only for the copy's panel"
+    with test_tabs {
+  play(() => {
+    scene = drafted()
+    (ann, hal) = (seated(scene, "ann"), joined("hal"))
+    scene.producer.send(Server.pictures.set(scene.id, scene.caves, one_pixel()))
+    second = Scene { ..scene, id: scene.producer.send(Server.copies.with_panel(scene.id)).study_id }
+    scene.producer.send(Server.studies.delete(Seen.of(scene.summary())))
+    wait(24h)
+    second.open()
+
+    path = open_study(ann, second).attribute(css("[aria-label=Caves] img"), "src") else ""
+    expect path.starts_with("/pictures/{second.id}/")
+    expect ann.get(path).status() == 200 and hal.get(path).status() == 404
   })
 }

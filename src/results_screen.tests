@@ -33,6 +33,28 @@ test "each add-on has its fairest prices and a suggestion" {
   })
 }
 
+test "the suggestion is only a hint until ten testers have answered" {
+  play(() => {
+    (scene, hint) = (opened(), "With so few answers, take it as a hint.")
+    for number in 1..=9 {
+      _ = seated(scene, "t{number}").send(giving(scene, scene.caves, prices_of(1, 2, 3, 4)))
+    }
+
+    tab = open_results(scene.producer, scene)
+    expect tab.texts(css(".headline h2, .headline p")) == [
+      "Caves: fairest at $1.01–$3.99",
+      "Rejected by 0 of 9 testers, and no price does better. We suggest $2.99. {hint}",
+    ]
+
+    _ = seated(scene, "t10").send(giving(scene, scene.caves, prices_of(5, 6, 7, 8)))
+    wait(5s)
+    expect tab.texts(css(".headline h2, .headline p")) == [
+      "Caves: fairest at $1.01–$3.99",
+      "Rejected by 1 of 10 testers, and no price does better. We suggest $2.99.",
+    ]
+  })
+}
+
 test "prices are shown in the study's own currency" {
   play(() => {
     scene = opened_in(:eur)

@@ -320,6 +320,34 @@ test "a paste into a segment that has gone moves nobody, and keeps the list" wit
   })
 }
 
+test "a deleted segment stays chosen for a paste until another is, and then isn't offered"
+    with test_tabs {
+  play(() => {
+    scene = opened()
+    _ = (seated(scene, "ann"), seated(scene, "bo"))
+    (payers, free) = (add_segment(scene, "Payers"), add_segment(scene, "Free"))
+    scene.producer.send(moving(scene, payers, ["ann", "bo"]))
+    (tab, choices) = (open_panel(scene.producer, scene), "[aria-label='Segment to move them to']")
+    tab.type("Email addresses", "ann@example.com")
+    expect tab.is_disabled("Move them")
+    tab.type("Segment to move them to", "Free")
+    signed_in("admin").send(Server.segments.delete(scene.id, Seen.of(free)))
+    wait(5s)
+    expect tab.texts(css("{choices} option"))
+      == ["Choose a segment", "Payers", "No segment", "A deleted segment"]
+    expect tab.texts(css("{choices} option:checked")) == ["A deleted segment"]
+
+    tab.type("Segment to move them to", "No segment")
+    expect tab.texts(css("{choices} option")) == ["Choose a segment", "Payers", "No segment"]
+    tab.click("Move them")
+    expect tab.texts(css(".matched")) == ["1 matched."] and members_of(scene, "Payers") == ["bo"]
+
+    tick(tab, ["bo"])
+    tab.click("Move to…")
+    expect tab.texts(css("[role=menuitem]")) == ["Payers", "No segment"]
+  })
+}
+
 test "a list is split at commas, semicolons and any white space, and repeats don't count" {
   expect entries_in("\u{feff}A@x,,b@x;\tc@x\r\na@X\u{a0}Oops oops; ").values()
     == ["A@x", "b@x", "c@x", "Oops"]

@@ -5,8 +5,8 @@ import ../share/study_terms { AddOnDetails }
 import ./main { play }
 import ./picks
 import ./testing/accounts { give_role, invited, joined, signed_in }
-import ./testing/scenes { answered, drafted, launched }
-import ./testing/steps { duplicated, giving }
+import ./testing/scenes { answered, drafted, launched, opened }
+import ./testing/steps { duplicated, giving, new_code, testers }
 import ./testing/tabs { choose_from_more, open_study }
 
 with scenarios
@@ -92,6 +92,23 @@ test "the first screen tells each person where a study stands" with test_tabs {
     tab = ann.open_tab("/")
     tab.click("Launch")
     expect tab.address() == "/studies/{scene.id}/results"
+  })
+}
+
+test "a link counts all of a study's add-ons, and its card lists the first three" with test_tabs {
+  play(() => {
+    scene = opened(more_add_ons: ["Maps", "Fox", "Sleds"])
+    hals = joined("hal").open_tab("/join/{scene.id}/{new_code(scene)}")
+    expect hals.has_text(css("main"), "pia would like to know what you'd pay for 5 add-ons.")
+    expect testers(scene).is_empty()
+
+    scene.close()
+    _ = duplicated(scene)
+    tab = scene.producer.open_tab("/")
+    expect tab.texts(css("main h2, .study-card h3"))
+      == ["Under way", "Launch (copy)", "Finished", "Launch"]
+    listed: List<Text> = ["Caves", "Cloaks", "Maps", "and 2 more"]
+    expect tab.texts(css(".study-card li")) == listed + listed
   })
 }
 

@@ -1,5 +1,5 @@
 // The studies that tests start from. Each is Pia's, and is called Launch.
-import calls { Edit, Seen }
+import calls { Seen }
 import server/scenarios { TestClient }
 import ../../share/prices { prices_of }
 import ../../share/segment_terms { Segment }
@@ -31,12 +31,7 @@ pub fn opened(more_add_ons: [Str] = []) -> Scene {
 
 pub fn opened_in(currency: Currency) -> Scene {
   scene = drafted()
-  details = scene.summary().details
-  _ = scene.producer.send(Server.studies.update(scene.id, Edit.of(details, StudyDetails {
-    ..details,
-    currency,
-  })))
-
+  scene.set_details(StudyDetails { ..scene.summary().details, currency })
   scene.open()
   scene
 }

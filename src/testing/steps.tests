@@ -5,7 +5,7 @@ import codec
 import server/scenarios { TestClient }
 import ../../share/prices { Prices }
 import ../../share/segment_terms { Segment, SegmentName }
-import ../../share/study_terms { max_picture_bytes }
+import ../../share/study_terms { StudyDetails, max_picture_bytes }
 import ../answers
 import ../links
 import ../panel { Tester }
@@ -30,6 +30,10 @@ pub fn opening(scene: Scene) -> ExportCall<()> {
 
 pub fn Scene.open(self) { @producer.send(opening(self)) }
 pub fn Scene.close(self) { @producer.send(Server.stages.close(@id)) }
+
+pub fn Scene.set_details(self, details: StudyDetails) {
+  _ = @producer.send(Server.studies.update(@id, Edit.of(@summary().details, details)))
+}
 
 // The study that its producer gets from "Copy to a new draft".
 pub fn duplicated(scene: Scene) -> Scene {

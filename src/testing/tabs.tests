@@ -32,6 +32,11 @@ pub fn found_by(tab: BrowserTab, typed: Str, cells: Str) -> List<Text> {
 
 pub fn choose_add_on(tab: BrowserTab, name: Str) { tab.click(css(".finding b", text: name)) }
 
+// Each row of "Compare segments", with a bar between its cells.
+pub fn compared(tab: BrowserTab) -> List<Text> {
+  tab.texts(css(".comparison td")).chunks(7).map(cells => cells.join("|"))
+}
+
 pub fn group_sizes(tab: BrowserTab) -> List<Text> { tab.texts(css(".groups small")) }
 
 pub const csv_headings = "Tester,Suspiciously cheap (USD),A bargain (USD),Getting expensive (USD),Out of the question (USD)"
