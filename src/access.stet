@@ -3,15 +3,12 @@
 import calls
 import server/backend { User }
 import server/private_rows
+import ../share/parts { Part }
 import ../share/prices { Price, Prices }
 import ../share/segment_terms { Segment }
 import ../share/study_terms { Stage }
 import ./roles { Role }
 import ./state { AnswerKey, State, Study }
-
-// Someone's part in one study. Its `producer` runs it, and so may an admin. A `colleague` is any
-// other producer.
-pub type Part = producer | colleague | tester
 
 // To `oversee` is to read what's only for the studio, such as who is on the panel. To `segment`
 // is to change its segments, or who is in them.
@@ -28,6 +25,14 @@ table refusal(action: Action, part: Part, stage: Stage) -> Str? {
   :answer                                 | :producer or :colleague | _               => "Only the testers on this study's panel can give prices."
   :manage or :answer                      | _                       | :closed         => "This study has closed, so nothing in it can change."
   :manage or :pick or :segment or :answer | _                       | _               => none
+}
+
+// The page offers picking and changing segments to just those who'd be allowed to, at any stage.
+claim every part: Part {
+  every stage: Stage {
+    part.may_pick() == (refusal(:pick, part, stage) is none)
+      and part.may_change_segments() == (refusal(:segment, part, stage) is none)
+  }
 }
 
 // A study that this user may see. Only this module can make one, so nothing can skip the check.

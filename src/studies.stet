@@ -1,9 +1,10 @@
 // Starting, reading and running studies.
 import calls { Edit, Seen }
 import server/backend { Staff, Tx, User }
+import ../share/parts { Part }
 import ../share/segment_terms { Segment }
 import ../share/study_terms { Stage, StudyDetails, Title }
-import ./access { Part, Visit }
+import ./access { Visit }
 import ./account
 import ./add_ons { AddOn }
 import ./state { State, Study }

@@ -51,7 +51,7 @@ pub view Explorer(study: StudySummary, results: Results, finding: Finding) {
     }
   } else {
     <NoPrices scope={results.scope} stage={study.stage}/>
-    if study.part == :producer {
+    if study.part.may_pick() {
       <LoneTrial key={finding.add_on.id} study={study} finding={finding} trial={@trial}>
         <TrialField currency={@currency} value={edit @trial}/>
       </LoneTrial>
@@ -90,7 +90,7 @@ view LoneTrial(study: StudySummary, finding: Finding, trial: Price?, children: v
   <div class="stack lone-trial">
     <h2>"A price for {finding.add_on.details.name}"</h2>
     children()
-    if study.part == :producer {
+    if study.part.may_pick() {
       <PickButton study={study} finding={finding} trial={trial}/>
     }
   </div>
@@ -138,7 +138,7 @@ view Workbench(
       <div class="stack">
         children()
         <Groups answers={results.answers} cents={trial.units}/>
-        if study.part == :producer {
+        if study.part.may_pick() {
           <PickButton study={study} finding={finding} trial={trial}/>
         }
       </div>

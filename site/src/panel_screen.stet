@@ -31,7 +31,7 @@ view PanelScreen(id: Text) at "/studies/{id}/panel" in StudyLayout {
   }
   <div class="columns">
     <SegmentCard study={@study} segments={@roster.segments} testers={@roster.testers}/>
-    if @study.part == :producer and not @roster.segments.is_empty() {
+    if @study.part.may_change_segments() and not @roster.segments.is_empty() {
       <PasteForm study_id={id} segments={@roster.segments}/>
     }
   </div>
@@ -83,7 +83,7 @@ view TesterPicker(study_id: Text, seated: List<Tester>) {
 }
 
 view TesterTable(study: StudySummary, testers: List<Tester>, segments: List<Segment>) {
-  live may_move = study.part == :producer and not segments.is_empty()
+  live may_move = study.part.may_change_segments() and not segments.is_empty()
   live places = segments.map(segment => some(copy segment)) + [none]
   live columns = [
     data_table.column("name", "Tester", cell_class: "wrap", also_shows: ["email"]),

@@ -1,4 +1,4 @@
-// A study's segments, which its producer can change at any stage.
+// A study's segments, which its producer or an admin can change at any stage.
 import calls
 import editing { Draft }
 import icons { Icon }
@@ -23,12 +23,14 @@ pub view SegmentCard(study: StudySummary, segments: List<Segment>, testers: List
           size = testers.count(tester => tester.segment == segment.name)
           <li>
             <div><b>{segment.name}</b><small>{size.with_noun("tester", "testers")}</small></div>
-            if study.part == :producer { <SegmentButtons study_id={study.id} segment={segment}/> }
+            if study.part.may_change_segments() {
+              <SegmentButtons study_id={study.id} segment={segment}/>
+            }
           </li>
         }
       </ul>
     }
-    if study.part == :producer { <NewSegmentForm study_id={study.id}/> }
+    if study.part.may_change_segments() { <NewSegmentForm study_id={study.id}/> }
   </div>
 }
 
