@@ -15,48 +15,54 @@ import ./figures { money, money_range }
 import ./scope_views { NoPrices, has_segments }
 import ./trial { Groups, StorePrices, TrialField }
 
+// Who has priced the add-on, with their fairest prices. If nobody in the chosen segment has, the
+// whole panel's stand in, so that the trial price outlasts a segment with no answers.
+type Pricing = in_scope(Fairest) | only_elsewhere(Fairest) | unpriced
+
+fn pricing_of(results: Results) -> Pricing {
+  if results.chosen?.fairest is some(fairest) { return :in_scope(fairest) }
+  some(whole_panel) =
+    results.comparison.first_where(row => row.scope == :whole_panel) else return :unpriced
+  :only_elsewhere(whole_panel.fairest else return :unpriced)
+}
+
+fn first_trial(pricing: Pricing, pick: Price?) -> Price? {
+  match pricing {
+    :in_scope(fairest) | :only_elsewhere(fairest) => Amount.units(fairest.suggestion())
+    :unpriced => pick
+  }
+}
+
 // When a view goes, the page warns of any typing that it held in a var or an `edit` parameter. A
 // trial price is never saved, so this view stays as the add-on changes, and it alone holds that.
 pub view Explorer(study: StudySummary, results: Results, finding: Finding) {
   live currency = study.details.currency
-  live is_priced = suggestion(results) is not none
-  live first_trial = suggestion(results) else finding.pick
-  var trial = @first_trial
+  live pricing = pricing_of(results)
+  live is_priced = @pricing is not :unpriced
+  var trial = first_trial(@pricing, finding.pick)
 
   task start_afresh {
     restart on finding.add_on.id, @is_priced
 
-    @trial = @first_trial
+    @trial = first_trial(@pricing, finding.pick)
   }
 
-  if @is_priced and @trial is some(price) {
+  <TrialArea
+    study={study}
+    results={results}
+    finding={finding}
+    pricing={@pricing}
+    trial={@trial}
+    on.choose={@trial = value}
+  >
     // A field that's tied to `price` can't make it none, so the figures outlast a slip in typing.
-    if finding.fairest is some(fairest) {
-      <Workbench
-        key={finding.add_on.id}
-        study={study}
-        results={results}
-        finding={finding}
-        fairest={fairest}
-        trial={price}
-        on.choose={@trial = value}
-      >
-        <TrialField currency={@currency} value={edit price}/>
-      </Workbench>
+    // With no figures, the field may be blank.
+    if @is_priced and @trial is some(price) {
+      <TrialField currency={@currency} value={edit price}/>
     } else {
-      <NoPrices scope={results.scope} stage={study.stage}/>
-      <LoneTrial key={finding.add_on.id} study={study} finding={finding} trial={price}>
-        <TrialField currency={@currency} value={edit price}/>
-      </LoneTrial>
+      <TrialField currency={@currency} value={edit @trial}/>
     }
-  } else {
-    <NoPrices scope={results.scope} stage={study.stage}/>
-    if study.part.may_pick() {
-      <LoneTrial key={finding.add_on.id} study={study} finding={finding} trial={@trial}>
-        <TrialField currency={@currency} value={edit @trial}/>
-      </LoneTrial>
-    }
-  }
+  </TrialArea>
   if has_segments(results) {
     <Comparison
       tallies={results.comparison}
@@ -77,12 +83,43 @@ pub view Explorer(study: StudySummary, results: Results, finding: Finding) {
   }
 }
 
-// It's none only if nobody at all has priced the add-on, so the trial price outlasts a segment that
-// has no answers.
-fn suggestion(results: Results) -> Price? {
-  if results.chosen?.fairest is some(fairest) { return Amount.units(fairest.suggestion()) }
-  whole_panel = try results.comparison.first_where(row => row.scope == :whole_panel)
-  Amount.units(try whole_panel.fairest?.suggestion())
+// Puts the field for the trial price, which is `children`, beside a chart, by itself or nowhere.
+view TrialArea(
+  study: StudySummary,
+  results: Results,
+  finding: Finding,
+  pricing: Pricing,
+  trial: Price?,
+  on.choose: Price,
+  children: view(),
+) {
+  if pricing is :in_scope(fairest) and trial is some(price) {
+    <Workbench
+      key={finding.add_on.id}
+      study={study}
+      results={results}
+      finding={finding}
+      fairest={fairest}
+      trial={price}
+      on.choose={on.choose(value)}
+    >
+      children()
+    </Workbench>
+  } else {
+    <NoPrices scope={results.scope} stage={study.stage}/>
+
+    // With no chart, a price is only good for comparing the other segments, or for picking.
+    if pricing is :only_elsewhere(_) or study.part.may_pick() {
+      <LoneTrial
+        key={(finding.add_on.id, pricing is :unpriced)}
+        study={study}
+        finding={finding}
+        trial={trial}
+      >
+        children()
+      </LoneTrial>
+    }
+  }
 }
 
 // The field with no chart. It names the add-on, since on a phone its card may be out of sight.
