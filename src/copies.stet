@@ -1,10 +1,71 @@
-// Copying a study with its panel, to ask the same testers again.
+// Copying a study, by itself or with its panel.
 import server/backend { Tx, User }
+import ../share/segment_terms { Segment }
+import ../share/study_terms { StudyDetails, Title }
 import ./access
 import ./access { saved_segment }
 import ./roles { Role }
-import ./state { State }
-import ./studies
+import ./state { State, Study }
+
+// The copy is a new draft, which is theirs and has its link off. Every other study, including the
+// original, stays as it was.
+pub spec fn adds_own_draft(before: State, after: State, user: User, new_id: Str) -> Bool {
+  before.studies.row(new_id) is none
+    and after.studies.differs_only_at(before.studies, new_id)
+    and after.studies.row(new_id) is some(draft)
+    and draft.stage == :draft
+    and draft.producer_id == user.id
+    and draft.join_code is none
+}
+
+// The copy gets each of the original's segments, and no other study's segments change.
+pub spec fn repeats_segments(before: State, after: State, id: Str, new_id: Str) -> Bool {
+  every key: (Text, Text) {
+    after.segments.row(key)
+      == if key.0 == new_id and before.segments.row((id, key.1)) is some(name) {
+        some(name)
+      } else {
+        before.segments.row(key)
+      }
+  }
+}
+
+// Both kinds of copy begin with this. It starts a draft with the study's details, add-ons and
+// segments, and seats nobody. The segments keep their ids, since those give their order, and
+// `with_panel` places testers by them.
+pub fn start_draft(user: User, edit db: State, edit tx: Tx, id: Text) -> Text {
+  claim succeeds == (access.visit(old db, user, id, :oversee) returns _)
+  claim identical(db, State { ..old db, studies: db.studies, segments: db.segments })
+  claim if succeeds { adds_own_draft(old db, db, user, result) }
+  claim if succeeds { repeats_segments(old db, db, id, result) }
+
+  visit = access.visit(db, user, id, :oversee)
+  original = visit.study
+  title = Title.of("{original.details.title} (copy)") else original.details.title
+  details = StudyDetails { ..original.details, title }
+  new_id = tx.new_id()
+  db.studies.insert(new_id, Study { producer_id: user.id, details, add_ons: original.add_ons })
+  spec segments_before = db.segments
+  segments = visit.segments(db)
+  for done, segment in segments {
+    invariant every key: (Text, Text) {
+      is_copied = key.0 == new_id and segments[..done].any(earlier => earlier.id == key.1)
+      db.segments.row(key) == segments_before.row(if is_copied { (id, key.1) } else { key })
+    }
+
+    db.segments.put((new_id, segment.id), segment.name)
+  }
+
+  prove every segment_id: Text {
+    if segments_before.row((id, segment_id)) is some(name) {
+      segments.has(Segment { id: segment_id, name })
+    }
+  }
+
+  new_id
+}
+
+// ## With its panel, to ask the same testers again
 
 // Why someone on a panel isn't put on its copy's.
 pub type Reason = disabled | in_studio | withdrawn
@@ -41,22 +102,8 @@ export mutation with_panel(user: User, edit db: State, edit tx: Tx, id: Text) ->
     placings: db.placings,
   })
 
-  // The copy is a new draft, which is theirs and has its link off.
-  claim if succeeds {
-    (old db).studies.row(result.study_id) is none
-      and db.studies.row(result.study_id) is some(draft)
-      and draft.stage == :draft
-      and draft.producer_id == user.id
-      and draft.join_code is none
-  }
-
-  // Every other study, including the original, stays as it was, and so do its segments.
-  claim if succeeds {
-    db.studies.differs_only_at(old db.studies, result.study_id) and every key: (Text, Text) {
-      db.segments.row(key) == (old db).segments.row(key)
-        or (key.0 == result.study_id and db.segments.row(key) is not none)
-    }
-  }
+  claim if succeeds { adds_own_draft(old db, db, user, result.study_id) }
+  claim if succeeds { repeats_segments(old db, db, id, result.study_id) }
 
   // Those who should come join the copy now. Nobody else's seat or segment changes, in any study.
   claim if succeeds {
@@ -94,7 +141,7 @@ export mutation with_panel(user: User, edit db: State, edit tx: Tx, id: Text) ->
   }
 
   visit = access.visit(db, user, id, :oversee)
-  new_id = studies.duplicate(user, edit db, edit tx, id)
+  new_id = start_draft(user, edit db, edit tx, id)
   var count = 0, left_out = List<LeftOut>()
   spec before = db
   seats = db.seats.all().under(id).keys()
@@ -130,7 +177,6 @@ export mutation with_panel(user: User, edit db: State, edit tx: Tx, id: Text) ->
     db.seats.put((new_id, tester_id), tx.now)  // They all fit, as they did on the original's.
     count += 1
 
-    // A copy's segments have the same ids as the original's.
     if visit.segment_of(db, tester_id) is some(segment) {
       db.placings.put((new_id, tester_id), segment.id)
     }

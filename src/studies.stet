@@ -2,11 +2,11 @@
 import calls { Edit, Seen }
 import server/backend { Staff, Tx, User }
 import ../share/parts { Part }
-import ../share/segment_terms { Segment }
-import ../share/study_terms { Stage, StudyDetails, Title }
+import ../share/study_terms { Stage, StudyDetails }
 import ./access { Visit }
 import ./account
 import ./add_ons { AddOn }
+import ./copies
 import ./state { State, Study }
 
 // For a tester this counts the add-ons that they've priced, and for the studio, the testers who
@@ -81,58 +81,14 @@ export mutation update(
   details
 }
 
-// Starts a draft with the same add-ons and segments. It has no panel, since the old one may have
-// seen the results.
+// "Copy to a new draft". It's exported from here, since a call's address is made from its file.
 export mutation duplicate(user: User, edit db: State, edit tx: Tx, id: Text) -> Text {
   claim succeeds == (access.visit(old db, user, id, :oversee) returns _)
   claim identical(db, State { ..old db, studies: db.studies, segments: db.segments })
+  claim if succeeds { copies.adds_own_draft(old db, db, user, result) }
+  claim if succeeds { copies.repeats_segments(old db, db, id, result) }
 
-  // The copy is a new draft, which is theirs and has its link off.
-  claim if succeeds {
-    (old db).studies.row(result) is none
-      and db.studies.differs_only_at(old db.studies, result)
-      and db.studies.row(result) is some(draft)
-      and draft.stage == :draft
-      and draft.producer_id == user.id
-      and draft.join_code is none
-  }
-
-  // It gets each of the original's segments, and no other study's segments change.
-  claim if succeeds {
-    every key: (Text, Text) {
-      db.segments.row(key)
-        == if key.0 == result and (old db).segments.row((id, key.1)) is some(name) {
-          some(name)
-        } else {
-          (old db).segments.row(key)
-        }
-    }
-  }
-
-  visit = access.visit(db, user, id, :oversee)
-  original = visit.study
-  title = Title.of("{original.details.title} (copy)") else original.details.title
-  details = StudyDetails { ..original.details, title }
-  new_id = tx.new_id()
-  db.studies.insert(new_id, Study { producer_id: user.id, details, add_ons: original.add_ons })
-  spec segments_before = db.segments
-  segments = visit.segments(db)
-  for done, segment in segments {
-    invariant every key: (Text, Text) {
-      is_copied = key.0 == new_id and segments[..done].any(earlier => earlier.id == key.1)
-      db.segments.row(key) == segments_before.row(if is_copied { (id, key.1) } else { key })
-    }
-
-    db.segments.put((new_id, segment.id), segment.name)
-  }
-
-  prove every segment_id: Text {
-    if segments_before.row((id, segment_id)) is some(name) {
-      segments.has(Segment { id: segment_id, name })
-    }
-  }
-
-  new_id
+  copies.start_draft(user, edit db, edit tx, id)
 }
 
 export mutation delete(user: User, edit db: State, seen: Seen<StudySummary>) {
