@@ -300,5 +300,11 @@ test "starting a study lets a producer fill its panel and its segments, and no o
     db.placings.put((study_id, "ann"), "payers")
   })
 
+  may_segment = is_allowed_from(with_a_payer(), "quin", db => {
+    start_quins(edit db)
+    db.segments.put((study_id, "free"), "Free")
+  })
+
   expect may_seat == (study_id == "new") and may_place == (study_id == "new")
+  expect may_segment == (study_id == "new")
 }

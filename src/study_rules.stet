@@ -34,8 +34,7 @@ pub fn only_own_panels(before: State, after: State, tx: Tx) -> Bool {
     ((study_id, _), _, _) => is_in_charge(before, tx, study_id),
   )
     and after.seats.all_changes(before.seats, ((study_id, tester_id), _, seat) => {
-      is_in_charge(before, tx, study_id)
-        or is_starting(before, after, tx, study_id)
+      runs_or_starts(before, after, tx, study_id)
         or (seat is not none and tester_id == tx.user_id and may_use_link(before, tx, study_id))
     })
 }
@@ -44,9 +43,10 @@ fn is_in_charge(db: State, tx: Tx, study_id: Str) -> Bool {
   db.studies.get(study_id) is some(study) and study.is_run_by(tx.user_id, tx.role)
 }
 
-// A copy gets its panel in the change that starts it.
-fn is_starting(before: State, after: State, tx: Tx, study_id: Str) -> Bool {
-  not before.studies.has(study_id) and is_in_charge(after, tx, study_id)
+// A copy gets its segments and its panel in the change that starts it, when nobody runs it yet.
+fn runs_or_starts(before: State, after: State, tx: Tx, study_id: Str) -> Bool {
+  is_in_charge(before, tx, study_id)
+    or (not before.studies.has(study_id) and is_in_charge(after, tx, study_id))
 }
 
 fn may_use_link(db: State, tx: Tx, study_id: Str) -> Bool {
@@ -173,13 +173,12 @@ pub fn only_own_picks(before: State, after: State, tx: Tx) -> Bool {
   after.picks.all_changes(before.picks, ((study_id, _), _, _) => is_in_charge(before, tx, study_id))
 }
 
-// A copy gets its segments in the change that starts it.
 pub fn only_own_segments(before: State, after: State, tx: Tx) -> Bool {
   after.segments.all_changes(before.segments, ((study_id, _), _, _) => {
-    is_in_charge(before, tx, study_id) or is_in_charge(after, tx, study_id)
+    runs_or_starts(before, after, tx, study_id)
   })
     and after.placings.all_changes(before.placings, ((study_id, _), _, _) => {
-      is_in_charge(before, tx, study_id) or is_starting(before, after, tx, study_id)
+      runs_or_starts(before, after, tx, study_id)
     })
 }
 
