@@ -116,7 +116,7 @@ When an admin is disabled or demoted, the invitations whose role they were the l
 - share/prices.stet and share/fairest.stet have the arithmetic, which the server and the page both use.
 - src/state.stet has the saved data and its rules, and src/access.stet says who may see and do what. Most other files in src/ export what the page calls.
 - src/privacy.stet and src/anonymity.stet never run. They prove that a tester's replies give no secret away.
-- src/segment_claims.stet never runs either. It proves that the segments add up.
+- src/results_spec.stet and src/segment_sums.stet never run either. They say what the claims about results mean, and prove that the segments add up.
 - site/src/ is the page, starting at app.stet.
 
 The page uses Stet's look, data_table, sortable, uploads, icons, dialog, toasts, tabs, menus, tooltips and combobox. The chart is drawn by hand, since there's no part for charts. Addresses are pasted into a plain text box and not into combobox's chips, since there can be 2,000 and the server matches them all at once. A copy's report is an alert on its Panel and not a toast, since it can name 500 people and has to go when the page is left.

@@ -1,6 +1,7 @@
-// What a study's panel thinks of each add-on.
+// What a study's panel thinks of each add-on. results_spec.stet says what the claims here mean.
 part anonymity
-part segment_claims
+part results_spec
+part segment_sums
 
 import server/backend { User }
 import ../share/fairest { Fairest, fairest_prices }
@@ -186,50 +187,4 @@ fn answers_to(db: State, user: User, visit: Visit, add_on_id: Str) -> List<Answe
 fn Answer.place(self) -> (Int, Int, Int, Int, Bool) {
   Prices { suspicious, bargain, expensive, out_of_question } = @prices
   (suspicious.units, bargain.units, expensive.units, out_of_question.units, @is_mine)
-}
-
-// ## What the claims mean
-
-spec fn may_see_results(db: State, user: User, visit: Visit) -> Bool {
-  access.visit(db, user, visit.id, :see_results) returns granted and identical(granted, visit)
-}
-
-// An answer for each tester on the panel who has prices saved for this add-on.
-spec fn saved_answers(db: State, user: User, study_id: Str, add_on_id: Str) -> List<Answer> {
-  answers_from(db.seats.all().under(study_id).keys(), db, user, study_id, add_on_id)
-}
-
-spec fn answers_from(
-  seats: [(Text, Text)],
-  db: State,
-  user: User,
-  study_id: Str,
-  add_on_id: Str,
-) -> List<Answer> {
-  is_on_panel = db.seats.row((study_id, user.id)) is not none
-  seats.filter_map(((_, tester_id)) => {
-    prices = try access.saved_prices(db, (study_id, tester_id, add_on_id))
-    name = if is_on_panel { none } else { some(db.names.row(tester_id) else "") }
-    segment = if is_on_panel { none } else { access.saved_segment(db, study_id, tester_id) }
-    Answer { name, is_mine: tester_id == user.id, prices, segment }
-  })
-}
-
-spec fn is_in_order(answers: [Answer]) -> Bool { answers.sorted((a, b) => a.place() < b.place()) }
-
-spec fn Finding.is_true_of(self, answers: [Answer]) -> Bool {
-  opaque
-  @answer_count == answers.size and is_fairest_for(@fairest, answers)
-}
-
-spec fn is_fairest_for(fairest: Fairest?, answers: [Answer]) -> Bool {
-  found = fairest else return answers.is_empty()
-  found.ranges.size > 0 and every cents: Int {
-    rejections(answers, cents) >= found.rejections
-      and found.has(cents) == (rejections(answers, cents) == found.rejections)
-  }
-}
-
-spec fn rejections(answers: [Answer], cents: Int) -> Int {
-  answers.count(answer => answer.prices.verdict(cents) != :acceptable)
 }

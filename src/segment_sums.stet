@@ -1,49 +1,5 @@
-// What the results' claims about segments mean, and why the segments add up. None of this runs.
+// Proves that the segments add up to the whole panel. None of this runs.
 part of results
-
-spec fn scope_named(segments: [Segment], id: Str) -> Scope {
-  if segments.first_where(segment => segment.id == id) is some(found) { return :segment(found) }
-  if id == "none" and not segments.is_empty() { :no_segment } else { :whole_panel }
-}
-
-spec fn counts_in(answer: Answer, scope: Scope) -> Bool {
-  match (scope, answer.segment) {
-    (:whole_panel, _) | (:no_segment, none) => true
-    (:segment(asked_for), some(own)) => own.id == asked_for.id
-    (:segment(_), none) | (:no_segment, some(_)) => false
-  }
-}
-
-spec fn those_in(scope: Scope, answers: [Answer]) -> List<Answer> {
-  answers.filter(answer => counts_in(answer, scope))
-}
-
-spec fn Tally.is_true_of(self, answers: [Answer]) -> Bool {
-  opaque
-  is_permutation(@panel, answers.map(answer => answer.prices)) and is_fairest_for(@fairest, answers)
-}
-
-// There's a row for each segment, for "No segment" and for the whole panel, in that order.
-spec fn compares(rows: [Tally], segments: [Segment], answers: [Answer]) -> Bool {
-  opaque
-  if segments.is_empty() { return rows.is_empty() }
-  rows.size == segments.size + 2
-    and (every i, segment in segments { rows[i].scope == Scope.segment(segment) })
-    and rows[segments.size].scope == :no_segment
-    and rows[segments.size + 1].scope == :whole_panel
-    and every row in rows { row.is_true_of(those_in(row.scope, answers)) }
-}
-
-// At any price, the other rows add up to the last one in each of the three groups.
-spec fn adds_up(rows: [Tally]) -> Bool {
-  opaque
-  rows.last() is some(whole) and every cents: Int {
-    every verdict: Verdict {
-      rows[..rows.size - 1].sum(row => group_size(row.panel, cents, verdict))
-        == group_size(whole.panel, cents, verdict)
-    }
-  }
-}
 
 proof fn rows_add_up(rows: [Tally], segments: [Segment], answers: [Answer]) {
   require compares(rows, segments, answers) and not segments.is_empty()
