@@ -77,13 +77,13 @@ pub fn results_are_anonymous(
   }
 
   prove every visit: Visit {
-    every add_on: state.AddOn {
+    every add_on_id: Text {
       every scope: Scope {
         if visit.id == id
             and may_see_results(one, user, visit)
             and may_see_results(other, user, visit)
-            and finding_for(one, user, visit, scope, add_on) returns first
-            and finding_for(other, user, visit, scope, add_on) returns second {
+            and tally(one, user, visit, scope, add_on_id) returns first
+            and tally(other, user, visit, scope, add_on_id) returns second {
           identical(first, second)
         }
       }

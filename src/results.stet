@@ -18,7 +18,7 @@ pub data Finding { add_on: AddOn, answer_count: Int, fairest: Fairest?, pick: Pr
 // Only the studio is sent a `name` or a `segment`.
 pub data Answer { name: Text?, is_mine: Bool, prices: Prices, segment: Segment? = none }
 
-// What the testers in one scope said of the chosen add-on.
+// What the testers in one scope said of one add-on.
 pub data Tally { scope: Scope, panel: List<Prices>, fairest: Fairest? }
 
 // A finding for every add-on, and the answers for the one that's `chosen`, from the testers in
@@ -146,17 +146,11 @@ fn finding_for(db: State, user: User, visit: Visit, scope: Scope, add_on: state.
   claim result.add_on.id == add_on.id and result.pick == visit.pick(db, add_on.id)
   claim result.is_true_of(those_in(scope, saved_answers(db, user, visit.id, add_on.id)))
 
-  answers = answers_in(db, user, visit, scope, add_on.id)
-  panel = answers.map(answer => answer.prices)
-  prove every cents: Int {
-    rejections(answers, cents)
-      == rejections(those_in(scope, saved_answers(db, user, visit.id, add_on.id)), cents)
-  }
-
+  Tally { panel, fairest, scope: _ } = take tally(db, user, visit, scope, add_on.id)
   Finding {
     add_on: add_ons.shown(add_on),
     answer_count: panel.size,
-    fairest: fairest_prices(panel),
+    fairest,
     pick: visit.pick(db, add_on.id),
   }
 }
