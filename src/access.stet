@@ -50,7 +50,7 @@ fn part_in(user: User, study: Study, is_seated: Bool) -> Part? {
   }
 
   if study.is_run_by(user.id, user.role) { return :producer }
-  if user.role >= Role.producer.rank() { :colleague } else { none }
+  if roles.is_in_studio(user.role) { :colleague } else { none }
 }
 
 fn find_visit(db: State, user: User, id: Str) -> Visit? {
@@ -246,7 +246,7 @@ pub fn check_not_barred(db: State, study_id: Str, member_id: Str, who_was: Str) 
 }
 
 pub fn check_may_be_seated(rank: Int) {
-  if rank >= Role.producer.rank() {
+  if roles.is_in_studio(rank) {
     fail calls.forbidden(
       "Producers and admins can see everyone's prices, so they can't be on a panel."
     )

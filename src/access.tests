@@ -19,8 +19,8 @@ import ./testing/accounts { give_role, id_of, invited, joined, signed_in }
 import ./testing/scenes { launched, opened }
 import ./testing/steps { Scene, add_segment, giving, moving, new_code, one_pixel, seated }
 
-// This fails if a user can see or change what's another's, or use what's only for staff. It finds
-// each export by itself, and the list has those that are meant to be shared.
+// This fails if a user can see or change what's another's, or use what's only for the studio. It
+// finds each export by itself, and the list has those that are meant to be shared.
 test "each route keeps users apart" with scenarios {
   set_time_limit(5m)
   access_test.run(play, set_up_users, [
@@ -31,7 +31,7 @@ test "each route keeps users apart" with scenarios {
 
 // The next tests play a scene twice, changing only a secret, and fail if any route then sends an
 // outsider something different.
-test "only staff can tell what a member's email address is" with scenarios {
+test "only the studio can tell what a member's email address is" with scenarios {
   set_time_limit(5m)
   two_worlds.run(play, worlds => {
     (admin, (bo, _)) = (signed_in("admin"), invited("bo"))

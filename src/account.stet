@@ -22,13 +22,13 @@ export mutation rename(user: User, edit db: State, change: Edit<UserName>) -> Us
   name
 }
 
-export query is_staff(user: User) -> Bool { user.role >= Role.producer.rank() }
+export query is_staff(user: User) -> Bool { roles.is_in_studio(user.role) }
 export query is_admin(user: User) -> Bool { user.role >= Role.admin.rank() }
 
 // The page calls this twice: the first call mails a code, and the second brings it. Without that, a
-// stranger could take someone's address, and be given their records by staff who go by it. The
-// function that's passed last runs in the transaction that adds the user. It can refuse them or
-// save rows.
+// stranger could take someone's address, and be given their records by a producer who goes by it.
+// The function that's passed last runs in the transaction that adds the user. It can refuse them
+// or save rows.
 export mutation join(
   edit session: Session,
   name: UserName,

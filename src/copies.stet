@@ -190,5 +190,5 @@ export mutation with_panel(user: User, edit db: State, edit tx: Tx, id: Text) ->
 fn reason_to_leave_out(tx: Tx, tester_id: Str) -> Reason? {
   member = tx.members.get(tester_id) else return :withdrawn
   if member.disabled { return :disabled }
-  if member.role >= Role.producer.rank() { :in_studio } else { none }
+  if roles.is_in_studio(member.role) { :in_studio } else { none }
 }

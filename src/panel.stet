@@ -65,7 +65,7 @@ export query candidates(staff: Staff, study_id: Text) -> List<Candidate> {
   visit = access.visit(db, User.of_staff(staff), study_id, :oversee)
   everyone = database.members().list().items
   everyone
-    .filter(member => member.role == Role.tester.rank() and not member.disabled)
+    .filter(member => not roles.is_in_studio(member.role) and not member.disabled)
     .filter(member => not db.bars.has((visit.id, member.id)))
     .map(member => Candidate {
       id: member.id,

@@ -1,6 +1,6 @@
-// What staff and admins do to other people's accounts. Each can change those of a lower rank, and
-// admins can also demote or disable each other. Nobody can change their own, so an admin is always
-// left.
+// What the studio does to other people's accounts. Each person there can change those of a lower
+// rank, and admins can also demote or disable each other. Nobody can change their own, so an admin
+// is always left.
 //
 // Nothing here sets a password or an address, since whoever can do that can sign in as anyone, and
 // read what's private to them. People choose their own passwords, by a link that's mailed to them.
@@ -119,7 +119,7 @@ export mutation set_role(staff: Staff, edit db: State, edit tx: Tx, id: Text, ro
   // Someone who hasn't accepted their invitation has seen nothing.
   if role == :tester and tx.members.get(id) is some(member) and not member.invited {
     // `State.rules` would take making a tester a tester again for a demotion.
-    if member.role < Role.producer.rank() { return }
+    if not roles.is_in_studio(member.role) { return }
     panel.bar_from_unfinished(edit db, id, tx.now)
   }
 

@@ -52,7 +52,7 @@ test "a producer withdraws an invitation, and disables and enables a tester"
   })
 }
 
-test "staff can't give a role, or change their equals or an admin" with scenarios {
+test "a producer can't give a role, or change their equals or an admin" with scenarios {
   play(() => {
     ((ann, _), _) = (invited("ann", :producer), invited("bo", :producer))
     inviting = Server.people.invite("cy", "cy@example.com", :producer)

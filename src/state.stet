@@ -30,6 +30,7 @@ pub data Study {
 
 pub fn Study.is_run_by(self, user_id: Str, rank: Int) -> Bool {
   // The rules and access.stet both call this, so only these claims would notice a mistake in it.
+  // As part of the rules, it doesn't call `roles.is_in_studio`.
   claim if rank < Role.producer.rank() { not result }
   claim if rank < Role.admin.rank() and user_id != @producer_id { not result }
 
@@ -95,7 +96,7 @@ pub State is saved_state.Stored {
   fn rules(before: State, after: State, edit tx: saved_state.Tx) {
     // A new table won't compile until it's listed here. That's a reminder to give it a rule.
     State {
-      names,
+      names: _,
       role_givers: _,
       studies: _,
       seats: _,
@@ -107,10 +108,9 @@ pub State is saved_state.Stored {
       placings: _,
     } = after
 
-    only_own_name = names.all_changes(before.names, (member_id, _, _) => member_id == tx.user_id)
     tx.guard_rule(
-      "only staff can set someone else's name",
-      only_own_name or tx.role >= Role.producer.rank(),
+      "only the studio can set someone else's name",
+      study_rules.only_own_names(before, after, tx),
     )
 
     tx.guard_rule(

@@ -40,7 +40,7 @@ fn is_allowed_from(before: State, user_id: Str, make_edit: fn(edit State)) -> Bo
   tx.broken_rule is none
 }
 
-test "only staff can set someone else's name" {
+test "only the studio can set someone else's name" {
   expect is_allowed(each("ann", "pia"), :draft, db => db.names.put("ann", "Ann"))
   expect not is_allowed("bo", :draft, db => db.names.put("ann", "Ann"))
 }

@@ -3,12 +3,20 @@ import server/saved_state { Tx }
 import ./roles { Role }
 import ./state { State }
 
+// This isn't `roles.is_in_studio`, or a mistake there would change the rules along with the code.
+fn is_studio_rank(rank: Int) -> Bool { rank >= Role.producer.rank() }
+
+pub fn only_own_names(before: State, after: State, tx: Tx) -> Bool {
+  is_studio_rank(tx.role)
+    or after.names.all_changes(before.names, (member_id, _, _) => member_id == tx.user_id)
+}
+
 pub fn only_own_studies(before: State, after: State, tx: Tx) -> Bool {
   after.studies.all_old_rows(before.studies, study => study.is_run_by(tx.user_id, tx.role))
     and after.studies.all_new_values(
       before.studies,
       study => study.producer_id,
-      id => id == tx.user_id and tx.role >= Role.producer.rank(),
+      id => id == tx.user_id and is_studio_rank(tx.role),
     )
 }
 
@@ -53,7 +61,7 @@ fn may_use_link(db: State, tx: Tx, study_id: Str) -> Bool {
   db.studies.get(study_id) is some(study)
     and study.stage == :open
     and study.join_code is not none
-    and tx.role < Role.producer.rank()
+    and not is_studio_rank(tx.role)
     and not db.removals.has((study_id, tx.user_id))
 }
 
@@ -75,9 +83,7 @@ pub fn seats_have_accounts(before: State, after: State) -> Bool {
 // role to be leaving the studio, unless they haven't accepted their invitation.
 pub fn demotions_leave_bars(after: State, tx: Tx) -> Bool {
   tx.members.new_roles().all(given => {
-    if given.role >= Role.producer.rank() or tx.members.get(given.id)?.invited == true {
-      return true
-    }
+    if is_studio_rank(given.role) or tx.members.get(given.id)?.invited == true { return true }
 
     after.studies.all().keys().all(study_id => {
       key = (study_id, given.id)
@@ -111,7 +117,7 @@ pub fn givers_are_saved(after: State, tx: Tx) -> Bool {
 }
 
 fn is_invited_to_studio(tx: Tx, id: Str) -> Bool {
-  tx.members.get(id) is some(member) and member.invited and member.role >= Role.producer.rank()
+  tx.members.get(id) is some(member) and member.invited and is_studio_rank(member.role)
 }
 
 pub fn bars_never_end(before: State, after: State) -> Bool {

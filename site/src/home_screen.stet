@@ -10,7 +10,7 @@ import ./study_layout { StageBadge }
 
 view Home() at "/" in Shell {
   live summaries = await Server.studies.list()
-  live is_staff = await Server.account.is_staff()
+  live is_in_studio = await Server.account.is_staff()
   var is_starting = false
 
   <title>"Studies"</title>
@@ -18,14 +18,14 @@ view Home() at "/" in Shell {
     <hgroup>
       <h1>"Price studies"</h1>
       <p>
-        if @is_staff {
+        if @is_in_studio {
           "Find out what your testers would pay, before you launch."
         } else {
           "Tell the studio what its add-ons are worth to you."
         }
       </p>
     </hgroup>
-    if @is_staff {
+    if @is_in_studio {
       <button class="primary" on.click={@is_starting = true}>
         <Icon name={icons.plus}/>"New study"
       </button>
@@ -33,7 +33,7 @@ view Home() at "/" in Shell {
   </header>
   if @summaries.is_empty() {
     <p class="empty">
-      if @is_staff {
+      if @is_in_studio {
         "No studies yet. Start one, describe its add-ons, and invite a panel of testers."
       } else {
         "Nothing to price yet. A study appears here when its producer adds you, or when you follow its link."

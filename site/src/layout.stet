@@ -31,13 +31,13 @@ pub view Shell(children: view()) in Frame {
 // A screen that uses this in place of Shell has to follow changes itself.
 pub view Frame(children: view()) in Layout {
   live name = await Server.account.my_name()
-  live is_staff = await Server.account.is_staff()
+  live is_in_studio = await Server.account.is_staff()
   live section = router.segments().first() else "studies"
 
   <div class="shell">
     <header>
       <a class="brand" href="/"><Icon name={icons.scale}/>"What Feels Like Fair"</a>
-      if @is_staff {
+      if @is_in_studio {
         <nav>
           <a href="/" aria-current={if @section == "studies" { "page" }}>
             <Icon name={icons.chart_spline}/>"Studies"

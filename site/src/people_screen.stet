@@ -1,4 +1,4 @@
-// The staff's list of accounts. For anyone else the query is refused, and they get the error page.
+// The studio's list of accounts. For anyone else the query is refused, and they get the error page.
 import avatar { Avatar }
 import icons { Icon }
 import extra/data_table { DataTable }

@@ -45,8 +45,8 @@ pub fn invited(name: Str, role: Role = :tester) -> (TestClient, Text) {
   (signed_in(name), id_of(admin, name))
 }
 
-pub fn id_of(staff: TestClient, name: Str) -> Text {
-  everyone = staff.send(Server.people.list())
+pub fn id_of(reader: TestClient, name: Str) -> Text {
+  everyone = reader.send(Server.people.list())
   copy (everyone.first_where(it => it.email == "{name}@example.com") else panic("not listed")).id
 }
 
