@@ -115,14 +115,29 @@ export mutation set_role(staff: Staff, edit db: State, edit tx: Tx, id: Text, ro
   claim identical(db, State { ..old db, bars: db.bars, role_givers: db.role_givers })
 
   roles.check_at_least(staff.role, :admin)
+  match (standing_of(tx, id), role) {
+    (some(:in_studio), :tester) => {
+      panel.bar_from_unfinished(edit db, id, tx.now)
+      change_role(staff, edit db, edit tx, id, role)
+    }
 
-  // Someone who hasn't accepted their invitation has seen nothing.
-  if role == :tester and tx.members.get(id) is some(member) and not member.invited {
-    // `State.rules` would take making a tester a tester again for a demotion.
-    if not roles.is_in_studio(member.role) { return }
-    panel.bar_from_unfinished(edit db, id, tx.now)
+    // There's nothing to change. `State.rules` can't see the role that someone had, so it would
+    // take saving this one again for a demotion with no bars.
+    (some(:tester), :tester) => {}
+    else => change_role(staff, edit db, edit tx, id, role)
   }
+}
 
+// An invitee has seen nothing yet, whatever their role, so making them a tester bars nobody.
+type Standing = invitee | tester | in_studio
+
+fn standing_of(tx: Tx, id: Str) -> Standing? {
+  member = try tx.members.get(id)
+  if member.invited { return :invitee }
+  if roles.is_in_studio(member.role) { :in_studio } else { :tester }
+}
+
+fn change_role(staff: Staff, edit db: State, edit tx: Tx, id: Str, role: Role) {
   assign_role(staff, edit db, edit tx, id, role)
   if role != :admin { take_back_roles(staff, edit db, edit tx, id) }
 }
@@ -143,9 +158,10 @@ export mutation set_disabled(
   }
 }
 
+// An invitation's studio role is saved with its giver, so that it can be taken back.
 fn assign_role(staff: Staff, edit db: State, edit tx: Tx, id: Str, role: Role) {
   members.set_role(edit tx, id, role.rank(), members.as_staff(staff), database)
-  if role != :tester and is_invited(tx, id) {
+  if role != :tester and standing_of(tx, id) == :invitee {
     db.role_givers.put(id, staff.id)
   } else {
     db.role_givers.remove(id)
@@ -156,10 +172,8 @@ fn assign_role(staff: Staff, edit db: State, edit tx: Tx, id: Str, role: Role) {
 // give becomes a tester's, or they could get back in by one.
 fn take_back_roles(staff: Staff, edit db: State, edit tx: Tx, giver_id: Str) {
   for id in db.role_givers.all().keys() {
-    if db.role_givers.get(id) == giver_id and is_invited(tx, id) {
+    if db.role_givers.get(id) == giver_id and standing_of(tx, id) == :invitee {
       assign_role(staff, edit db, edit tx, id, :tester)
     }
   }
 }
-
-fn is_invited(tx: Tx, id: Str) -> Bool { tx.members.get(id)?.invited == true }
