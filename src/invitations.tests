@@ -138,7 +138,7 @@ data Account {
   code: Text? = none,
 }
 
-// The accounts as the ticket says they should be, by name.
+// The accounts as NOTES.md says they should be, by name.
 type Model { accounts: Map<Text, Account> }
 
 fn Model.is_admin(self, name: Str) -> Bool {

@@ -15,11 +15,12 @@ export mutation switch(user: User, edit db: State, edit tx: Tx, study_id: Text, 
   db.studies.put(study_id, Study { ..study, join_code })
 }
 
-pub data Invitation { details: StudyDetails, producer: Text, add_on_count: Int }
+// What a link shows before someone chooses to take part.
+pub data Preview { details: StudyDetails, producer: Text, add_on_count: Int }
 
-export query preview(user: User, db: State, study_id: Text, code: Text) -> Invitation {
+export query preview(user: User, db: State, study_id: Text, code: Text) -> Preview {
   study = access.linked_study(db, user, study_id, code)
-  Invitation {
+  Preview {
     details: study.details,
     producer: account.name_of(db, study.producer_id),
     add_on_count: study.add_ons.size,

@@ -3,7 +3,7 @@ import calls
 
 pub type Role = tester | producer | admin
 
-// The gap is for roles that you add later, since a saved rank can't change its meaning.
+// The gap is for any role that's added later, since a saved rank can't change its meaning.
 pub table Role.rank(self) -> Int {
   :tester   => 0
   :producer => 1

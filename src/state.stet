@@ -41,7 +41,7 @@ pub fn Study.is_run_by(self, user_id: Str, rank: Int) -> Bool {
 pub type AnswerKey = (Text, Text, Text)
 
 pub type State {
-  // By user id. Show these to others, and not email addresses.
+  // By user id. Names needn't be unique, so the studio is also shown each account's address.
   pub names: store.Table<Text, UserName> = store.Table(),
 
   // By user id too. Each row is the id of the admin who last gave them a studio role, if that was
@@ -80,7 +80,7 @@ pub const store_options: saved_state.Options = saved_state.Options {
     token_transport: :cookie,
     names: :confirmed_emails,
     // So that an admin who leaves can be removed by another. Any admin can then demote or disable
-    // the rest, so say that in your README.
+    // the rest.
     top_role: Role.admin.rank(),
   },
 }

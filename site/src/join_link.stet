@@ -46,14 +46,14 @@ view LinkField(study_id: Text, code: Text) {
 }
 
 view JoinScreen(id: Text, code: Text) at "/join/{id}/{code}" in Shell {
-  live invitation = await Server.links.preview(id, code)
-  live details = @invitation.details
+  live preview = await Server.links.preview(id, code)
+  live details = @preview.details
 
   <title>"Join a panel"</title>
   <div class="card stack invitation">
     <hgroup><p class="eyebrow">{@details.game}</p><h1>{@details.title}</h1></hgroup>
     <p>
-      "{@invitation.producer} would like to know what you'd pay for {@invitation.add_on_count.with_noun("add-on", "add-ons")}. You aren't buying anything."
+      "{@preview.producer} would like to know what you'd pay for {@preview.add_on_count.with_noun("add-on", "add-ons")}. You aren't buying anything."
     </p>
     if not @details.intro.is_blank() { <p class="intro">{@details.intro}</p> }
     <button
