@@ -12,8 +12,21 @@ pub type SegmentName = Text
 
 pub data Segment { key id: Text, name: Text }
 
+// Every place that a tester can be in: each segment in order, and then none, for "No segment".
+pub fn places_among(segments: [Segment]) -> List<Segment?> {
+  segments.map(segment => some(copy segment)) + [none]
+}
+
 // Some of a panel's testers, or all of them.
 pub type Scope = segment(Segment) | no_segment | whole_panel
+
+pub fn scope_of(place: Segment?) -> Scope {
+  if place is some(segment) { :segment(segment) } else { :no_segment }
+}
+
+pub fn scopes_among(segments: [Segment]) -> List<Scope> {
+  places_among(segments).map(scope_of) + [Scope.whole_panel]
+}
 
 pub fn Scope.label(self) -> Text {
   match self {
@@ -23,9 +36,7 @@ pub fn Scope.label(self) -> Text {
   }
 }
 
-pub fn label_of(segment: Segment?) -> Text {
-  if segment is some(found) { found.name } else { Scope.no_segment.label() }
-}
+pub fn label_of(place: Segment?) -> Text { scope_of(place).label() }
 
 // What stands for it in a request, a page's address or a select. No segment's id is this short.
 pub fn Scope.id(self) -> Text {

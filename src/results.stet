@@ -6,7 +6,7 @@ part segment_sums
 import server/backend { User }
 import ../share/fairest { Fairest, fairest_prices }
 import ../share/prices { Price, Prices, Verdict, group_size }
-import ../share/segment_terms { Scope, Segment }
+import ../share/segment_terms { Scope, Segment, scopes_among }
 import ./access { Visit }
 import ./account
 import ./add_ons { AddOn }
@@ -101,15 +101,15 @@ export query get(
   Results { scope, findings, chosen, answers, comparison }
 }
 
-fn scopes_of(segments: [Segment]) -> List<Scope> {
-  if segments.is_empty() { return [] }
-  segments.map(segment => Scope.segment(segment)) + [Scope.no_segment, Scope.whole_panel]
+// With no segments there's nothing to choose from, or to compare.
+fn offered_scopes(segments: [Segment]) -> List<Scope> {
+  if segments.is_empty() { [] } else { scopes_among(segments) }
 }
 
 fn choose_scope(segments: [Segment], id: Str) -> Scope {
   claim identical(result, scope_named(segments, id))
 
-  scopes_of(segments).first_where(scope => scope.id() == id) else :whole_panel
+  offered_scopes(segments).first_where(scope => scope.id() == id) else :whole_panel
 }
 
 fn compare(
@@ -123,7 +123,7 @@ fn compare(
   claim compares(result, segments, saved_answers(db, user, visit.id, add_on_id))
   claim result.is_empty() == segments.is_empty()
 
-  scopes_of(segments).map(scope => tally(db, user, visit, scope, add_on_id))
+  offered_scopes(segments).map(scope => tally(db, user, visit, scope, add_on_id))
 }
 
 fn tally(db: State, user: User, visit: Visit, scope: Scope, add_on_id: Str) -> Tally {

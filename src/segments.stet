@@ -2,7 +2,7 @@
 import calls { Edit, Seen }
 import unicode
 import server/backend { Tx, User }
-import ../share/segment_terms { Scope, Segment, SegmentName, max_pasted, max_segments }
+import ../share/segment_terms { Segment, SegmentName, max_pasted, max_segments, scopes_among }
 import ./access
 import ./state { State }
 
@@ -165,7 +165,7 @@ fn saved_name(db: State, study_id: Str, id: Str) -> SegmentName {
 
 // The name as it's saved, unless it could be taken for another choice in the results.
 fn free_name(typed: SegmentName, others: [Segment]) -> SegmentName {
-  taken = others.map(other => Scope.segment(other)) + [Scope.no_segment, Scope.whole_panel]
+  taken = scopes_among(others)
   key = unicode.name_key(typed)
   if taken.first_where(scope => unicode.name_key(scope.label()) == key) is some(clash) {
     fail calls.invalid("The name \"{clash.label()}\" is already in use.", field: "name")

@@ -8,7 +8,7 @@ import widgets/dialog
 import widgets/menus
 import widgets/relative_time { RelativeTime }
 import widgets/toasts
-import ../../share/segment_terms { Segment, label_of }
+import ../../share/segment_terms { Segment, label_of, places_among }
 import ../../src/panel { Tester }
 import ../../src/segments
 import ../../src/studies { StudySummary }
@@ -84,7 +84,7 @@ view TesterPicker(study_id: Text, seated: List<Tester>) {
 
 view TesterTable(study: StudySummary, testers: List<Tester>, segments: List<Segment>) {
   live may_move = study.part.may_change_segments() and not segments.is_empty()
-  live places = segments.map(segment => some(copy segment)) + [none]
+  live places = places_among(segments)
   live columns = [
     data_table.column("name", "Tester", cell_class: "wrap", also_shows: ["email"]),
     data_table.column("segment", "Segment", options: @places.map(place => FilterOption {

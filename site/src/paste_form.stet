@@ -1,11 +1,10 @@
 // Moving testers to a segment by pasting their email addresses.
-import ../../share/segment_terms { Scope, Segment, label_of, max_pasted }
+import ../../share/segment_terms { Scope, Segment, max_pasted, places_among, scope_of }
 import ../../src/segments { Matches }
 
-const no_segment = Scope.no_segment.id()
-
 pub view PasteForm(study_id: Text, segments: List<Segment>) {
-  var choice = ""
+  live destinations = places_among(segments).map(scope_of)
+  var choice: Text? = none  // a destination's id, which is kept even if its segment is deleted
   var addresses = ""
   var outcome: Matches? = none
 
@@ -13,7 +12,7 @@ pub view PasteForm(study_id: Text, segments: List<Segment>) {
     class="card stack"
     on.submit={
       @outcome = none
-      segment_id = if @choice == no_segment { none } else { some(copy @choice) }
+      segment_id = if @choice == Scope.no_segment.id() { none } else { @choice }
       @outcome = await Server.segments.paste(study_id, segment_id, @addresses)
       @addresses = ""
     }
@@ -28,15 +27,16 @@ pub view PasteForm(study_id: Text, segments: List<Segment>) {
     <div class="row field-and-button">
       <select aria-label="Segment to move them to" value={edit @choice}>
         <option value="">"Choose a segment"</option>
-        for segment in segments { <option value={segment.id}>{segment.name}</option> }
-        <option value={no_segment}>{label_of(none)}</option>
+        for scope in @destinations key scope.id() {
+          <option value={scope.id()}>{scope.label()}</option>
+        }
 
         // If this went, the browser would show another choice in its place.
-        if @choice != "" and @choice != no_segment and not segments.any(it => it.id == @choice) {
-          <option value={@choice}>"A deleted segment"</option>
+        if @choice is some(id) and not @destinations.any(scope => scope.id() == id) {
+          <option value={id}>"A deleted segment"</option>
         }
       </select>
-      <button disabled={@choice == "" or @addresses.is_blank()}>"Move them"</button>
+      <button disabled={@choice is none or @addresses.is_blank()}>"Move them"</button>
     </div>
     <div role="status">
       if @outcome is some(matches) { <Outcome matches={matches}/> }
