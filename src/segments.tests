@@ -233,6 +233,22 @@ test "nobody moves to a segment that has gone, whose testers are in no segment" 
   })
 }
 
+test "a move is refused with its reason even if the last segment has gone" with test_tabs {
+  play(() => {
+    scene = opened()
+    (_, payers) = (seated(scene, "ann"), add_segment(scene, "Payers"))
+    tab = open_panel(scene.producer, scene)
+    tick(tab, ["ann"])
+    tab.set_network(:late_request(10s))
+    move_to(tab, "Payers")
+    tab.set_network(:ok)
+    signed_in("admin").send(Server.segments.delete(scene.id, Seen.of(payers)))
+    wait(30s)
+    expect not tab.is_visible("Move to…")
+    expect tab.has_text(css("body"), "That segment has been deleted, so nobody was moved.")
+  })
+}
+
 test "a copy's segments are empty, and everyone starts in no segment" {
   play(() => {
     (scene, _, _) = segmented()
