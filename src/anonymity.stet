@@ -61,7 +61,7 @@ pub fn results_are_anonymous(
     )
   }
 
-  // So each scope's answers are the same too, and so is what's worked out from them.
+  // So each scope's answers are the same too.
   prove every visit: Visit {
     every add_on_id: Text {
       every scope: Scope {
@@ -76,18 +76,34 @@ pub fn results_are_anonymous(
     }
   }
 
+  // Both calls see the same study, as a tester does.
+  prove if access.visit(one, user, id, :see_results) returns first
+      and access.visit(other, user, id, :see_results) returns second {
+    identical(first, second) and first.part == :tester
+  }
+
+  // Each finding is worked out from that and the answers.
   prove every visit: Visit {
-    every add_on_id: Text {
+    every add_on: state.AddOn {
       every scope: Scope {
         if visit.id == id
             and may_see_results(one, user, visit)
             and may_see_results(other, user, visit)
-            and tally(one, user, visit, scope, add_on_id) returns first
-            and tally(other, user, visit, scope, add_on_id) returns second {
+            and finding_for(one, user, visit, scope, add_on) returns first
+            and finding_for(other, user, visit, scope, add_on) returns second {
           identical(first, second)
         }
       }
     }
+  }
+
+  // A tester's study has no segments to choose or compare.
+  prove if get(user, one, id, chosen_id, scope_id) returns first
+      and get(user, other, id, chosen_id, scope_id) returns second {
+    first.scope == :whole_panel
+      and second.scope == :whole_panel
+      and first.comparison.is_empty()
+      and second.comparison.is_empty()
   }
 
   agree(one, other, db => get(user, db, id, chosen_id, scope_id))

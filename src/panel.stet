@@ -93,7 +93,7 @@ export mutation add(
   for id in tester_ids {
     invariant every key: (Text, Text) {
       db.seats.row(key) == seats_before.row(key)
-        or (key.0 == visit.id and db.seats.row(key) is not none)
+        or (key.0 == visit.id and db.seats.row(key) is not none and db.bars.row(key) is none)
     }
 
     member = tx.members.get(id) else fail calls.not_found("One of them no longer has an account.")
@@ -147,6 +147,10 @@ pub fn bar_from_unfinished(edit db: State, member_id: Str, now: Moment) {
             and study_ids[..done].has(place.0)
             and db.studies.row(place.0)?.stage != :closed
             and db.seats.row(place) is none))
+    }
+
+    invariant every place: (Text, Text) {
+      db.bars.row(place) == bars_before.row(place) or db.seats.row(place) is none
     }
 
     key = (study_id, member_id)

@@ -111,6 +111,11 @@ export mutation set_role(staff: Staff, edit db: State, edit tx: Tx, id: Text, ro
     }
   }
 
+  // Nobody is barred from a panel that they're on.
+  claim every key: (Text, Text) {
+    db.bars.row(key) == (old db).bars.row(key) or db.seats.row(key) is none
+  }
+
   // No panel and no prices change.
   claim identical(db, State { ..old db, bars: db.bars, role_givers: db.role_givers })
 
